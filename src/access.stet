@@ -5,8 +5,11 @@ import json { Json }
 import keys
 import sql { Row }
 import server/auth
-import server/http { Staff }
-import server/tables
+import server/db { Tx }
+import server/http { SignedIn, Staff }
+import server/owned
+import server/tables { Admits }
+import server/verbs
 
 // ## Callers
 
@@ -36,6 +39,28 @@ pub fn sign_in(request: http.SignInRequest, admin_token: keys.Key) -> auth.SignI
   })
 }
 
+// What someone does at a depot. A buyer may also do all that a picker may.
+pub type Job = picker | buyer
+pub Job is Json
+pub Job is Row
+
+data Membership is Row { job: Job }
+data DepotInPath { depot: Text }
+
+// Someone who works at the depot in the path. Anyone else gets 404.
+pub check Worker { depot: owned.TenantOf<InDepot>, job: Job }
+
+pub Worker is verbs.Caller<Text> {
+  checks = ["works at the depot"]
+
+  // In a change this locks the depot, so its writes take turns. What a handler has read, such as a
+  // shelf's stock, is then still true when it commits.
+  fn admit(take by: SignedIn<Text>, given: DepotInPath, edit tx: Tx) -> Worker {
+    (depot, membership) = Memberships.admit_in(edit tx, by.owner(), given.depot)
+    Worker { depot, job: membership.job }
+  }
+}
+
 // ## Tables
 
 pub type Accounts {}
@@ -62,4 +87,23 @@ Depots is tables.OfTenant {
 
 pub fn depots_for_staff(staff: Staff<Text>) -> sql.Writable<Depots, sql.Everyone> {
   Depots.whole().for_staff(staff)
+}
+
+pub fn Worker.own_depot(self) -> sql.Rows<Depots> { Depots.readable(@depot) }
+
+pub type Memberships {}
+
+Memberships is tables.OfTenant {
+  Tenant = InDepot
+  name = "membership"
+  tenant_column = "depot_id"
+}
+
+Memberships is tables.Admits {
+  Row = Membership
+  member_column = "account_id"
+}
+
+pub fn memberships_for_staff(staff: Staff<Text>) -> sql.Writable<Memberships, sql.Everyone> {
+  Memberships.whole().for_staff(staff)
 }

@@ -23,5 +23,16 @@ pub Migrations is db.Schema {
         """,
     ),
     db.step("create_depot", "create table depot (id text primary key, name text not null)"),
+    db.step(
+      "create_membership",
+      """
+        create table membership (
+          depot_id text not null references depot,
+          account_id bigint not null references account,
+          job text not null check (job in ('picker', 'buyer')),
+          primary key (depot_id, account_id));
+        create index membership_by_account on membership (account_id)
+        """,
+    ),
   ]
 }

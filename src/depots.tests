@@ -25,3 +25,18 @@ test "only staff hand out tokens, and a new token ends the last one" {
     expect ann.post("/accounts/{id}/token", "").status() == 401
   })
 }
+
+test "a depot is open to those who work there, until they leave" {
+  with_server(() => {
+    for depot in ["north", "south"] { _ = scene.add_depot(depot) }
+    (id, ann) = scene.hire("north", "ann", "picker")
+    expect ann.get("/depots/north").text_at("name") == "The north depot"
+    expect ann.get("/depots/south").status() == 404
+    expect ann.put("/depots/north/workers/{id}", `{"job":"buyer"}`).status() == 403
+    expect admin().put("/depots/west/workers/{id}", `{"job":"buyer"}`).status() == 404
+    expect admin().put("/depots/north/workers/999", `{"job":"buyer"}`).status() == 404
+
+    expect admin().delete("/depots/north/workers/{id}").status() == 204
+    expect ann.get("/depots/north").status() == 404
+  })
+}

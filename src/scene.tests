@@ -33,3 +33,11 @@ pub fn add_account(name: Str) -> (Int, TestClient) {
 pub fn add_depot(id: Str) -> Reply {
   admin().post("/depots", json.object().put("id", id).put("name", "The {id} depot").finish())
 }
+
+// Returns the id of a new account that has this job at the depot, and its client.
+pub fn hire(depot: Str, name: Str, job: Str) -> (Int, TestClient) {
+  (id, client) = add_account(name)
+  body = json.object().put("job", job).finish()
+  expect admin().put("/depots/{depot}/workers/{id}", body).status() == 204
+  (id, client)
+}
