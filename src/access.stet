@@ -1,6 +1,7 @@
 // Who is calling, and which rows they may reach. A statement takes each table from one of these
 // functions, and the library adds the owner's condition, so a handler can't forget it.
 
+import error
 import json { Json }
 import keys
 import sql { Row }
@@ -48,7 +49,7 @@ data Membership is Row { job: Job }
 data DepotInPath { depot: Text }
 
 // Someone who works at the depot in the path. Anyone else gets 404.
-pub check Worker { depot: owned.TenantOf<InDepot>, job: Job }
+pub check Worker { depot: owned.TenantOf<InDepot> }
 
 pub Worker is verbs.Caller<Text> {
   checks = ["works at the depot"]
@@ -56,8 +57,21 @@ pub Worker is verbs.Caller<Text> {
   // In a change this locks the depot, so its writes take turns. What a handler has read, such as a
   // shelf's stock, is then still true when it commits.
   fn admit(take by: SignedIn<Text>, given: DepotInPath, edit tx: Tx) -> Worker {
+    (depot, _) = Memberships.admit_in(edit tx, by.owner(), given.depot)
+    Worker { depot }
+  }
+}
+
+// A buyer at the depot in the path. Its pickers get 403.
+pub check Buyer { pub readonly worker: Worker }
+
+pub Buyer is verbs.Caller<Text> {
+  checks = ["works at the depot", "buyer"]
+
+  fn admit(take by: SignedIn<Text>, given: DepotInPath, edit tx: Tx) -> Buyer {
     (depot, membership) = Memberships.admit_in(edit tx, by.owner(), given.depot)
-    Worker { depot, job: membership.job }
+    if membership.job is not :buyer { fail error.forbidden("only a buyer may do that") }
+    Buyer { worker: Worker { depot } }
   }
 }
 
@@ -107,3 +121,14 @@ Memberships is tables.Admits {
 pub fn memberships_for_staff(staff: Staff<Text>) -> sql.Writable<Memberships, sql.Everyone> {
   Memberships.whole().for_staff(staff)
 }
+
+pub type Products {}
+
+Products is tables.OfTenant {
+  Tenant = InDepot
+  name = "product"
+  tenant_column = "depot_id"
+}
+
+pub fn Worker.products(self) -> sql.Rows<Products> { Products.readable(@depot) }
+pub fn Buyer.editable_products(self) -> sql.Writable<Products> { Products.writable(@worker.depot) }

@@ -34,5 +34,17 @@ pub Migrations is db.Schema {
         create index membership_by_account on membership (account_id)
         """,
     ),
+    db.step(
+      "create_product",
+      """
+        create table product (
+          depot_id text not null references depot,
+          sku text not null,
+          name text not null,
+          case_size bigint not null check (case_size > 0),
+          return_minutes bigint not null check (return_minutes > 0),
+          primary key (depot_id, sku))
+        """,
+    ),
   ]
 }

@@ -14,10 +14,12 @@ import ./access { Role }
 import ./accounts
 import ./database
 import ./depots
+import ./products
 
 fn add_routes(edit router: http.Router<Text>) {
   accounts.add_routes(edit router)
   depots.add_routes(edit router)
+  products.add_routes(edit router)
   router.health("/healthz", () => true)
 }
 

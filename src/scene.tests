@@ -41,3 +41,31 @@ pub fn hire(depot: Str, name: Str, job: Str) -> (Int, TestClient) {
   expect admin().put("/depots/{depot}/workers/{id}", body).status() == 204
   (id, client)
 }
+
+pub data Crew { picker: TestClient, buyer: TestClient }
+
+pub fn put_product(
+  buyer: TestClient,
+  sku: Str,
+  case_size: Int = 1,
+  return_minutes: Int = 60,
+) -> Reply {
+  body = json.object()
+    .put("name", "{sku} yogurt")
+    .put("case_size", case_size)
+    .put("return_minutes", return_minutes)
+  buyer.put("/depots/north/products/{sku}", body.finish())
+}
+
+// Runs a scene at the depot "north", which sells these yogurts and has none of them in stock.
+pub fn with_depot(scene: fn(Crew)) {
+  with_server(() => {
+    _ = add_depot("north")
+    crew = Crew { picker: hire("north", "pat", "picker").1, buyer: hire("north", "bea", "buyer").1 }
+    for sku in ["cherry", "greek", "plain", "vanilla"] {
+      expect put_product(crew.buyer, sku).status() == 204
+    }
+
+    scene(crew)
+  })
+}

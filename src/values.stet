@@ -8,3 +8,11 @@ pub type Code = Text
     "must be 1 to 64 letters, digits, hyphens or underscores"
 
 pub type Name = Text where 1 <= it.char_count() <= 200
+
+// A product's stock-keeping unit.
+pub type Sku = Code
+
+const max_units = 1_000_000
+
+pub type Units = Int where 1 <= it <= max_units
+pub type Minutes = Int where 1 <= it <= 366 * 24 * 60
