@@ -132,3 +132,13 @@ Products is tables.OfTenant {
 
 pub fn Worker.products(self) -> sql.Rows<Products> { Products.readable(@depot) }
 pub fn Buyer.editable_products(self) -> sql.Writable<Products> { Products.writable(@worker.depot) }
+
+pub type Movements {}
+
+Movements is tables.OfTenant {
+  Tenant = InDepot
+  name = "movement"
+  tenant_column = "depot_id"
+}
+
+pub fn Worker.movements(self) -> sql.Writable<Movements> { Movements.writable(@depot) }

@@ -1,5 +1,6 @@
 // The tables, and the rules that the database itself enforces.
 import server/db
+import server/db_rules
 import server/idempotency_sql
 
 pub type Migrations {}
@@ -46,5 +47,34 @@ pub Migrations is db.Schema {
           primary key (depot_id, sku))
         """,
     ),
+    db.step(
+      "create_movement",
+      """
+        create table movement (
+          depot_id text not null,
+          sku text not null,
+          number bigint not null check (number > 0),
+          reason text not null,
+          change bigint not null,
+          balance bigint not null check (balance >= 0),
+          at timestamptz not null,
+          primary key (depot_id, sku, number),
+          foreign key (depot_id, sku) references product)
+        """,
+    ),
+
+    // A product's stock is the balance of its last movement, so it always agrees with its history.
+    db_rules.on_insert(
+      "movement_follows_the_last",
+      "movement",
+      """
+        new.balance - new.change = case when new.number = 1 then 0 else (
+          select earlier.balance from movement earlier
+          where earlier.depot_id = new.depot_id and earlier.sku = new.sku
+            and earlier.number = new.number - 1) end
+        """,
+    ),
+    db_rules.on_update("movement_is_final", "movement", "false"),
+    db_rules.on_delete("movement_is_kept", "movement", "false"),
   ]
 }

@@ -30,18 +30,34 @@ fn put_product(buyer: Buyer, edit tx: Tx, sku: Sku, details: Details) {
     """)
 }
 
-pub data Product { sku: Sku, name: Text, case_size: Units, return_minutes: Minutes }
+pub data Product {
+  sku: Sku,
+  name: Text,
+  case_size: Units,
+  return_minutes: Minutes,
+  available: Size,
+}
+
 pub Product is Json
 pub Product is Row { keyed_by = ["sku"] }
 
+pub fn with_stock(worker: Worker) -> sql.Rows<Product> {
+  """
+    select sku, name, case_size, return_minutes, coalesce((
+      select balance from {worker.movements()} where movement.sku = product.sku
+      order by number desc limit 1), 0) as available
+    from {worker.products()}
+    """
+}
+
 // Fails with 404 if the depot doesn't sell it.
 pub fn find(worker: Worker, edit tx: Tx, sku: Str) -> Product {
-  tx.find<Product>(worker.products(), sku)
+  tx.find<Product>(with_stock(worker), sku)
     else fail error.not_found("the depot has no such product")
 }
 
 fn show_product(worker: Worker, edit tx: Tx, sku: Sku) -> Product { find(worker, edit tx, sku) }
 
 fn list_products(worker: Worker, edit tx: Tx, paging: owned.Wanted<200>) -> Page<Product> {
-  tx.page<Product>(worker.products(), "sku", paging.page())
+  tx.page<Product>(with_stock(worker), "sku", paging.page())
 }

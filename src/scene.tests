@@ -2,6 +2,8 @@
 // and clock.
 import json
 import keys { FakeKeys }
+import sql
+import uuid
 import server/db { Schema }
 import server/scenarios { Reply, TestClient, as_user }
 import server/test_db
@@ -68,4 +70,33 @@ pub fn with_depot(scene: fn(Crew)) {
 
     scene(crew)
   })
+}
+
+// Posts to a path in the depot "north", under a new idempotency key.
+pub fn post(client: TestClient, path: Str, body: Str) -> Reply {
+  client.with_header("idempotency-key", "{uuid.v4(Random.bytes(16))}")
+    .post("/depots/north{path}", body)
+}
+
+pub fn Crew.deliver(self, sku: Str, units: Int) {
+  expect post(@picker, "/products/{sku}/deliveries", "\{\"units\":{units}}").status() == 201
+}
+
+pub fn Crew.count(self, sku: Str, units: Int) {
+  expect post(@picker, "/products/{sku}/counts", "\{\"units\":{units}}").status() == 201
+}
+
+pub fn Crew.available(self, sku: Str) -> Int {
+  @picker.get("/depots/north/products/{sku}").int_at("available")
+}
+
+// Whether the database turns down a statement that goes around the server, and names this rule.
+pub fn breaks(rule: Str, statement: sql.Statement) -> Bool {
+  with db.Pool = db.new_pool(), db.Db = test_db.of_scene() {
+    _ = db.transaction(tx => tx.execute(statement)) catch e {
+      return (e.cause is :constraint(name) and name == rule) or "{e}".contains(rule)
+    }
+
+    false
+  }
 }

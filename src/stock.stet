@@ -1,0 +1,73 @@
+// The ledger of stock movements, and the deliveries and counts that are written in it.
+import json { Json }
+import sql { Row }
+import server/db { Page, Tx }
+import server/http { Created }
+import server/owned
+import server/verbs { Verbs }
+import ./access { Worker }
+import ./products
+import ./shelf { Shelf }
+import ./values { Sku, Units, UnitsOrZero }
+
+// A write that would move stock again if it were sent twice has to have an idempotency key.
+pub fn add_routes(edit router: http.Router<Text>) {
+  router.change("POST /depots/:depot/products/:sku/deliveries", add_delivery, key: :required)
+  router.change("POST /depots/:depot/products/:sku/counts", add_count, key: :required)
+  router.query("GET /depots/:depot/products/:sku/movements", list_movements)
+}
+
+pub type Reason = delivery | count
+pub Reason is Json
+pub Reason is Row
+
+// Fails with 404 if the depot doesn't sell the product.
+pub fn load(worker: Worker, edit tx: Tx, sku: Sku) -> Shelf {
+  Shelf(products.find(worker, edit tx, sku).available)
+}
+
+// Saves a change to a shelf, as one movement in its ledger.
+pub fn save(worker: Worker, edit tx: Tx, sku: Sku, before: Shelf, after: Shelf, reason: Reason) {
+  last = tx.one<Int>(
+    "select number from {worker.movements()} where sku = {sku} order by number desc limit 1"
+  ) else 0
+
+  tx.execute("""
+    insert into {worker.movements()} (sku, number, reason, change, balance, at)
+    values ({sku}, {last + 1}, {reason}, {after.available - before.available}, {after.available}, {Clock.now()})
+    """)
+}
+
+data Level is Json { available: Size }
+
+fn update(worker: Worker, edit tx: Tx, sku: Sku, reason: Reason, change: fn(edit Shelf)) -> Level {
+  before = load(worker, edit tx, sku)
+  var after = copy before
+  change(edit after)
+  save(worker, edit tx, sku, before, after, reason)
+  Level { available: after.available }
+}
+
+data Delivery is Json { units: Units }
+
+fn add_delivery(worker: Worker, edit tx: Tx, sku: Sku, delivery: Delivery) -> Created<Level> {
+  Created(update(worker, edit tx, sku, :delivery, shelf => shelf.receive(delivery.units)))
+}
+
+data Count is Json { units: UnitsOrZero }
+
+fn add_count(worker: Worker, edit tx: Tx, sku: Sku, count: Count) -> Created<Level> {
+  Created(update(worker, edit tx, sku, :count, shelf => shelf.recount(count.units)))
+}
+
+data Movement is Json, Row { number: Int, reason: Reason, change: Int, balance: Int, at: Moment }
+
+fn list_movements(
+  worker: Worker,
+  edit tx: Tx,
+  sku: Sku,
+  paging: owned.Wanted<200>,
+) -> Page<Movement> {
+  _ = products.find(worker, edit tx, sku)
+  tx.page<Movement>(worker.movements().where("sku = {sku}"), "number desc", paging.page())
+}
