@@ -142,3 +142,13 @@ Movements is tables.OfTenant {
 }
 
 pub fn Worker.movements(self) -> sql.Writable<Movements> { Movements.writable(@depot) }
+
+pub type Requests {}
+
+Requests is tables.OfTenant {
+  Tenant = InDepot
+  name = "request"
+  tenant_column = "depot_id"
+}
+
+pub fn Worker.requests(self) -> sql.Writable<Requests> { Requests.writable(@depot) }

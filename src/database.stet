@@ -76,5 +76,25 @@ pub Migrations is db.Schema {
     ),
     db_rules.on_update("movement_is_final", "movement", "false"),
     db_rules.on_delete("movement_is_kept", "movement", "false"),
+    db.step(
+      "create_request",
+      """
+        create table request (
+          id bigserial primary key,
+          depot_id text not null,
+          order_ref text not null,
+          sku text not null,
+          units bigint not null check (units > 0),
+          requested_at timestamptz not null,
+          constraint requested_once unique (depot_id, order_ref, sku),
+          unique (depot_id, id),
+          foreign key (depot_id, sku) references product);
+        create index request_by_product on request (depot_id, sku, requested_at) include (units)
+        """,
+    ),
+
+    // Demand is the sum of these rows, so nothing that happens later can move it or add to it.
+    db_rules.on_update("request_is_final", "request", "false"),
+    db_rules.on_delete("request_is_kept", "request", "false"),
   ]
 }

@@ -6,7 +6,7 @@ import server/db { Tx }
 import server/http { Staff }
 import server/verbs { Verbs }
 import ./access { Job, Worker }
-import ./values { Code, Name }
+import ./values { DepotId, Name }
 
 pub fn add_routes(edit router: http.Router<Text>) {
   router.change("POST /depots", add_depot)
@@ -15,7 +15,7 @@ pub fn add_routes(edit router: http.Router<Text>) {
   router.change("DELETE /depots/:depot/workers/:account", remove_worker)
 }
 
-data NewDepot is Json { id: Code, name: Name }
+data NewDepot is Json { id: DepotId, name: Name }
 
 fn add_depot(staff: Staff<Text>, edit tx: Tx, new: NewDepot) -> http.Response {
   _ = tx.execute_one<Text>("""
@@ -35,7 +35,7 @@ fn show_depot(worker: Worker, edit tx: Tx) -> Depot {
 
 data NewJob is Json { job: Job }
 
-fn set_job(staff: Staff<Text>, edit tx: Tx, depot: Code, account: Int, new: NewJob) {
+fn set_job(staff: Staff<Text>, edit tx: Tx, depot: DepotId, account: Int, new: NewJob) {
   _ = error.found(tx.find<Depot>(access.depots_for_staff(staff), depot))
   _ = error.found(
     tx.one<Int>("select id from {access.accounts_for_staff(staff)} where id = {account}")
@@ -48,7 +48,7 @@ fn set_job(staff: Staff<Text>, edit tx: Tx, depot: Code, account: Int, new: NewJ
     """)
 }
 
-fn remove_worker(staff: Staff<Text>, edit tx: Tx, depot: Code, account: Int) {
+fn remove_worker(staff: Staff<Text>, edit tx: Tx, depot: DepotId, account: Int) {
   tx.must_change("""
     delete from {access.memberships_for_staff(staff)}
     where depot_id = {depot} and account_id = {account}

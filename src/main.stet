@@ -15,6 +15,7 @@ import ./accounts
 import ./database
 import ./depots
 import ./products
+import ./requests
 import ./stock
 
 fn add_routes(edit router: http.Router<Text>) {
@@ -22,6 +23,7 @@ fn add_routes(edit router: http.Router<Text>) {
   depots.add_routes(edit router)
   products.add_routes(edit router)
   stock.add_routes(edit router)
+  requests.add_routes(edit router)
   router.health("/healthz", () => true)
 }
 

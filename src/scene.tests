@@ -100,3 +100,12 @@ pub fn breaks(rule: Str, statement: sql.Statement) -> Bool {
     false
   }
 }
+
+// Records a request in an order of its own, and returns its id.
+pub fn Crew.request(self, sku: Str, units: Int) -> Int {
+  body = json.object()
+    .put("order_ref", "{uuid.v4(Random.bytes(16))}")
+    .put("sku", sku)
+    .put("units", units)
+  post(@picker, "/requests", body.finish()).int_at("id")
+}

@@ -2,15 +2,18 @@
 
 const code_characters = ascii_set_where(c => c is 'a'..='z' | 'A'..='Z' | '0'..='9' | '-' | '_')
 
-// A name that's chosen by the caller and is safe in a path, such as a depot's id.
-pub type Code = Text
-  where 1 <= it.size <= 64 and it.bytes.all(c => code_characters.has(c)),
-    "must be 1 to 64 letters, digits, hyphens or underscores"
+// Whether text can be used as an id that the caller chooses. It has to be safe in a path.
+fn is_code(text: Str) -> Bool {
+  1 <= text.size <= 64 and text.bytes.all(c => code_characters.has(c))
+}
 
-pub type Name = Text where 1 <= it.char_count() <= 200
+pub type DepotId = Text where is_code(it), "must be 1 to 64 of A-Z, a-z, 0-9, - and _"
+pub type OrderRef = Text where is_code(it), "must be 1 to 64 of A-Z, a-z, 0-9, - and _"
 
 // A product's stock-keeping unit.
-pub type Sku = Code
+pub type Sku = Text where is_code(it), "must be 1 to 64 of A-Z, a-z, 0-9, - and _"
+
+pub type Name = Text where 1 <= it.char_count() <= 200
 
 const max_units = 1_000_000
 

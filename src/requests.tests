@@ -1,0 +1,41 @@
+import keys
+import tasks
+import server/scenarios
+import ./scene { breaks, post, with_depot }
+
+with scenarios
+with Keys, keys.KeyChecks = scene.test_keys()
+
+test "a request is recorded for a product that the depot sells, even if it's out" {
+  with_depot(crew => {
+    id = post(crew.picker, "/requests", `{"order_ref":"A1","sku":"plain","units":2}`).int_at("id")
+    _ = crew.request("greek", 1)
+    expect crew.buyer.get("/depots/north/requests/{id}").int_at("units") == 2
+    expect crew.buyer.get("/depots/north/requests").int_at("items.size") == 2
+
+    of_order = crew.buyer.get("/depots/north/requests?order_ref=A1")
+    expect of_order.int_at("items.size") == 1 and of_order.int_at("items.0.id") == id
+
+    expect post(crew.picker, "/requests", `{"order_ref":"A1","sku":"lemon","units":2}`).status()
+      == 404
+    expect post(crew.picker, "/requests", `{"order_ref":"A1","sku":"greek","units":0}`).status()
+      == 400
+  })
+}
+
+test "a line that's sent several times at once is recorded once" {
+  with_depot(crew => {
+    line = `{"order_ref":"A1","sku":"plain","units":2}`
+    statuses = tasks.map_index(3, _ => post(crew.picker, "/requests", line).status())
+    expect statuses.sorted() == [201, 409, 409]
+    expect crew.buyer.get("/depots/north/requests").int_at("items.size") == 1
+  })
+}
+
+test "the database won't let demand move to another product, or vanish" {
+  with_depot(crew => {
+    _ = crew.request("plain", 2)
+    expect breaks("request_is_final", "update request set sku = 'greek'")
+    expect breaks("request_is_kept", "delete from request")
+  })
+}
