@@ -9,6 +9,7 @@ import server/auth
 import server/db { Tx }
 import server/http { SignedIn, Staff }
 import server/owned
+import server/row_ids
 import server/tables { Admits }
 import server/verbs
 
@@ -152,3 +153,19 @@ Requests is tables.OfTenant {
 }
 
 pub fn Worker.requests(self) -> sql.Writable<Requests> { Requests.writable(@depot) }
+
+pub type Picks {}
+
+Picks is tables.OfTenant {
+  Tenant = InDepot
+  name = "pick"
+  tenant_column = "depot_id"
+}
+
+pub fn Worker.picks(self) -> sql.Writable<Picks> { Picks.writable(@depot) }
+
+// A change that replies with a pick's text has to have its `Id<Picks>`.
+pub Picks is row_ids.Table {
+  Key = Int
+  fn column() -> row_ids.Column { Picks.whole().ids_in("id") }
+}

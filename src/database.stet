@@ -96,5 +96,40 @@ pub Migrations is db.Schema {
     // Demand is the sum of these rows, so nothing that happens later can move it or add to it.
     db_rules.on_update("request_is_final", "request", "false"),
     db_rules.on_delete("request_is_kept", "request", "false"),
+    db.step(
+      "create_pick",
+      """
+        create table pick (
+          id bigserial primary key,
+          depot_id text not null,
+          request_id bigint not null,
+          sku text not null,
+          units bigint not null check (units > 0),
+          picked_at timestamptz not null,
+          unique (depot_id, id, sku),
+          foreign key (depot_id, request_id) references request (depot_id, id),
+          foreign key (depot_id, sku) references product);
+        create index pick_by_request on pick (request_id, id);
+
+        alter table movement
+          add pick_id bigint,
+          add foreign key (depot_id, pick_id, sku) references pick (depot_id, id, sku);
+        create index movement_by_pick on movement (pick_id) where pick_id is not null
+        """,
+    ),
+    db_rules.always(
+      "pick_leaves_its_own_shelf",
+      "pick",
+      """
+        -units = (select sum(change) from movement where pick_id = pick.id and reason = 'pick')
+        """,
+    ),
+    db_rules.always(
+      "request_is_not_overfilled",
+      "request",
+      """
+        units >= (select coalesce(sum(units), 0) from pick where request_id = request.id)
+        """,
+    ),
   ]
 }

@@ -14,6 +14,7 @@ import ./access { Role }
 import ./accounts
 import ./database
 import ./depots
+import ./picks
 import ./products
 import ./requests
 import ./stock
@@ -24,6 +25,7 @@ fn add_routes(edit router: http.Router<Text>) {
   products.add_routes(edit router)
   stock.add_routes(edit router)
   requests.add_routes(edit router)
+  picks.add_routes(edit router)
   router.health("/healthz", () => true)
 }
 

@@ -94,7 +94,8 @@ pub fn Crew.available(self, sku: Str) -> Int {
 pub fn breaks(rule: Str, statement: sql.Statement) -> Bool {
   with db.Pool = db.new_pool(), db.Db = test_db.of_scene() {
     _ = db.transaction(tx => tx.execute(statement)) catch e {
-      return (e.cause is :constraint(name) and name == rule) or "{e}".contains(rule)
+      return (e.cause is :constraint(name) | :foreign_key(name) and name == rule)
+        or "{e}".contains(rule)
     }
 
     false
@@ -108,4 +109,14 @@ pub fn Crew.request(self, sku: Str, units: Int) -> Int {
     .put("sku", sku)
     .put("units", units)
   post(@picker, "/requests", body.finish()).int_at("id")
+}
+
+pub fn Crew.try_pick(self, request: Int, items: [(Str, Int)]) -> Reply {
+  listed = items.map(((sku, units)) => json.object().put("sku", sku).put("units", units).finish())
+  post(@picker, "/requests/{request}/picks", "\{\"items\":[{listed.join(",")}]}")
+}
+
+// Returns the id of the new pick.
+pub fn Crew.pick(self, request: Int, sku: Str, units: Int) -> Int {
+  @try_pick(request, [(sku, units)]).int_at("picks.0.id")
 }

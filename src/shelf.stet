@@ -17,3 +17,13 @@ pub fn Shelf.recount(edit self, units: UnitsOrZero) {
 
   @available = units
 }
+
+// Returns false, and changes nothing, if the shelf doesn't have that many.
+pub fn Shelf.remove(edit self, units: Units) -> Bool {
+  claim result == (units <= old @available)
+  claim @available == if result { old @available - units } else { old @available }
+
+  if units > @available { return false }
+  @available -= units
+  true
+}

@@ -17,7 +17,7 @@ pub fn add_routes(edit router: http.Router<Text>) {
   router.query("GET /depots/:depot/products/:sku/movements", list_movements)
 }
 
-pub type Reason = delivery | count
+pub type Reason = delivery | count | pick
 pub Reason is Json
 pub Reason is Row
 
@@ -27,14 +27,23 @@ pub fn load(worker: Worker, edit tx: Tx, sku: Sku) -> Shelf {
 }
 
 // Saves a change to a shelf, as one movement in its ledger.
-pub fn save(worker: Worker, edit tx: Tx, sku: Sku, before: Shelf, after: Shelf, reason: Reason) {
+pub fn save(
+  worker: Worker,
+  edit tx: Tx,
+  sku: Sku,
+  before: Shelf,
+  after: Shelf,
+  reason: Reason,
+  pick_id: Int? = none,
+) {
   last = tx.one<Int>(
     "select number from {worker.movements()} where sku = {sku} order by number desc limit 1"
   ) else 0
 
   tx.execute("""
-    insert into {worker.movements()} (sku, number, reason, change, balance, at)
-    values ({sku}, {last + 1}, {reason}, {after.available - before.available}, {after.available}, {Clock.now()})
+    insert into {worker.movements()} (sku, number, reason, change, balance, pick_id, at)
+    values ({sku}, {last + 1}, {reason}, {after.available - before.available},
+      {after.available}, {pick_id}, {Clock.now()})
     """)
 }
 
@@ -60,7 +69,14 @@ fn add_count(worker: Worker, edit tx: Tx, sku: Sku, count: Count) -> Created<Lev
   Created(update(worker, edit tx, sku, :count, shelf => shelf.recount(count.units)))
 }
 
-data Movement is Json, Row { number: Int, reason: Reason, change: Int, balance: Int, at: Moment }
+data Movement is Json, Row {
+  number: Int,
+  reason: Reason,
+  change: Int,
+  balance: Int,
+  pick_id: Int?,
+  at: Moment,
+}
 
 fn list_movements(
   worker: Worker,

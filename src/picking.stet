@@ -1,0 +1,37 @@
+// The rules for a round of picking: all that a picker took for one request, in one go.
+import json { Json }
+import ./shelf { Shelf }
+import ./values { Sku, Units }
+
+pub data Item is Json { sku: Sku, units: Units }
+
+pub type Refusal = more_than_wanted | not_enough_stock
+
+spec fn units_of(items: [Item], sku: Sku) -> Int {
+  items.sum(item => if item.sku == sku { item.units } else { 0 })
+}
+
+// Takes each item off its own shelf. `wanted` is how many units the customer is still waiting for.
+// After a failure the shelves may be partly changed, and mustn't be saved.
+pub fn take_items(edit shelves: Map<Sku, Shelf>, items: [Item], wanted: Int) {
+  require items.all(item => shelves.has(item.sku))
+
+  // Each shelf loses exactly what was picked from it, whichever product was requested.
+  claim every sku, before in old shelves {
+    if succeeds {
+      shelves.get(sku) is some(after) and after.available == before.available - units_of(items, sku)
+    }
+  }
+
+  // A round is accepted exactly when the customer wants that many, and the shelves have them.
+  claim succeeds
+    == (items.sum(item => item.units) <= wanted
+      and every sku, before in old shelves { units_of(items, sku) <= before.available })
+
+  if items.sum(item => item.units) > wanted { fail Refusal.more_than_wanted }
+
+  for item in items {
+    edit shelf = shelves.get(item.sku) else panic("the caller loads each item's shelf")
+    if not shelf.remove(item.units) { fail Refusal.not_enough_stock }
+  }
+}

@@ -1,0 +1,86 @@
+// What pickers took for each request. A pick of any product but the requested one is a substitute.
+import error
+import json { Json }
+import sql { Row }
+import server/db { Page, Tx }
+import server/http { Created }
+import server/owned
+import server/row
+import server/row_ids { Id }
+import server/verbs { Verbs }
+import ./access { Picks, Worker }
+import ./picking { Item, Refusal }
+import ./requests { Request }
+import ./shelf { Shelf }
+import ./stock
+import ./values { Sku, Units }
+
+pub fn add_routes(edit router: http.Router<Text>) {
+  router.change("POST /depots/:depot/requests/:id/picks", add_round, key: :required)
+  router.query("GET /depots/:depot/requests/:id/picks", list_picks)
+}
+
+pub data Pick is Json, Row {
+  id: Id<Picks>,
+  request_id: Int,
+  sku: Sku,
+  units: Units,
+  picked_at: Moment,
+}
+
+fn has_repeats(items: [Item]) -> Bool { Set.of(items.map(item => item.sku)).size < items.size }
+
+type Items = List<Item>
+  where it.size <= 50 and not has_repeats(it), "must have up to 50 different products"
+
+data Round is Json { items: Items }
+data Picked is Json { picks: List<Pick> }
+
+fn add_round(worker: Worker, edit tx: Tx, id: Int, round: Round) -> Created<Picked> {
+  request = requests.find(worker, edit tx, id)
+  var before = Map<Sku, Shelf>()
+  for item in round.items { before[item.sku] = stock.load(worker, edit tx, item.sku) }
+
+  var after = copy before
+  wanted = request.units - units_sent(worker, edit tx, request)
+  picking.take_items(edit after, round.items, wanted) catch refusal { fail explain(refusal) }
+
+  var picks = List<Pick>()
+  for item in round.items {
+    pick = insert_pick(worker, edit tx, request, item)
+    stock.save(worker, edit tx, item.sku, before[item.sku], after[item.sku], :pick, pick.id.value)
+    picks.push(pick)
+  }
+
+  Created(Picked { picks })
+}
+
+fn explain(refusal: Refusal) -> error.Error {
+  match refusal {
+    :more_than_wanted =>
+      error.conflict("that's more than the customer is waiting for", code: "more_than_wanted")
+    :not_enough_stock => error.conflict(
+      "the books show less than that, so count the shelf first",
+      code: "not_enough_stock",
+    )
+  }
+}
+
+fn units_sent(worker: Worker, edit tx: Tx, request: Request) -> Int {
+  row.required(tx.one<Int>("""
+    select coalesce(sum(units), 0)::bigint from {worker.picks()} where request_id = {request.id}
+    """))
+}
+
+fn insert_pick(worker: Worker, edit tx: Tx, request: Request, item: Item) -> Pick {
+  row.required(tx.execute_one<Pick>("""
+    insert into {worker.picks()} (request_id, sku, units, picked_at)
+    values ({request.id}, {item.sku}, {item.units}, {Clock.now()})
+    returning *
+    """))
+}
+
+fn list_picks(worker: Worker, edit tx: Tx, id: Int, paging: owned.Wanted<200>) -> Page<Pick> {
+  request = requests.find(worker, edit tx, id)
+  tx.page<Pick>(worker.picks().where("request_id = {request.id}"), "id", paging.page())
+}
