@@ -131,5 +131,36 @@ pub Migrations is db.Schema {
         units >= (select coalesce(sum(units), 0) from pick where request_id = request.id)
         """,
     ),
+    db.step(
+      "add_pick_outcome",
+      """
+        alter table pick
+          add return_by timestamptz not null,
+          add kept bigint check (kept between 0 and units),
+          add restocked bigint not null default 0 check (restocked >= 0),
+          add written_off bigint not null default 0 check (written_off >= 0),
+          add constraint only_refused_units_return
+            check (restocked + written_off <= units - coalesce(kept, units))
+        """,
+    ),
+    db_rules.always(
+      "restocked_in_time",
+      "pick",
+      """
+        restocked = (
+          select coalesce(sum(change), 0) from movement
+          where pick_id = pick.id and reason = 'restock' and at <= pick.return_by)
+        """,
+    ),
+
+    // Units that were refused may be replaced.
+    db_rules.drop("request_is_not_overfilled"),
+    db_rules.always(
+      "customer_holds_no_extra",
+      "request",
+      """
+        units >= (select coalesce(sum(coalesce(kept, units)), 0) from pick where request_id = request.id)
+        """,
+    ),
   ]
 }

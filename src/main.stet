@@ -17,6 +17,7 @@ import ./depots
 import ./picks
 import ./products
 import ./requests
+import ./returns
 import ./stock
 
 fn add_routes(edit router: http.Router<Text>) {
@@ -26,6 +27,7 @@ fn add_routes(edit router: http.Router<Text>) {
   stock.add_routes(edit router)
   requests.add_routes(edit router)
   picks.add_routes(edit router)
+  returns.add_routes(edit router)
   router.health("/healthz", () => true)
 }
 

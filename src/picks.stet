@@ -10,6 +10,7 @@ import server/row_ids { Id }
 import server/verbs { Verbs }
 import ./access { Picks, Worker }
 import ./picking { Item, Refusal }
+import ./products
 import ./requests { Request }
 import ./shelf { Shelf }
 import ./stock
@@ -20,13 +21,19 @@ pub fn add_routes(edit router: http.Router<Text>) {
   router.query("GET /depots/:depot/requests/:id/picks", list_picks)
 }
 
-pub data Pick is Json, Row {
+pub data Pick is Row {
   id: Id<Picks>,
   request_id: Int,
   sku: Sku,
   units: Units,
   picked_at: Moment,
+  return_by: Moment,
+  kept: Int?,  // None until the customer has answered.
+  restocked: Int,
+  written_off: Int,
 }
+
+pub Pick is Json { writes_null = true }
 
 fn has_repeats(items: [Item]) -> Bool { Set.of(items.map(item => item.sku)).size < items.size }
 
@@ -42,13 +49,22 @@ fn add_round(worker: Worker, edit tx: Tx, id: Int, round: Round) -> Created<Pick
   for item in round.items { before[item.sku] = stock.load(worker, edit tx, item.sku) }
 
   var after = copy before
-  wanted = request.units - units_sent(worker, edit tx, request)
+  wanted = request.units - units_held(worker, edit tx, request)
   picking.take_items(edit after, round.items, wanted) catch refusal { fail explain(refusal) }
 
   var picks = List<Pick>()
   for item in round.items {
     pick = insert_pick(worker, edit tx, request, item)
-    stock.save(worker, edit tx, item.sku, before[item.sku], after[item.sku], :pick, pick.id.value)
+    stock.save(
+      worker,
+      edit tx,
+      item.sku,
+      before[item.sku],
+      after[item.sku],
+      :pick,
+      pick.picked_at,
+      pick.id.value,
+    )
     picks.push(pick)
   }
 
@@ -66,16 +82,22 @@ fn explain(refusal: Refusal) -> error.Error {
   }
 }
 
-fn units_sent(worker: Worker, edit tx: Tx, request: Request) -> Int {
+// Counts the units that were picked for a request, and that the customer hasn't refused.
+fn units_held(worker: Worker, edit tx: Tx, request: Request) -> Int {
   row.required(tx.one<Int>("""
-    select coalesce(sum(units), 0)::bigint from {worker.picks()} where request_id = {request.id}
+    select coalesce(sum(coalesce(kept, units)), 0)::bigint
+    from {worker.picks()} where request_id = {request.id}
     """))
 }
 
+// The deadline is fixed here, so that a later change to the product can't revive a spoiled unit.
 fn insert_pick(worker: Worker, edit tx: Tx, request: Request, item: Item) -> Pick {
+  now = Clock.now()
+  return_by = now + 1m * products.find(worker, edit tx, item.sku).return_minutes
+
   row.required(tx.execute_one<Pick>("""
-    insert into {worker.picks()} (request_id, sku, units, picked_at)
-    values ({request.id}, {item.sku}, {item.units}, {Clock.now()})
+    insert into {worker.picks()} (request_id, sku, units, picked_at, return_by)
+    values ({request.id}, {item.sku}, {item.units}, {now}, {return_by})
     returning *
     """))
 }

@@ -61,6 +61,6 @@ test "the database refuses a pick that doesn't match its shelf or its request" {
     _ = crew.pick(filled, "greek", 2)
     expect breaks("pick_leaves_its_own_shelf", "update pick set units = 1")
     expect breaks("movement_depot_id_pick_id_sku_fkey", "update pick set sku = 'plain'")
-    expect breaks("request_is_not_overfilled", "update pick set request_id = {small}")
+    expect breaks("customer_holds_no_extra", "update pick set request_id = {small}")
   })
 }

@@ -120,3 +120,15 @@ pub fn Crew.try_pick(self, request: Int, items: [(Str, Int)]) -> Reply {
 pub fn Crew.pick(self, request: Int, sku: Str, units: Int) -> Int {
   @try_pick(request, [(sku, units)]).int_at("picks.0.id")
 }
+
+pub fn Crew.answer(self, pick: Int, kept: Int) -> Reply {
+  @picker.put("/depots/north/picks/{pick}/answer", json.object().put("kept", kept).finish())
+}
+
+pub fn Crew.bring_back(self, pick: Int, units: Int, unopened: Bool) -> Reply {
+  post(
+    @picker,
+    "/picks/{pick}/returns",
+    json.object().put("units", units).put("unopened", unopened).finish(),
+  )
+}

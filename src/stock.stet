@@ -17,7 +17,7 @@ pub fn add_routes(edit router: http.Router<Text>) {
   router.query("GET /depots/:depot/products/:sku/movements", list_movements)
 }
 
-pub type Reason = delivery | count | pick
+pub type Reason = delivery | count | pick | restock
 pub Reason is Json
 pub Reason is Row
 
@@ -34,6 +34,7 @@ pub fn save(
   before: Shelf,
   after: Shelf,
   reason: Reason,
+  at: Moment,
   pick_id: Int? = none,
 ) {
   last = tx.one<Int>(
@@ -43,7 +44,7 @@ pub fn save(
   tx.execute("""
     insert into {worker.movements()} (sku, number, reason, change, balance, pick_id, at)
     values ({sku}, {last + 1}, {reason}, {after.available - before.available},
-      {after.available}, {pick_id}, {Clock.now()})
+      {after.available}, {pick_id}, {at})
     """)
 }
 
@@ -53,7 +54,7 @@ fn update(worker: Worker, edit tx: Tx, sku: Sku, reason: Reason, change: fn(edit
   before = load(worker, edit tx, sku)
   var after = copy before
   change(edit after)
-  save(worker, edit tx, sku, before, after, reason)
+  save(worker, edit tx, sku, before, after, reason, Clock.now())
   Level { available: after.available }
 }
 

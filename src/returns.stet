@@ -1,0 +1,57 @@
+// Customers' answers to what was picked, and the refused units that come back.
+import error
+import json { Json }
+import server/db { Tx }
+import server/http { Created }
+import server/verbs { Verbs }
+import ./access { Worker }
+import ./outcome { Outcome, Refusal, Verdict }
+import ./picks { Pick }
+import ./stock
+import ./values { Units, UnitsOrZero }
+
+pub fn add_routes(edit router: http.Router<Text>) {
+  router.change("PUT /depots/:depot/picks/:id/answer", set_answer)
+  router.change("POST /depots/:depot/picks/:id/returns", add_return, key: :required)
+}
+
+data Answer is Json { kept: UnitsOrZero }
+
+// Refusing a unit doesn't move stock, since it hasn't come back yet.
+fn set_answer(worker: Worker, edit tx: Tx, id: Int, answer: Answer) {
+  before = error.found(tx.find<Outcome>(worker.picks(), id))
+  var after = copy before
+  after.answer(answer.kept) catch refusal { fail explain(refusal) }
+  tx.save(worker.picks(), before, after)
+}
+
+data Return is Json { units: Units, unopened: Bool }
+data Receipt is Json { verdict: Verdict, available: Size }
+
+fn add_return(worker: Worker, edit tx: Tx, id: Int, returned: Return) -> Created<Receipt> {
+  now = Clock.now()
+  pick = error.found(tx.find<Pick>(worker.picks(), id))
+  before = error.found(tx.find<Outcome>(worker.picks(), id))
+  shelf_before = stock.load(worker, edit tx, pick.sku)
+
+  var after = copy before, shelf = copy shelf_before
+  verdict = after.take_back(edit shelf, returned.units, returned.unopened, now) catch refusal {
+    fail explain(refusal)
+  }
+
+  tx.save(worker.picks(), before, after)
+  if verdict is :restocked {
+    stock.save(worker, edit tx, pick.sku, shelf_before, shelf, :restock, now, id)
+  }
+
+  Created(Receipt { verdict, available: shelf.available })
+}
+
+fn explain(refusal: Refusal) -> error.Error {
+  match refusal {
+    :more_than_held =>
+      error.conflict("that's more than the customer still has", code: "more_than_held")
+    :more_than_refused =>
+      error.conflict("that's more than was refused and is still out", code: "more_than_refused")
+  }
+}

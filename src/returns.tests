@@ -1,0 +1,87 @@
+import keys
+import tasks
+import server/scenarios { move_clock }
+import ./scene { Crew, breaks, post, with_depot }
+
+with scenarios
+with Keys, keys.KeyChecks = scene.test_keys()
+
+// Sends the last 3 greek yogurts in place of plain, and returns the request and the pick.
+fn substitute(crew: Crew) -> (Int, Int) {
+  crew.deliver("greek", 3)
+  request = crew.request("plain", 3)
+  (request, crew.pick(request, "greek", 3))
+}
+
+test "a refused substitute is restocked only if it's unopened and in time" {
+  with_depot(crew => {
+    (request, pick) = substitute(crew)
+    expect crew.answer(pick, kept: 0).status() == 204
+    expect crew.available("greek") == 0
+
+    move_clock(59m)
+    expect crew.bring_back(pick, 1, unopened: true).text_at("verdict") == "restocked"
+    expect crew.bring_back(pick, 1, unopened: false).text_at("verdict") == "opened"
+    move_clock(2m)
+    expect crew.bring_back(pick, 1, unopened: true).text_at("verdict") == "late"
+    expect crew.available("greek") == 1 and crew.available("plain") == 0
+
+    picks = crew.buyer.get("/depots/north/requests/{request}/picks")
+    expect picks.int_at("items.0.restocked") == 1 and picks.int_at("items.0.written_off") == 2
+  })
+}
+
+test "the limit is the substitute's own, as it was at the pick" {
+  with_depot(crew => {
+    _ = scene.put_product(crew.buyer, "greek", return_minutes: 10)
+    (_, pick) = substitute(crew)
+    _ = crew.answer(pick, kept: 0)
+    _ = scene.put_product(crew.buyer, "greek", return_minutes: 600)
+    move_clock(11m)
+    expect crew.bring_back(pick, 3, unopened: true).text_at("verdict") == "late"
+  })
+}
+
+test "only refused units come back, and a refusal is final" {
+  with_depot(crew => {
+    (_, pick) = substitute(crew)
+    expect crew.bring_back(pick, 1, unopened: true).contains("more_than_refused")
+    expect crew.answer(pick, kept: 4).contains("more_than_held")
+    expect crew.answer(pick, kept: 2).status() == 204
+    expect crew.bring_back(pick, 2, unopened: true).contains("more_than_refused")
+    expect crew.answer(pick, kept: 3).contains("more_than_held")
+    expect crew.answer(pick, kept: 1).status() == 204
+    expect post(crew.picker, "/picks/{pick}/returns", `{"units":2}`).status() == 400
+    expect crew.bring_back(pick, 2, unopened: true).int_at("available") == 2
+    expect crew.answer(pick + 1, kept: 0).status() == 404
+  })
+}
+
+test "a unit that's returned by two people at once is restocked once" {
+  with_depot(crew => {
+    (_, pick) = substitute(crew)
+    _ = crew.answer(pick, kept: 2)
+    statuses = tasks.map_index(2, _ => crew.bring_back(pick, 1, unopened: true).status())
+    expect statuses.sorted() == [201, 409] and crew.available("greek") == 1
+  })
+}
+
+test "refused units can be replaced, and no others" {
+  with_depot(crew => {
+    (request, pick) = substitute(crew)
+    crew.deliver("vanilla", 5)
+    _ = crew.answer(pick, kept: 1)
+    expect crew.try_pick(request, [("vanilla", 3)]).contains("more_than_wanted")
+    expect crew.try_pick(request, [("vanilla", 2)]).status() == 201
+  })
+}
+
+test "the database refuses a restock that's late, or of a unit that was kept" {
+  with_depot(crew => {
+    (_, pick) = substitute(crew)
+    _ = crew.answer(pick, kept: 2)
+    _ = crew.bring_back(pick, 1, unopened: true)
+    expect breaks("only_refused_units_return", "update pick set kept = 3")
+    expect breaks("restocked_in_time", "update pick set return_by = picked_at - interval '1s'")
+  })
+}
