@@ -21,6 +21,6 @@ SPEC.md leaves these open. Each has the answer that the service gives today.
 2. Stock comes off the product that actually left, and never goes below zero.
 3. A refused substitute is available again only if it came back unopened and in time, and then only once.
 4. A customer is never sent more than they asked for, apart from replacing what they refused.
-5. A corrected order covers what customers wanted, and never buys more of a product because it stood in for another.
+5. A corrected order stocks each product for the customers who asked for it, and never for those who got it instead.
 6. Each unit that a customer went without is blamed on exactly one shortage: the one that began its chain.
 7. Nobody sees or changes a depot that they don't work at.

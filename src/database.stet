@@ -162,5 +162,9 @@ pub Migrations is db.Schema {
         units >= (select coalesce(sum(coalesce(kept, units)), 0) from pick where request_id = request.id)
         """,
     ),
+    db.step(
+      "index_pick_by_product",
+      "create index pick_by_product on pick (depot_id, sku, picked_at) include (units, restocked)",
+    ),
   ]
 }

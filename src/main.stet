@@ -14,6 +14,7 @@ import ./access { Role }
 import ./accounts
 import ./database
 import ./depots
+import ./orders
 import ./picks
 import ./products
 import ./requests
@@ -28,6 +29,7 @@ fn add_routes(edit router: http.Router<Text>) {
   requests.add_routes(edit router)
   picks.add_routes(edit router)
   returns.add_routes(edit router)
+  orders.add_routes(edit router)
   router.health("/healthz", () => true)
 }
 

@@ -1,0 +1,68 @@
+// The buyers' corrected orders.
+import json { Json }
+import sql { Row }
+import server/db { Page, Tx }
+import server/http
+import server/owned
+import server/verbs { Verbs }
+import ./access { Buyer }
+import ./products { Product }
+import ./reorder
+import ./values { Days, Sku, Units }
+
+pub fn add_routes(edit router: http.Router<Text>) {
+  router.query("GET /depots/:depot/corrected-order", show_order)
+}
+
+// Look back over `days`, and buy enough for `cover_days`.
+data Plan is http.Query { days: Days = 7, cover_days: Days = 7 }
+
+data Totals is Row {
+  sku: Sku,
+  name: Text,
+  case_size: Units,
+  available: Size,
+  demand: Size,
+  outflow: Size,
+}
+
+data Line is Json {
+  sku: Sku,
+  name: Text,
+  available: Size,
+  demand: Size,  // What customers asked for, whether or not they got it.
+  order: Int,
+  outflow: Size,           // What left the shelf and wasn't restocked, whoever it went to.
+  uncorrected_order: Int,  // What ordinary reordering would buy, by taking the outflow for demand.
+}
+
+fn Totals.line(self, plan: Plan) -> Line {
+  Line {
+    sku: @sku,
+    name: @name,
+    available: @available,
+    demand: @demand,
+    order: reorder.units_to_order(@demand, plan.days, plan.cover_days, @available, @case_size),
+    outflow: @outflow,
+    uncorrected_order: reorder.units_to_order(
+      @outflow, plan.days, plan.cover_days, @available, @case_size,
+    ),
+  }
+}
+
+fn show_order(buyer: Buyer, edit tx: Tx, plan: Plan, paging: owned.Wanted<200>) -> Page<Line> {
+  worker = buyer.worker
+  since = Clock.now() - 24h * plan.days
+
+  totals: sql.Rows<Totals> = """
+    select sku, name, case_size, available,
+      (select coalesce(sum(units), 0)::bigint from {worker.requests()}
+        where request.sku = stocked.sku and requested_at > {since}) as demand,
+      (select coalesce(sum(units - restocked), 0)::bigint from {worker.picks()}
+        where pick.sku = stocked.sku and picked_at > {since}) as outflow
+    from {products.with_stock(worker)} stocked
+    """
+
+  page = tx.page<Totals>(totals, "sku", paging.page())
+  Page { items: page.items.map(each => each.line(plan)), next: page.next }
+}

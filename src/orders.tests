@@ -1,0 +1,57 @@
+import keys
+import server/scenarios { day, move_clock }
+import ./scene { Crew, with_depot }
+
+with scenarios
+with Keys, keys.KeyChecks = scene.test_keys()
+
+// Returns one field of the corrected order, for cherry, greek, plain and vanilla.
+fn column(crew: Crew, field: Str, query: Str = "") -> List<Int> {
+  order = crew.buyer.get("/depots/north/corrected-order{query}")
+  List.filled_by(order.int_at("items.size"), i => order.int_at("items.{i}.{field}"))
+}
+
+test "the order buys the yogurt that was wanted, and not its substitute" {
+  with_depot(crew => {
+    _ = scene.put_product(crew.buyer, "plain", case_size: 6)
+    crew.deliver("greek", 12)
+    _ = crew.pick(crew.request("plain", 10), "greek", 10)
+    _ = crew.pick(crew.request("greek", 2), "greek", 2)
+
+    expect column(crew, "demand") == [0, 2, 10, 0]
+    expect column(crew, "order") == [0, 2, 12, 0]
+    expect column(crew, "outflow") == [0, 12, 0, 0]
+    expect column(crew, "uncorrected_order") == [0, 12, 0, 0]
+    expect crew.picker.get("/depots/north/corrected-order").status() == 403
+  })
+}
+
+test "a unit counts once, whether it's refused, replaced or never picked" {
+  with_depot(crew => {
+    for sku in ["greek", "vanilla"] { crew.deliver(sku, 2) }
+    request = crew.request("plain", 2)
+    refused = crew.pick(request, "greek", 2)
+    _ = crew.answer(refused, kept: 0)
+    _ = crew.bring_back(refused, 1, unopened: true)
+    _ = crew.pick(request, "vanilla", 2)
+    _ = crew.request("cherry", 3)
+
+    expect column(crew, "demand") == [3, 0, 2, 0]
+    expect column(crew, "outflow") == [0, 1, 0, 2]
+    expect column(crew, "order") == [3, 0, 2, 0]
+  })
+}
+
+test "the buyer chooses how far to look back, and how long stock should last" {
+  with_depot(crew => {
+    _ = crew.request("plain", 20)
+    move_clock(day * 8)
+    _ = crew.request("plain", 7)
+    crew.deliver("plain", 1)
+
+    expect column(crew, "order") == [0, 0, 6, 0]
+    expect column(crew, "order", "?days=9&cover_days=2") == [0, 0, 5, 0]
+    expect column(crew, "order", "?limit=3") == [0, 0, 6]
+    expect crew.buyer.get("/depots/north/corrected-order?days=0").status() == 400
+  })
+}
