@@ -1,0 +1,133 @@
+// The rules for following a shortage from shelf to shelf.
+//
+// A unit that's picked as a substitute is a *loan* from its shelf. If that shelf then runs out, its
+// own customers would have had those units, so their shortfall is blamed on whatever caused the
+// loans. Their substitutes are loans from the next shelf, with the same root, and so on.
+import sql { Row }
+import ./values { Sku }
+
+// Some units that were lent or were missing, and why.
+pub data Share {
+  root: Sku,  // The product whose shortage began the chain.
+  via: Sku,   // The link before this one: the product that the lent units stood in for.
+  units: Size,
+}
+
+pub Share is Row
+
+spec fn total(shares: [Share]) -> Int { shares.sum(share => share.units) }
+
+spec fn due_to(shares: [Share], root: Sku) -> Int {
+  shares.sum(share => if share.root == root { share.units } else { 0 })
+}
+
+// Removes up to `wanted` units from the front, and returns them. With `via`, it passes over others.
+pub fn draw(edit shares: List<Share>, wanted: Size, via: Sku? = none) -> List<Share> {
+  claim total(result) <= wanted and total(result) + total(shares) == total(old shares)
+  claim if via is none { total(result) == min(wanted, total(old shares)) }
+  claim every root: Sku {
+    due_to(result, root) + due_to(shares, root) == due_to(old shares, root)
+  }
+
+  var drawn = List<Share>(), rest = List<Share>(), left = wanted
+  for at, share in shares {
+    invariant total(drawn) + left == wanted and total(drawn) + total(rest) == total(shares[..at])
+    invariant if via is none and left > 0 { total(rest) == 0 }
+    invariant every root: Sku {
+      due_to(drawn, root) + due_to(rest, root) == due_to(shares[..at], root)
+    }
+
+    units = if via is none or via == share.via { min(left, share.units) } else { 0 }
+    if units > 0 { drawn.push(Share { ..share, units }) }
+    if units < share.units { rest.push(Share { ..share, units: share.units - units }) }
+    left -= units
+  }
+
+  shares = rest
+  drawn
+}
+
+// Shares with the same cause are kept as one, so that a busy shelf's list stays short.
+fn merge(edit shares: List<Share>, new: Share) {
+  claim total(shares) == total(old shares) + new.units
+  claim every root: Sku {
+    due_to(shares, root) == due_to(old shares, root) + if root == new.root { new.units } else { 0 }
+  }
+
+  if shares.find_where(share => share.root == new.root and share.via == new.via) is some(at) {
+    shares[at].units += new.units
+  } else {
+    shares.push(new)
+  }
+}
+
+// What one shelf has lent and not had made good, oldest first.
+pub data Loans {
+  missed: List<Share> = [],  // The shelf has run out since it lent these.
+  recent: List<Share> = [],
+}
+
+// Lends `units` in place of another product, for the first of that request's `causes`.
+pub fn Loans.lend(edit self, units: Size, in_place_of: Sku, edit causes: List<Share>) {
+  claim total(@recent) == total(old @recent) + min(units, total(old causes))
+  claim @missed == old @missed
+
+  // A loan keeps the root of the shortage that it fills, however long the chain has become.
+  claim every root: Sku {
+    due_to(@recent, root) + due_to(causes, root)
+      == due_to(old @recent, root) + due_to(old causes, root)
+  }
+
+  drawn = draw(edit causes, units)
+  for at, cause in drawn {
+    invariant total(@recent) == total(old @recent) + total(drawn[..at])
+    invariant every root: Sku {
+      due_to(@recent, root) == due_to(old @recent, root) + due_to(drawn[..at], root)
+    }
+
+    merge(edit @recent, Share { ..cause, via: in_place_of })
+  }
+}
+
+// Makes loans good with units that have arrived. A substitute that has come back only counts
+// against the loans for the product that it stood `in_place_of`.
+pub fn Loans.repay(edit self, units: Size, in_place_of: Sku? = none) {
+  spec owed = total(old @missed) + total(old @recent)
+  claim if in_place_of is none { total(@missed) + total(@recent) == max(owed - units, 0) }
+
+  repaid = draw(edit @missed, units, in_place_of).sum(share => share.units)
+  _ = draw(edit @recent, units - repaid, in_place_of)
+}
+
+// Notes that the shelf is empty. Returns the loans that helped to empty it, each only once.
+pub fn Loans.run_out(edit self) -> List<Share> {
+  claim result == old @recent and @recent.is_empty() and @missed == old @missed + result
+
+  @missed.extend(@recent)
+  replace(edit @recent, [])
+}
+
+// Says why a customer went `short` units without this shelf's product, `sku`. The product's own
+// shortage comes first, since that much would have been substituted whatever the shelf had lent.
+pub fn Loans.blame(edit self, sku: Sku, short: Size, is_empty: Bool) -> List<Share> {
+  // Each missing unit is blamed exactly once.
+  claim total(result) == short
+
+  // Loans explain all that they can, and none if the shelf still had stock.
+  claim total(old @missed) - total(@missed)
+    == if is_empty { min(short, total(old @missed)) } else { 0 }
+  claim @recent == old @recent
+
+  // Another product is blamed for no more than it took, and never twice for the same unit.
+  claim every root: Sku {
+    root == sku or due_to(result, root) + due_to(@missed, root) == due_to(old @missed, root)
+  }
+
+  knock_on = draw(edit @missed, if is_empty { short } else { 0 })
+  own = short - knock_on.sum(share => share.units)
+  if own == 0 { return knock_on }
+
+  var causes: List<Share> = [Share { root: sku, via: sku, units: own }]
+  causes.extend(knock_on)
+  causes
+}

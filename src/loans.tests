@@ -1,0 +1,46 @@
+fn share(root: Sku, via: Sku, units: Size) -> Share { Share { root, via, units } }
+
+// Lends units in place of a product that's short for no reason but its own.
+fn Loans.lend_for(edit self, sku: Sku, units: Size) {
+  var causes: List<Share> = [share(sku, sku, units)]
+  @lend(units, sku, edit causes)
+}
+
+test "a shortage keeps its root from shelf to shelf" {
+  var greek = Loans {}, vanilla = Loans {}
+  greek.lend_for("plain", 3)
+  expect greek.run_out() == [share("plain", "plain", 3)]
+  expect greek.run_out().is_empty()
+
+  var causes = greek.blame("greek", 4, is_empty: true)
+  expect causes == [share("greek", "greek", 1), share("plain", "plain", 3)]
+
+  vanilla.lend(3, "greek", edit causes)
+  expect vanilla.recent == [share("greek", "greek", 1), share("plain", "greek", 2)]
+
+  // Plain has been blamed for all that it took.
+  expect greek.blame("greek", 1, is_empty: true) == [share("greek", "greek", 1)]
+}
+
+test "the oldest loans are blamed first, and those with one cause are kept together" {
+  var greek = Loans {}
+  for sku in ["plain", "cherry", "plain"] { greek.lend_for(sku, 1) }
+  _ = greek.run_out()
+  expect greek.blame("greek", 2, is_empty: true) == [share("plain", "plain", 2)]
+  expect greek.blame("greek", 1, is_empty: false) == [share("greek", "greek", 1)]
+  expect greek.blame("greek", 0, is_empty: true).is_empty()
+  expect greek.missed == [share("cherry", "cherry", 1)]
+}
+
+test "a delivery repays the oldest loans, and a return only its own product's" {
+  var greek = Loans {}
+  greek.lend_for("plain", 2)
+  _ = greek.run_out()
+  greek.lend_for("cherry", 3)
+
+  greek.repay(1, in_place_of: "cherry")
+  expect greek
+    == Loans { missed: [share("plain", "plain", 2)], recent: [share("cherry", "cherry", 2)] }
+  greek.repay(3)
+  expect greek == Loans { recent: [share("cherry", "cherry", 1)] }
+}
