@@ -169,3 +169,36 @@ pub Picks is row_ids.Table {
   Key = Int
   fn column() -> row_ids.Column { Picks.whole().ids_in("id") }
 }
+
+// What each shelf has lent, and not had made good.
+pub type LoanRows {}
+
+LoanRows is tables.OfTenant {
+  Tenant = InDepot
+  name = "loan"
+  tenant_column = "depot_id"
+}
+
+pub fn Worker.loans(self) -> sql.Writable<LoanRows> { LoanRows.writable(@depot) }
+
+// The units that customers went without, and the shortage that each is blamed on.
+pub type Shortfalls {}
+
+Shortfalls is tables.OfTenant {
+  Tenant = InDepot
+  name = "shortfall"
+  tenant_column = "depot_id"
+}
+
+pub fn Worker.shortfalls(self) -> sql.Writable<Shortfalls> { Shortfalls.writable(@depot) }
+
+// The loans that were out when a shelf ran empty.
+pub type Emptyings {}
+
+Emptyings is tables.OfTenant {
+  Tenant = InDepot
+  name = "emptying"
+  tenant_column = "depot_id"
+}
+
+pub fn Worker.emptyings(self) -> sql.Writable<Emptyings> { Emptyings.writable(@depot) }

@@ -166,5 +166,58 @@ pub Migrations is db.Schema {
       "index_pick_by_product",
       "create index pick_by_product on pick (depot_id, sku, picked_at) include (units, restocked)",
     ),
+    db.step(
+      "create_tracing",
+      """
+        create table loan (
+          depot_id text not null,
+          sku text not null,
+          place bigint not null,
+          is_missed boolean not null,
+          root text not null,
+          via text not null,
+          units bigint not null check (units > 0),
+          primary key (depot_id, sku, place),
+          foreign key (depot_id, sku) references product,
+          foreign key (depot_id, root) references product,
+          foreign key (depot_id, via) references product);
+
+        create table shortfall (
+          id bigserial primary key,
+          depot_id text not null,
+          request_id bigint not null,
+          sku text not null,
+          root text not null,
+          via text not null,
+          units bigint not null check (units > 0),
+          at timestamptz not null,
+          foreign key (depot_id, request_id) references request (depot_id, id),
+          foreign key (depot_id, sku) references product,
+          foreign key (depot_id, root) references product,
+          foreign key (depot_id, via) references product);
+        create index shortfall_by_request on shortfall (request_id, id);
+        create index shortfall_by_time on shortfall (depot_id, at);
+
+        create table emptying (
+          id bigserial primary key,
+          depot_id text not null,
+          sku text not null,
+          root text not null,
+          via text not null,
+          units bigint not null check (units > 0),
+          at timestamptz not null,
+          foreign key (depot_id, sku) references product,
+          foreign key (depot_id, root) references product,
+          foreign key (depot_id, via) references product);
+        create index emptying_by_time on emptying (depot_id, at)
+        """,
+    ),
+    db_rules.always(
+      "shortfall_is_within_request",
+      "request",
+      """
+        units >= (select coalesce(sum(units), 0) from shortfall where request_id = request.id)
+        """,
+    ),
   ]
 }

@@ -1,9 +1,13 @@
 // The rules for a round of picking: all that a picker took for one request, in one go.
 import json { Json }
+import sql { Row }
 import ./shelf { Shelf }
 import ./values { Sku, Units }
 
 pub data Item is Json { sku: Sku, units: Units }
+
+// What earlier rounds took for a request. A unit is held unless the customer has refused it.
+pub data EarlierPicks is Row { count: Size, units_held: Size, substitutes_held: Size }
 
 pub type Refusal = more_than_wanted | not_enough_stock
 

@@ -9,11 +9,12 @@ import server/row
 import server/row_ids { Id }
 import server/verbs { Verbs }
 import ./access { Picks, Worker }
-import ./picking { Item, Refusal }
+import ./picking { EarlierPicks, Item, Refusal }
 import ./products
 import ./requests { Request }
 import ./shelf { Shelf }
 import ./stock
+import ./tracing
 import ./values { Sku, Units }
 
 pub fn add_routes(edit router: http.Router<Text>) {
@@ -46,11 +47,14 @@ data Picked is Json { picks: List<Pick> }
 fn add_round(worker: Worker, edit tx: Tx, id: Int, round: Round) -> Created<Picked> {
   request = requests.find(worker, edit tx, id)
   var before = Map<Sku, Shelf>()
+  before[request.sku] = stock.load(worker, edit tx, request.sku)
   for item in round.items { before[item.sku] = stock.load(worker, edit tx, item.sku) }
 
   var after = copy before
-  wanted = request.units - units_held(worker, edit tx, request)
+  earlier = earlier_picks(worker, edit tx, request)
+  wanted = request.units - earlier.units_held
   picking.take_items(edit after, round.items, wanted) catch refusal { fail explain(refusal) }
+  tracing.follow_round(worker, edit tx, request, earlier, round.items, after)
 
   var picks = List<Pick>()
   for item in round.items {
@@ -82,10 +86,12 @@ fn explain(refusal: Refusal) -> error.Error {
   }
 }
 
-// Counts the units that were picked for a request, and that the customer hasn't refused.
-fn units_held(worker: Worker, edit tx: Tx, request: Request) -> Int {
-  row.required(tx.one<Int>("""
-    select coalesce(sum(coalesce(kept, units)), 0)::bigint
+fn earlier_picks(worker: Worker, edit tx: Tx, request: Request) -> EarlierPicks {
+  row.required(tx.one<EarlierPicks>("""
+    select count(*) as count,
+      coalesce(sum(coalesce(kept, units)), 0)::bigint as units_held,
+      coalesce(sum(coalesce(kept, units)) filter (where sku <> {request.sku}), 0)::bigint
+        as substitutes_held
     from {worker.picks()} where request_id = {request.id}
     """))
 }

@@ -8,6 +8,7 @@ import server/verbs { Verbs }
 import ./access { Worker }
 import ./products
 import ./shelf { Shelf }
+import ./tracing
 import ./values { Sku, Units, UnitsOrZero }
 
 // A write that would move stock again if it were sent twice has to have an idempotency key.
@@ -55,6 +56,11 @@ fn update(worker: Worker, edit tx: Tx, sku: Sku, reason: Reason, change: fn(edit
   var after = copy before
   change(edit after)
   save(worker, edit tx, sku, before, after, reason, Clock.now())
+
+  if after.available > before.available {
+    tracing.repay(worker, edit tx, sku, after.available - before.available)
+  }
+
   Level { available: after.available }
 }
 

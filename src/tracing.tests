@@ -1,0 +1,66 @@
+import keys
+import server/scenarios
+import server/test_db
+import ./scene { breaks, with_depot }
+
+with scenarios
+with Keys, keys.KeyChecks = scene.test_keys()
+
+// Returns each shortfall that's been recorded, as "units sku < root".
+fn shortfalls() -> List<Text> {
+  test_db.rows("select units || ' ' || sku || ' < ' || root from shortfall order by id")
+    .filter_map(row => row[0])
+}
+
+test "a shelf that substitutes emptied passes on the blame for as much as it lent" {
+  with_depot(crew => {
+    crew.deliver("greek", 3)
+    _ = crew.pick(crew.request("plain", 2), "greek", 2)
+    _ = crew.pick(crew.request("greek", 4), "greek", 1)
+    expect shortfalls() == ["2 plain < plain", "1 greek < greek", "2 greek < plain"]
+    expect breaks("shortfall_is_within_request", "update shortfall set units = 5")
+  })
+}
+
+test "a shelf that's been made good has only itself to blame" {
+  for way in ["delivery", "count", "return"] {
+    with_depot(crew => {
+      crew.deliver("greek", 2)
+      pick = crew.pick(crew.request("plain", 2), "greek", 2)
+      _ = crew.answer(pick, kept: 0)
+
+      match way {
+        "delivery" => crew.deliver("greek", 2)
+        "count" => crew.count("greek", 2)
+        else => _ = crew.bring_back(pick, 2, unopened: true)
+      }
+
+      _ = crew.pick(crew.request("greek", 3), "greek", 2)
+      expect shortfalls() == ["2 plain < plain", "1 greek < greek"]
+    })
+  }
+}
+
+test "a substitute that's written off is still missed" {
+  with_depot(crew => {
+    crew.deliver("greek", 2)
+    pick = crew.pick(crew.request("plain", 2), "greek", 2)
+    _ = crew.answer(pick, kept: 0)
+    _ = crew.bring_back(pick, 2, unopened: false)
+    expect crew.try_pick(crew.request("greek", 1), []).status() == 201
+    expect shortfalls() == ["2 plain < plain", "1 greek < plain"]
+  })
+}
+
+test "a replacement for a refusal has the same root, and adds no shortfall" {
+  with_depot(crew => {
+    for sku in ["greek", "vanilla", "cherry"] { crew.deliver(sku, 1) }
+    _ = crew.pick(crew.request("plain", 1), "greek", 1)
+    request = crew.request("greek", 1)
+    _ = crew.try_pick(request, [])
+    _ = crew.answer(crew.pick(request, "vanilla", 1), kept: 0)
+    _ = crew.pick(request, "cherry", 1)
+    _ = crew.try_pick(crew.request("cherry", 1), [])
+    expect shortfalls() == ["1 plain < plain", "1 greek < plain", "1 cherry < plain"]
+  })
+}
