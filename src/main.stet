@@ -19,6 +19,7 @@ import ./picks
 import ./products
 import ./requests
 import ./returns
+import ./shortages
 import ./stock
 
 fn add_routes(edit router: http.Router<Text>) {
@@ -30,6 +31,7 @@ fn add_routes(edit router: http.Router<Text>) {
   picks.add_routes(edit router)
   returns.add_routes(edit router)
   orders.add_routes(edit router)
+  shortages.add_routes(edit router)
   router.health("/healthz", () => true)
 }
 

@@ -1,0 +1,77 @@
+import json
+import keys
+import server/scenarios { day, move_clock, wait }
+import ./scene { Crew, with_depot }
+
+with scenarios
+with Keys, keys.KeyChecks = scene.test_keys()
+
+fn shortages(crew: Crew, query: Str = "") -> List<Shortage> {
+  json.decode<List<Shortage>>(crew.buyer.get("/depots/north/shortages{query}").json_at("items"))
+}
+
+fn link(sku: Sku, in_place_of: Sku, taken: Int, short: Int) -> Link {
+  Link { sku, in_place_of, units_taken: taken, units_short: short }
+}
+
+fn substitute(crew: Crew, wanted: Str, picked: Str, units: Int) {
+  _ = crew.pick(crew.request(wanted, units), picked, units)
+  wait(1s)
+}
+
+test "a chain of empty shelves is listed under the shortage that began it" {
+  with_depot(crew => {
+    for (sku, units) in [("greek", 5), ("vanilla", 3), ("cherry", 9)] { crew.deliver(sku, units) }
+    substitute(crew, "plain", "greek", 5)
+    substitute(crew, "greek", "vanilla", 3)
+    substitute(crew, "vanilla", "cherry", 1)
+
+    emptied: List<Link> = [link("greek", "plain", 5, 3), link("vanilla", "greek", 3, 1)]
+    expect shortages(crew)
+      == [Shortage { sku: "plain", units_short: 5, knock_on_units: 4, emptied }]
+    expect crew.picker.get("/depots/north/shortages").status() == 403
+
+    move_clock(day * 8)
+    expect shortages(crew).is_empty() and shortages(crew, "?days=9").size == 1
+  })
+}
+
+test "a shortage is listed once the other shelf is empty, whoever took its last unit" {
+  with_depot(crew => {
+    crew.deliver("greek", 3)
+    substitute(crew, "plain", "greek", 2)
+    expect shortages(crew).is_empty()
+
+    _ = crew.pick(crew.request("greek", 1), "greek", 1)
+    expect shortages(crew).map(each => each.emptied) == [[link("greek", "plain", 2, 0)]]
+  })
+}
+
+test "shortages that share a shelf are each blamed for their part, the worst first" {
+  with_depot(crew => {
+    crew.deliver("greek", 5)
+    substitute(crew, "plain", "greek", 3)
+    substitute(crew, "cherry", "greek", 2)
+    _ = crew.try_pick(crew.request("greek", 9), [])
+    expect shortages(crew).map(each => "{each.sku} {each.knock_on_units}")
+      == ["plain 3", "cherry 2"]
+
+    next = crew.buyer.get("/depots/north/shortages?limit=1").text_at("next")
+    expect shortages(crew, "?after={next}").map(each => each.emptied)
+      == [[link("greek", "cherry", 2, 2)]]
+  })
+}
+
+test "a chain that comes back to its root ends there" {
+  with_depot(crew => {
+    crew.deliver("greek", 1)
+    substitute(crew, "plain", "greek", 1)
+    crew.deliver("plain", 1)
+    substitute(crew, "greek", "plain", 1)
+    _ = crew.try_pick(crew.request("plain", 1), [])
+
+    emptied: List<Link> = [link("greek", "plain", 1, 1)]
+    expect shortages(crew)
+      == [Shortage { sku: "plain", units_short: 2, knock_on_units: 1, emptied }]
+  })
+}
