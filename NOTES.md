@@ -24,3 +24,21 @@ SPEC.md leaves these open. Each has the answer that the service gives today.
 5. A corrected order stocks each product for the customers who asked for it, and never for those who got it instead.
 6. Each unit that a customer went without is blamed on exactly one shortage: the one that began its chain.
 7. Nobody sees or changes a depot that they don't work at.
+
+## Other rules
+- A request's first round of picking says how short the product was: the units requested, less those
+  of that product in the round. Later rounds don't change that.
+- A shortfall is blamed on another product only if the books show the shelf as empty. Otherwise it's
+  the product's own.
+- Where several shortages drew on one shelf, the one that began first is blamed first, and is made
+  good first.
+- A delivery, or a count that finds more, makes good what substitutes took, unit for unit. A restocked
+  substitute only makes good what was taken in place of the same product.
+- Where a request's shortfall has several causes, its substitutes go first to the product's own
+  shortage, and then to the others in order. A later round skips as many units as the customer still
+  holds in substitutes.
+- A count of zero doesn't list a shelf as emptied. That happens when a picker next finds it empty.
+- A chain that comes back to its first product counts as that product's own shortage.
+- A customer may also refuse the product that they asked for, and the same rule for returns applies.
+- A pick counts as kept until it's answered. `kept` can be lowered later, but never raised.
+- A return that's both opened and late is reported as opened.
