@@ -1,0 +1,109 @@
+// Tests of the whole service: who may do what, and what's left after a failure.
+import json
+import keys
+import server/access_test { Customer }
+import server/scenarios { Reply, TestClient }
+import server/test_db
+import ./scene { Crew, with_depot, with_server }
+
+with scenarios
+with Keys, keys.KeyChecks = scene.test_keys()
+
+fn with_key(client: TestClient, key: Str) -> TestClient {
+  client.with_header("idempotency-key", key)
+}
+
+// Opens a depot where two shortages have emptied another shelf, and a refused unit has come back.
+fn set_up_depot(name: Str) -> Customer {
+  _ = scene.add_depot(name)
+  (_, buyer) = scene.hire(name, "{name} buyer", "buyer")
+  (_, picker) = scene.hire(name, "{name} picker", "picker")
+  (spare_id, spare) = scene.hire(name, "{name} spare", "buyer")
+  (depot, greek) = ("/depots/{name}", "{name}-greek")
+
+  details = json.object().put("name", name).put("case_size", 6).put("return_minutes", 60).finish()
+  for kind in ["greek", "plain", "cherry"] {
+    _ = buyer.put("{depot}/products/{name}-{kind}", details)
+  }
+
+  _ = with_key(picker, "delivery").post("{depot}/products/{greek}/deliveries", `{"units":20}`)
+
+  var request = 0, pick = 0
+  for kind in ["plain", "cherry"] {
+    line = json.object().put("order_ref", name).put("sku", "{name}-{kind}").put("units", 30)
+    request = picker.post("{depot}/requests", line.finish()).int_at("id")
+    for round in 0..2 {
+      items = "\{\"items\":[\{\"sku\":\"{greek}\",\"units\":5}]}"
+      reply = with_key(picker, "{kind}{round}").post("{depot}/requests/{request}/picks", items)
+      pick = reply.int_at("picks.0.id")
+    }
+  }
+
+  _ = picker.put("{depot}/picks/{pick}/answer", `{"kept":0}`)
+  _ = with_key(picker, "return").post("{depot}/picks/{pick}/returns", `{"units":1,"unopened":true}`)
+  _ = with_key(picker, "count").post("{depot}/products/{greek}/counts", `{"units":50}`)
+
+  for list in [
+    "products",
+    "products/{greek}/movements",
+    "requests",
+    "requests/{request}/picks",
+    "corrected-order",
+    "shortages",
+  ] {
+    _ = buyer.get("{depot}/{list}?after={buyer.get("{depot}/{list}?limit=1").text_at("next")}")
+  }
+
+  Customer {
+    people: [buyer, copy picker],
+    staff: [scene.admin()],
+    staff_only: ["/accounts/*", "POST /depots", "/depots/:depot/workers/*"],
+    never_changes: [
+      ([copy picker], "select * from product"),
+      ([copy picker], "select * from membership"),
+    ],
+    refused: [
+      (copy picker, "GET /depots/:depot/corrected-order"),
+      (copy picker, "GET /depots/:depot/shortages"),
+    ],
+    leavers: [(spare, scene.admin().new_request("DELETE", "{depot}/workers/{spare_id}", ""))],
+  }
+}
+
+// This finds each route by itself, including any that are added later.
+test "each route keeps depots apart" {
+  set_time_limit(5m)
+
+  // These are numbers of days, which the search would take for the other depot's small ids.
+  access_test.run(
+    with_server,
+    set_up_depot,
+    [
+      :shared_input("GET /depots/:depot/corrected-order", "days"),
+      :shared_input("GET /depots/:depot/corrected-order", "cover_days"),
+      :shared_input("GET /depots/:depot/shortages", "days"),
+    ],
+    read_rows: test_db.rows,
+  )
+}
+
+fn pick_greek(crew: Crew, request: Int) -> Reply {
+  with_key(crew.picker, "k")
+    .post("/depots/north/requests/{request}/picks", `{"items":[{"sku":"greek","units":2}]}`)
+}
+
+test "whatever fails, a round that's sent again is recorded once, and in full" {
+  set_time_limit(5m)
+  with_depot(crew => {
+    crew.deliver("greek", 2)
+    request = crew.request("plain", 5)
+    _ = simulate(() => pick_greek(crew, request))
+
+    expect pick_greek(crew, request).status() == 201
+    expect crew.available("greek") == 0
+    expect crew.buyer.get("/depots/north/requests/{request}/picks").int_at("items.size") == 1
+    shortages = crew.buyer.get("/depots/north/shortages")
+    expect shortages.int_at("items.0.units_short") == 5
+    expect shortages.int_at("items.0.emptied.0.units_taken") == 2
+  })
+}
