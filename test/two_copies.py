@@ -1,0 +1,119 @@
+#!/usr/bin/env python3
+"""Runs two copies of the built server on one database. Pickers race through both, and then each
+route gets the largest input that it allows."""
+import json
+import os
+import subprocess
+import time
+import urllib.error
+import urllib.request
+import uuid
+from concurrent.futures import ThreadPoolExecutor
+
+ADMIN = uuid.uuid4().hex
+PORTS = [int(os.environ["PORT"]), int(os.environ["PORT"]) + 1]
+MOST = 1_000_000
+
+
+def call(token, method, path, body=None, copy=0, statuses=(200, 201, 204)):
+    request = urllib.request.Request(
+        f"http://127.0.0.1:{PORTS[copy]}{path}",
+        method=method,
+        data=None if body is None else json.dumps(body).encode(),
+        headers={
+            "authorization": f"Bearer {token}",
+            "content-type": "application/json",
+            "idempotency-key": uuid.uuid4().hex,
+        },
+    )
+    try:
+        response = urllib.request.urlopen(request, timeout=60)
+    except urllib.error.HTTPError as refusal:
+        response = refusal
+    text = response.read()
+    assert response.status in statuses, (method, path, response.status, text)
+    return json.loads(text) if text else None
+
+
+def wait_until_up(port):
+    for _ in range(600):
+        try:
+            return urllib.request.urlopen(f"http://127.0.0.1:{port}/healthz", timeout=5)
+        except OSError:
+            time.sleep(0.1)
+    raise TimeoutError("the server didn't start")
+
+
+def open_depot(depot):
+    """Returns a function that calls a path in the new depot, as its buyer."""
+    call(ADMIN, "POST", "/depots", {"id": depot, "name": "é" * 200})
+    account = call(ADMIN, "POST", "/accounts", {"name": depot, "role": "member"})["id"]
+    call(ADMIN, "PUT", f"/depots/{depot}/workers/{account}", {"job": "buyer"})
+    token = call(ADMIN, "POST", f"/accounts/{account}/token")["token"]
+    return lambda method, path, *rest, **options: call(
+        token, method, f"/depots/{depot}{path}", *rest, **options
+    )
+
+
+def race_for_a_shelf():
+    depot = open_depot("race")
+    for sku in ["greek", "plain"]:
+        depot("PUT", f"/products/{sku}", {"name": sku, "case_size": 1, "return_minutes": 60})
+    depot("POST", "/products/greek/deliveries", {"units": 100})
+
+    def substitute(n):
+        line = {"order_ref": str(n), "sku": "plain", "units": 1}
+        path = f"/requests/{depot('POST', '/requests', line, n % 2)['id']}/picks"
+        reply = depot("POST", path, {"items": [{"sku": "greek", "units": 1}]}, n % 2, (201, 409))
+        return reply.get("code", "picked")
+
+    with ThreadPoolExecutor(16) as pickers:
+        outcomes = list(pickers.map(substitute, range(150)))
+    assert (outcomes.count("picked"), outcomes.count("not_enough_stock")) == (100, 50)
+
+    greek, plain = depot("GET", "/corrected-order")["items"]
+    assert (greek["available"], greek["order"], greek["uncorrected_order"]) == (0, 0, 100)
+    assert (plain["demand"], plain["order"]) == (150, 150)
+    [shortage] = depot("GET", "/shortages")["items"]
+    assert shortage["emptied"] == [
+        {"sku": "greek", "in_place_of": "plain", "units_taken": 100, "units_short": 0}
+    ]
+
+
+def send_the_largest_inputs():
+    depot = open_depot("d" * 64)
+    wanted, *others = [str(n).zfill(64) for n in range(201)]
+    for sku in [wanted] + others:
+        details = {"name": "é" * 200, "case_size": MOST, "return_minutes": 366 * 24 * 60}
+        depot("PUT", f"/products/{sku}", details)
+    depot("POST", f"/products/{others[-1]}/deliveries", {"units": MOST})
+    assert depot("POST", f"/products/{others[-1]}/counts", {"units": MOST})["available"] == MOST
+
+    items = [{"sku": sku, "units": MOST // 50} for sku in others[:50]]
+    for item in items:
+        depot("POST", f"/products/{item['sku']}/deliveries", {"units": item["units"]})
+    request = depot("POST", "/requests", {"order_ref": "o" * 64, "sku": wanted, "units": MOST})
+    pick = depot("POST", f"/requests/{request['id']}/picks", {"items": items})["picks"][49]
+    depot("PUT", f"/picks/{pick['id']}/answer", {"kept": 0})
+    back = depot("POST", f"/picks/{pick['id']}/returns", {"units": MOST // 50, "unopened": True})
+    assert back == {"verdict": "restocked", "available": MOST // 50}
+
+    order = depot("GET", "/corrected-order?days=1&cover_days=366")
+    assert len(order["items"]) == 200 and order["items"][0]["order"] == 366 * MOST
+    assert len(depot("GET", "/shortages?days=366")["items"][0]["emptied"]) == 50
+
+
+servers = []
+try:
+    for port in PORTS:
+        settings = {**os.environ, "PORT": str(port), "ADMIN_TOKEN": ADMIN}
+        with open(f"server-{port}.log", "w") as log:
+            servers.append(subprocess.Popen([os.environ["PROGRAM"]], env=settings, stderr=log))
+    for port in PORTS:
+        wait_until_up(port)
+    race_for_a_shelf()
+    send_the_largest_inputs()
+finally:
+    for server in servers:
+        server.terminate()
+        server.wait()
