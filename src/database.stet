@@ -219,5 +219,15 @@ pub Migrations is db.Schema {
         units >= (select coalesce(sum(units), 0) from shortfall where request_id = request.id)
         """,
     ),
+
+    // restocked_in_time leaves out a late movement that its pick doesn't count.
+    db_rules.on_insert(
+      "no_late_restock",
+      "movement",
+      """
+        new.reason <> 'restock'
+          or exists (select 1 from pick where pick.id = new.pick_id and new.at <= pick.return_by)
+        """,
+    ),
   ]
 }

@@ -83,5 +83,12 @@ test "the database refuses a restock that's late, or of a unit that was kept" {
     _ = crew.bring_back(pick, 1, unopened: true)
     expect breaks("only_refused_units_return", "update pick set kept = 3")
     expect breaks("restocked_in_time", "update pick set return_by = picked_at - interval '1s'")
+    expect breaks(
+      "no_late_restock",
+      """
+        insert into movement (depot_id, sku, number, reason, change, balance, at, pick_id)
+        values ('north', 'greek', 4, 'restock', 1, 2, now() + interval '2 hours', {pick})
+        """,
+    )
   })
 }
