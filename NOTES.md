@@ -30,7 +30,7 @@ SPEC.md leaves these open. Each has the answer that the service gives today.
   of that product in the round. Later rounds don't change that.
 - A shortfall is blamed on another product only if the books show the shelf as empty. Otherwise it's
   the product's own.
-- Where several shortages drew on one shelf, the one that began first is blamed first, and is made
+- Where several shortages drew on one shelf, the one that drew first is blamed first, and is made
   good first.
 - A delivery, or a count that finds more, makes good what substitutes took, unit for unit. A restocked
   substitute only makes good what was taken in place of the same product.
