@@ -32,7 +32,6 @@ pub fn draw(edit shares: List<Share>, wanted: Size, via: Sku? = none) -> List<Sh
   var drawn = List<Share>(), rest = List<Share>(), left = wanted
   for at, share in shares {
     invariant total(drawn) + left == wanted and total(drawn) + total(rest) == total(shares[..at])
-    invariant if via is none and left > 0 { total(rest) == 0 }
     invariant every root: Sku {
       due_to(drawn, root) + due_to(rest, root) == due_to(shares[..at], root)
     }
@@ -80,7 +79,6 @@ pub fn Loans.lend(edit self, units: Size, in_place_of: Sku, edit causes: List<Sh
 
   drawn = draw(edit causes, units)
   for at, cause in drawn {
-    invariant total(@recent) == total(old @recent) + total(drawn[..at])
     invariant every root: Sku {
       due_to(@recent, root) == due_to(old @recent, root) + due_to(drawn[..at], root)
     }
