@@ -1,7 +1,7 @@
 import keys
 import tasks
 import server/scenarios { move_clock }
-import ./scene { Crew, breaks, post, with_depot }
+import ./scene { Crew, Date, StoppedDate, breaks, post, with_depot, with_stopped_clock }
 
 with scenarios
 with Keys, keys.KeyChecks = scene.test_keys()
@@ -28,6 +28,37 @@ test "a refused substitute is restocked only if it's unopened and in time" {
 
     picks = crew.buyer.get("/depots/north/requests/{request}/picks")
     expect picks.int_at("items.0.restocked") == 1 and picks.int_at("items.0.written_off") == 2
+  })
+}
+
+test "a return is in time at its deadline, and late a microsecond after it"
+    with Date = StoppedDate() {
+  minutes = each(1, 60, 366 * 24 * 60)
+  with_stopped_clock(crew => {
+    _ = scene.put_product(crew.buyer, "greek", return_minutes: minutes)
+    crew.deliver("greek", 2)
+    request = crew.request("plain", 2)
+
+    // The limit runs from the pick, and not from the request or the refusal.
+    Date.advance(5s)
+    pick = crew.pick(request, "greek", 2)
+    Date.advance(1m * minutes)
+    _ = crew.answer(pick, kept: 0)
+
+    expect crew.bring_back(pick, 1, unopened: true).text_at("verdict") == "restocked"
+    Date.advance(1us)
+    expect crew.bring_back(pick, 1, unopened: true).text_at("verdict") == "late"
+    expect crew.available("greek") == 1
+  })
+}
+
+test "a return that's both opened and late is reported as opened" {
+  with_depot(crew => {
+    (_, pick) = substitute(crew)
+    _ = crew.answer(pick, kept: 0)
+    move_clock(2h)
+    expect crew.bring_back(pick, 3, unopened: false).text_at("verdict") == "opened"
+    expect crew.available("greek") == 0
   })
 }
 

@@ -59,17 +59,52 @@ pub fn put_product(
   buyer.put("/depots/north/products/{sku}", body.finish())
 }
 
-// Runs a scene at the depot "north", which sells these yogurts and has none of them in stock.
-pub fn with_depot(scene: fn(Crew)) {
-  with_server(() => {
-    _ = add_depot("north")
-    crew = Crew { picker: hire("north", "pat", "picker").1, buyer: hire("north", "bea", "buyer").1 }
-    for sku in ["cherry", "greek", "plain", "vanilla"] {
-      expect put_product(crew.buyer, sku).status() == 204
-    }
+// Opens the depot "north", which sells these yogurts and has none of them in stock.
+fn open_north() -> Crew {
+  _ = add_depot("north")
+  crew = Crew { picker: hire("north", "pat", "picker").1, buyer: hire("north", "bea", "buyer").1 }
+  for sku in ["cherry", "greek", "plain", "vanilla"] {
+    expect put_product(crew.buyer, sku).status() == 204
+  }
 
-    scene(crew)
-  })
+  crew
+}
+
+pub fn with_depot(scene: fn(Crew)) { with_server(() => scene(open_north())) }
+
+// The server's date under `with_stopped_clock`.
+pub port Date {
+  now() -> Moment
+  advance(by: Duration)
+}
+
+pub shared type StoppedDate { now: Moment }
+
+// The scene's own first day, at a time that isn't a whole second, so that rounding would show.
+pub fn StoppedDate.new() -> StoppedDate {
+  StoppedDate { now: Moment.from_seconds(1_803_891_600) + 123_456us }
+}
+
+pub StoppedDate is Date {
+  fn now(self) -> Moment { @now }
+  fn advance(edit self, by: Duration) { @now += by }
+}
+
+type StoppedClock {}
+
+StoppedClock is Clock {
+  fn now(self) -> Moment { Date.now() }
+  forward monotonic, monotonic_micros
+}
+
+// Like `with_depot`, but the server's date only moves by `Date.advance`. A call usually takes about
+// 100 ms of the scene's time, so this is the only way to stand exactly on a deadline.
+pub fn with_stopped_clock(scene: fn(Crew)) {
+  test_db.run(
+    () => with Clock = StoppedClock {} { main.main() },
+    database.Migrations.steps,
+    () => scene(open_north()),
+  )
 }
 
 // Posts to a path in the depot "north", under a new idempotency key.
