@@ -26,6 +26,7 @@ SPEC.md leaves these open. Each has the answer that the service gives today.
 7. Nobody sees or changes a depot that they don't work at.
 
 ## Other rules
+- A report's period ends now, and each of its days is 24 hours. What's exactly that old is left out.
 - A request's first round of picking says how short the product was: the units requested, less those
   of that product in the round. Later rounds don't change that.
 - A shortfall is blamed on another product only if the books show the shelf as empty. Otherwise it's
@@ -41,4 +42,5 @@ SPEC.md leaves these open. Each has the answer that the service gives today.
 - A chain that comes back to its first product counts as that product's own shortage.
 - A customer may also refuse the product that they asked for, and the same rule for returns applies.
 - A pick counts as kept until it's answered. `kept` can be lowered later, but never raised.
+- A return at the very instant of its deadline is in time.
 - A return that's both opened and late is reported as opened.

@@ -1,6 +1,6 @@
 import keys
 import server/scenarios { day, move_clock }
-import ./scene { Crew, with_depot }
+import ./scene { Crew, Date, StoppedDate, with_depot, with_stopped_clock }
 
 with scenarios
 with Keys, keys.KeyChecks = scene.test_keys()
@@ -53,5 +53,23 @@ test "the buyer chooses how far to look back, and how long stock should last" {
     expect column(crew, "order", "?days=9&cover_days=2") == [0, 0, 5, 0]
     expect column(crew, "order", "?limit=3") == [0, 0, 6]
     expect crew.buyer.get("/depots/north/corrected-order?days=0").status() == 400
+  })
+}
+
+test "a request and its pick each count until they're exactly a period old"
+    with Date = StoppedDate() {
+  (query, days) = each(("", 7), ("?days=1", 1), ("?days=366", 366))
+  with_stopped_clock(crew => {
+    crew.deliver("greek", 2)
+    request = crew.request("plain", 3)
+    Date.advance(1us)
+    _ = crew.pick(request, "greek", 2)
+
+    Date.advance(day * days - 2us)
+    for (demand, outflow) in [(3, 2), (0, 2), (0, 0)] {
+      expect column(crew, "demand", query) == [0, 0, demand, 0]
+      expect column(crew, "outflow", query) == [0, outflow, 0, 0]
+      Date.advance(1us)
+    }
   })
 }

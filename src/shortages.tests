@@ -1,7 +1,7 @@
 import json
 import keys
 import server/scenarios { day, move_clock, wait }
-import ./scene { Crew, with_depot }
+import ./scene { Crew, Date, StoppedDate, with_depot, with_stopped_clock }
 
 with scenarios
 with Keys, keys.KeyChecks = scene.test_keys()
@@ -73,5 +73,28 @@ test "a chain that comes back to its root ends there" {
     emptied: List<Link> = [link("greek", "plain", 1, 1)]
     expect shortages(crew)
       == [Shortage { sku: "plain", units_short: 2, knock_on_units: 1, emptied }]
+  })
+}
+
+test "each part of a chain counts until it's exactly a period old" with Date = StoppedDate() {
+  (query, days) = each(("", 7), ("?days=1", 1), ("?days=366", 366))
+  with_stopped_clock(crew => {
+    // Plain is short, then Greek runs out, and then its customers go without.
+    crew.deliver("greek", 4)
+    substitute(crew, "plain", "greek", 3)
+    Date.advance(1us)
+    substitute(crew, "greek", "greek", 1)
+    Date.advance(1us)
+    _ = crew.try_pick(crew.request("greek", 2), [])
+
+    Date.advance(day * days - 3us)
+    for (units_short, taken) in [(3, 3), (0, 3), (0, 0)] {
+      emptied: List<Link> = [link("greek", "plain", taken, 2)]
+      expect shortages(crew, query)
+        == [Shortage { sku: "plain", units_short, knock_on_units: 2, emptied }]
+      Date.advance(1us)
+    }
+
+    expect shortages(crew, query).is_empty()
   })
 }
