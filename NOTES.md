@@ -38,6 +38,8 @@ SPEC.md leaves these open. Each has the answer that the service gives today.
 - Where a request's shortfall has several causes, its substitutes go first to the product's own
   shortage, and then to the others in order. A later round skips as many units as the customer still
   holds in substitutes.
+- The worst shortage is the one with the most `knock_on_units`, then the most units taken, and then
+  the last `sku`. Its links are in the order that they began within the period.
 - A count of zero doesn't list a shelf as emptied. That happens when a picker next finds it empty.
 - A chain that comes back to its first product counts as that product's own shortage.
 - A customer may also refuse the product that they asked for, and the same rule for returns applies.

@@ -1,23 +1,36 @@
-// Runs long, busy days on the server and on a plain model, and compares them. The model follows
+// Runs long, busy weeks on the server and on a plain model, and compares them. The model follows
 // SPEC.md and NOTES.md one unit at a time, and calls none of the server's code.
 import json { Json }
 import keys
 import random
-import server/scenarios { move_clock }
-import ./scene { Crew, with_depot }
+import server/scenarios
+import ./scene { Crew, Date, StoppedDate, with_stopped_clock }
 
 with scenarios
 with Keys, keys.KeyChecks = scene.test_keys()
+with Date = StoppedDate()
 
 const skus: List<Text> = ["cherry", "greek", "plain", "vanilla"]
 
 data Lent { shelf: Text, root: Text, via: Text, is_missed: Bool = false }
-data Effect { shelf: Text, root: Text, via: Text, is_short: Bool }
-data Asked { id: Int, sku: Text, units: Int, roots: List<Text>? = none }
-data Sent { id: Int, request: Int, sku: Text, units: Int, minute: Int, kept: Int, back: Int = 0 }
+data Effect { shelf: Text, root: Text, via: Text, is_short: Bool, at: Moment }
+data Asked { id: Int, sku: Text, units: Int, at: Moment, roots: List<Text>? = none }
+data Terms { case_size: Int = 1, return_minutes: Int = 60 }
+
+data Sent {
+  id: Int,
+  request: Int,
+  sku: Text,
+  units: Int,
+  at: Moment,
+  return_minutes: Int,
+  kept: Int,
+  back: Int = 0,
+  restocked: Int = 0,
+}
 
 data Model {
-  minute: Int = 0,
+  terms: Map<Text, Terms> = Map.of(skus, sku => (sku, Terms {})),
   stock: Map<Text, Int> = Map.of(skus, sku => (sku, 0)),
   requests: List<Asked> = [],
   picks: List<Sent> = [],
@@ -36,7 +49,8 @@ fn Model.look_at_shelf(edit self, sku: Text) {
   for edit unit in @lent {
     if unit.shelf != sku or unit.is_missed { continue }
     unit.is_missed = true
-    @effects.push(Effect { shelf: sku, root: unit.root, via: unit.via, is_short: false })
+    at = Date.now()
+    @effects.push(Effect { shelf: sku, root: unit.root, via: unit.via, is_short: false, at })
   }
 }
 
@@ -47,7 +61,14 @@ fn Model.go_without(edit self, sku: Text) -> Text {
     cause = @lent.remove(at)
   }
 
-  @effects.push(Effect { shelf: sku, root: cause.root, via: cause.via, is_short: true })
+  @effects.push(Effect {
+    shelf: sku,
+    root: cause.root,
+    via: cause.via,
+    is_short: true,
+    at: Date.now(),
+  })
+
   cause.root
 }
 
@@ -112,7 +133,8 @@ fn send_round(crew: Crew, edit model: Model, edit rng: random.Rng, request: Int)
 
   for at, (sku, units) in items {
     id = reply.int_at("picks.{at}.id")
-    model.picks.push(Sent { id, request, sku, units, minute: model.minute, kept: units })
+    return_minutes = model.terms[sku].return_minutes
+    model.picks.push(Sent { id, request, sku, units, at: Date.now(), return_minutes, kept: units })
   }
 }
 
@@ -130,7 +152,8 @@ fn send_refusal(crew: Crew, edit model: Model, edit rng: random.Rng) {
   is_accepted = pick.kept + pick.back + units <= pick.units
   expect crew.bring_back(pick.id, units, unopened).status() == if is_accepted { 201 } else { 409 }
   if is_accepted { pick.back += units }
-  if is_accepted and unopened and model.minute - pick.minute <= 60 {
+  if is_accepted and unopened and Date.now() - pick.at <= 1m * pick.return_minutes {
+    pick.restocked += units
     for _ in 0..units {
       model.add_unit(pick.sku, via: copy model.requests[pick.request].sku)
     }
@@ -140,9 +163,12 @@ fn send_refusal(crew: Crew, edit model: Model, edit rng: random.Rng) {
   if rng.below(2) == 0 { send_round(crew, edit model, edit rng, pick.request) }
 }
 
+// Time mostly moves in round amounts, so that reports and returns often fall right on a limit.
+const pauses: List<Duration> = [30m, 30m, 1h, 1us, 12h, 24h, 24h, 72h]
+
 fn take_step(crew: Crew, edit model: Model, edit rng: random.Rng) {
   (sku, units) = (skus[rng.below(skus.size)], 1 + rng.below(4))
-  match rng.below(20) {
+  match rng.below(22) {
     0 => for rank, each_sku in skus {
       // The shelves get unequal amounts, so that they run out one after another.
       delivered = 1 + rank * 3 + rng.below(3)
@@ -154,13 +180,16 @@ fn take_step(crew: Crew, edit model: Model, edit rng: random.Rng) {
       while model.stock[sku] < units - 1 { model.add_unit(sku) }
       model.stock[sku] = units - 1
     }
-    2 => {
-      move_clock(45m)
-      model.minute += 45
+    2 | 3 => Date.advance(pauses[rng.below(pauses.size)])
+    4 => {
+      terms = Terms { case_size: 1 + rng.below(12), return_minutes: [30, 60, 1440][rng.below(3)] }
+      expect scene.put_product(crew.buyer, sku, terms.case_size, terms.return_minutes).status()
+        == 204
+      model.terms[sku] = terms
     }
-    3..=6 => send_refusal(crew, edit model, edit rng)
+    5..=8 => send_refusal(crew, edit model, edit rng)
     else => {
-      model.requests.push(Asked { id: crew.request(sku, units), sku, units })
+      model.requests.push(Asked { id: crew.request(sku, units), sku, units, at: Date.now() })
       if rng.below(8) > 0 {
         send_round(crew, edit model, edit rng, model.requests.size - 1)
       }
@@ -168,55 +197,132 @@ fn take_step(crew: Crew, edit model: Model, edit rng: random.Rng) {
   }
 }
 
-data ListedLink { sku: Text, in_place_of: Text, units_taken: Int, units_short: Int }
-data Listed is Json { sku: Text, units_short: Int, knock_on_units: Int, emptied: List<ListedLink> }
+// ## The reports
 
-fn compare(crew: Crew, model: Model) {
-  order = crew.buyer.get("/depots/north/corrected-order")
-  for at, sku in skus {
-    demand = model.requests.filter(each => each.sku == sku).sum(each => each.units)
-    expect order.int_at("items.{at}.demand") == demand
-    expect order.int_at("items.{at}.available") == model.stock[sku]
-    expect order.int_at("items.{at}.order") == max(demand - model.stock[sku], 0)
+data Line is Json {
+  sku: Text,
+  available: Int,
+  demand: Int,
+  order: Int,
+  outflow: Int,
+  uncorrected_order: Int,
+}
+
+data Link { sku: Text, in_place_of: Text, units_taken: Int, units_short: Int }
+data Shortage is Json { sku: Text, units_short: Int, knock_on_units: Int, emptied: List<Link> }
+
+fn is_in_period(at: Moment, days: Int) -> Bool { Date.now() - at < 24h * days }
+
+// Buys a case at a time, until the stock would last for `cover_days` at that rate.
+fn Model.order(self, sku: Text, used: Int, days: Int, cover_days: Int) -> Int {
+  var order = 0
+  while (@stock[sku] + order) * days < used * cover_days { order += @terms[sku].case_size }
+  order
+}
+
+fn Model.line(self, sku: Text, days: Int, cover_days: Int) -> Line {
+  demand = @requests
+    .filter(each => each.sku == sku and is_in_period(each.at, days))
+    .sum(each => each.units)
+  outflow = @picks
+    .filter(each => each.sku == sku and is_in_period(each.at, days))
+    .sum(each => each.units - each.restocked)
+
+  Line {
+    sku,
+    available: @stock[sku],
+    demand,
+    order: @order(sku, demand, days, cover_days),
+    outflow,
+    uncorrected_order: @order(sku, outflow, days, cover_days),
   }
+}
 
-  listed = json.decode<List<Listed>>(crew.buyer.get("/depots/north/shortages").json_at("items"))
-  for root in skus {
-    (own, others) = (
-      model.effects.filter(each => each.root == root and each.shelf == root),
-      model.effects.filter(each => each.root == root and each.shelf != root),
-    )
+fn Model.shortage(self, root: Text, days: Int) -> Shortage {
+  var shortage = Shortage { sku: root, units_short: 0, knock_on_units: 0, emptied: [] }
+  effects = @effects.filter(each => each.root == root and is_in_period(each.at, days))
 
-    shortage = listed.first_where(each => each.sku == root) else {
-      expect others.is_empty()
+  for effect in effects.sorted_by(each => (each.at, each.shelf[..], each.via[..])) {
+    if effect.shelf == root {
+      if effect.is_short { shortage.units_short += 1 }
       continue
     }
 
-    expect shortage.units_short == own.count(each => each.is_short)
-    expect shortage.knock_on_units == others.count(each => each.is_short)
-    expect shortage.emptied.sum(link => link.units_taken + link.units_short) == others.size
-    for link in shortage.emptied {
-      effects = others.filter(each => each.shelf == link.sku and each.via == link.in_place_of)
-      expect link.units_short == effects.count(each => each.is_short)
-      expect link.units_taken == effects.count(each => not each.is_short)
+    at = shortage.emptied.find_where(
+      link => link.sku == effect.shelf and link.in_place_of == effect.via
+    ) else shortage.emptied.size
+    shortage.emptied.grow_to(at + 1, Link {
+      sku: effect.shelf,
+      in_place_of: effect.via,
+      units_taken: 0,
+      units_short: 0,
+    })
+
+    if effect.is_short {
+      shortage.emptied[at].units_short += 1
+      shortage.knock_on_units += 1
+    } else {
+      shortage.emptied[at].units_taken += 1
     }
   }
+
+  shortage
+}
+
+fn Model.shortages(self, days: Int) -> List<Shortage> {
+  skus
+    .map(root => @shortage(root, days))
+    .filter(each => not each.emptied.is_empty())
+    .sorted_by(
+      each => (each.knock_on_units, each.emptied.sum(link => link.units_taken), each.sku[..])
+    )
+    .reversed()
+}
+
+data Page<T> { items: List<T>, next: Text? }
+Page<T: Json> is Json
+
+fn read_all_pages<T: Json + Owned>(crew: Crew, query: Str) -> List<T> {
+  var items = List<T>(), after = ""
+  loop {
+    page = json.decode<Page<T>>(crew.buyer.get("/depots/north/{query}&after={after}").body)
+    items.append(page.items)
+    after = page.next else return items
+  }
+}
+
+fn compare(crew: Crew, model: Model, days: Int, cover_days: Int, limit: Int) {
+  query = "days={days}&limit={limit}"
+  expect read_all_pages<Line>(crew, "corrected-order?{query}&cover_days={cover_days}")
+    == skus.map(sku => model.line(sku, days, cover_days))
+  expect read_all_pages<Shortage>(crew, "shortages?{query}") == model.shortages(days)
 }
 
 test "the server agrees with a model that follows each unit" {
   set_time_limit(120s)
   var rng = random.new(each(1, 2, 3, 4, 5, 6))
 
-  with_depot(crew => {
+  with_stopped_clock(crew => {
     var model = Model {}
-    for step in 1..=400 {
+    for step in 1..=440 {
       take_step(crew, edit model, edit rng)
-      if step % 10 == 0 { compare(crew, model) }
+      if step % 10 == 0 {
+        compare(crew, model, days: 366, cover_days: 366, limit: 50)
+        compare(
+          crew,
+          model,
+          days: 1 + rng.below(8),
+          cover_days: 1 + rng.below(14),
+          limit: 1 + rng.below(4),
+        )
+      }
     }
 
-    // The day was busy enough for a shortage to reach a third shelf.
+    // The run was busy enough for a shortage to reach a third shelf, and outlasted any short
+    // period.
     expect model.effects.any(
       each => each.is_short and each.root != each.via and each.root != each.shelf
     )
+    expect not is_in_period(model.requests[0].at, days: 8)
   })
 }
