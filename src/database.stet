@@ -229,5 +229,23 @@ pub Migrations is db.Schema {
           or exists (select 1 from pick where pick.id = new.pick_id and new.at <= pick.return_by)
         """,
     ),
+
+    // The rules above trust a pick's deadline and its totals, so none of those may be loosened.
+    db_rules.on_insert(
+      "deadline_is_the_products",
+      "pick",
+      """
+        new.return_by = new.picked_at + interval '1 minute' * (
+          select return_minutes from product
+          where product.depot_id = new.depot_id and product.sku = new.sku)
+        """,
+    ),
+    db_rules.on_update("deadline_is_never_extended", "pick", "new.return_by <= old.return_by"),
+    db_rules.on_update(
+      "refusal_is_final",
+      "pick",
+      "coalesce(new.kept, new.units) <= coalesce(old.kept, old.units)",
+    ),
+    db_rules.on_update("write_off_is_final", "pick", "new.written_off >= old.written_off"),
   ]
 }

@@ -123,3 +123,41 @@ test "the database refuses a restock that's late, or of a unit that was kept" {
     )
   })
 }
+
+test "the database holds a pick to its product's deadline" {
+  with_depot(crew => {
+    (_, pick) = substitute(crew)
+    expect breaks(
+      "deadline_is_never_extended",
+      "update pick set return_by = return_by + interval '1us'",
+    )
+
+    // This is a whole pick, with its movement, and only its deadline is wrong.
+    crew.deliver("greek", 1)
+    _ = crew.answer(pick, kept: 0)
+    for microseconds in [-1, 1] {
+      expect breaks(
+        "deadline_is_the_products",
+        """
+          with added as (
+            insert into pick (depot_id, request_id, sku, units, picked_at, return_by)
+            select depot_id, request_id, sku, 1, picked_at, return_by + interval '1us' * {microseconds}::int
+            from pick returning id)
+          insert into movement (depot_id, sku, number, reason, change, balance, at, pick_id)
+          select 'north', 'greek', 4, 'pick', -1, 0, now(), id from added
+          """,
+      )
+    }
+  })
+}
+
+test "the database won't undo a refusal or a write-off" {
+  with_depot(crew => {
+    (_, pick) = substitute(crew)
+    _ = crew.answer(pick, kept: 1)
+    expect breaks("refusal_is_final", "update pick set kept = 2")
+    expect breaks("refusal_is_final", "update pick set kept = null")
+    _ = crew.bring_back(pick, 1, unopened: false)
+    expect breaks("write_off_is_final", "update pick set written_off = 0")
+  })
+}
