@@ -247,5 +247,15 @@ pub Migrations is db.Schema {
       "coalesce(new.kept, new.units) <= coalesce(old.kept, old.units)",
     ),
     db_rules.on_update("write_off_is_final", "pick", "new.written_off >= old.written_off"),
+
+    // Earlier restocks didn't say, so `not valid` leaves them out. An older build can't restock.
+    db.step(
+      "add_movement_is_unopened",
+      """
+        alter table movement
+          add is_unopened boolean,
+          add constraint no_opened_restock check (reason <> 'restock' or is_unopened is true) not valid
+        """,
+    ).block_rollback(),
   ]
 }

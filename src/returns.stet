@@ -43,7 +43,7 @@ fn add_return(worker: Worker, edit tx: Tx, id: Int, returned: Return) -> Created
 
   tx.save(worker.picks(), before, after)
   if verdict is :restocked {
-    stock.save(worker, edit tx, pick.sku, shelf_before, shelf, :restock, now, id)
+    stock.save(worker, edit tx, pick.sku, shelf_before, shelf, :restock, now, id, returned.unopened)
     request = requests.find(worker, edit tx, pick.request_id)
     tracing.repay(worker, edit tx, pick.sku, returned.units, in_place_of: request.sku)
   }

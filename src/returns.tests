@@ -1,4 +1,5 @@
 import keys
+import sql
 import tasks
 import server/scenarios { move_clock }
 import ./scene { Crew, Date, StoppedDate, breaks, post, with_depot, with_stopped_clock }
@@ -117,10 +118,29 @@ test "the database refuses a restock that's late, or of a unit that was kept" {
     expect breaks(
       "no_late_restock",
       """
-        insert into movement (depot_id, sku, number, reason, change, balance, at, pick_id)
-        values ('north', 'greek', 4, 'restock', 1, 2, now() + interval '2 hours', {pick})
+        insert into movement (depot_id, sku, number, reason, change, balance, at, pick_id, is_unopened)
+        values ('north', 'greek', 4, 'restock', 1, 2, now() + interval '2 hours', {pick}, true)
         """,
     )
+  })
+}
+
+fn restock_one(pick: Int, is_unopened: Bool?) -> sql.Statement {
+  """
+    with counted as (update pick set restocked = 1)
+    insert into movement (depot_id, sku, number, reason, change, balance, at, pick_id, is_unopened)
+    values ('north', 'greek', 3, 'restock', 1, 1, now(), {pick}, {is_unopened})
+    """
+}
+
+test "the database refuses a restock unless it's told that the unit is unopened" {
+  with_depot(crew => {
+    (_, pick) = substitute(crew)
+    _ = crew.answer(pick, kept: 0)
+    expect breaks("no_opened_restock", restock_one(pick, is_unopened: false))
+    expect breaks("no_opened_restock", restock_one(pick, is_unopened: none))
+    expect not breaks("no_opened_restock", restock_one(pick, is_unopened: true))
+    expect crew.available("greek") == 1
   })
 }
 

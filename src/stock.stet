@@ -37,15 +37,16 @@ pub fn save(
   reason: Reason,
   at: Moment,
   pick_id: Int? = none,
+  is_unopened: Bool? = none,  // For a restock: what the picker said, for the database to check.
 ) {
   last = tx.one<Int>(
     "select number from {worker.movements()} where sku = {sku} order by number desc limit 1"
   ) else 0
 
   tx.execute("""
-    insert into {worker.movements()} (sku, number, reason, change, balance, pick_id, at)
+    insert into {worker.movements()} (sku, number, reason, change, balance, pick_id, is_unopened, at)
     values ({sku}, {last + 1}, {reason}, {after.available - before.available},
-      {after.available}, {pick_id}, {at})
+      {after.available}, {pick_id}, {is_unopened}, {at})
     """)
 }
 
