@@ -154,6 +154,16 @@ Requests is tables.OfTenant {
 
 pub fn Worker.requests(self) -> sql.Writable<Requests> { Requests.writable(@depot) }
 
+pub type Rounds {}
+
+Rounds is tables.OfTenant {
+  Tenant = InDepot
+  name = "round"
+  tenant_column = "depot_id"
+}
+
+pub fn Worker.rounds(self) -> sql.Writable<Rounds> { Rounds.writable(@depot) }
+
 pub type Picks {}
 
 Picks is tables.OfTenant {

@@ -257,5 +257,61 @@ pub Migrations is db.Schema {
           add constraint no_opened_restock check (reason <> 'restock' or is_unopened is true) not valid
         """,
     ).block_rollback(),
+
+    // A round has a row even if it found nothing. An older build can't record one.
+    //
+    // Earlier picks are put in round 1, unless they're of the requested product and the shortfall
+    // shows that the first round didn't find them. No rule reads a substitute's round.
+    db.step(
+      "create_round",
+      """
+        create table round (
+          depot_id text not null,
+          request_id bigint not null,
+          number bigint not null check (number > 0),
+          primary key (depot_id, request_id, number),
+          foreign key (depot_id, request_id) references request (depot_id, id));
+        insert into round
+          select depot_id, request_id, 1 from pick union select depot_id, request_id, 1 from shortfall;
+
+        alter table pick add round_number bigint not null default 1;
+        alter table pick
+          alter round_number drop default,
+          add foreign key (depot_id, request_id, round_number) references round;
+
+        with later as (
+          update pick set round_number = 2 from request
+          where request.id = pick.request_id and request.sku = pick.sku and (
+            request.units = (select sum(units) from shortfall where request_id = request.id)
+            or exists (
+              select 1 from pick earlier
+              where earlier.request_id = request.id and earlier.sku = pick.sku and earlier.id < pick.id))
+          returning pick.depot_id, pick.request_id)
+        insert into round select distinct depot_id, request_id, 2 from later
+        """,
+    ).block_rollback(),
+
+    // Once a request has been picked, each unit that its first round didn't find is blamed once.
+    db_rules.always(
+      "shortfall_is_what_was_missing",
+      "request",
+      """
+        (select coalesce(sum(units), 0) from shortfall where request_id = request.id) = case
+          when exists (
+            select 1 from round where depot_id = request.depot_id and request_id = request.id)
+          then units - (
+            select coalesce(sum(units), 0) from pick
+            where request_id = request.id and sku = request.sku and round_number = 1)
+          else 0 end
+        """,
+    ),
+    db_rules.drop("shortfall_is_within_request"),
+    db_rules.on_insert(
+      "shortfall_is_of_its_product",
+      "shortfall",
+      "new.sku = (select sku from request where request.id = new.request_id)",
+    ),
+    db_rules.on_update("shortfall_is_final", "shortfall", "false"),
+    db_rules.on_delete("shortfall_is_kept", "shortfall", "false"),
   ]
 }

@@ -54,11 +54,14 @@ fn add_round(worker: Worker, edit tx: Tx, id: Int, round: Round) -> Created<Pick
   earlier = earlier_picks(worker, edit tx, request)
   wanted = request.units - earlier.units_held
   picking.take_items(edit after, round.items, wanted) catch refusal { fail explain(refusal) }
+
+  number = earlier.rounds + 1
+  tx.execute("insert into {worker.rounds()} (request_id, number) values ({request.id}, {number})")
   tracing.follow_round(worker, edit tx, request, earlier, round.items, after)
 
   var picks = List<Pick>()
   for item in round.items {
-    pick = insert_pick(worker, edit tx, request, item)
+    pick = insert_pick(worker, edit tx, request, number, item)
     stock.save(
       worker,
       edit tx,
@@ -88,7 +91,7 @@ fn explain(refusal: Refusal) -> error.Error {
 
 fn earlier_picks(worker: Worker, edit tx: Tx, request: Request) -> EarlierPicks {
   row.required(tx.one<EarlierPicks>("""
-    select count(*) as count,
+    select (select count(*) from {worker.rounds()} where request_id = {request.id}) as rounds,
       coalesce(sum(coalesce(kept, units)), 0)::bigint as units_held,
       coalesce(sum(coalesce(kept, units)) filter (where sku <> {request.sku}), 0)::bigint
         as substitutes_held
@@ -97,13 +100,19 @@ fn earlier_picks(worker: Worker, edit tx: Tx, request: Request) -> EarlierPicks 
 }
 
 // The deadline is fixed here, so that a later change to the product can't revive a spoiled unit.
-fn insert_pick(worker: Worker, edit tx: Tx, request: Request, item: Item) -> Pick {
+fn insert_pick(
+  worker: Worker,
+  edit tx: Tx,
+  request: Request,
+  round_number: Int,
+  item: Item,
+) -> Pick {
   now = Clock.now()
   return_by = now + 1m * products.find(worker, edit tx, item.sku).return_minutes
 
   row.required(tx.execute_one<Pick>("""
-    insert into {worker.picks()} (request_id, sku, units, picked_at, return_by)
-    values ({request.id}, {item.sku}, {item.units}, {now}, {return_by})
+    insert into {worker.picks()} (request_id, round_number, sku, units, picked_at, return_by)
+    values ({request.id}, {round_number}, {item.sku}, {item.units}, {now}, {return_by})
     returning *
     """))
 }

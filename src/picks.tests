@@ -59,6 +59,7 @@ test "the database refuses a pick that doesn't match its shelf or its request" {
     crew.deliver("greek", 5)
     (filled, small) = (crew.request("plain", 2), crew.request("plain", 1))
     _ = crew.pick(filled, "greek", 2)
+    _ = crew.try_pick(small, [])
     expect breaks("pick_leaves_its_own_shelf", "update pick set units = 1")
     expect breaks("movement_depot_id_pick_id_sku_fkey", "update pick set sku = 'plain'")
     expect breaks("customer_holds_no_extra", "update pick set request_id = {small}")

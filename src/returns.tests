@@ -160,8 +160,9 @@ test "the database holds a pick to its product's deadline" {
         "deadline_is_the_products",
         """
           with added as (
-            insert into pick (depot_id, request_id, sku, units, picked_at, return_by)
-            select depot_id, request_id, sku, 1, picked_at, return_by + interval '1us' * {microseconds}::int
+            insert into pick (depot_id, request_id, round_number, sku, units, picked_at, return_by)
+            select depot_id, request_id, 1, sku, 1, picked_at,
+              return_by + interval '1us' * {microseconds}::int
             from pick returning id)
           insert into movement (depot_id, sku, number, reason, change, balance, at, pick_id)
           select 'north', 'greek', 4, 'pick', -1, 0, now(), id from added

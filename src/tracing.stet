@@ -22,8 +22,7 @@ pub fn follow_round(
   )
 
   // Only the first round says how short the product was, so replacing a refusal doesn't add to it.
-  // That round leaves a pick or a shortfall behind.
-  is_first = earlier.count == 0 and causes.is_empty()
+  is_first = earlier.rounds == 0
   found = items.first_where(item => item.sku == request.sku)?.units else 0
 
   if is_first or found > 0 {

@@ -1,4 +1,5 @@
 import keys
+import sql
 import server/scenarios
 import server/test_db
 import ./scene { breaks, with_depot }
@@ -18,7 +19,6 @@ test "a shelf that substitutes emptied passes on the blame for as much as it len
     _ = crew.pick(crew.request("plain", 2), "greek", 2)
     _ = crew.pick(crew.request("greek", 4), "greek", 1)
     expect shortfalls() == ["2 plain < plain", "1 greek < greek", "2 greek < plain"]
-    expect breaks("shortfall_is_within_request", "update shortfall set units = 5")
   })
 }
 
@@ -62,5 +62,40 @@ test "a replacement for a refusal has the same root, and adds no shortfall" {
     _ = crew.pick(request, "cherry", 1)
     _ = crew.try_pick(crew.request("cherry", 1), [])
     expect shortfalls() == ["1 plain < plain", "1 greek < plain", "1 cherry < plain"]
+  })
+}
+
+fn add_shortfall(request: Int, sku: Str, units: Int) -> sql.Statement {
+  """
+    with first_round as (insert into round values ('north', {request}, 1) on conflict do nothing)
+    insert into shortfall (depot_id, request_id, sku, root, via, units, at)
+    values ('north', {request}, {sku}, {sku}, {sku}, {units}, now())
+    """
+}
+
+test "the database refuses a shortfall that isn't exactly what was missing" {
+  with_depot(crew => {
+    crew.deliver("plain", 2)
+    (half_found, unpicked) = (crew.request("plain", 4), crew.request("plain", 3))
+    _ = crew.pick(half_found, "plain", 2)
+
+    rule = "shortfall_is_what_was_missing"
+    expect breaks(rule, add_shortfall(half_found, "plain", 1))
+    expect breaks(rule, add_shortfall(unpicked, "plain", 2))
+    expect breaks(rule, add_shortfall(unpicked, "plain", 4))
+    expect breaks(rule, "insert into round values ('north', {unpicked}, 1)")
+    expect breaks("shortfall_is_of_its_product", add_shortfall(unpicked, "greek", 3))
+    expect not breaks(rule, add_shortfall(unpicked, "plain", 3))
+    expect shortfalls() == ["2 plain < plain", "3 plain < plain"]
+
+    expect breaks(rule, "delete from round where request_id = {unpicked}")
+    expect breaks("shortfall_is_final", "update shortfall set root = 'greek'")
+    expect breaks(
+      "shortfall_is_kept",
+      """
+        with undone as (delete from round where request_id = {unpicked})
+        delete from shortfall where request_id = {unpicked}
+        """,
+    )
   })
 }
