@@ -21,6 +21,14 @@ spec fn due_to(shares: [Share], root: Sku) -> Int {
   shares.sum(share => if share.root == root { share.units } else { 0 })
 }
 
+spec fn lent_for(shares: [Share], via: Sku) -> Int {
+  shares.sum(share => if share.via == via { share.units } else { 0 })
+}
+
+spec fn with_cause(shares: [Share], root: Sku, via: Sku) -> Int {
+  shares.sum(share => if share.root == root and share.via == via { share.units } else { 0 })
+}
+
 // Removes up to `wanted` units from the front, and returns them. With `via`, it passes over others.
 pub fn draw(edit shares: List<Share>, wanted: Size, via: Sku? = none) -> List<Share> {
   claim total(result) <= wanted and total(result) + total(shares) == total(old shares)
@@ -29,11 +37,29 @@ pub fn draw(edit shares: List<Share>, wanted: Size, via: Sku? = none) -> List<Sh
     due_to(result, root) + due_to(shares, root) == due_to(old shares, root)
   }
 
+  claim if via is some(sku) { total(result) == min(wanted, lent_for(old shares, sku)) }
+  claim every sku: Sku {
+    lent_for(result, sku) + lent_for(shares, sku) == lent_for(old shares, sku)
+  }
+
+  claim every root: Sku, sku: Sku {
+    with_cause(result, root, sku) + with_cause(shares, root, sku)
+      == with_cause(old shares, root, sku)
+  }
+
+  claim if via is some(sku) {
+    every share in result { share.via == sku }
+  }
+
   var drawn = List<Share>(), rest = List<Share>(), left = wanted
   for at, share in shares {
     invariant total(drawn) + left == wanted and total(drawn) + total(rest) == total(shares[..at])
     invariant every root: Sku {
       due_to(drawn, root) + due_to(rest, root) == due_to(shares[..at], root)
+    }
+
+    invariant every sku: Sku {
+      lent_for(drawn, sku) + lent_for(rest, sku) == lent_for(shares[..at], sku)
     }
 
     units = if via is none or via == share.via { min(left, share.units) } else { 0 }
@@ -51,6 +77,12 @@ fn merge(edit shares: List<Share>, new: Share) {
   claim total(shares) == total(old shares) + new.units
   claim every root: Sku {
     due_to(shares, root) == due_to(old shares, root) + if root == new.root { new.units } else { 0 }
+  }
+
+  claim every root: Sku, via: Sku {
+    with_cause(shares, root, via)
+      == with_cause(old shares, root, via)
+        + if root == new.root and via == new.via { new.units } else { 0 }
   }
 
   if shares.find_where(share => share.root == new.root and share.via == new.via) is some(at) {
@@ -77,10 +109,21 @@ pub fn Loans.lend(edit self, units: Size, in_place_of: Sku, edit causes: List<Sh
       == due_to(old @recent, root) + due_to(old causes, root)
   }
 
+  // Each new loan stands in place of that product, and the older ones stay as they were.
+  claim every root: Sku, via: Sku {
+    with_cause(@recent, root, via) - with_cause(old @recent, root, via)
+      == if via == in_place_of { due_to(old causes, root) - due_to(causes, root) } else { 0 }
+  }
+
   drawn = draw(edit causes, units)
   for at, cause in drawn {
     invariant every root: Sku {
       due_to(@recent, root) == due_to(old @recent, root) + due_to(drawn[..at], root)
+    }
+
+    invariant every root: Sku, via: Sku {
+      with_cause(@recent, root, via) - with_cause(old @recent, root, via)
+        == if via == in_place_of { due_to(drawn[..at], root) } else { 0 }
     }
 
     merge(edit @recent, Share { ..cause, via: in_place_of })
@@ -92,6 +135,29 @@ pub fn Loans.lend(edit self, units: Size, in_place_of: Sku, edit causes: List<Sh
 pub fn Loans.repay(edit self, units: Size, in_place_of: Sku? = none) {
   spec owed = total(old @missed) + total(old @recent)
   claim if in_place_of is none { total(@missed) + total(@recent) == max(owed - units, 0) }
+
+  // A returned substitute makes good one unit of its own product's loans, while there are any.
+  claim if in_place_of is some(sku) {
+    lent_for(@missed, sku) + lent_for(@recent, sku)
+      == max(lent_for(old @missed, sku) + lent_for(old @recent, sku) - units, 0)
+  }
+
+  // It leaves every other product's loans as they were, and no loan ever grows.
+  claim every root: Sku, via: Sku {
+    missed_repaid = with_cause(old @missed, root, via) - with_cause(@missed, root, via)
+    recent_repaid = with_cause(old @recent, root, via) - with_cause(@recent, root, via)
+    if in_place_of is none or in_place_of == via {
+      missed_repaid >= 0 and recent_repaid >= 0
+    } else {
+      missed_repaid == 0 and recent_repaid == 0
+    }
+  }
+
+  // Loans that the shelf has already missed are made good first.
+  claim match in_place_of {
+    none => total(@missed) == max(total(old @missed) - units, 0)
+    some(sku) => lent_for(@missed, sku) == max(lent_for(old @missed, sku) - units, 0)
+  }
 
   repaid = draw(edit @missed, units, in_place_of).sum(share => share.units)
   _ = draw(edit @recent, units - repaid, in_place_of)
