@@ -29,6 +29,18 @@ spec fn with_cause(shares: [Share], root: Sku, via: Sku) -> Int {
   shares.sum(share => if share.root == root and share.via == via { share.units } else { 0 })
 }
 
+// How many of the first `count` units are due to `root`.
+spec fn among_first(shares: [Share], count: Int, root: Sku) -> Int {
+  claim 0 <= result <= due_to(shares, root)
+  claim if count <= 0 { result == 0 }
+  claim if count >= total(shares) { result == due_to(shares, root) }
+
+  last = shares.last() else return 0
+  older = shares[..shares.size - 1]
+  reached = min(max(count - total(older), 0), last.units)
+  among_first(older, count, root) + if last.root == root { reached } else { 0 }
+}
+
 // Removes up to `wanted` units from the front, and returns them. With `via`, it passes over others.
 pub fn draw(edit shares: List<Share>, wanted: Size, via: Sku? = none) -> List<Share> {
   claim total(result) <= wanted and total(result) + total(shares) == total(old shares)
@@ -51,6 +63,20 @@ pub fn draw(edit shares: List<Share>, wanted: Size, via: Sku? = none) -> List<Sh
     every share in result { share.via == sku }
   }
 
+  // It takes the oldest units, and the rest stay in order.
+  claim every root: Sku {
+    if via is none {
+      due_to(result, root) == among_first(old shares, wanted, root)
+    }
+  }
+
+  claim every root: Sku, count: Int {
+    if via is none and count >= 0 {
+      due_to(result, root) + among_first(shares, count, root)
+        == among_first(old shares, wanted + count, root)
+    }
+  }
+
   var drawn = List<Share>(), rest = List<Share>(), left = wanted
   for at, share in shares {
     invariant total(drawn) + left == wanted and total(drawn) + total(rest) == total(shares[..at])
@@ -60,6 +86,14 @@ pub fn draw(edit shares: List<Share>, wanted: Size, via: Sku? = none) -> List<Sh
 
     invariant every sku: Sku {
       lent_for(drawn, sku) + lent_for(rest, sku) == lent_for(shares[..at], sku)
+    }
+
+    invariant via is not none or left == 0 or rest.is_empty()
+    invariant every root: Sku, count: Int {
+      if via is none and count >= 0 {
+        due_to(drawn, root) + among_first(rest, count, root)
+          == among_first(shares[..at], wanted + count, root)
+      }
     }
 
     units = if via is none or via == share.via { min(left, share.units) } else { 0 }
@@ -113,6 +147,18 @@ pub fn Loans.lend(edit self, units: Size, in_place_of: Sku, edit causes: List<Sh
   claim every root: Sku, via: Sku {
     with_cause(@recent, root, via) - with_cause(old @recent, root, via)
       == if via == in_place_of { due_to(old causes, root) - due_to(causes, root) } else { 0 }
+  }
+
+  // It uses up the first of the causes, and the rest stay in order.
+  claim every root: Sku {
+    due_to(@recent, root) == due_to(old @recent, root) + among_first(old causes, units, root)
+  }
+
+  claim every root: Sku, count: Int {
+    if count >= 0 {
+      among_first(old causes, units, root) + among_first(causes, count, root)
+        == among_first(old causes, units + count, root)
+    }
   }
 
   drawn = draw(edit causes, units)
@@ -185,6 +231,12 @@ pub fn Loans.blame(edit self, sku: Sku, short: Size, is_empty: Bool) -> List<Sha
   // Another product is blamed for no more than it took, and never twice for the same unit.
   claim every root: Sku {
     root == sku or due_to(result, root) + due_to(@missed, root) == due_to(old @missed, root)
+  }
+
+  // The oldest loans are blamed first.
+  claim every root: Sku {
+    due_to(old @missed, root) - due_to(@missed, root)
+      == if is_empty { among_first(old @missed, short, root) } else { 0 }
   }
 
   knock_on = draw(edit @missed, if is_empty { short } else { 0 })
