@@ -1,7 +1,9 @@
-// Applies the rules in loans.stet as stock moves, and records what each shortage has caused.
+// Applies the rules in loans.stet and chains.stet as stock moves, and records what each shortage
+// has caused.
 import sql { Row }
 import server/db { Tx }
 import ./access { Worker }
+import ./chains { Visit }
 import ./loans { Loans, Share }
 import ./picking { EarlierPicks, Item }
 import ./requests { Request }
@@ -9,7 +11,7 @@ import ./shelf { Shelf }
 import ./values { Sku }
 
 // `shelves` has the requested product's shelf and each item's, as the round has left them.
-pub fn follow_round(
+pub fn record_round(
   worker: Worker,
   edit tx: Tx,
   request: Request,
@@ -17,44 +19,22 @@ pub fn follow_round(
   items: [Item],
   shelves: Map<Sku, Shelf>,
 ) {
-  var causes = tx.all<Share>(
-    "select root, via, units from {worker.shortfalls()} where request_id = {request.id} order by id"
-  )
+  recorded = if earlier.rounds > 0 { load_shortfall(worker, edit tx, request) } else { [] }
+  var before = Map<Sku, Loans>()
+  for sku, _ in shelves { before[sku] = load_loans(worker, edit tx, sku) }
 
-  // Only the first round says how short the product was, so replacing a refusal doesn't add to it.
-  is_first = earlier.rounds == 0
-  found = items.first_where(item => item.sku == request.sku)?.units else 0
+  requested = Item { sku: request.sku, units: request.units }
+  trace = chains.follow_round(requested, earlier, recorded, items, shelves, before)
 
-  if is_first or found > 0 {
-    is_empty = shelves[request.sku].available == 0
-    before = load_loans(worker, edit tx, request.sku)
-    var after = copy before
-    if is_empty {
-      record_emptying(worker, edit tx, request.sku, after.run_out())
-    }
+  // A chain's links are listed by their times, so the shelf that was short is recorded first.
+  save_visit(worker, edit tx, before[request.sku], trace.requested)
+  record_shortfalls(worker, edit tx, request, trace.shortfall)
+  for visit in trace.substitutes { save_visit(worker, edit tx, before[visit.sku], visit) }
+}
 
-    if is_first {
-      causes = after.blame(request.sku, request.units - found, is_empty)
-      record_shortfalls(worker, edit tx, request, causes)
-    }
-
-    save_loans(worker, edit tx, request.sku, before, after)
-  }
-
-  // The substitutes that the customer still holds have used up the first of the causes.
-  _ = loans.draw(edit causes, earlier.substitutes_held)
-
-  for item in items {
-    if item.sku == request.sku { continue }
-    before = load_loans(worker, edit tx, item.sku)
-    var after = copy before
-    after.lend(item.units, request.sku, edit causes)
-    if shelves[item.sku].available == 0 {
-      record_emptying(worker, edit tx, item.sku, after.run_out())
-    }
-
-    save_loans(worker, edit tx, item.sku, before, after)
-  }
+fn save_visit(worker: Worker, edit tx: Tx, before: Loans, visit: Visit) {
+  record_emptying(worker, edit tx, visit.sku, visit.emptied_by)
+  save_loans(worker, edit tx, visit.sku, before, visit.loans)
 }
 
 // Notes that a shelf has gained units, from a delivery, a count or a return.
@@ -89,6 +69,12 @@ fn save_loans(worker: Worker, edit tx: Tx, sku: Sku, before: Loans, after: Loans
 }
 
 data Shortfall is Row { request_id: Int, sku: Sku, share: Share, at: Moment }
+
+fn load_shortfall(worker: Worker, edit tx: Tx, request: Request) -> List<Share> {
+  tx.all<Share>(
+    "select root, via, units from {worker.shortfalls()} where request_id = {request.id} order by id"
+  )
+}
 
 fn record_shortfalls(worker: Worker, edit tx: Tx, request: Request, causes: [Share]) {
   at = Clock.now()
