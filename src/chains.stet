@@ -1,7 +1,7 @@
 // The rules for what a round of picking adds to the chains of shortages. They join up the steps in
 // loans.stet, and tracing.stet saves the result.
-import ./loans { Loans, Share }
-import ./picking { EarlierPicks, Item }
+import ./loans { Loans, Share, among_first, due_to, is_left_after, total, with_cause }
+import ./picking { EarlierPicks, Item, units_of }
 import ./shelf { Shelf }
 import ./values { Sku }
 
@@ -18,6 +18,37 @@ pub data Trace {
   substitutes: List<Visit>,
 }
 
+// Whether a visit lent the `units` of `causes` that follow the first `skipped`, in place of
+// `wanted`.
+spec fn lends(
+  visit: Visit,
+  before: Loans,
+  wanted: Sku,
+  causes: [Share],
+  skipped: Int,
+  units: Int,
+) -> Bool {
+  every root: Sku, via: Sku {
+    with_cause(visit.emptied_by + visit.loans.recent, root, via)
+        - with_cause(before.recent, root, via)
+      == if via == wanted {
+        among_first(causes, skipped + units, root) - among_first(causes, skipped, root)
+      } else {
+        0
+      }
+  }
+}
+
+// Whether a visit listed all of the shelf's recent loans if it's empty, and none otherwise.
+spec fn notes_emptying(visit: Visit, before: Loans, shelf: Shelf) -> Bool {
+  visit.loans.missed == before.missed + visit.emptied_by
+    and if shelf.available == 0 {
+      visit.loans.recent.is_empty()
+    } else {
+      visit.emptied_by.is_empty()
+    }
+}
+
 // `recorded` is the shortfall of an earlier round. `shelves` and `lent` have the requested product
 // and each item's, with the shelves as the round has left them.
 pub fn follow_round(
@@ -28,6 +59,57 @@ pub fn follow_round(
   shelves: Map<Sku, Shelf>,
   lent: Map<Sku, Loans>,
 ) -> Trace {
+  require earlier.substitutes_held + items.sum(item => item.units) <= requested.units
+
+  spec missing = if earlier.rounds == 0 {
+    requested.units - units_of(items, requested.sku)
+  } else {
+    0
+  }
+
+  spec had_lent = lent[requested.sku]
+  spec owed = had_lent.missed + had_lent.recent
+  spec has_run_out = shelves[requested.sku].available == 0
+    and (earlier.rounds == 0 or units_of(items, requested.sku) > 0)
+  spec others = items.filter(item => item.sku != requested.sku)
+
+  // Each unit that the first round didn't find is blamed exactly once, and later rounds add none.
+  claim total(result.shortfall) == missing
+
+  // If the shelf is empty, its loans take the blame, oldest first. The rest is the product's own.
+  claim every root: Sku {
+    root == requested.sku
+      or due_to(result.shortfall, root)
+        == if has_run_out { among_first(owed, missing, root) } else { 0 }
+  }
+
+  // No other product is blamed for more than it took, or left to be blamed again for the same unit.
+  // The blame also keeps its link in the chain.
+  claim every root: Sku, via: Sku {
+    left = result.requested.loans
+    root == requested.sku
+      or with_cause(result.shortfall, root, via) + with_cause(left.missed + left.recent, root, via)
+        == with_cause(owed, root, via)
+  }
+
+  // The requested shelf's loans are used up only by that blame, and are listed once if it's empty.
+  claim total(result.requested.loans.missed + result.requested.loans.recent)
+    == if has_run_out { max(total(owed) - missing, 0) } else { total(owed) }
+  claim result.requested.sku == requested.sku
+  claim result.requested.emptied_by == if has_run_out { had_lent.recent } else { [] }
+  claim result.requested.loans.recent == if has_run_out { [] } else { had_lent.recent }
+
+  // Each substitute is lent from its own shelf, for the next causes of this request's shortfall.
+  claim result.substitutes.size == others.size
+  claim every at, item in others {
+    visit = result.substitutes[at]
+    reasons = if earlier.rounds == 0 { result.shortfall[..] } else { recorded }
+    skipped = earlier.substitutes_held + others[..at].sum(other => other.units)
+    visit.sku == item.sku
+      and lends(visit, lent[item.sku], requested.sku, reasons, skipped, item.units)
+      and notes_emptying(visit, lent[item.sku], shelves[item.sku])
+  }
+
   // Only the first round says how short the product was, so replacing a refusal doesn't add to it.
   is_first = earlier.rounds == 0
   found = items.sum(item => if item.sku == requested.sku { item.units } else { 0 })
@@ -43,15 +125,61 @@ pub fn follow_round(
 
   // The substitutes that the customer still holds have used up the first of the causes.
   var causes = if is_first { copy shortfall } else { copy recorded }
+  spec all_causes = causes
   _ = loans.draw(edit causes, earlier.substitutes_held)
 
   var substitutes = List<Visit>()
-  for item in items.filter(item => item.sku != requested.sku) {
-    var visit = Visit { sku: item.sku, loans: lent[item.sku] }
-    visit.loans.lend(item.units, requested.sku, edit causes)
-    if shelves[item.sku].available == 0 { visit.emptied_by = visit.loans.run_out() }
+  spec var used: Int = earlier.substitutes_held
+  for done, item in items.filter(item => item.sku != requested.sku) {
+    invariant substitutes.size == done
+    invariant used == earlier.substitutes_held + others[..done].sum(other => other.units)
+    invariant is_left_after(causes, all_causes, used)
+    invariant every at in 0..done {
+      visit = substitutes[at]
+      skipped = earlier.substitutes_held + others[..at].sum(other => other.units)
+      visit.sku == others[at].sku
+        and lends(visit, lent[others[at].sku], requested.sku, all_causes, skipped, others[at].units)
+        and notes_emptying(visit, lent[others[at].sku], shelves[others[at].sku])
+    }
+
+    prove others[..done + 1].sum(other => other.units)
+      <= others.sum(other => other.units)
+      <= items.sum(other => other.units)
+    prove used + item.units <= requested.units
+    spec unused = causes
+    visit = lend_from(item, lent[item.sku], shelves[item.sku], requested.sku, edit causes)
+    proof uses_add_up(all_causes, used, unused, item.units, causes)
+    prove every root: Sku {
+      among_first(unused, item.units, root)
+        == among_first(all_causes, used + item.units, root) - among_first(all_causes, used, root)
+    }
+
+    prove lends(visit, lent[item.sku], requested.sku, all_causes, used, item.units)
+    spec used += item.units
     substitutes.push(visit)
   }
 
   Trace { requested: own, shortfall, substitutes }
+}
+
+fn lend_from(
+  item: Item,
+  before: Loans,
+  shelf: Shelf,
+  wanted: Sku,
+  edit causes: List<Share>,
+) -> Visit {
+  claim result.sku == item.sku and notes_emptying(result, before, shelf)
+  claim lends(result, before, wanted, old causes, 0, item.units)
+  claim is_left_after(causes, old causes, item.units)
+
+  var visit = Visit { sku: item.sku, loans: before }
+  visit.loans.lend(item.units, wanted, edit causes)
+  if shelf.available == 0 { visit.emptied_by = visit.loans.run_out() }
+  visit
+}
+
+proof fn uses_add_up(all: [Share], used: Int, rest: [Share], more: Int, last: [Share]) {
+  require used >= 0, more >= 0, is_left_after(rest, all, used), is_left_after(last, rest, more)
+  claim is_left_after(last, all, used + more)
 }

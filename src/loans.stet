@@ -15,22 +15,22 @@ pub data Share {
 
 pub Share is Row
 
-spec fn total(shares: [Share]) -> Int { shares.sum(share => share.units) }
+pub spec fn total(shares: [Share]) -> Int { shares.sum(share => share.units) }
 
-spec fn due_to(shares: [Share], root: Sku) -> Int {
+pub spec fn due_to(shares: [Share], root: Sku) -> Int {
   shares.sum(share => if share.root == root { share.units } else { 0 })
 }
 
-spec fn lent_for(shares: [Share], via: Sku) -> Int {
+pub spec fn lent_for(shares: [Share], via: Sku) -> Int {
   shares.sum(share => if share.via == via { share.units } else { 0 })
 }
 
-spec fn with_cause(shares: [Share], root: Sku, via: Sku) -> Int {
+pub spec fn with_cause(shares: [Share], root: Sku, via: Sku) -> Int {
   shares.sum(share => if share.root == root and share.via == via { share.units } else { 0 })
 }
 
 // How many of the first `count` units are due to `root`.
-spec fn among_first(shares: [Share], count: Int, root: Sku) -> Int {
+pub spec fn among_first(shares: [Share], count: Int, root: Sku) -> Int {
   claim 0 <= result <= due_to(shares, root)
   claim if count <= 0 { result == 0 }
   claim if count >= total(shares) { result == due_to(shares, root) }
@@ -39,6 +39,16 @@ spec fn among_first(shares: [Share], count: Int, root: Sku) -> Int {
   older = shares[..shares.size - 1]
   reached = min(max(count - total(older), 0), last.units)
   among_first(older, count, root) + if last.root == root { reached } else { 0 }
+}
+
+// Whether `rest` has the roots that follow the first `used` units of `shares`, in the same order.
+pub spec fn is_left_after(rest: [Share], shares: [Share], used: Int) -> Bool {
+  every root: Sku, end: Int {
+    if end >= used {
+      among_first(shares, used, root) + among_first(rest, end - used, root)
+        == among_first(shares, end, root)
+    }
+  }
 }
 
 // Removes up to `wanted` units from the front, and returns them. With `via`, it passes over others.
@@ -70,12 +80,7 @@ pub fn draw(edit shares: List<Share>, wanted: Size, via: Sku? = none) -> List<Sh
     }
   }
 
-  claim every root: Sku, count: Int {
-    if via is none and count >= 0 {
-      due_to(result, root) + among_first(shares, count, root)
-        == among_first(old shares, wanted + count, root)
-    }
-  }
+  claim if via is none { is_left_after(shares, old shares, wanted) }
 
   var drawn = List<Share>(), rest = List<Share>(), left = wanted
   for at, share in shares {
@@ -89,10 +94,10 @@ pub fn draw(edit shares: List<Share>, wanted: Size, via: Sku? = none) -> List<Sh
     }
 
     invariant via is not none or left == 0 or rest.is_empty()
-    invariant every root: Sku, count: Int {
-      if via is none and count >= 0 {
-        due_to(drawn, root) + among_first(rest, count, root)
-          == among_first(shares[..at], wanted + count, root)
+    invariant every root: Sku, end: Int {
+      if via is none and end >= wanted {
+        due_to(drawn, root) + among_first(rest, end - wanted, root)
+          == among_first(shares[..at], end, root)
       }
     }
 
@@ -154,12 +159,7 @@ pub fn Loans.lend(edit self, units: Size, in_place_of: Sku, edit causes: List<Sh
     due_to(@recent, root) == due_to(old @recent, root) + among_first(old causes, units, root)
   }
 
-  claim every root: Sku, count: Int {
-    if count >= 0 {
-      among_first(old causes, units, root) + among_first(causes, count, root)
-        == among_first(old causes, units + count, root)
-    }
-  }
+  claim is_left_after(causes, old causes, units)
 
   drawn = draw(edit causes, units)
   for at, cause in drawn {
@@ -231,6 +231,12 @@ pub fn Loans.blame(edit self, sku: Sku, short: Size, is_empty: Bool) -> List<Sha
   // Another product is blamed for no more than it took, and never twice for the same unit.
   claim every root: Sku {
     root == sku or due_to(result, root) + due_to(@missed, root) == due_to(old @missed, root)
+  }
+
+  claim every root: Sku, via: Sku {
+    root == sku
+      or with_cause(result, root, via) + with_cause(@missed, root, via)
+        == with_cause(old @missed, root, via)
   }
 
   // The oldest loans are blamed first.

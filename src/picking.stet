@@ -11,7 +11,7 @@ pub data EarlierPicks is Row { rounds: Size, units_held: Size, substitutes_held:
 
 pub type Refusal = more_than_wanted | not_enough_stock
 
-spec fn units_of(items: [Item], sku: Sku) -> Int {
+pub spec fn units_of(items: [Item], sku: Sku) -> Int {
   items.sum(item => if item.sku == sku { item.units } else { 0 })
 }
 
