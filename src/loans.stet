@@ -93,6 +93,11 @@ pub fn draw(edit shares: List<Share>, wanted: Size, via: Sku? = none) -> List<Sh
       lent_for(drawn, sku) + lent_for(rest, sku) == lent_for(shares[..at], sku)
     }
 
+    invariant every root: Sku, sku: Sku {
+      with_cause(drawn, root, sku) + with_cause(rest, root, sku)
+        == with_cause(shares[..at], root, sku)
+    }
+
     invariant via is not none or left == 0 or rest.is_empty()
     invariant every root: Sku, end: Int {
       if via is none and end >= wanted {
