@@ -313,5 +313,19 @@ pub Migrations is db.Schema {
     ),
     db_rules.on_update("shortfall_is_final", "shortfall", "false"),
     db_rules.on_delete("shortfall_is_kept", "shortfall", "false"),
+
+    // Each depot counts its requests and picks in a range of its own. With one counter for all, the
+    // gaps in a depot's ids told its workers how busy the others were.
+    db.step(
+      "add_depot_id_base",
+      """
+        create sequence depot_id_base start 10000000000 increment 10000000000;
+        alter table depot add id_base bigint unique;
+        update depot set id_base = nextval('depot_id_base');
+        alter table depot alter id_base set default nextval('depot_id_base'), alter id_base set not null;
+        alter table request alter id drop default;
+        alter table pick alter id drop default
+        """,
+    ).block_rollback(),
   ]
 }

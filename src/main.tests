@@ -4,6 +4,7 @@ import keys
 import server/access_test { Customer }
 import server/scenarios { Reply, TestClient }
 import server/test_db
+import server/two_worlds
 import ./scene { Crew, with_depot, with_server }
 
 with scenarios
@@ -73,18 +74,70 @@ fn set_up_depot(name: Str) -> Customer {
 // This finds each route by itself, including any that are added later.
 test "each route keeps depots apart" {
   set_time_limit(5m)
+  access_test.run(with_server, set_up_depot, read_rows: test_db.rows)
+}
 
-  // These are numbers of days, which the search would take for the other depot's small ids.
-  access_test.run(
-    with_server,
-    set_up_depot,
-    [
-      :shared_input("GET /depots/:depot/corrected-order", "days"),
-      :shared_input("GET /depots/:depot/corrected-order", "cover_days"),
-      :shared_input("GET /depots/:depot/shortages", "days"),
-    ],
-    read_rows: test_db.rows,
-  )
+// Has Greek stand in for plain until it's gone, leaves a Greek customer short, and takes one of the
+// refused units back. Every depot uses the same names. Returns the reply to the first round.
+fn run_out_of_greek(buyer: TestClient, depot: Str, units: Int) -> Reply {
+  path = "/depots/{depot}"
+  _ = with_key(buyer, "delivery").post("{path}/products/greek/deliveries", "\{\"units\":{units}}")
+
+  line = json.object().put("order_ref", "A1").put("sku", "plain").put("units", units).finish()
+  plain = buyer.post("{path}/requests", line).int_at("id")
+  items = "\{\"items\":[\{\"sku\":\"greek\",\"units\":{units}}]}"
+  picked = with_key(buyer, "plain").post("{path}/requests/{plain}/picks", items)
+
+  greek = buyer.post("{path}/requests", `{"order_ref":"A1","sku":"greek","units":1}`).int_at("id")
+  _ = with_key(buyer, "greek").post("{path}/requests/{greek}/picks", `{"items":[]}`)
+
+  pick = "{path}/picks/{picked.int_at("picks.0.id")}"
+  _ = buyer.put("{pick}/answer", `{"kept":0}`)
+  expect with_key(buyer, "return").post("{pick}/returns", `{"units":1,"unopened":true}`).status()
+    == 201
+  picked
+}
+
+fn open_with_yogurts(depot: Str) -> TestClient {
+  _ = scene.add_depot(depot)
+  (_, buyer) = scene.hire(depot, "{depot} buyer", "buyer")
+  for sku in ["greek", "plain"] {
+    details = `{"name":"Yogurt","case_size":1,"return_minutes":60}`
+    _ = buyer.put("/depots/{depot}/products/{sku}", details)
+  }
+
+  buyer
+}
+
+test "a depot can't tell what another has done with the same products" {
+  set_time_limit(5m)
+  two_worlds.run(with_server, worlds => {
+    (north, south) = (open_with_yogurts("north"), open_with_yogurts("south"))
+    _ = worlds.secretly(owner: north, outsiders: [south], () => run_out_of_greek(north, "north", 5))
+    _ = run_out_of_greek(south, "south", 3)
+  })
+}
+
+// The access test has nobody who works at both.
+test "someone who works at two depots can't use one's ids or job at the other" {
+  with_server(() => {
+    picked = run_out_of_greek(open_with_yogurts("north"), "north", 5)
+    (request, pick) = (picked.int_at("picks.0.request_id"), picked.int_at("picks.0.id"))
+    _ = open_with_yogurts("south")
+    (id, ann) = scene.hire("south", "ann", "buyer")
+    _ = scene.admin().put("/depots/north/workers/{id}", `{"job":"picker"}`)
+
+    expect ann.get("/depots/north/requests/{request}").status() == 200
+    expect ann.get("/depots/north/shortages").status() == 403
+    expect ann.get("/depots/south/requests/{request}").status() == 404
+    expect ann.put("/depots/south/picks/{pick}/answer", `{"kept":0}`).status() == 404
+    for (path, body) in [
+      ("requests/{request}/picks", `{"items":[]}`),
+      ("picks/{pick}/returns", `{"units":1,"unopened":true}`),
+    ] {
+      expect with_key(ann, path).post("/depots/south/{path}", body).status() == 404
+    }
+  })
 }
 
 fn pick_greek(crew: Crew, request: Int) -> Reply {

@@ -111,8 +111,10 @@ fn insert_pick(
   return_by = now + 1m * products.find(worker, edit tx, item.sku).return_minutes
 
   row.required(tx.execute_one<Pick>("""
-    insert into {worker.picks()} (request_id, round_number, sku, units, picked_at, return_by)
-    values ({request.id}, {round_number}, {item.sku}, {item.units}, {now}, {return_by})
+    insert into {worker.picks()} (id, request_id, round_number, sku, units, picked_at, return_by)
+    values (
+      (select greatest(id_base, (select max(id) from {worker.picks()})) + 1 from {worker.own_depot()}),
+      {request.id}, {round_number}, {item.sku}, {item.units}, {now}, {return_by})
     returning *
     """))
 }

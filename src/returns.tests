@@ -160,8 +160,8 @@ test "the database holds a pick to its product's deadline" {
         "deadline_is_the_products",
         """
           with added as (
-            insert into pick (depot_id, request_id, round_number, sku, units, picked_at, return_by)
-            select depot_id, request_id, 1, sku, 1, picked_at,
+            insert into pick (id, depot_id, request_id, round_number, sku, units, picked_at, return_by)
+            select id + 1, depot_id, request_id, 1, sku, 1, picked_at,
               return_by + interval '1us' * {microseconds}::int
             from pick returning id)
           insert into movement (depot_id, sku, number, reason, change, balance, at, pick_id)
