@@ -65,6 +65,26 @@ test "a replacement for a refusal has the same root, and adds no shortfall" {
   })
 }
 
+fn loans_of_cherry() -> List<Text> {
+  test_db.rows("select units || ' < ' || root from loan where sku = 'cherry' order by place")
+    .filter_map(row => row[0])
+}
+
+test "a later round skips the causes that the customer's substitutes have used, and no others" {
+  with_depot(crew => {
+    for (sku, units) in [("greek", 2), ("vanilla", 9), ("cherry", 9)] { crew.deliver(sku, units) }
+    _ = crew.pick(crew.request("plain", 1), "greek", 1)
+    request = crew.request("greek", 4)
+    vanilla = crew.try_pick(request, [("greek", 1), ("vanilla", 2)]).int_at("picks.1.id")
+    expect shortfalls() == ["1 plain < plain", "2 greek < greek", "1 greek < plain"]
+
+    // They still hold one Greek and one vanilla, and only the vanilla is a substitute.
+    _ = crew.answer(vanilla, kept: 1)
+    _ = crew.pick(request, "cherry", 2)
+    expect loans_of_cherry() == ["1 < greek", "1 < plain"]
+  })
+}
+
 fn add_shortfall(request: Int, sku: Str, units: Int) -> sql.Statement {
   """
     with first_round as (insert into round values ('north', {request}, 1) on conflict do nothing)
