@@ -40,9 +40,13 @@ SPEC.md leaves these open. Each has the answer that the service gives today.
   holds in substitutes.
 - The worst shortage is the one with the most `knock_on_units`, then the most units taken, and then
   the last `sku`. Its links are in the order that they began within the period.
+- A substitute is only traced as far as the request was short. One that replaces a refused unit of
+  the requested product, beyond that, is blamed on no shortage.
 - A count of zero doesn't list a shelf as emptied. That happens when a picker next finds it empty.
 - A chain that comes back to its first product counts as that product's own shortage.
 - A customer may also refuse the product that they asked for, and the same rule for returns applies.
 - A pick counts as kept until it's answered. `kept` can be lowered later, but never raised.
 - A return at the very instant of its deadline is in time.
 - A return that's both opened and late is reported as opened.
+- Each depot counts its request and pick ids in its own range of ten billion, so they say nothing of
+  other depots' work. The range does show about how many depots were opened before it.

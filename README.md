@@ -14,6 +14,9 @@ and any number of copies can share them.
 
 It listens on 127.0.0.1:8080, unless you set HOST or PORT. Set HOSTS to the names that it answers to.
 
+To upgrade from the first release, stop its copies before you start this one. They can't record a
+request, a round or a restock in the new tables, and won't start on them.
+
 ## An example
 Plain yogurt is out. Its customers get the last of the Greek, so a Greek customer gets vanilla.
 
@@ -34,11 +37,11 @@ send POST /depots/north/products/greek/deliveries '{"units": 6}'
 send POST /depots/north/products/vanilla/deliveries '{"units": 2}'
 
 send POST /depots/north/requests '{"order_ref": "A1", "sku": "plain", "units": 6}'
-send POST /depots/north/requests/1/picks '{"items": [{"sku": "greek", "units": 6}]}'
+send POST /depots/north/requests/10000000001/picks '{"items": [{"sku": "greek", "units": 6}]}'
 send POST /depots/north/requests '{"order_ref": "A2", "sku": "greek", "units": 2}'
-send POST /depots/north/requests/2/picks '{"items": [{"sku": "vanilla", "units": 2}]}'
-send PUT /depots/north/picks/2/answer '{"kept": 1}'
-send POST /depots/north/picks/2/returns '{"units": 1, "unopened": true}'
+send POST /depots/north/requests/10000000002/picks '{"items": [{"sku": "vanilla", "units": 2}]}'
+send PUT /depots/north/picks/10000000002/answer '{"kept": 1}'
+send POST /depots/north/picks/10000000002/returns '{"units": 1, "unopened": true}'
 
 send GET /depots/north/corrected-order
 send GET /depots/north/shortages
@@ -91,24 +94,44 @@ is at most 1,000,000, a round has up to 50 products, and a period or a time limi
 An id that you choose has up to 64 letters, digits, hyphens and underscores. `GET /healthz` is public.
 
 ## What's proved, checked and tested
-**Proved,** of the rules that the routes call. Loading their inputs and saving their results is only tested.
+**Proved,** of the rules that the routes call, for calls that return. The proofs stop at the SQL: they
+don't cover loading a rule's inputs or saving its result.
 - A round takes from each shelf exactly what was picked of that product. It's accepted exactly when the
   shelves have that much and the customer is waiting for that many (picking.stet).
 - A returned unit goes back on the shelf exactly when it's unopened and no later than its deadline. No
-  more come back than were refused (outcome.stet). Working out the deadline is only tested.
+  more come back than were refused (outcome.stet).
 - An order is the fewest whole cases that cover the demand it's given, and is nothing if there's no
   demand (reorder.stet). Adding up the demand is only tested.
-- A shortfall's causes add up to the missing units. No other product is blamed for more than the shelf
-  lent because of it, and lending a substitute keeps the root of the shortage (loans.stet). Which cause
-  comes first, and linking these steps into chains, are only tested.
+- A first round's shortfall is exactly the units that it didn't find, and a later round adds none.
+  Another product is blamed only if the shelf is empty, for no more than it took, and once for each
+  unit. The blame goes by the order of the shelf's loans (chains.stet).
+- A substitute is lent from its own shelf, in place of the requested product. It keeps the root of the
+  next unit of that request's shortfall, after as many as the customer holds in substitutes. A shelf
+  that the round finds or leaves empty reports each of its loans once (chains.stet).
+- A restocked substitute makes good one unit that was taken in place of the same product, while there
+  are any, and leaves all other loans alone. A delivery makes good any, unit for unit. Both begin with
+  the loans that the shelf has already missed (loans.stet).
 
-**Checked by the database at each commit** (database.stet):
+Some of the order is only tested: where a new loan goes in its shelf's list, which root is made good
+first, and that a product's own shortage comes first in a shortfall.
+
+**Checked by the database at each commit** (database.stet), and not proved:
 - An order asks for a product once, and a request is never changed or deleted.
 - Each pick is deducted in full from its own product. Each balance follows from the last one, and none
   is below zero.
 - A customer never holds more than they asked for.
-- Only refused units come back, and none is restocked after its deadline.
+- A new pick's deadline is its product's limit after the pick, and is never moved later.
+- Only refused units come back, and neither a refusal nor a write-off is undone. None is restocked after
+  its deadline, or unless it's recorded as unopened. The first release's restocks don't record that.
+- Once a request has had a round, its shortfalls add up to exactly what the first round didn't find.
+  They're for its own product, and are never changed or deleted. The database doesn't check their roots.
 
-**Only tested:** the totals in both reports, against a model that follows each unit through busy random
-days; that depots and jobs are kept apart, on every route; that pickers who race, and a round that's
-sent again after a crash or a lost reply, move stock once; and the largest inputs, on the built program.
+**Only tested:**
+- Every number in both reports, and their order, against a model that follows each unit through busy
+  random weeks, with several periods, case sizes and return limits.
+- The edge of each report's period, and a return's deadline, to the microsecond.
+- That depots and jobs are kept apart on every route, and that one depot's replies are the same whether
+  or not another has been picking. How long a reply takes isn't compared.
+- That pickers who race, and a round that's sent again after a crash or a lost reply, move stock once.
+- The upgrade of the first release's rows.
+- The largest inputs, on the built program.
