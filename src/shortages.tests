@@ -76,6 +76,42 @@ test "a chain that comes back to its root ends there" {
   })
 }
 
+test "a restocked substitute clears the shortage that it was picked for, and no other" {
+  with_depot(crew => {
+    for (sku, units) in [("greek", 5), ("vanilla", 10)] { crew.deliver(sku, units) }
+    substitute(crew, "plain", "greek", 5)
+    substitute(crew, "greek", "vanilla", 5)
+
+    // Plain can't explain any more, so these are for Greek's own shortage. They all come back.
+    refused = crew.pick(crew.request("greek", 4), "vanilla", 4)
+    _ = crew.answer(refused, kept: 0)
+    _ = crew.bring_back(refused, 4, unopened: true)
+    _ = crew.pick(crew.request("vanilla", 9), "vanilla", 5)
+
+    emptied: List<Link> = [link("greek", "plain", 5, 5), link("vanilla", "greek", 5, 4)]
+    expect shortages(crew)
+      == [Shortage { sku: "plain", units_short: 5, knock_on_units: 9, emptied }]
+  })
+}
+
+test "a restocked substitute that was picked for no shortage clears none" {
+  with_depot(crew => {
+    crew.deliver("greek", 3)
+    substitute(crew, "plain", "greek", 1)
+
+    // This customer refuses the plain that they asked for, and then its replacement.
+    crew.deliver("plain", 1)
+    request = crew.request("plain", 1)
+    _ = crew.answer(crew.pick(request, "plain", 1), kept: 0)
+    refused = crew.pick(request, "greek", 1)
+    _ = crew.answer(refused, kept: 0)
+    _ = crew.bring_back(refused, 1, unopened: true)
+
+    _ = crew.pick(crew.request("greek", 3), "greek", 2)
+    expect shortages(crew).map(each => each.emptied) == [[link("greek", "plain", 1, 1)]]
+  })
+}
+
 test "each part of a chain counts until it's exactly a period old" with Date = StoppedDate() {
   (query, days) = each(("", 7), ("?days=1", 1), ("?days=366", 366))
   with_stopped_clock(crew => {
