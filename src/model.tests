@@ -4,6 +4,7 @@ import json { Json }
 import keys
 import random
 import server/scenarios
+import server/test_db
 import ./scene { Crew, Date, StoppedDate, with_stopped_clock }
 
 with scenarios
@@ -18,12 +19,13 @@ data Asked { id: Int, sku: Text, units: Int, at: Moment, roots: List<Text>? = no
 data Terms { case_size: Int = 1, return_minutes: Int = 60 }
 
 data Sent {
-  id: Int,
+  id: Int = 0,
   request: Int,
   sku: Text,
   units: Int,
   at: Moment,
   return_minutes: Int,
+  roots: List<Text>,  // The shortage that each unit was picked for, as far as they have one.
   kept: Int,
   back: Int = 0,
   restocked: Int = 0,
@@ -38,10 +40,20 @@ data Model {
   effects: List<Effect> = [],
 }
 
-fn Model.add_unit(edit self, sku: Text, via: Text? = none) {
+fn Model.add_unit(edit self, sku: Text) {
   @stock[sku] += 1
-  oldest = @lent.find_where(unit => unit.shelf == sku and (via is none or via == unit.via))
-  if oldest is some(at) { _ = @lent.remove(at) }
+  if @lent.find_where(unit => unit.shelf == sku) is some(at) { _ = @lent.remove(at) }
+}
+
+// Puts back the last unit of a pick that's still off its shelf.
+fn Model.restock_unit(edit self, edit pick: Sent) {
+  @stock[pick.sku] += 1
+  pick.restocked += 1
+  root = pick.roots.get(pick.units - pick.restocked) else return
+  via = @requests[pick.request].sku
+  own_loan =
+    @lent.find_where(unit => unit.shelf == pick.sku and unit.root == root and unit.via == via)
+  if own_loan is some(at) { _ = @lent.remove(at) }
 }
 
 fn Model.look_at_shelf(edit self, sku: Text) {
@@ -96,15 +108,29 @@ fn Model.round(edit self, index: Int, items: [(Text, Int)]) -> Bool {
 
   var next = earlier.filter(pick => pick.sku != request.sku).sum(pick => pick.kept)
   for (sku, units) in items {
-    if sku == request.sku { continue }
-    for _ in 0..units {
-      root = @requests[index].roots?.get(next) else break
-      unit = Lent { shelf: sku, root, via: request.sku }
-      @lent.insert((@lent.find_last_where(other => other == unit) else @lent.size - 1) + 1, unit)
-      next += 1
+    var roots = List<Text>()
+    if sku != request.sku {
+      for _ in 0..units {
+        root = @requests[index].roots?.get(next) else break
+        unit = Lent { shelf: sku, root, via: request.sku }
+        @lent.insert((@lent.find_last_where(other => other == unit) else @lent.size - 1) + 1, unit)
+        roots.push(root)
+        next += 1
+      }
+
+      @look_at_shelf(sku)
     }
 
-    @look_at_shelf(sku)
+    return_minutes = @terms[sku].return_minutes
+    @picks.push(Sent {
+      request: index,
+      sku,
+      units,
+      at: Date.now(),
+      return_minutes,
+      roots,
+      kept: units,
+    })
   }
 
   true
@@ -131,11 +157,8 @@ fn send_round(crew: Crew, edit model: Model, edit rng: random.Rng, request: Int)
     return
   }
 
-  for at, (sku, units) in items {
-    id = reply.int_at("picks.{at}.id")
-    return_minutes = model.terms[sku].return_minutes
-    model.picks.push(Sent { id, request, sku, units, at: Date.now(), return_minutes, kept: units })
-  }
+  first = model.picks.size - items.size
+  for at in 0..items.size { model.picks[first + at].id = reply.int_at("picks.{at}.id") }
 }
 
 // Has the customer answer one of the last few picks, and brings some of it back.
@@ -153,10 +176,7 @@ fn send_refusal(crew: Crew, edit model: Model, edit rng: random.Rng) {
   expect crew.bring_back(pick.id, units, unopened).status() == if is_accepted { 201 } else { 409 }
   if is_accepted { pick.back += units }
   if is_accepted and unopened and Date.now() - pick.at <= 1m * pick.return_minutes {
-    pick.restocked += units
-    for _ in 0..units {
-      model.add_unit(pick.sku, via: copy model.requests[pick.request].sku)
-    }
+    for _ in 0..units { model.restock_unit(edit pick) }
   }
 
   model.picks[index] = pick
@@ -324,5 +344,43 @@ test "the server agrees with a model that follows each unit" {
       each => each.is_short and each.root != each.via and each.root != each.shelf
     )
     expect not is_in_period(model.requests[0].at, days: 8)
+  })
+}
+
+// ## Laws that don't depend on the model's rules for blame
+
+// What each shelf is missing, and for which shortage.
+fn loans() -> List<Text> {
+  test_db.rows("""
+    select concat_ws(' ', sku, root, via, sum(units)) from loan group by sku, root, via order by 1
+    """)
+    .filter_map(row => row[0])
+}
+
+test "a substitute that comes straight back changes no shortage's blame" {
+  set_time_limit(120s)
+  var rng = random.new(each(1, 2, 3))
+
+  with_stopped_clock(crew => {
+    var model = Model {}, tries = 0
+    for _ in 0..300 {
+      take_step(crew, edit model, edit rng)
+
+      // Offer any other product to one of the last few customers, if they're still waiting.
+      index = Size.of(model.requests.size - 1 - rng.below(6)) else continue
+      (request, sku) = (model.requests[index], skus[rng.below(skus.size)])
+      held = model.picks.filter(pick => pick.request == index).sum(pick => pick.kept)
+      units = min(request.units - held, model.stock[sku])
+      if request.roots is none or sku == request.sku or units == 0 { continue }
+
+      before = loans()
+      pick = crew.pick(request.id, sku, units)
+      _ = crew.answer(pick, kept: 0)
+      for _ in 0..units { _ = crew.bring_back(pick, 1, unopened: true) }
+      expect loans() == before
+      tries += 1
+    }
+
+    expect tries >= 10
   })
 }
