@@ -34,7 +34,8 @@ SPEC.md leaves these open. Each has the answer that the service gives today.
 - Where several shortages drew on one shelf, the one that drew first is blamed first, and is made
   good first.
 - A delivery, or a count that finds more, makes good what substitutes took, unit for unit. A restocked
-  substitute only makes good what was taken in place of the same product.
+  substitute only makes good what was taken in place of the same product, for the same shortage.
+- Where one pick was for several shortages, its last units are the first to be refused or come back.
 - Where a request's shortfall has several causes, its substitutes go first to the product's own
   shortage, and then to the others in order. A later round skips as many units as the customer still
   holds in substitutes.

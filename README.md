@@ -14,8 +14,9 @@ and any number of copies can share them.
 
 It listens on 127.0.0.1:8080, unless you set HOST or PORT. Set HOSTS to the names that it answers to.
 
-To upgrade from the first release, stop its copies before you start this one. They can't record a
-request, a round or a restock in the new tables, and won't start on them.
+To upgrade, stop the older release's copies before you start this one. They don't record all that it
+needs, and won't start on its tables. They also didn't record which shortage a substitute was for, so
+the upgrade infers that from its request's shortfall.
 
 ## An example
 Plain yogurt is out. Its customers get the last of the Greek, so a Greek customer gets vanilla.
@@ -108,8 +109,8 @@ don't cover loading a rule's inputs or saving its result.
 - A substitute is lent from its own shelf, in place of the requested product. It keeps the root of the
   next unit of that request's shortfall, after as many as the customer holds in substitutes. A shelf
   that the round finds or leaves empty reports each of its loans once (chains.stet).
-- A restocked substitute makes good one unit that was taken in place of the same product, while there
-  are any, and leaves all other loans alone. A delivery makes good any, unit for unit. Both begin with
+- A restocked substitute makes good one unit that was taken for the same product and shortage, while
+  there are any, and leaves all other loans alone. A delivery makes good any, unit for unit. Both begin with
   the loans that the shelf has already missed (loans.stet).
 
 Some of the order is only tested: where a new loan goes in its shelf's list, which root is made good
@@ -133,5 +134,5 @@ first, and that a product's own shortage comes first in a shortfall.
 - That depots and jobs are kept apart on every route, and that one depot's replies are the same whether
   or not another has been picking. How long a reply takes isn't compared.
 - That pickers who race, and a round that's sent again after a crash or a lost reply, move stock once.
-- The upgrade of the first release's rows.
+- The upgrade of earlier releases' rows.
 - The largest inputs, on the built program.

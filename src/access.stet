@@ -202,6 +202,17 @@ Shortfalls is tables.OfTenant {
 
 pub fn Worker.shortfalls(self) -> sql.Writable<Shortfalls> { Shortfalls.writable(@depot) }
 
+// The part of its request's shortfall that each substitute was picked for.
+pub type PickCauses {}
+
+PickCauses is tables.OfTenant {
+  Tenant = InDepot
+  name = "pick_cause"
+  tenant_column = "depot_id"
+}
+
+pub fn Worker.pick_causes(self) -> sql.Writable<PickCauses> { PickCauses.writable(@depot) }
+
 // The loans that were out when a shelf ran empty.
 pub type Emptyings {}
 

@@ -9,6 +9,7 @@ import ./values { Sku }
 pub data Visit {
   sku: Sku,
   loans: Loans,
+  picked_for: List<Share> = [],  // For a substitute: the part of the shortfall that it fills.
   emptied_by: List<Share> = [],  // The loans that it has just run out for lack of.
 }
 
@@ -19,7 +20,7 @@ pub data Trace {
 }
 
 // Whether a visit lent the `units` of `causes` that follow the first `skipped`, in place of
-// `wanted`.
+// `wanted`, and says that it was picked for those.
 spec fn lends(
   visit: Visit,
   before: Loans,
@@ -29,13 +30,10 @@ spec fn lends(
   units: Int,
 ) -> Bool {
   every root: Sku, via: Sku {
-    with_cause(visit.emptied_by + visit.loans.recent, root, via)
-        - with_cause(before.recent, root, via)
-      == if via == wanted {
-        among_first(causes, skipped + units, root) - among_first(causes, skipped, root)
-      } else {
-        0
-      }
+    lent = among_first(causes, skipped + units, root) - among_first(causes, skipped, root)
+    due_to(visit.picked_for, root) == lent
+      and with_cause(visit.emptied_by + visit.loans.recent, root, via)
+        == with_cause(before.recent, root, via) + if via == wanted { lent } else { 0 }
   }
 }
 
@@ -174,7 +172,7 @@ fn lend_from(
   claim is_left_after(causes, old causes, item.units)
 
   var visit = Visit { sku: item.sku, loans: before }
-  visit.loans.lend(item.units, wanted, edit causes)
+  visit.picked_for = visit.loans.lend(item.units, wanted, edit causes)
   if shelf.available == 0 { visit.emptied_by = visit.loans.run_out() }
   visit
 }

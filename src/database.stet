@@ -327,5 +327,50 @@ pub Migrations is db.Schema {
         alter table pick alter id drop default
         """,
     ).block_rollback(),
+
+    // An older build doesn't say what its substitutes are for.
+    //
+    // Each earlier substitute is given the units of its request's shortfall that follow those of
+    // its own round, and those kept from the rounds before. One that would run past the end is
+    // moved back, since the first release's replacements are all in round 1.
+    db.step(
+      "create_pick_cause",
+      """
+        create unique index pick_in_depot on pick (depot_id, id);
+        create table pick_cause (
+          depot_id text not null,
+          pick_id bigint not null,
+          place bigint not null,
+          root text not null,
+          via text not null,
+          units bigint not null check (units > 0),
+          primary key (depot_id, pick_id, place),
+          foreign key (depot_id, pick_id) references pick (depot_id, id),
+          foreign key (depot_id, root) references product,
+          foreign key (depot_id, via) references product);
+
+        with cause as (
+          select *, row_number() over in_order - 1 as place, sum(units) over in_order as reach,
+            sum(units) over (partition by request_id) as units_short
+          from shortfall window in_order as (partition by request_id order by id)
+        ), substitute as (
+          select pick.id, pick.request_id, pick.units, (
+            select coalesce(sum(case when earlier.round_number = pick.round_number
+              then earlier.units else coalesce(earlier.kept, earlier.units) end), 0)
+            from pick earlier
+            where earlier.request_id = request.id and earlier.sku <> request.sku and earlier.id < pick.id
+          ) as units_before
+          from pick join request on request.id = pick.request_id where pick.sku <> request.sku
+        )
+        insert into pick_cause
+          select cause.depot_id, substitute.id, place, root, via, overlap
+          from substitute join cause using (request_id),
+            least(units_before, greatest(units_short - substitute.units, 0)) as skipped,
+            lateral (
+              select least(reach, skipped + substitute.units) - greatest(reach - cause.units, skipped)
+            ) shared (overlap)
+          where overlap > 0
+        """,
+    ).block_rollback(),
   ]
 }

@@ -47,3 +47,46 @@ test "the first release's picks are given rounds, and picking goes on from there
       == ["2: 1", "3: 2", "4: 2", "5: 1"]
   })
 }
+
+const steps_in_second_release = 36
+
+// Both requests are for 3 Greek: one for its own shortage, and then two for plain's. Request 1 got
+// picks 1 and 2 in a round, and then 3 in place of a refusal. Request 2 is as the first release
+// left it, with pick 5 in place of pick 4, though both are in round 1.
+const rows_of_second_release: Sql = """
+  insert into depot values ('north', 'North');
+  insert into product
+    select 'north', unnest(array['plain', 'greek', 'vanilla', 'cherry']), 'Yogurt', 1, 60;
+  with asked as (
+    insert into request select n, 'north', n, 'greek', 3, now() from generate_series(1, 2) n
+  ), rounds as (
+    insert into round values ('north', 1, 1), ('north', 1, 2), ('north', 2, 1)
+  ), missing as (
+    insert into shortfall (depot_id, request_id, sku, root, via, units, at)
+      select 'north', request, 'greek', root, root, units, now()
+      from (values (1, 'greek', 1), (1, 'plain', 2), (2, 'greek', 1), (2, 'plain', 2))
+        short (request, root, units)
+  ), added as (
+    insert into pick (id, request_id, round_number, sku, units, kept, depot_id, picked_at, return_by)
+      select *, 'north', now(), now() + interval '1 hour' from (values
+        (1, 1, 1, 'vanilla', 2, 2), (2, 1, 1, 'cherry', 1, 0), (3, 1, 2, 'vanilla', 1, null),
+        (4, 2, 1, 'vanilla', 3, 0), (5, 2, 1, 'cherry', 3, null)) picked
+  )
+  insert into movement (sku, number, reason, change, balance, pick_id, depot_id, at)
+    select *, 'north', now() from (values
+      ('vanilla', 1, 'delivery', 6, 6, null), ('vanilla', 2, 'pick', -2, 4, 1),
+      ('vanilla', 3, 'pick', -1, 3, 3), ('vanilla', 4, 'pick', -3, 0, 4),
+      ('cherry', 1, 'delivery', 4, 4, null), ('cherry', 2, 'pick', -1, 3, 2),
+      ('cherry', 3, 'pick', -3, 0, 5)) moved
+  """
+
+test "the earlier releases' substitutes are given their causes" {
+  steps = Migrations.steps[..steps_in_second_release]
+  test_db.run(main.main, steps, inserts: [rows_of_second_release], () => {
+    expect column("""
+      select string_agg(units || ' ' || root, ', ' order by place) from pick_cause
+      group by pick_id order by pick_id
+      """)
+      == ["1 greek, 1 plain", "1 plain", "1 plain", "1 greek, 2 plain", "1 greek, 2 plain"]
+  })
+}

@@ -21,10 +21,6 @@ pub spec fn due_to(shares: [Share], root: Sku) -> Int {
   shares.sum(share => if share.root == root { share.units } else { 0 })
 }
 
-pub spec fn lent_for(shares: [Share], via: Sku) -> Int {
-  shares.sum(share => if share.via == via { share.units } else { 0 })
-}
-
 pub spec fn with_cause(shares: [Share], root: Sku, via: Sku) -> Int {
   shares.sum(share => if share.root == root and share.via == via { share.units } else { 0 })
 }
@@ -51,17 +47,12 @@ pub spec fn is_left_after(rest: [Share], shares: [Share], used: Int) -> Bool {
   }
 }
 
-// Removes up to `wanted` units from the front, and returns them. With `via`, it passes over others.
-pub fn draw(edit shares: List<Share>, wanted: Size, via: Sku? = none) -> List<Share> {
-  claim total(result) <= wanted and total(result) + total(shares) == total(old shares)
-  claim if via is none { total(result) == min(wanted, total(old shares)) }
+// Removes up to `wanted` units from the front, and returns them.
+pub fn draw(edit shares: List<Share>, wanted: Size) -> List<Share> {
+  claim total(result) + total(shares) == total(old shares)
+  claim total(result) == min(wanted, total(old shares))
   claim every root: Sku {
     due_to(result, root) + due_to(shares, root) == due_to(old shares, root)
-  }
-
-  claim if via is some(sku) { total(result) == min(wanted, lent_for(old shares, sku)) }
-  claim every sku: Sku {
-    lent_for(result, sku) + lent_for(shares, sku) == lent_for(old shares, sku)
   }
 
   claim every root: Sku, sku: Sku {
@@ -69,18 +60,12 @@ pub fn draw(edit shares: List<Share>, wanted: Size, via: Sku? = none) -> List<Sh
       == with_cause(old shares, root, sku)
   }
 
-  claim if via is some(sku) {
-    every share in result { share.via == sku }
-  }
-
   // It takes the oldest units, and the rest stay in order.
   claim every root: Sku {
-    if via is none {
-      due_to(result, root) == among_first(old shares, wanted, root)
-    }
+    due_to(result, root) == among_first(old shares, wanted, root)
   }
 
-  claim if via is none { is_left_after(shares, old shares, wanted) }
+  claim is_left_after(shares, old shares, wanted)
 
   var drawn = List<Share>(), rest = List<Share>(), left = wanted
   for at, share in shares {
@@ -89,24 +74,20 @@ pub fn draw(edit shares: List<Share>, wanted: Size, via: Sku? = none) -> List<Sh
       due_to(drawn, root) + due_to(rest, root) == due_to(shares[..at], root)
     }
 
-    invariant every sku: Sku {
-      lent_for(drawn, sku) + lent_for(rest, sku) == lent_for(shares[..at], sku)
-    }
-
     invariant every root: Sku, sku: Sku {
       with_cause(drawn, root, sku) + with_cause(rest, root, sku)
         == with_cause(shares[..at], root, sku)
     }
 
-    invariant via is not none or left == 0 or rest.is_empty()
+    invariant left == 0 or rest.is_empty()
     invariant every root: Sku, end: Int {
-      if via is none and end >= wanted {
+      if end >= wanted {
         due_to(drawn, root) + among_first(rest, end - wanted, root)
           == among_first(shares[..at], end, root)
       }
     }
 
-    units = if via is none or via == share.via { min(left, share.units) } else { 0 }
+    units = min(left, share.units)
     if units > 0 { drawn.push(Share { ..share, units }) }
     if units < share.units { rest.push(Share { ..share, units: share.units - units }) }
     left -= units
@@ -114,6 +95,32 @@ pub fn draw(edit shares: List<Share>, wanted: Size, via: Sku? = none) -> List<Sh
 
   shares = rest
   drawn
+}
+
+// Removes up to `gone.units` units that have its cause, the oldest first. Returns how many of them
+// weren't there.
+fn cancel(edit shares: List<Share>, gone: Share) -> Size {
+  claim result == max(gone.units - with_cause(old shares, gone.root, gone.via), 0)
+  claim every root: Sku, via: Sku {
+    with_cause(shares, root, via)
+      == with_cause(old shares, root, via)
+        - if root == gone.root and via == gone.via { gone.units - result } else { 0 }
+  }
+
+  var rest = List<Share>(), left = gone.units
+  for share in shares {
+    units = if share.root == gone.root and share.via == gone.via {
+      min(left, share.units)
+    } else {
+      0
+    }
+
+    if units < share.units { rest.push(Share { ..share, units: share.units - units }) }
+    left -= units
+  }
+
+  shares = rest
+  left
 }
 
 // Shares with the same cause are kept as one, so that a busy shelf's list stays short.
@@ -142,8 +149,14 @@ pub data Loans {
   recent: List<Share> = [],
 }
 
-// Lends `units` in place of another product, for the first of that request's `causes`.
-pub fn Loans.lend(edit self, units: Size, in_place_of: Sku, edit causes: List<Share>) {
+// Lends `units` in place of another product, for the first of that request's `causes`, and returns
+// those.
+pub fn Loans.lend(
+  edit self,
+  units: Size,
+  in_place_of: Sku,
+  edit causes: List<Share>,
+) -> List<Share> {
   claim total(@recent) == total(old @recent) + min(units, total(old causes))
   claim @missed == old @missed
 
@@ -165,6 +178,7 @@ pub fn Loans.lend(edit self, units: Size, in_place_of: Sku, edit causes: List<Sh
   }
 
   claim is_left_after(causes, old causes, units)
+  claim every root: Sku { due_to(result, root) == among_first(old causes, units, root) }
 
   drawn = draw(edit causes, units)
   for at, cause in drawn {
@@ -179,39 +193,65 @@ pub fn Loans.lend(edit self, units: Size, in_place_of: Sku, edit causes: List<Sh
 
     merge(edit @recent, Share { ..cause, via: in_place_of })
   }
+
+  drawn
 }
 
-// Makes loans good with units that have arrived. A substitute that has come back only counts
-// against the loans for the product that it stood `in_place_of`.
-pub fn Loans.repay(edit self, units: Size, in_place_of: Sku? = none) {
+// Makes loans good with units that have arrived from outside.
+pub fn Loans.repay(edit self, units: Size) {
   spec owed = total(old @missed) + total(old @recent)
-  claim if in_place_of is none { total(@missed) + total(@recent) == max(owed - units, 0) }
+  claim total(@missed) + total(@recent) == max(owed - units, 0)
 
-  // A returned substitute makes good one unit of its own product's loans, while there are any.
-  claim if in_place_of is some(sku) {
-    lent_for(@missed, sku) + lent_for(@recent, sku)
-      == max(lent_for(old @missed, sku) + lent_for(old @recent, sku) - units, 0)
-  }
-
-  // It leaves every other product's loans as they were, and no loan ever grows.
+  // No loan ever grows.
   claim every root: Sku, via: Sku {
-    missed_repaid = with_cause(old @missed, root, via) - with_cause(@missed, root, via)
-    recent_repaid = with_cause(old @recent, root, via) - with_cause(@recent, root, via)
-    if in_place_of is none or in_place_of == via {
-      missed_repaid >= 0 and recent_repaid >= 0
-    } else {
-      missed_repaid == 0 and recent_repaid == 0
-    }
+    with_cause(@missed, root, via) <= with_cause(old @missed, root, via)
+      and with_cause(@recent, root, via) <= with_cause(old @recent, root, via)
   }
 
   // Loans that the shelf has already missed are made good first.
-  claim match in_place_of {
-    none => total(@missed) == max(total(old @missed) - units, 0)
-    some(sku) => lent_for(@missed, sku) == max(lent_for(old @missed, sku) - units, 0)
+  claim total(@missed) == max(total(old @missed) - units, 0)
+
+  repaid = draw(edit @missed, units).sum(share => share.units)
+  _ = draw(edit @recent, units - repaid)
+}
+
+// Makes loans good with `units` of a substitute that was lent `in_place_of` another product, for
+// `causes`. A pick's last units are the first to come back, and `still_out` others haven't.
+pub fn Loans.take_back(edit self, units: Size, in_place_of: Sku, causes: [Share], still_out: Size) {
+  // Each unit makes good one loan for the shortage that it was picked for, while there are any,
+  // and leaves all others alone. Those that the shelf has already missed come first.
+  claim every root: Sku, via: Sku {
+    back = if via == in_place_of {
+      among_first(causes, still_out + units, root) - among_first(causes, still_out, root)
+    } else {
+      0
+    }
+
+    with_cause(@missed, root, via) == max(with_cause(old @missed, root, via) - back, 0)
+      and with_cause(@missed, root, via) + with_cause(@recent, root, via)
+        == max(with_cause(old @missed, root, via) + with_cause(old @recent, root, via) - back, 0)
   }
 
-  repaid = draw(edit @missed, units, in_place_of).sum(share => share.units)
-  _ = draw(edit @recent, units - repaid, in_place_of)
+  var rest = copy causes
+  _ = draw(edit rest, still_out)
+  returned = draw(edit rest, units)
+  prove every root: Sku {
+    due_to(returned, root)
+      == among_first(causes, still_out + units, root) - among_first(causes, still_out, root)
+  }
+
+  for at, cause in returned {
+    invariant every root: Sku, via: Sku {
+      back = if via == in_place_of { due_to(returned[..at], root) } else { 0 }
+      with_cause(@missed, root, via) == max(with_cause(old @missed, root, via) - back, 0)
+        and with_cause(@missed, root, via) + with_cause(@recent, root, via)
+          == max(with_cause(old @missed, root, via) + with_cause(old @recent, root, via) - back, 0)
+    }
+
+    loan = Share { ..cause, via: in_place_of }
+    left = cancel(edit @missed, loan)
+    _ = cancel(edit @recent, Share { ..loan, units: left })
+  }
 }
 
 // Notes that the shelf is empty. Returns the loans that helped to empty it, each only once.

@@ -3,7 +3,7 @@ fn share(root: Sku, via: Sku, units: Size) -> Share { Share { root, via, units }
 // Lends units in place of a product that's short for no reason but its own.
 fn Loans.lend_for(edit self, sku: Sku, units: Size) {
   var causes: List<Share> = [share(sku, sku, units)]
-  @lend(units, sku, edit causes)
+  _ = @lend(units, sku, edit causes)
 }
 
 test "a shortage keeps its root from shelf to shelf" {
@@ -15,7 +15,7 @@ test "a shortage keeps its root from shelf to shelf" {
   var causes = greek.blame("greek", 4, is_empty: true)
   expect causes == [share("greek", "greek", 1), share("plain", "plain", 3)]
 
-  vanilla.lend(3, "greek", edit causes)
+  _ = vanilla.lend(3, "greek", edit causes)
   expect vanilla.recent == [share("greek", "greek", 1), share("plain", "greek", 2)]
 
   // Plain has been blamed for all that it took.
@@ -32,15 +32,24 @@ test "the oldest loans are blamed first, and those with one cause are kept toget
   expect greek.missed == [share("cherry", "cherry", 1)]
 }
 
-test "a delivery repays the oldest loans, and a return only its own product's" {
+test "a delivery repays the oldest loans, and a return only its own" {
   var greek = Loans {}
   greek.lend_for("plain", 2)
   _ = greek.run_out()
   greek.lend_for("cherry", 3)
 
-  greek.repay(1, in_place_of: "cherry")
+  greek.take_back(1, "cherry", [share("cherry", "cherry", 3)], still_out: 2)
   expect greek
     == Loans { missed: [share("plain", "plain", 2)], recent: [share("cherry", "cherry", 2)] }
   greek.repay(3)
   expect greek == Loans { recent: [share("cherry", "cherry", 1)] }
+}
+
+test "a pick's last units are the first to come back, and may have been for no shortage" {
+  causes = [share("greek", "greek", 1), share("plain", "plain", 1)]
+  var vanilla = Loans { recent: [share("greek", "greek", 1), share("plain", "greek", 1)] }
+  for still_out in reverse 0..3 {
+    vanilla.take_back(1, "greek", causes, still_out)
+    expect vanilla.recent.map(loan => loan.root[..]) == ["greek", "plain"][..still_out]
+  }
 }

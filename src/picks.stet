@@ -57,7 +57,6 @@ fn add_round(worker: Worker, edit tx: Tx, id: Int, round: Round) -> Created<Pick
 
   number = earlier.rounds + 1
   tx.execute("insert into {worker.rounds()} (request_id, number) values ({request.id}, {number})")
-  tracing.record_round(worker, edit tx, request, earlier, round.items, after)
 
   var picks = List<Pick>()
   for item in round.items {
@@ -75,6 +74,7 @@ fn add_round(worker: Worker, edit tx: Tx, id: Int, round: Round) -> Created<Pick
     picks.push(pick)
   }
 
+  tracing.record_round(worker, edit tx, request, earlier, picks, after)
   Created(Picked { picks })
 }
 

@@ -7,7 +7,6 @@ import server/verbs { Verbs }
 import ./access { Worker }
 import ./outcome { Outcome, Refusal, Verdict }
 import ./picks { Pick }
-import ./requests
 import ./stock
 import ./tracing
 import ./values { Units, UnitsOrZero }
@@ -44,8 +43,7 @@ fn add_return(worker: Worker, edit tx: Tx, id: Int, returned: Return) -> Created
   tx.save(worker.picks(), before, after)
   if verdict is :restocked {
     stock.save(worker, edit tx, pick.sku, shelf_before, shelf, :restock, now, id, returned.unopened)
-    request = requests.find(worker, edit tx, pick.request_id)
-    tracing.repay(worker, edit tx, pick.sku, returned.units, in_place_of: request.sku)
+    tracing.record_restock(worker, edit tx, pick, returned.units)
   }
 
   Created(Receipt { verdict, available: shelf.available })

@@ -6,17 +6,18 @@ import ./access { Worker }
 import ./chains { Visit }
 import ./loans { Loans, Share }
 import ./picking { EarlierPicks, Item }
+import ./picks { Pick }
 import ./requests { Request }
 import ./shelf { Shelf }
 import ./values { Sku }
 
-// `shelves` has the requested product's shelf and each item's, as the round has left them.
+// `shelves` has the requested product's shelf and each pick's, as the round has left them.
 pub fn record_round(
   worker: Worker,
   edit tx: Tx,
   request: Request,
   earlier: EarlierPicks,
-  items: [Item],
+  picks: [Pick],
   shelves: Map<Sku, Shelf>,
 ) {
   recorded = if earlier.rounds > 0 { load_shortfall(worker, edit tx, request) } else { [] }
@@ -24,12 +25,17 @@ pub fn record_round(
   for sku, _ in shelves { before[sku] = load_loans(worker, edit tx, sku) }
 
   requested = Item { sku: request.sku, units: request.units }
+  items = picks.map(pick => Item { sku: pick.sku, units: pick.units })
   trace = chains.follow_round(requested, earlier, recorded, items, shelves, before)
 
   // A chain's links are listed by their times, so the shelf that was short is recorded first.
   save_visit(worker, edit tx, before[request.sku], trace.requested)
   record_shortfalls(worker, edit tx, request, trace.shortfall)
-  for visit in trace.substitutes { save_visit(worker, edit tx, before[visit.sku], visit) }
+  for at, pick in picks.filter(pick => pick.sku != request.sku) {
+    visit = trace.substitutes[at]
+    save_visit(worker, edit tx, before[visit.sku], visit)
+    record_causes(worker, edit tx, pick, visit.picked_for)
+  }
 }
 
 fn save_visit(worker: Worker, edit tx: Tx, before: Loans, visit: Visit) {
@@ -37,11 +43,28 @@ fn save_visit(worker: Worker, edit tx: Tx, before: Loans, visit: Visit) {
   save_loans(worker, edit tx, visit.sku, before, visit.loans)
 }
 
-// Notes that a shelf has gained units, from a delivery, a count or a return.
-pub fn repay(worker: Worker, edit tx: Tx, sku: Sku, units: Size, in_place_of: Sku? = none) {
+// Notes that a shelf has gained units, from a delivery or a count.
+pub fn repay(worker: Worker, edit tx: Tx, sku: Sku, units: Size) {
+  update_loans(worker, edit tx, sku, lent => lent.repay(units))
+}
+
+// Notes that `units` of a pick are back on its shelf. `pick` is as it was before they came.
+pub fn record_restock(worker: Worker, edit tx: Tx, pick: Pick, units: Size) {
+  request = requests.find(worker, edit tx, pick.request_id)
+  causes = load_causes(worker, edit tx, pick)
+  still_out = pick.units - pick.restocked - units
+  update_loans(
+    worker,
+    edit tx,
+    pick.sku,
+    lent => lent.take_back(units, request.sku, causes, still_out),
+  )
+}
+
+fn update_loans(worker: Worker, edit tx: Tx, sku: Sku, change: fn(edit Loans)) {
   before = load_loans(worker, edit tx, sku)
   var after = copy before
-  after.repay(units, in_place_of)
+  change(edit after)
   save_loans(worker, edit tx, sku, before, after)
 }
 
@@ -80,6 +103,23 @@ fn record_shortfalls(worker: Worker, edit tx: Tx, request: Request, causes: [Sha
   at = Clock.now()
   rows = causes.map(share => Shortfall { request_id: request.id, sku: request.sku, share, at })
   _ = tx.insert_all(worker.shortfalls(), rows)
+}
+
+data PickCause is Row { pick_id: Int, place: Int, share: Share }
+
+fn load_causes(worker: Worker, edit tx: Tx, pick: Pick) -> List<Share> {
+  tx.all<Share>(
+    "select root, via, units from {worker.pick_causes()} where pick_id = {pick.id.value} order by place"
+  )
+}
+
+fn record_causes(worker: Worker, edit tx: Tx, pick: Pick, causes: [Share]) {
+  var rows = List<PickCause>()
+  for place, share in causes {
+    rows.push(PickCause { pick_id: pick.id.value, place, share })
+  }
+
+  _ = tx.insert_all(worker.pick_causes(), rows)
 }
 
 data Emptying is Row { sku: Sku, share: Share, at: Moment }
