@@ -112,6 +112,27 @@ test "a restocked substitute that was picked for no shortage clears none" {
   })
 }
 
+test "a replacement is for the same shortage as the substitute that was refused" {
+  with_depot(crew => {
+    expect scene.put_product(crew.buyer, "lemon").status() == 204
+    for (sku, units) in [("greek", 1), ("vanilla", 9), ("cherry", 1), ("lemon", 1)] {
+      crew.deliver(sku, units)
+    }
+
+    // The vanilla is for Greek's own shortage, and the cherry is for the unit that plain took.
+    substitute(crew, "plain", "greek", 1)
+    request = crew.request("greek", 2)
+    vanilla = crew.try_pick(request, [("vanilla", 1), ("cherry", 1)]).int_at("picks.0.id")
+    _ = crew.answer(vanilla, kept: 0)
+    _ = crew.pick(request, "lemon", 1)
+
+    expect shortages(crew).map(each => each.emptied) == [
+      [link("greek", "plain", 1, 1), link("cherry", "greek", 1, 0)],
+      [link("lemon", "greek", 1, 0)],
+    ]
+  })
+}
+
 test "each part of a chain counts until it's exactly a period old" with Date = StoppedDate() {
   (query, days) = each(("", 7), ("?days=1", 1), ("?days=366", 366))
   with_stopped_clock(crew => {
