@@ -1,8 +1,9 @@
 import keys
+import random
 import sql
 import server/scenarios
 import server/test_db
-import ./scene { breaks, with_depot }
+import ./scene { Crew, breaks, with_depot }
 
 with scenarios
 with Keys, keys.KeyChecks = scene.test_keys()
@@ -82,6 +83,49 @@ test "a later round skips the causes that the customer's substitutes have used, 
     _ = crew.answer(vanilla, kept: 1)
     _ = crew.pick(request, "cherry", 2)
     expect loans_of_cherry() == ["1 < greek", "1 < plain"]
+  })
+}
+
+// Sends substitutes until the customer has `units` of them. On the way they refuse any part of any
+// pick, and those units go back on the shelf.
+fn fill_with_refusals(crew: Crew, edit rng: random.Rng, request: Int, units: Int) {
+  var held = List<(Int, Int)>(), waiting = units
+  while waiting > 0 {
+    sent = 1 + rng.below(min(waiting, 3))
+    held.push((crew.pick(request, "vanilla", sent), sent))
+    waiting -= sent
+
+    edit pick = held[rng.below(held.size)]
+    refused = rng.below(pick.1 + 1)
+    if refused == 0 { continue }
+    pick.1 -= refused
+    waiting += refused
+    expect crew.answer(pick.0, kept: pick.1).status() == 204
+    expect crew.bring_back(pick.0, refused, unopened: true).text_at("verdict") == "restocked"
+  }
+}
+
+test "whatever is refused and replaced, each shortage ends up with just the substitutes it caused" {
+  var rng = random.new(each(1, 2, 3))
+  with_depot(crew => {
+    crew.deliver("vanilla", 1000)
+    var caused = Map<Text, Int>()
+    for _ in 0..5 {
+      // Cherry and plain take all of the Greek, and then a customer asks for more than they took.
+      (cherry, plain, own) = (1 + rng.below(3), 1 + rng.below(3), 1 + rng.below(3))
+      crew.deliver("greek", cherry + plain)
+      _ = crew.pick(crew.request("cherry", cherry), "greek", cherry)
+      _ = crew.pick(crew.request("plain", plain), "greek", plain)
+      wanted = cherry + plain + own
+      fill_with_refusals(crew, edit rng, crew.request("greek", wanted), wanted)
+
+      for (root, units) in [("cherry", cherry), ("greek", own), ("plain", plain)] {
+        caused.get_or_insert(root, 0) += units
+      }
+
+      lent = test_db.rows("select units || ' < ' || root from loan order by root")
+      expect lent.filter_map(row => row[0]) == caused.map((root, units) => "{units} < {root}")
+    }
   })
 }
 
