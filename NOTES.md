@@ -37,8 +37,8 @@ SPEC.md leaves these open. Each has the answer that the service gives today.
   substitute only makes good what was taken in place of the same product, for the same shortage.
 - Where one pick was for several shortages, its last units are the first to be refused or come back.
 - Where a request's shortfall has several causes, its substitutes go first to the product's own
-  shortage, and then to the others in order. A later round skips as many units as the customer still
-  holds in substitutes.
+  shortage, and then to the others in order. A later round skips the causes of the substitutes that
+  the customer still holds, so a replacement is for the same shortage as what it replaces.
 - The worst shortage is the one with the most `knock_on_units`, then the most units taken, and then
   the last `sku`. Its links are in the order that they began within the period.
 - A substitute is only traced as far as the request was short. One that replaces a refused unit of

@@ -107,7 +107,7 @@ don't cover loading a rule's inputs or saving its result.
   Another product is blamed only if the shelf is empty, for no more than it took, and once for each
   unit. The blame goes by the order of the shelf's loans (chains.stet).
 - A substitute is lent from its own shelf, in place of the requested product. It keeps the root of the
-  next unit of that request's shortfall, after as many as the customer holds in substitutes. A shelf
+  next unit of that request's shortfall that no substitute fills. A shelf
   that the round finds or leaves empty reports each of its loans once (chains.stet).
 - A restocked substitute makes good one unit that was taken for the same product and shortage, while
   there are any, and leaves all other loans alone. A delivery makes good any, unit for unit. Both begin with

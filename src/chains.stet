@@ -47,17 +47,18 @@ spec fn notes_emptying(visit: Visit, before: Loans, shelf: Shelf) -> Bool {
     }
 }
 
-// `recorded` is the shortfall of an earlier round. `shelves` and `lent` have the requested product
-// and each item's, with the shelves as the round has left them.
+// `unfilled` is the part of an earlier round's shortfall that the customer holds no substitute for.
+// `shelves` and `lent` have the requested product and each item's, with the shelves as the round
+// has left them.
 pub fn follow_round(
   requested: Item,
   earlier: EarlierPicks,
-  recorded: [Share],
+  unfilled: [Share],
   items: [Item],
   shelves: Map<Sku, Shelf>,
   lent: Map<Sku, Loans>,
 ) -> Trace {
-  require earlier.substitutes_held + items.sum(item => item.units) <= requested.units
+  require items.sum(item => item.units) <= requested.units
 
   spec missing = if earlier.rounds == 0 {
     requested.units - units_of(items, requested.sku)
@@ -101,8 +102,8 @@ pub fn follow_round(
   claim result.substitutes.size == others.size
   claim every at, item in others {
     visit = result.substitutes[at]
-    reasons = if earlier.rounds == 0 { result.shortfall[..] } else { recorded }
-    skipped = earlier.substitutes_held + others[..at].sum(other => other.units)
+    reasons = if earlier.rounds == 0 { result.shortfall[..] } else { unfilled }
+    skipped = others[..at].sum(other => other.units)
     visit.sku == item.sku
       and lends(visit, lent[item.sku], requested.sku, reasons, skipped, item.units)
       and notes_emptying(visit, lent[item.sku], shelves[item.sku])
@@ -121,20 +122,18 @@ pub fn follow_round(
     shortfall = own.loans.blame(requested.sku, requested.units - found, is_empty)
   }
 
-  // The substitutes that the customer still holds have used up the first of the causes.
-  var causes = if is_first { copy shortfall } else { copy recorded }
+  var causes = if is_first { copy shortfall } else { copy unfilled }
   spec all_causes = causes
-  _ = loans.draw(edit causes, earlier.substitutes_held)
 
   var substitutes = List<Visit>()
-  spec var used: Int = earlier.substitutes_held
+  spec var used: Int = 0
   for done, item in items.filter(item => item.sku != requested.sku) {
     invariant substitutes.size == done
-    invariant used == earlier.substitutes_held + others[..done].sum(other => other.units)
+    invariant used == others[..done].sum(other => other.units)
     invariant is_left_after(causes, all_causes, used)
     invariant every at in 0..done {
       visit = substitutes[at]
-      skipped = earlier.substitutes_held + others[..at].sum(other => other.units)
+      skipped = others[..at].sum(other => other.units)
       visit.sku == others[at].sku
         and lends(visit, lent[others[at].sku], requested.sku, all_causes, skipped, others[at].units)
         and notes_emptying(visit, lent[others[at].sku], shelves[others[at].sku])

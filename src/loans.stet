@@ -123,6 +123,27 @@ fn cancel(edit shares: List<Share>, gone: Share) -> Size {
   left
 }
 
+// What's left of a shortfall, apart from the units that substitutes have `filled`.
+pub fn unfilled(shortfall: [Share], filled: [Share]) -> List<Share> {
+  // No cause is filled twice, and none is passed over.
+  claim every root: Sku, via: Sku {
+    with_cause(result, root, via)
+      == max(with_cause(shortfall, root, via) - with_cause(filled, root, via), 0)
+  }
+
+  var rest = copy shortfall
+  for at, share in filled {
+    invariant every root: Sku, via: Sku {
+      with_cause(rest, root, via)
+        == max(with_cause(shortfall, root, via) - with_cause(filled[..at], root, via), 0)
+    }
+
+    _ = cancel(edit rest, share)
+  }
+
+  rest
+}
+
 // Shares with the same cause are kept as one, so that a busy shelf's list stays short.
 fn merge(edit shares: List<Share>, new: Share) {
   claim total(shares) == total(old shares) + new.units

@@ -15,7 +15,8 @@ const skus: List<Text> = ["cherry", "greek", "plain", "vanilla"]
 
 data Lent { shelf: Text, root: Text, via: Text, is_missed: Bool = false }
 data Effect { shelf: Text, root: Text, via: Text, is_short: Bool, at: Moment }
-data Asked { id: Int, sku: Text, units: Int, at: Moment, roots: List<Text>? = none }
+data Cause { root: Text, via: Text }
+data Asked { id: Int, sku: Text, units: Int, at: Moment, causes: List<Cause>? = none }
 data Terms { case_size: Int = 1, return_minutes: Int = 60 }
 
 data Sent {
@@ -25,7 +26,7 @@ data Sent {
   units: Int,
   at: Moment,
   return_minutes: Int,
-  roots: List<Text>,  // The shortage that each unit was picked for, as far as they have one.
+  causes: List<Cause>,  // The shortage that each unit was picked for, as far as they have one.
   kept: Int,
   back: Int = 0,
   restocked: Int = 0,
@@ -49,7 +50,7 @@ fn Model.add_unit(edit self, sku: Text) {
 fn Model.restock_unit(edit self, edit pick: Sent) {
   @stock[pick.sku] += 1
   pick.restocked += 1
-  root = pick.roots.get(pick.units - pick.restocked) else return
+  root = pick.causes.get(pick.units - pick.restocked)?.root else return
   via = @requests[pick.request].sku
   own_loan =
     @lent.find_where(unit => unit.shelf == pick.sku and unit.root == root and unit.via == via)
@@ -66,8 +67,8 @@ fn Model.look_at_shelf(edit self, sku: Text) {
   }
 }
 
-// Returns the root of the shortage that one missing unit is blamed on.
-fn Model.go_without(edit self, sku: Text) -> Text {
+// Returns what one missing unit is blamed on.
+fn Model.go_without(edit self, sku: Text) -> Cause {
   var cause = Lent { shelf: sku, root: sku, via: sku }
   if @stock[sku] == 0 and @lent.find_where(unit => unit.shelf == sku) is some(at) {
     cause = @lent.remove(at)
@@ -81,7 +82,7 @@ fn Model.go_without(edit self, sku: Text) -> Text {
     at: Date.now(),
   })
 
-  cause.root
+  Cause { root: cause.root, via: cause.via }
 }
 
 // Returns false if the round should be refused.
@@ -93,29 +94,34 @@ fn Model.round(edit self, index: Int, items: [(Text, Int)]) -> Bool {
   for (sku, units) in items { @stock[sku] -= units }
 
   found = items.filter(item => item.0 == request.sku).sum(item => item.1)
-  if request.roots is none or found > 0 { @look_at_shelf(request.sku) }
-  if request.roots is none {
+  if request.causes is none or found > 0 { @look_at_shelf(request.sku) }
+  if request.causes is none {
     has_loans = @stock[request.sku] == 0
     explained = if has_loans { @lent.count(unit => unit.shelf == request.sku) } else { 0 }
-    var roots = List<Text>()
+    var causes = List<Cause>()
     for missing in 0..request.units - found {
-      root = @go_without(request.sku)
-      if missing < explained { roots.push(root) } else { roots.insert(0, root) }
+      cause = @go_without(request.sku)
+      if missing < explained { causes.push(cause) } else { causes.insert(0, cause) }
     }
 
-    @requests[index].roots = roots
+    @requests[index].causes = causes
   }
 
-  var next = earlier.filter(pick => pick.sku != request.sku).sum(pick => pick.kept)
+  var waiting = copy @requests[index].causes else panic("the first round gives the causes")
+  for pick in earlier {
+    for cause in pick.causes.first_items(pick.kept) {
+      _ = waiting.remove(waiting.find(cause) else panic("a cause is only filled once"))
+    }
+  }
+
   for (sku, units) in items {
-    var roots = List<Text>()
+    var causes = List<Cause>()
     if sku != request.sku {
-      for _ in 0..units {
-        root = @requests[index].roots?.get(next) else break
-        unit = Lent { shelf: sku, root, via: request.sku }
+      for _ in 0..min(units, waiting.size) {
+        cause = waiting.remove(0)
+        unit = Lent { shelf: sku, root: cause.root, via: request.sku }
         @lent.insert((@lent.find_last_where(other => other == unit) else @lent.size - 1) + 1, unit)
-        roots.push(root)
-        next += 1
+        causes.push(cause)
       }
 
       @look_at_shelf(sku)
@@ -128,7 +134,7 @@ fn Model.round(edit self, index: Int, items: [(Text, Int)]) -> Bool {
       units,
       at: Date.now(),
       return_minutes,
-      roots,
+      causes,
       kept: units,
     })
   }
@@ -371,7 +377,7 @@ test "a substitute that comes straight back changes no shortage's blame" {
       (request, sku) = (model.requests[index], skus[rng.below(skus.size)])
       held = model.picks.filter(pick => pick.request == index).sum(pick => pick.kept)
       units = min(request.units - held, model.stock[sku])
-      if request.roots is none or sku == request.sku or units == 0 { continue }
+      if request.causes is none or sku == request.sku or units == 0 { continue }
 
       before = loans()
       pick = crew.pick(request.id, sku, units)

@@ -7,7 +7,7 @@ import ./values { Sku, Units }
 pub data Item is Json { sku: Sku, units: Units }
 
 // What earlier rounds took for a request. A unit is held unless the customer has refused it.
-pub data EarlierPicks is Row { rounds: Size, units_held: Size, substitutes_held: Size }
+pub data EarlierPicks is Row { rounds: Size, units_held: Size }
 
 pub type Refusal = more_than_wanted | not_enough_stock
 

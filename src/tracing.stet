@@ -20,13 +20,13 @@ pub fn record_round(
   picks: [Pick],
   shelves: Map<Sku, Shelf>,
 ) {
-  recorded = if earlier.rounds > 0 { load_shortfall(worker, edit tx, request) } else { [] }
+  unfilled = if earlier.rounds > 0 { load_unfilled(worker, edit tx, request) } else { [] }
   var before = Map<Sku, Loans>()
   for sku, _ in shelves { before[sku] = load_loans(worker, edit tx, sku) }
 
   requested = Item { sku: request.sku, units: request.units }
   items = picks.map(pick => Item { sku: pick.sku, units: pick.units })
-  trace = chains.follow_round(requested, earlier, recorded, items, shelves, before)
+  trace = chains.follow_round(requested, earlier, unfilled, items, shelves, before)
 
   // A chain's links are listed by their times, so the shelf that was short is recorded first.
   save_visit(worker, edit tx, before[request.sku], trace.requested)
@@ -93,10 +93,28 @@ fn save_loans(worker: Worker, edit tx: Tx, sku: Sku, before: Loans, after: Loans
 
 data Shortfall is Row { request_id: Int, sku: Sku, share: Share, at: Moment }
 
-fn load_shortfall(worker: Worker, edit tx: Tx, request: Request) -> List<Share> {
-  tx.all<Share>(
+data HeldCause is Row { pick_id: Int, units_held: Size, share: Share }
+
+// The part of a request's shortfall that the customer holds no substitute for.
+fn load_unfilled(worker: Worker, edit tx: Tx, request: Request) -> List<Share> {
+  shortfall = tx.all<Share>(
     "select root, via, units from {worker.shortfalls()} where request_id = {request.id} order by id"
   )
+
+  rows = tx.all<HeldCause>("""
+    select pick_id, coalesce(kept, pick.units) as units_held, root, via, pick_cause.units
+    from {worker.picks()} join {worker.pick_causes()} on pick_id = pick.id
+    where request_id = {request.id} order by pick_id, place
+    """)
+
+  // A pick's last units are the first to be refused.
+  var filled = List<Share>()
+  for pick in rows.chunks_by(cause => cause.pick_id) {
+    var causes = pick.map(cause => cause.share)
+    filled.append(loans.draw(edit causes, pick[0].units_held))
+  }
+
+  loans.unfilled(shortfall, filled)
 }
 
 fn record_shortfalls(worker: Worker, edit tx: Tx, request: Request, causes: [Share]) {
