@@ -133,6 +133,21 @@ test "a replacement is for the same shortage as the substitute that was refused"
   })
 }
 
+test "a substitute that's back before its shelf runs out isn't counted as taken" {
+  with_depot(crew => {
+    crew.deliver("greek", 5)
+    substitute(crew, "plain", "greek", 5)
+    crew.deliver("greek", 2)
+
+    refused = crew.pick(crew.request("plain", 1), "greek", 1)
+    _ = crew.answer(refused, kept: 0)
+    _ = crew.bring_back(refused, 1, unopened: true)
+
+    _ = crew.pick(crew.request("greek", 2), "greek", 2)
+    expect shortages(crew).map(each => each.emptied) == [[link("greek", "plain", 5, 0)]]
+  })
+}
+
 test "each part of a chain counts until it's exactly a period old" with Date = StoppedDate() {
   (query, days) = each(("", 7), ("?days=1", 1), ("?days=366", 366))
   with_stopped_clock(crew => {
