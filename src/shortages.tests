@@ -1,5 +1,6 @@
 import json
 import keys
+import random
 import server/scenarios { day, move_clock, wait }
 import ./scene { Crew, Date, StoppedDate, with_depot, with_stopped_clock }
 
@@ -145,6 +146,45 @@ test "a substitute that's back before its shelf runs out isn't counted as taken"
 
     _ = crew.pick(crew.request("greek", 2), "greek", 2)
     expect shortages(crew).map(each => each.emptied) == [[link("greek", "plain", 5, 0)]]
+  })
+}
+
+// A pick of Greek, with the units that are still off the shelf.
+data Away { pick: Int, in_place_of: Sku, units: Int, is_counted: Bool = false }
+
+test "a unit counts as taken, once, exactly if it's away when its shelf runs out" {
+  var rng = random.new(each(1, 2, 3))
+  with_depot(crew => {
+    var stock = 8, away = List<Away>(), taken = Map<Sku, Int>()
+    crew.deliver("greek", stock)
+
+    for _ in 0..60 {
+      if stock == 0 or (not away.is_empty() and rng.below(2) == 0) {
+        edit refused = away[rng.below(away.size)]
+        units = 1 + rng.below(refused.units)
+        refused.units -= units
+        stock += units
+        _ = crew.answer(refused.pick, kept: refused.units)
+        expect crew.bring_back(refused.pick, units, unopened: true).int_at("available") == stock
+        away.retain(each => each.units > 0)
+        continue
+      }
+
+      (in_place_of, units) = (["cherry", "plain"][rng.below(2)], 1 + rng.below(min(stock, 3)))
+      pick = crew.pick(crew.request(in_place_of, units), "greek", units)
+      away.push(Away { pick, in_place_of, units })
+      stock -= units
+      if stock > 0 { continue }
+
+      for edit each in away {
+        if not each.is_counted { taken.get_or_insert(each.in_place_of, 0) += each.units }
+        each.is_counted = true
+      }
+
+      expect Map.of(shortages(crew), each => (each.sku, each.emptied[0].units_taken)) == taken
+    }
+
+    expect taken.size == 2
   })
 }
 
