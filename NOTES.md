@@ -35,6 +35,8 @@ SPEC.md leaves these open. Each has the answer that the service gives today.
   good first.
 - A delivery, or a count that finds more, makes good what substitutes took, unit for unit. A restocked
   substitute only makes good what was taken in place of the same product, for the same shortage.
+- A substitute that's back before its shelf runs out isn't in `units_taken`. One that comes back
+  later stays there.
 - Where one pick was for several shortages, its last units are the first to be refused or come back.
 - Where a request's shortfall has several causes, its substitutes go first to the product's own
   shortage, and then to the others in order. A later round skips the causes of the substitutes that

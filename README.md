@@ -111,7 +111,7 @@ don't cover loading a rule's inputs or saving its result.
   that the round finds or leaves empty reports each of its loans once (chains.stet).
 - A restocked substitute makes good one unit that was taken for the same product and shortage, while
   there are any, and leaves all other loans alone. A delivery makes good any, unit for unit. Both begin with
-  the loans that the shelf has already missed (loans.stet).
+  the loans that the shelf has already missed, unless the substitute was picked since (loans.stet).
 
 Some of the order is only tested: where a new loan goes in its shelf's list, which root is made good
 first, and that a product's own shortage comes first in a shortfall.

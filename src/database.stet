@@ -372,5 +372,17 @@ pub Migrations is db.Schema {
           where overlap > 0
         """,
     ).block_rollback(),
+
+    // An older build doesn't say which picks came before an emptying. Its rows are taken to follow
+    // them all, which is how it treated a restock.
+    db.step(
+      "add_emptying_last_pick_id",
+      """
+        alter table emptying add last_pick_id bigint;
+        update emptying set last_pick_id = (select max(id) from pick where depot_id = emptying.depot_id);
+        alter table emptying alter last_pick_id set not null;
+        create index emptying_by_shelf on emptying (depot_id, sku, last_pick_id)
+        """,
+    ).block_rollback(),
   ]
 }

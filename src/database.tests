@@ -52,7 +52,8 @@ const steps_in_second_release = 36
 
 // Both requests are for 3 Greek: one for its own shortage, and then two for plain's. Request 1 got
 // picks 1 and 2 in a round, and then 3 in place of a refusal. Request 2 is as the first release
-// left it, with pick 5 in place of pick 4, though both are in round 1.
+// left it, with pick 5 in place of pick 4, though both are in round 1. The cherry shelf is empty,
+// and still misses the three units that it lent for plain.
 const rows_of_second_release: Sql = """
   insert into depot values ('north', 'North');
   insert into product
@@ -66,9 +67,14 @@ const rows_of_second_release: Sql = """
       select 'north', request, 'greek', root, root, units, now()
       from (values (1, 'greek', 1), (1, 'plain', 2), (2, 'greek', 1), (2, 'plain', 2))
         short (request, root, units)
+  ), lent as (
+    insert into loan values ('north', 'cherry', 0, true, 'plain', 'greek', 3)
+  ), emptied as (
+    insert into emptying (depot_id, sku, root, via, units, at)
+      values ('north', 'cherry', 'plain', 'greek', 3, now())
   ), added as (
     insert into pick (id, request_id, round_number, sku, units, kept, depot_id, picked_at, return_by)
-      select *, 'north', now(), now() + interval '1 hour' from (values
+      select *, 'north', now() + interval '1 hour', now() + interval '2 hours' from (values
         (1, 1, 1, 'vanilla', 2, 2), (2, 1, 1, 'cherry', 1, 0), (3, 1, 2, 'vanilla', 1, null),
         (4, 2, 1, 'vanilla', 3, 0), (5, 2, 1, 'cherry', 3, null)) picked
   )
@@ -80,7 +86,7 @@ const rows_of_second_release: Sql = """
       ('cherry', 3, 'pick', -3, 0, 5)) moved
   """
 
-test "the earlier releases' substitutes are given their causes" {
+test "the earlier releases' substitutes are given their causes, and clear them if they come back" {
   steps = Migrations.steps[..steps_in_second_release]
   test_db.run(main.main, steps, inserts: [rows_of_second_release], () => {
     expect column("""
@@ -88,5 +94,11 @@ test "the earlier releases' substitutes are given their causes" {
       group by pick_id order by pick_id
       """)
       == ["1 greek, 1 plain", "1 plain", "1 plain", "1 greek, 2 plain", "1 greek, 2 plain"]
+
+    (_, buyer) = scene.hire("north", "bea", "buyer")
+    crew = Crew { picker: copy buyer, buyer }
+    _ = crew.answer(5, kept: 1)
+    expect crew.bring_back(5, 2, unopened: true).text_at("verdict") == "restocked"
+    expect column("select units || ' ' || root from loan") == ["1 plain"]
   })
 }

@@ -236,43 +236,67 @@ pub fn Loans.repay(edit self, units: Size) {
   _ = draw(edit @recent, units - repaid)
 }
 
-// Makes loans good with `units` of a substitute that was lent `in_place_of` another product, for
-// `causes`. A pick's last units are the first to come back, and `still_out` others haven't.
-pub fn Loans.take_back(edit self, units: Size, in_place_of: Sku, causes: [Share], still_out: Size) {
-  // Each unit makes good one loan for the shortage that it was picked for, while there are any,
-  // and leaves all others alone. Those that the shelf has already missed come first.
+// Some units of one pick, which are back on their shelf. A pick's last units are the first to come
+// back.
+pub data Restock {
+  units: Size,
+  still_out: Size,
+  in_place_of: Sku,
+  picked_for: List<Share>,
+  was_missed: Bool,  // Whether the shelf has run out since the pick.
+}
+
+// Makes loans good with a substitute that has come back.
+pub fn Loans.take_back(edit self, restock: Restock) {
+  // Each unit makes good one loan for the shortage that it was picked for, while there are any, and
+  // leaves all others alone.
   claim every root: Sku, via: Sku {
-    back = if via == in_place_of {
-      among_first(causes, still_out + units, root) - among_first(causes, still_out, root)
+    back = if via == restock.in_place_of {
+      among_first(restock.picked_for, restock.still_out + restock.units, root)
+        - among_first(restock.picked_for, restock.still_out, root)
     } else {
       0
     }
 
-    with_cause(@missed, root, via) == max(with_cause(old @missed, root, via) - back, 0)
-      and with_cause(@missed, root, via) + with_cause(@recent, root, via)
-        == max(with_cause(old @missed, root, via) + with_cause(old @recent, root, via) - back, 0)
+    is_made_good(self, old self, root, via, back, restock.was_missed)
   }
 
-  var rest = copy causes
-  _ = draw(edit rest, still_out)
-  returned = draw(edit rest, units)
+  var rest = copy restock.picked_for
+  _ = draw(edit rest, restock.still_out)
+  returned = draw(edit rest, restock.units)
   prove every root: Sku {
     due_to(returned, root)
-      == among_first(causes, still_out + units, root) - among_first(causes, still_out, root)
+      == among_first(restock.picked_for, restock.still_out + restock.units, root)
+        - among_first(restock.picked_for, restock.still_out, root)
   }
 
   for at, cause in returned {
     invariant every root: Sku, via: Sku {
-      back = if via == in_place_of { due_to(returned[..at], root) } else { 0 }
-      with_cause(@missed, root, via) == max(with_cause(old @missed, root, via) - back, 0)
-        and with_cause(@missed, root, via) + with_cause(@recent, root, via)
-          == max(with_cause(old @missed, root, via) + with_cause(old @recent, root, via) - back, 0)
+      back = if via == restock.in_place_of { due_to(returned[..at], root) } else { 0 }
+      is_made_good(self, old self, root, via, back, restock.was_missed)
     }
 
-    loan = Share { ..cause, via: in_place_of }
-    left = cancel(edit @missed, loan)
-    _ = cancel(edit @recent, Share { ..loan, units: left })
+    var loan = Share { ..cause, via: restock.in_place_of }
+    if restock.was_missed { loan.units = cancel(edit @missed, loan) }
+    _ = cancel(edit @recent, loan)
   }
+}
+
+// Whether `units` have come off the loans with one cause. Units that the shelf has missed come off
+// its missed loans first, and others never do.
+spec fn is_made_good(
+  after: Loans,
+  before: Loans,
+  root: Sku,
+  via: Sku,
+  units: Int,
+  was_missed: Bool,
+) -> Bool {
+  missed = with_cause(before.missed, root, via)
+  off_missed = if was_missed { min(units, missed) } else { 0 }
+  with_cause(after.missed, root, via) == missed - off_missed
+    and with_cause(after.recent, root, via)
+      == max(with_cause(before.recent, root, via) - (units - off_missed), 0)
 }
 
 // Notes that the shelf is empty. Returns the loans that helped to empty it, each only once.

@@ -38,7 +38,15 @@ test "a delivery repays the oldest loans, and a return only its own" {
   _ = greek.run_out()
   greek.lend_for("cherry", 3)
 
-  greek.take_back(1, "cherry", [share("cherry", "cherry", 3)], still_out: 2)
+  picked_for: List<Share> = [share("cherry", "cherry", 3)]
+  greek.take_back(Restock {
+    units: 1,
+    still_out: 2,
+    in_place_of: "cherry",
+    picked_for,
+    was_missed: false,
+  })
+
   expect greek
     == Loans { missed: [share("plain", "plain", 2)], recent: [share("cherry", "cherry", 2)] }
   greek.repay(3)
@@ -46,10 +54,17 @@ test "a delivery repays the oldest loans, and a return only its own" {
 }
 
 test "a pick's last units are the first to come back, and may have been for no shortage" {
-  causes = [share("greek", "greek", 1), share("plain", "plain", 1)]
+  picked_for: List<Share> = [share("greek", "greek", 1), share("plain", "plain", 1)]
   var vanilla = Loans { recent: [share("greek", "greek", 1), share("plain", "greek", 1)] }
   for still_out in reverse 0..3 {
-    vanilla.take_back(1, "greek", causes, still_out)
+    vanilla.take_back(Restock {
+      units: 1,
+      still_out,
+      in_place_of: "greek",
+      picked_for,
+      was_missed: false,
+    })
+
     expect vanilla.recent.map(loan => loan.root[..]) == ["greek", "plain"][..still_out]
   }
 }

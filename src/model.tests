@@ -30,6 +30,7 @@ data Sent {
   kept: Int,
   back: Int = 0,
   restocked: Int = 0,
+  is_missed: Bool = false,
 }
 
 data Model {
@@ -52,13 +53,22 @@ fn Model.restock_unit(edit self, edit pick: Sent) {
   pick.restocked += 1
   root = pick.causes.get(pick.units - pick.restocked)?.root else return
   via = @requests[pick.request].sku
-  own_loan =
-    @lent.find_where(unit => unit.shelf == pick.sku and unit.root == root and unit.via == via)
+  own_loan = @lent.find_where(unit => {
+    unit.shelf == pick.sku
+      and unit.root == root
+      and unit.via == via
+      and (pick.is_missed or not unit.is_missed)
+  })
+
   if own_loan is some(at) { _ = @lent.remove(at) }
 }
 
 fn Model.look_at_shelf(edit self, sku: Text) {
   if @stock[sku] > 0 { return }
+  for edit pick in @picks {
+    if pick.sku == sku { pick.is_missed = true }
+  }
+
   for edit unit in @lent {
     if unit.shelf != sku or unit.is_missed { continue }
     unit.is_missed = true
@@ -123,8 +133,6 @@ fn Model.round(edit self, index: Int, items: [(Text, Int)]) -> Bool {
         @lent.insert((@lent.find_last_where(other => other == unit) else @lent.size - 1) + 1, unit)
         causes.push(cause)
       }
-
-      @look_at_shelf(sku)
     }
 
     return_minutes = @terms[sku].return_minutes
@@ -137,6 +145,8 @@ fn Model.round(edit self, index: Int, items: [(Text, Int)]) -> Bool {
       causes,
       kept: units,
     })
+
+    if sku != request.sku { @look_at_shelf(sku) }
   }
 
   true

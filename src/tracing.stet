@@ -2,9 +2,10 @@
 // has caused.
 import sql { Row }
 import server/db { Tx }
+import server/row
 import ./access { Worker }
 import ./chains { Visit }
-import ./loans { Loans, Share }
+import ./loans { Loans, Restock, Share }
 import ./picking { EarlierPicks, Item }
 import ./picks { Pick }
 import ./requests { Request }
@@ -50,15 +51,15 @@ pub fn repay(worker: Worker, edit tx: Tx, sku: Sku, units: Size) {
 
 // Notes that `units` of a pick are back on its shelf. `pick` is as it was before they came.
 pub fn record_restock(worker: Worker, edit tx: Tx, pick: Pick, units: Size) {
-  request = requests.find(worker, edit tx, pick.request_id)
-  causes = load_causes(worker, edit tx, pick)
-  still_out = pick.units - pick.restocked - units
-  update_loans(
-    worker,
-    edit tx,
-    pick.sku,
-    lent => lent.take_back(units, request.sku, causes, still_out),
-  )
+  restock = Restock {
+    units,
+    still_out: pick.units - pick.restocked - units,
+    in_place_of: requests.find(worker, edit tx, pick.request_id).sku,
+    picked_for: load_causes(worker, edit tx, pick),
+    was_missed: has_run_out_since(worker, edit tx, pick),
+  }
+
+  update_loans(worker, edit tx, pick.sku, lent => lent.take_back(restock))
 }
 
 fn update_loans(worker: Worker, edit tx: Tx, sku: Sku, change: fn(edit Loans)) {
@@ -140,9 +141,24 @@ fn record_causes(worker: Worker, edit tx: Tx, pick: Pick, causes: [Share]) {
   _ = tx.insert_all(worker.pick_causes(), rows)
 }
 
-data Emptying is Row { sku: Sku, share: Share, at: Moment }
+// Pick ids say which came first, even where two copies' clocks disagree.
+data Emptying is Row { sku: Sku, share: Share, at: Moment, last_pick_id: Int }
 
 fn record_emptying(worker: Worker, edit tx: Tx, sku: Sku, lent: [Share]) {
+  if lent.is_empty() { return }
+
   at = Clock.now()
-  _ = tx.insert_all(worker.emptyings(), lent.map(share => Emptying { sku, share, at }))
+  last_pick_id =
+    row.required(tx.one<Int>("select id from {worker.picks()} order by id desc limit 1"))
+  _ = tx.insert_all(
+    worker.emptyings(),
+    lent.map(share => Emptying { sku, share, at, last_pick_id }),
+  )
+}
+
+fn has_run_out_since(worker: Worker, edit tx: Tx, pick: Pick) -> Bool {
+  row.required(tx.one<Bool>("""
+    select exists (
+      select 1 from {worker.emptyings()} where sku = {pick.sku} and last_pick_id >= {pick.id.value})
+    """))
 }
