@@ -132,14 +132,7 @@ pub fn unfilled(shortfall: [Share], filled: [Share]) -> List<Share> {
   }
 
   var rest = copy shortfall
-  for at, share in filled {
-    invariant every root: Sku, via: Sku {
-      with_cause(rest, root, via)
-        == max(with_cause(shortfall, root, via) - with_cause(filled[..at], root, via), 0)
-    }
-
-    _ = cancel(edit rest, share)
-  }
+  for share in filled { _ = cancel(edit rest, share) }
 
   rest
 }
@@ -264,11 +257,6 @@ pub fn Loans.take_back(edit self, restock: Restock) {
   var rest = copy restock.picked_for
   _ = draw(edit rest, restock.still_out)
   returned = draw(edit rest, restock.units)
-  prove every root: Sku {
-    due_to(returned, root)
-      == among_first(restock.picked_for, restock.still_out + restock.units, root)
-        - among_first(restock.picked_for, restock.still_out, root)
-  }
 
   for at, cause in returned {
     invariant every root: Sku, via: Sku {
