@@ -9,12 +9,26 @@ SPEC.md leaves these open. Each has the answer that the service gives today.
   Nothing can be backdated, and a depot's history can't be imported.
 - **What if a picker holds more than the books show?** The pick is refused, and the picker counts the
   shelf first. The other choice was to let stock go below zero.
-- **Can a request be canceled or corrected?** No. Every requested unit counts as demand.
+- **Can a request be canceled or corrected?** No. Every requested unit counts as demand, so a
+  mistyped quantity swells the order until it's older than the report's period.
 - **How much is a corrected order?** Enough whole cases to cover the coming days at the recent rate of
   demand, less what's available. The service doesn't place orders, so it doesn't know of stock that's
   on its way, and the buyer has to subtract that.
+- **What's the rate at a depot with less history than the period?** The days before it began count as
+  days of no demand. After one day, the default order is a seventh of a week's need, unless the buyer
+  asks for `days=1`.
 - **When has a shortage emptied another shelf?** When that shelf runs out while units that left it as
-  substitutes haven't been made good. It's blamed for no more units than it took.
+  substitutes haven't been made good. It's blamed for no more units than it took. A routine delivery
+  makes them good too, so a shelf that runs out after one may not be blamed on the shortage.
+- **What if a shelf is empty but the books show stock?** The shortfall is the product's own, even if
+  substitutes took from that shelf, so the picker has to count it first. A count of zero doesn't list
+  the shelf as emptied. That happens when a request's first round next finds it empty.
+- **What if a picker sends what they found in two rounds?** The first round says how short the product
+  was: the units requested, less those of that product in the round. Later rounds don't change that, so
+  sending the substitutes first overstates the shortage. Orders aren't affected.
+- **Is a substitute for a refused unit of the requested product part of a shortage?** Only as far as
+  the request was short in its first round. Beyond that it's blamed on no shortage, even if the
+  requested product has run out by then, so a shelf that it empties isn't listed.
 
 ## Rules that must always hold
 1. Each unit that a customer asks for counts as demand exactly once, for the product they first asked for.
@@ -27,25 +41,18 @@ SPEC.md leaves these open. Each has the answer that the service gives today.
 
 ## Other rules
 - A report's period ends now, and each of its days is 24 hours. What's exactly that old is left out.
-- A request's first round of picking says how short the product was: the units requested, less those
-  of that product in the round. Later rounds don't change that.
-- A shortfall is blamed on another product only if the books show the shelf as empty. Otherwise it's
-  the product's own.
 - Where several shortages drew on one shelf, the one that drew first is blamed first, and is made
   good first.
 - A delivery, or a count that finds more, makes good what substitutes took, unit for unit. A restocked
   substitute only makes good what was taken in place of the same product, for the same shortage.
 - A substitute that's back before its shelf runs out isn't in `units_taken`. One that comes back
-  later stays there.
+  later stays there, and counts again if it's picked again and the shelf runs out again.
 - Where one pick was for several shortages, its last units are the first to be refused or come back.
 - Where a request's shortfall has several causes, its substitutes go first to the product's own
   shortage, and then to the others in order. A later round skips the causes of the substitutes that
   the customer still holds, so a replacement is for the same shortage as what it replaces.
 - The worst shortage is the one with the most `knock_on_units`, then the most units taken, and then
   the last `sku`. Its links are in the order that they began within the period.
-- A substitute is only traced as far as the request was short. One that replaces a refused unit of
-  the requested product, beyond that, is blamed on no shortage.
-- A count of zero doesn't list a shelf as emptied. That happens when a picker next finds it empty.
 - A chain that comes back to its first product counts as that product's own shortage.
 - A customer may also refuse the product that they asked for, and the same rule for returns applies.
 - A pick counts as kept until it's answered. `kept` can be lowered later, but never raised.
