@@ -101,20 +101,21 @@ don't cover loading a rule's inputs or saving its result.
   shelves have that much and the customer is waiting for that many (picking.stet).
 - A returned unit goes back on the shelf exactly when it's unopened and no later than its deadline. No
   more come back than were refused (outcome.stet).
-- An order is the fewest whole cases that cover the demand it's given, and is nothing if there's no
-  demand (reorder.stet). Adding up the demand is only tested.
-- A first round's shortfall is exactly the units that it didn't find, and a later round adds none.
-  Another product is blamed only if the shelf is empty, for no more than it took, and once for each
-  unit. The blame goes by the order of the shelf's loans (chains.stet).
-- A substitute is lent from its own shelf, in place of the requested product. It keeps the root of the
-  next unit of that request's shortfall that no substitute fills. A shelf
-  that the round finds or leaves empty reports each of its loans once (chains.stet).
+- An order is the fewest whole cases that, with the stock, cover the demand it's given. It's nothing if
+  there's no demand (reorder.stet). Adding up the demand is only tested.
+- A request is short by exactly the units that its first round didn't find, and each is blamed on one
+  shortage. Another product is blamed only if the shelf is empty, and only once for each unit that its
+  shortage took from that shelf (chains.stet).
+- A substitute is put down to the shortage behind the next missing unit that has no substitute, however
+  long the chain has become. When a round finds or leaves a shelf empty, each substitute that's still
+  missing from it is reported once (chains.stet).
 - A restocked substitute makes good one unit that was taken for the same product and shortage, while
-  there are any, and leaves all other loans alone. A delivery makes good any, unit for unit. Both begin with
-  the loans that the shelf has already missed, unless the substitute was picked since (loans.stet).
+  there are any, and no others. If the shelf hasn't run out since its pick, it's never one that has been
+  reported. A delivery makes good any, unit for unit, beginning with those that have been (loans.stet).
 
-Some of the order is only tested: where a new loan goes in its shelf's list, which root is made good
-first, and that a product's own shortage comes first in a shortfall.
+Two parts of the tracing are only tested. One is matching a refusal or a restock to its pick's history:
+which shortages those units were for, and whether the shelf has run out since. The other is the order
+in which several shortages that share a shelf or a request are blamed, filled and made good.
 
 **Checked by the database at each commit** (database.stet), and not proved:
 - An order asks for a product once, and a request is never changed or deleted.
@@ -125,11 +126,13 @@ first, and that a product's own shortage comes first in a shortfall.
 - Only refused units come back, and neither a refusal nor a write-off is undone. None is restocked after
   its deadline, or unless it's recorded as unopened. The first release's restocks don't record that.
 - Once a request has had a round, its shortfalls add up to exactly what the first round didn't find.
-  They're for its own product, and are never changed or deleted. The database doesn't check their roots.
+  They're for its own product, and are never changed or deleted. What they're blamed on isn't checked.
 
 **Only tested:**
 - Every number in both reports, and their order, against a model that follows each unit through busy
   random weeks, with several periods, case sizes and return limits.
+- That random runs of refusals, replacements and restocks leave each shortage with just the substitutes
+  that it caused, and that `units_taken` counts just the units that were away when the shelf ran out.
 - The edge of each report's period, and a return's deadline, to the microsecond.
 - That depots and jobs are kept apart on every route, and that one depot's replies are the same whether
   or not another has been picking. How long a reply takes isn't compared.
