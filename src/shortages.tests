@@ -11,6 +11,14 @@ fn shortages(crew: Crew, query: Str = "") -> List<Shortage> {
   json.decode<List<Shortage>>(crew.buyer.get("/depots/north/shortages{query}").json_at("items"))
 }
 
+// Returns one figure from each line of the corrected order, as "sku figure".
+fn order_column(crew: Crew, name: Str) -> List<Text> {
+  order = crew.buyer.get("/depots/north/corrected-order")
+  List.filled_by(order.int_at("items.size"), at => {
+    "{order.text_at("items.{at}.sku")} {order.int_at("items.{at}.{name}")}"
+  })
+}
+
 fn link(sku: Sku, in_place_of: Sku, taken: Int, short: Int) -> Link {
   Link { sku, in_place_of, units_taken: taken, units_short: short }
 }
@@ -146,6 +154,26 @@ test "a substitute that's back before its shelf runs out isn't counted as taken"
 
     _ = crew.pick(crew.request("greek", 2), "greek", 2)
     expect shortages(crew).map(each => each.emptied) == [[link("greek", "plain", 5, 0)]]
+  })
+}
+
+test "a shelf that a round finds empty passes on the blame, though the books show stock" {
+  with_depot(crew => {
+    for (sku, units) in [("greek", 7), ("vanilla", 4)] { crew.deliver(sku, units) }
+    substitute(crew, "plain", "greek", 6)
+    substitute(crew, "greek", "vanilla", 4)
+
+    var emptied: List<Link> = [link("greek", "plain", 6, 4), link("vanilla", "greek", 4, 0)]
+    expect shortages(crew)
+      == [Shortage { sku: "plain", units_short: 6, knock_on_units: 4, emptied }]
+    expect crew.available("greek") == 1
+    expect order_column(crew, "order") == ["cherry 0", "greek 3", "plain 6", "vanilla 0"]
+
+    // Plain took only 6, so one of these is Greek's own shortage.
+    _ = crew.try_pick(crew.request("greek", 3), [])
+    emptied[0] = link("greek", "plain", 6, 6)
+    expect shortages(crew)
+      == [Shortage { sku: "plain", units_short: 6, knock_on_units: 6, emptied }]
   })
 }
 
