@@ -63,8 +63,7 @@ fn Model.restock_unit(edit self, edit pick: Sent) {
   if own_loan is some(at) { _ = @lent.remove(at) }
 }
 
-fn Model.look_at_shelf(edit self, sku: Text) {
-  if @stock[sku] > 0 { return }
+fn Model.run_out(edit self, sku: Text) {
   for edit pick in @picks {
     if pick.sku == sku { pick.is_missed = true }
   }
@@ -77,12 +76,11 @@ fn Model.look_at_shelf(edit self, sku: Text) {
   }
 }
 
-// Returns what one missing unit is blamed on.
+// Returns what one missing unit is blamed on. The picker is believed, whatever the books show.
 fn Model.go_without(edit self, sku: Text) -> Cause {
+  @run_out(sku)
   var cause = Lent { shelf: sku, root: sku, via: sku }
-  if @stock[sku] == 0 and @lent.find_where(unit => unit.shelf == sku) is some(at) {
-    cause = @lent.remove(at)
-  }
+  if @lent.find_where(unit => unit.shelf == sku) is some(at) { cause = @lent.remove(at) }
 
   @effects.push(Effect {
     shelf: sku,
@@ -104,10 +102,9 @@ fn Model.round(edit self, index: Int, items: [(Text, Int)]) -> Bool {
   for (sku, units) in items { @stock[sku] -= units }
 
   found = items.filter(item => item.0 == request.sku).sum(item => item.1)
-  if request.causes is none or found > 0 { @look_at_shelf(request.sku) }
+  if found > 0 and @stock[request.sku] == 0 { @run_out(request.sku) }
   if request.causes is none {
-    has_loans = @stock[request.sku] == 0
-    explained = if has_loans { @lent.count(unit => unit.shelf == request.sku) } else { 0 }
+    explained = @lent.count(unit => unit.shelf == request.sku)
     var causes = List<Cause>()
     for missing in 0..request.units - found {
       cause = @go_without(request.sku)
@@ -146,7 +143,7 @@ fn Model.round(edit self, index: Int, items: [(Text, Int)]) -> Bool {
       kept: units,
     })
 
-    if sku != request.sku { @look_at_shelf(sku) }
+    if sku != request.sku and @stock[sku] == 0 { @run_out(sku) }
   }
 
   true

@@ -177,6 +177,37 @@ test "a shelf that a round finds empty passes on the blame, though the books sho
   })
 }
 
+test "a chain is traced to the shortage that began it, whatever the books show" {
+  var rng = random.new(each(1..=12))
+  with_depot(crew => {
+    var chain: List<Sku> = ["cherry", "greek", "plain", "vanilla"]
+    rng.shuffle(edit chain)
+
+    // Each product's customer gets all that's really on the next shelf, and the last gets nothing.
+    // Nobody asks for more than was taken from their own, so the first product explains it all.
+    var asked: List<Int> = [6 + rng.below(4)]
+    for at in 1..chain.size {
+      on_shelf = asked[at - 1] - rng.below(2)
+      crew.deliver(chain[at], on_shelf + rng.below(3))
+      asked.push(on_shelf)
+    }
+
+    for at, sku in chain {
+      request = crew.request(sku, asked[at])
+      if chain.get(at + 1) is some(next) {
+        _ = crew.pick(request, next, asked[at + 1])
+      } else {
+        expect crew.try_pick(request, []).status() == 201
+      }
+    }
+
+    emptied = [1, 2, 3].map(at => link(chain[at], chain[at - 1], asked[at], asked[at]))
+    knock_on_units = asked[1..].sum()
+    expect shortages(crew)
+      == [Shortage { sku: chain[0], units_short: asked[0], knock_on_units, emptied }]
+  })
+}
+
 // A pick of Greek, with the units that are still off the shelf.
 data Away { pick: Int, in_place_of: Sku, units: Int, is_counted: Bool = false }
 
