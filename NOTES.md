@@ -20,9 +20,8 @@ SPEC.md leaves these open. Each has the answer that the service gives today.
 - **When has a shortage emptied another shelf?** When that shelf runs out while units that left it as
   substitutes haven't been made good. It's blamed for no more units than it took. A routine delivery
   makes them good too, so a shelf that runs out after one may not be blamed on the shortage.
-- **What if a shelf is empty but the books show stock?** The shortfall is the product's own, even if
-  substitutes took from that shelf, so the picker has to count it first. A count of zero doesn't list
-  the shelf as emptied. That happens when a request's first round next finds it empty.
+- **Does a count of zero list a shelf as emptied?** No. That happens when a request's first round next
+  finds it empty.
 - **What if a picker sends what they found in two rounds?** The first round says how short the product
   was: the units requested, less those of that product in the round. Later rounds don't change that, so
   sending the substitutes first overstates the shortage. Orders aren't affected.
@@ -41,6 +40,8 @@ SPEC.md leaves these open. Each has the answer that the service gives today.
 
 ## Other rules
 - A report's period ends now, and each of its days is 24 hours. What's exactly that old is left out.
+- A round that adds to a request's shortfall shows that the requested product's shelf has run out,
+  whatever the books say. It doesn't correct the books, which takes a count.
 - Where several shortages drew on one shelf, the one that drew first is blamed first, and is made
   good first.
 - A delivery, or a count that finds more, makes good what substitutes took, unit for unit. A restocked

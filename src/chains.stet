@@ -68,18 +68,17 @@ pub fn follow_round(
 
   spec had_lent = lent[requested.sku]
   spec owed = had_lent.missed + had_lent.recent
-  spec has_run_out = shelves[requested.sku].available == 0
-    and (earlier.rounds == 0 or units_of(items, requested.sku) > 0)
+  spec has_run_out = missing > 0
+    or (shelves[requested.sku].available == 0 and units_of(items, requested.sku) > 0)
   spec others = items.filter(item => item.sku != requested.sku)
 
   // Each unit that the first round didn't find is blamed exactly once, and later rounds add none.
   claim total(result.shortfall) == missing
 
-  // If the shelf is empty, its loans take the blame, oldest first. The rest is the product's own.
+  // Whatever the books show, the shelf's loans take the blame, oldest first. The rest is the
+  // product's own.
   claim every root: Sku {
-    root == requested.sku
-      or due_to(result.shortfall, root)
-        == if has_run_out { among_first(owed, missing, root) } else { 0 }
+    root == requested.sku or due_to(result.shortfall, root) == among_first(owed, missing, root)
   }
 
   // No other product is blamed for more than it took, or left to be blamed again for the same unit.
@@ -93,7 +92,7 @@ pub fn follow_round(
 
   // The requested shelf's loans are used up only by that blame, and are listed once if it's empty.
   claim total(result.requested.loans.missed + result.requested.loans.recent)
-    == if has_run_out { max(total(owed) - missing, 0) } else { total(owed) }
+    == max(total(owed) - missing, 0)
   claim result.requested.sku == requested.sku
   claim result.requested.emptied_by == if has_run_out { had_lent.recent } else { [] }
   claim result.requested.loans.recent == if has_run_out { [] } else { had_lent.recent }
@@ -112,15 +111,15 @@ pub fn follow_round(
   // Only the first round says how short the product was, so replacing a refusal doesn't add to it.
   is_first = earlier.rounds == 0
   found = items.sum(item => if item.sku == requested.sku { item.units } else { 0 })
-  is_empty = shelves[requested.sku].available == 0
+  short = if is_first { requested.units - found } else { 0 }
 
+  // A picker who comes back short has found the shelf empty, whatever the books show.
   var own = Visit { sku: requested.sku, loans: lent[requested.sku] }
-  if is_empty and (is_first or found > 0) { own.emptied_by = own.loans.run_out() }
-
-  var shortfall = List<Share>()
-  if is_first {
-    shortfall = own.loans.blame(requested.sku, requested.units - found, is_empty)
+  if short > 0 or (found > 0 and shelves[requested.sku].available == 0) {
+    own.emptied_by = own.loans.run_out()
   }
+
+  shortfall = own.loans.blame(requested.sku, short)
 
   var causes = if is_first { copy shortfall } else { copy unfilled }
   spec all_causes = causes

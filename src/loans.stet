@@ -297,13 +297,12 @@ pub fn Loans.run_out(edit self) -> List<Share> {
 
 // Says why a customer went `short` units without this shelf's product, `sku`. The product's own
 // shortage comes first, since that much would have been substituted whatever the shelf had lent.
-pub fn Loans.blame(edit self, sku: Sku, short: Size, is_empty: Bool) -> List<Share> {
+pub fn Loans.blame(edit self, sku: Sku, short: Size) -> List<Share> {
   // Each missing unit is blamed exactly once.
   claim total(result) == short
 
-  // Loans explain all that they can, and none if the shelf still had stock.
-  claim total(old @missed) - total(@missed)
-    == if is_empty { min(short, total(old @missed)) } else { 0 }
+  // Loans explain all that they can.
+  claim total(old @missed) - total(@missed) == min(short, total(old @missed))
   claim @recent == old @recent
 
   // Another product is blamed for no more than it took, and never twice for the same unit.
@@ -319,11 +318,10 @@ pub fn Loans.blame(edit self, sku: Sku, short: Size, is_empty: Bool) -> List<Sha
 
   // The oldest loans are blamed first.
   claim every root: Sku {
-    due_to(old @missed, root) - due_to(@missed, root)
-      == if is_empty { among_first(old @missed, short, root) } else { 0 }
+    due_to(old @missed, root) - due_to(@missed, root) == among_first(old @missed, short, root)
   }
 
-  knock_on = draw(edit @missed, if is_empty { short } else { 0 })
+  knock_on = draw(edit @missed, short)
   own = short - knock_on.sum(share => share.units)
   if own == 0 { return knock_on }
 

@@ -12,23 +12,22 @@ test "a shortage keeps its root from shelf to shelf" {
   expect greek.run_out() == [share("plain", "plain", 3)]
   expect greek.run_out().is_empty()
 
-  var causes = greek.blame("greek", 4, is_empty: true)
+  var causes = greek.blame("greek", 4)
   expect causes == [share("greek", "greek", 1), share("plain", "plain", 3)]
 
   _ = vanilla.lend(3, "greek", edit causes)
   expect vanilla.recent == [share("greek", "greek", 1), share("plain", "greek", 2)]
 
   // Plain has been blamed for all that it took.
-  expect greek.blame("greek", 1, is_empty: true) == [share("greek", "greek", 1)]
+  expect greek.blame("greek", 1) == [share("greek", "greek", 1)]
 }
 
 test "the oldest loans are blamed first, and those with one cause are kept together" {
   var greek = Loans {}
   for sku in ["plain", "cherry", "plain"] { greek.lend_for(sku, 1) }
   _ = greek.run_out()
-  expect greek.blame("greek", 2, is_empty: true) == [share("plain", "plain", 2)]
-  expect greek.blame("greek", 1, is_empty: false) == [share("greek", "greek", 1)]
-  expect greek.blame("greek", 0, is_empty: true).is_empty()
+  expect greek.blame("greek", 2) == [share("plain", "plain", 2)]
+  expect greek.blame("greek", 0).is_empty()
   expect greek.missed == [share("cherry", "cherry", 1)]
 }
 
