@@ -208,6 +208,79 @@ test "a chain is traced to the shortage that began it, whatever the books show" 
   })
 }
 
+// Requests `units` of a product, which the customer gets and refuses. Returns the request's id.
+fn refuse_original(crew: Crew, sku: Str, units: Int) -> Int {
+  request = crew.request(sku, units)
+  expect crew.answer(crew.pick(request, sku, units), kept: 0).status() == 204
+  request
+}
+
+test "a refused original that the shelf can't replace is a shortage, once" {
+  with_depot(crew => {
+    for sku in ["plain", "greek"] { crew.deliver(sku, 2) }
+    request = refuse_original(crew, "plain", 2)
+    greek = crew.pick(request, "greek", 2)
+    _ = crew.try_pick(crew.request("greek", 2), [])
+
+    emptied: List<Link> = [link("greek", "plain", 2, 2)]
+    expected = Shortage { sku: "plain", units_short: 2, knock_on_units: 2, emptied }
+    expect shortages(crew) == [expected]
+
+    _ = crew.answer(greek, kept: 0)
+    expect crew.try_pick(request, []).status() == 201
+    expect shortages(crew) == [expected]
+    expect order_column(crew, "demand") == ["cherry 0", "greek 2", "plain 2", "vanilla 0"]
+  })
+}
+
+test "a refused original is blamed on the shortage that took its replacement" {
+  with_depot(crew => {
+    for (sku, units) in [("greek", 5), ("vanilla", 2)] { crew.deliver(sku, units) }
+    substitute(crew, "plain", "greek", 3)
+    _ = crew.pick(refuse_original(crew, "greek", 2), "vanilla", 2)
+
+    emptied: List<Link> = [link("greek", "plain", 3, 2), link("vanilla", "greek", 2, 0)]
+    expect shortages(crew)
+      == [Shortage { sku: "plain", units_short: 3, knock_on_units: 2, emptied }]
+  })
+}
+
+test "a refused original that its own shelf replaces is no shortage" {
+  with_depot(crew => {
+    crew.deliver("greek", 9)
+    substitute(crew, "plain", "greek", 3)
+    _ = crew.pick(refuse_original(crew, "greek", 2), "greek", 2)
+    crew.count("greek", 1)
+    expect shortages(crew).is_empty()
+  })
+}
+
+test "a later round never lowers a shortfall" {
+  with_depot(crew => {
+    for (sku, units) in [("plain", 2), ("greek", 3)] { crew.deliver(sku, units) }
+    request = crew.request("plain", 5)
+    _ = crew.pick(request, "greek", 3)
+    _ = crew.pick(request, "plain", 2)
+
+    emptied: List<Link> = [link("greek", "plain", 3, 0)]
+    expect shortages(crew)
+      == [Shortage { sku: "plain", units_short: 5, knock_on_units: 0, emptied }]
+  })
+}
+
+test "units that a later round adds count from that round" with Date = StoppedDate() {
+  with_stopped_clock(crew => {
+    for sku in ["plain", "greek"] { crew.deliver(sku, 2) }
+    request = crew.request("plain", 3)
+    _ = crew.answer(crew.pick(request, "plain", 2), kept: 0)
+    Date.advance(day)
+    _ = crew.pick(request, "greek", 2)
+
+    expect shortages(crew, "?days=1").map(each => each.units_short) == [2]
+    expect shortages(crew, "?days=2").map(each => each.units_short) == [3]
+  })
+}
+
 // A pick of Greek, with the units that are still off the shelf.
 data Away { pick: Int, in_place_of: Sku, units: Int, is_counted: Bool = false }
 

@@ -86,6 +86,22 @@ test "a later round skips the causes that the customer's substitutes have used, 
   })
 }
 
+test "substitutes fill the units that a later round adds after the request's earlier ones" {
+  with_depot(crew => {
+    for (sku, units) in [("greek", 2), ("cherry", 9)] { crew.deliver(sku, units) }
+    _ = crew.pick(crew.request("plain", 1), "greek", 1)
+    request = crew.request("greek", 2)
+    _ = crew.answer(crew.pick(request, "greek", 1), kept: 0)
+    expect shortfalls() == ["1 plain < plain", "1 greek < plain"]
+
+    _ = crew.pick(request, "cherry", 1)
+    expect shortfalls() == ["1 plain < plain", "1 greek < plain", "1 greek < greek"]
+    expect loans_of_cherry() == ["1 < plain"]
+    _ = crew.pick(request, "cherry", 1)
+    expect loans_of_cherry() == ["1 < plain", "1 < greek"]
+  })
+}
+
 // Sends substitutes until the customer has `units` of them. On the way they refuse any part of any
 // pick, and those units go back on the shelf.
 fn fill_with_refusals(crew: Crew, edit rng: random.Rng, request: Int, units: Int) {
