@@ -384,5 +384,17 @@ pub Migrations is db.Schema {
         create index emptying_by_shelf on emptying (depot_id, sku, last_pick_id)
         """,
     ).block_rollback(),
+
+    // Each unit of a new substitute is put down to one shortage. Earlier ones may have none.
+    db_rules.on_insert(
+      "substitute_is_for_a_shortage",
+      "pick",
+      """
+        new.sku = (select sku from request where request.id = new.request_id)
+          or new.units = (
+            select coalesce(sum(units), 0) from pick_cause
+            where depot_id = new.depot_id and pick_id = new.id)
+        """,
+    ),
   ]
 }

@@ -26,7 +26,7 @@ data Sent {
   units: Int,
   at: Moment,
   return_minutes: Int,
-  causes: List<Cause>,  // The shortage that each unit was picked for, as far as they have one.
+  causes: List<Cause>,  // For a substitute: the shortage that each unit was picked for.
   kept: Int,
   back: Int = 0,
   restocked: Int = 0,
@@ -103,18 +103,17 @@ fn Model.round(edit self, index: Int, items: [(Text, Int)]) -> Bool {
 
   found = items.filter(item => item.0 == request.sku).sum(item => item.1)
   if found > 0 and @stock[request.sku] == 0 { @run_out(request.sku) }
-  if request.causes is none {
-    explained = @lent.count(unit => unit.shelf == request.sku)
-    var causes = List<Cause>()
-    for missing in 0..request.units - found {
-      cause = @go_without(request.sku)
-      if missing < explained { causes.push(cause) } else { causes.insert(0, cause) }
-    }
 
-    @requests[index].causes = causes
+  // Each requested unit that the customer doesn't hold is missing, and none is counted twice.
+  held = found + earlier.filter(pick => pick.sku == request.sku).sum(pick => pick.kept)
+  var waiting = copy request.causes else []
+  first_added = waiting.size
+  while waiting.size + held < request.units {
+    is_explained = @lent.any(unit => unit.shelf == request.sku)
+    waiting.insert(if is_explained { waiting.size } else { first_added }, @go_without(request.sku))
   }
 
-  var waiting = copy @requests[index].causes else panic("the first round gives the causes")
+  @requests[index].causes = copy waiting
   for pick in earlier {
     for cause in pick.causes.first_items(pick.kept) {
       _ = waiting.remove(waiting.find(cause) else panic("a cause is only filled once"))
@@ -124,7 +123,7 @@ fn Model.round(edit self, index: Int, items: [(Text, Int)]) -> Bool {
   for (sku, units) in items {
     var causes = List<Cause>()
     if sku != request.sku {
-      for _ in 0..min(units, waiting.size) {
+      for _ in 0..units {
         cause = waiting.remove(0)
         unit = Lent { shelf: sku, root: cause.root, via: request.sku }
         @lent.insert((@lent.find_last_where(other => other == unit) else @lent.size - 1) + 1, unit)

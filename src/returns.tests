@@ -152,7 +152,7 @@ test "the database holds a pick to its product's deadline" {
       "update pick set return_by = return_by + interval '1us'",
     )
 
-    // This is a whole pick, with its movement, and only its deadline is wrong.
+    // This is a whole pick, with its movement and its cause, and only its deadline is wrong.
     crew.deliver("greek", 1)
     _ = crew.answer(pick, kept: 0)
     for microseconds in [-1, 1] {
@@ -163,7 +163,8 @@ test "the database holds a pick to its product's deadline" {
             insert into pick (id, depot_id, request_id, round_number, sku, units, picked_at, return_by)
             select id + 1, depot_id, request_id, 1, sku, 1, picked_at,
               return_by + interval '1us' * {microseconds}::int
-            from pick returning id)
+            from pick returning id
+          ), cause as (insert into pick_cause select 'north', id, 0, 'plain', 'plain', 1 from added)
           insert into movement (depot_id, sku, number, reason, change, balance, at, pick_id)
           select 'north', 'greek', 4, 'pick', -1, 0, now(), id from added
           """,

@@ -177,23 +177,29 @@ test "a shelf that a round finds empty passes on the blame, though the books sho
   })
 }
 
-test "a chain is traced to the shortage that began it, whatever the books show" {
+test "a chain is traced to the shortage that began it, whatever is refused or in the books" {
   var rng = random.new(each(1..=12))
   with_depot(crew => {
     var chain: List<Sku> = ["cherry", "greek", "plain", "vanilla"]
     rng.shuffle(edit chain)
 
-    // Each product's customer gets all that's really on the next shelf, and the last gets nothing.
+    // Each product's customer gets all that the next shelf can spare, and the last gets nothing.
     // Nobody asks for more than was taken from their own, so the first product explains it all.
     var asked: List<Int> = [6 + rng.below(4)]
-    for at in 1..chain.size {
-      on_shelf = asked[at - 1] - rng.below(2)
-      crew.deliver(chain[at], on_shelf + rng.below(3))
-      asked.push(on_shelf)
+    for at in 1..chain.size { asked.push(asked[at - 1] - rng.below(2)) }
+
+    // Some customers are first sent a few of what they asked for, or all of it, and refuse them.
+    refused = asked.map(units => [0, 0, 1 + rng.below(units), units][rng.below(4)])
+    for at, sku in chain {
+      crew.count(sku, refused[at] + rng.below(3) + if at > 0 { asked[at] } else { 0 })
     }
 
     for at, sku in chain {
       request = crew.request(sku, asked[at])
+      if refused[at] > 0 {
+        _ = crew.answer(crew.pick(request, sku, refused[at]), kept: 0)
+      }
+
       if chain.get(at + 1) is some(next) {
         _ = crew.pick(request, next, asked[at + 1])
       } else {

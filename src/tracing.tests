@@ -145,6 +145,33 @@ test "whatever is refused and replaced, each shortage ends up with just the subs
   })
 }
 
+// Picks the last 2 Greek for a request, and puts `explained` units down to plain's shortage.
+fn add_substitute(request: Int, explained: Int) -> sql.Statement {
+  """
+    with added as (
+      insert into pick (id, depot_id, request_id, round_number, sku, units, picked_at, return_by)
+      values (1, 'north', {request}, 1, 'greek', 2, now(), now() + interval '1 hour')
+    ), cause as (
+      insert into pick_cause select 'north', 1, place, 'plain', 'plain', 1
+      from generate_series(1, {explained}::int) place
+    )
+    insert into movement (depot_id, sku, number, reason, change, balance, pick_id, at)
+    values ('north', 'greek', 2, 'pick', -2, 0, 1, now())
+    """
+}
+
+test "the database refuses a substitute unless each unit is for one shortage" {
+  with_depot(crew => {
+    crew.deliver("greek", 2)
+    request = crew.request("plain", 2)
+    _ = crew.try_pick(request, [])
+
+    rule = "substitute_is_for_a_shortage"
+    for explained in [0, 1, 3] { expect breaks(rule, add_substitute(request, explained)) }
+    expect not breaks(rule, add_substitute(request, 2)) and crew.available("greek") == 0
+  })
+}
+
 fn add_shortfall(request: Int, sku: Str, units: Int) -> sql.Statement {
   """
     with first_round as (insert into round values ('north', {request}, 1) on conflict do nothing)
