@@ -22,12 +22,8 @@ SPEC.md leaves these open. Each has the answer that the service gives today.
   makes them good too, so a shelf that runs out after one may not be blamed on the shortage.
 - **Does a count of zero list a shelf as emptied?** No. That happens when a request's first round next
   finds it empty.
-- **What if a picker sends what they found in two rounds?** The first round says how short the product
-  was: the units requested, less those of that product in the round. Later rounds don't change that, so
-  sending the substitutes first overstates the shortage. Orders aren't affected.
-- **Is a substitute for a refused unit of the requested product part of a shortage?** Only as far as
-  the request was short in its first round. Beyond that it's blamed on no shortage, even if the
-  requested product has run out by then, so a shelf that it empties isn't listed.
+- **What if a picker sends what they found in two rounds?** Each is taken as all that they could find,
+  so sending the substitutes first overstates the shortage. Orders aren't affected.
 
 ## Rules that must always hold
 1. Each unit that a customer asks for counts as demand exactly once, for the product they first asked for.
@@ -37,9 +33,14 @@ SPEC.md leaves these open. Each has the answer that the service gives today.
 5. A corrected order stocks each product for the customers who asked for it, and never for those who got it instead.
 6. Each unit that a customer went without is blamed on exactly one shortage: the one that began its chain.
 7. Nobody sees or changes a depot that they don't work at.
+8. Every substitute is put down to exactly one shortage, and no missing unit is counted twice, however
+   often its substitutes are refused and replaced.
 
 ## Other rules
 - A report's period ends now, and each of its days is 24 hours. What's exactly that old is left out.
+- After each round, a request is short by the units requested, less those of that product which the
+  customer holds. If it was already short by more, that stands. A refusal alone adds nothing, and the
+  units that a round adds count in the reports from the time of that round.
 - A round that adds to a request's shortfall shows that the requested product's shelf has run out,
   whatever the books say. It doesn't correct the books, which takes a count.
 - Where several shortages drew on one shelf, the one that drew first is blamed first, and is made
@@ -49,9 +50,12 @@ SPEC.md leaves these open. Each has the answer that the service gives today.
 - A substitute that's back before its shelf runs out isn't in `units_taken`. One that comes back
   later stays there, and counts again if it's picked again and the shelf runs out again.
 - Where one pick was for several shortages, its last units are the first to be refused or come back.
-- Where a request's shortfall has several causes, its substitutes go first to the product's own
-  shortage, and then to the others in order. A later round skips the causes of the substitutes that
-  the customer still holds, so a replacement is for the same shortage as what it replaces.
+- Substitutes fill a request's shortfall in the order that its rounds added to it. Of one round's
+  units, the product's own shortage comes first, and then the others in order. A substitute that the
+  customer still holds fills the earliest unit of its cause, and a later round skips those, so a
+  replacement is for the same shortage as what it replaces.
+- What an earlier release recorded stays as it is, even a substitute that it put down to no shortage.
+  An older request follows today's rules from its next round.
 - The worst shortage is the one with the most `knock_on_units`, then the most units taken, and then
   the last `sku`. Its links are in the order that they began within the period.
 - A chain that comes back to its first product counts as that product's own shortage.

@@ -15,7 +15,7 @@ pub data Visit {
 
 pub data Trace {
   requested: Visit,
-  shortfall: List<Share>,  // Why the customer went without, if this is the first round.
+  shortfall: List<Share>,  // What the round adds to the request's shortfall, and why.
   substitutes: List<Visit>,
 }
 
@@ -47,9 +47,9 @@ spec fn notes_emptying(visit: Visit, before: Loans, shelf: Shelf) -> Bool {
     }
 }
 
-// `unfilled` is the part of an earlier round's shortfall that the customer holds no substitute for.
-// `shelves` and `lent` have the requested product and each item's, with the shelves as the round
-// has left them.
+// `unfilled` is the part of the earlier rounds' shortfall that the customer holds no substitute
+// for. `shelves` and `lent` have the requested product and each item's, with the shelves as the
+// round has left them.
 pub fn follow_round(
   requested: Item,
   earlier: EarlierPicks,
@@ -60,25 +60,23 @@ pub fn follow_round(
 ) -> Trace {
   require items.sum(item => item.units) <= requested.units
 
-  spec missing = if earlier.rounds == 0 {
-    requested.units - units_of(items, requested.sku)
-  } else {
-    0
-  }
-
+  spec originals = earlier.originals_held + units_of(items, requested.sku)
+  spec short = max(requested.units - originals, earlier.units_short)
+  spec added = short - earlier.units_short
   spec had_lent = lent[requested.sku]
   spec owed = had_lent.missed + had_lent.recent
-  spec has_run_out = missing > 0
-    or (shelves[requested.sku].available == 0 and units_of(items, requested.sku) > 0)
+  spec has_run_out =
+    added > 0 or (shelves[requested.sku].available == 0 and units_of(items, requested.sku) > 0)
   spec others = items.filter(item => item.sku != requested.sku)
 
-  // Each unit that the first round didn't find is blamed exactly once, and later rounds add none.
-  claim total(result.shortfall) == missing
+  // The request is short by what the customer doesn't hold of its product, unless it was already
+  // short by more. Each unit is blamed exactly once, by the round that adds it.
+  claim earlier.units_short + total(result.shortfall) == short
 
   // Whatever the books show, the shelf's loans take the blame, oldest first. The rest is the
   // product's own.
   claim every root: Sku {
-    root == requested.sku or due_to(result.shortfall, root) == among_first(owed, missing, root)
+    root == requested.sku or due_to(result.shortfall, root) == among_first(owed, added, root)
   }
 
   // No other product is blamed for more than it took, or left to be blamed again for the same unit.
@@ -92,36 +90,35 @@ pub fn follow_round(
 
   // The requested shelf's loans are used up only by that blame, and are listed once if it's empty.
   claim total(result.requested.loans.missed + result.requested.loans.recent)
-    == max(total(owed) - missing, 0)
+    == max(total(owed) - added, 0)
   claim result.requested.sku == requested.sku
   claim result.requested.emptied_by == if has_run_out { had_lent.recent } else { [] }
   claim result.requested.loans.recent == if has_run_out { [] } else { had_lent.recent }
 
   // Each substitute is lent from its own shelf, for the next causes of this request's shortfall.
+  // Those that this round adds come last.
   claim result.substitutes.size == others.size
   claim every at, item in others {
     visit = result.substitutes[at]
-    reasons = if earlier.rounds == 0 { result.shortfall[..] } else { unfilled }
+    reasons = unfilled + result.shortfall
     skipped = others[..at].sum(other => other.units)
     visit.sku == item.sku
       and lends(visit, lent[item.sku], requested.sku, reasons, skipped, item.units)
       and notes_emptying(visit, lent[item.sku], shelves[item.sku])
   }
 
-  // Only the first round says how short the product was, so replacing a refusal doesn't add to it.
-  is_first = earlier.rounds == 0
-  found = items.sum(item => if item.sku == requested.sku { item.units } else { 0 })
-  short = if is_first { requested.units - found } else { 0 }
+  newly_short = max(picking.units_missing(requested, earlier, items) - earlier.units_short, 0)
+  is_picked = items.any(item => item.sku == requested.sku)
 
   // A picker who comes back short has found the shelf empty, whatever the books show.
   var own = Visit { sku: requested.sku, loans: lent[requested.sku] }
-  if short > 0 or (found > 0 and shelves[requested.sku].available == 0) {
+  if newly_short > 0 or (is_picked and shelves[requested.sku].available == 0) {
     own.emptied_by = own.loans.run_out()
   }
 
-  shortfall = own.loans.blame(requested.sku, short)
+  shortfall = own.loans.blame(requested.sku, newly_short)
 
-  var causes = if is_first { copy shortfall } else { copy unfilled }
+  var causes = unfilled + shortfall
   spec all_causes = causes
 
   var substitutes = List<Visit>()

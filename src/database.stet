@@ -396,5 +396,39 @@ pub Migrations is db.Schema {
             where depot_id = new.depot_id and pick_id = new.id)
         """,
     ),
+
+    // Each new round says how many units of the requested product it left the customer without.
+    // Earlier rounds don't say, and an older build can't record one.
+    db.step("add_round_units_missing", "alter table round add units_missing bigint")
+      .block_rollback(),
+    db_rules.on_insert(
+      "round_says_what_is_missing",
+      "round",
+      """
+        new.units_missing = (
+          select units - (
+            select coalesce(sum(coalesce(kept, units)), 0) from pick
+            where request_id = request.id and sku = request.sku)
+          from request where request.id = new.request_id)
+        """,
+    ),
+    db_rules.on_update("round_is_final", "round", "false"),
+
+    // A request is short by the most that any round left missing, and each unit is blamed once. The
+    // first round is judged by its picks, since an earlier release's doesn't say.
+    db_rules.always(
+      "shortfall_is_the_most_missing",
+      "request",
+      """
+        (select coalesce(sum(units), 0) from shortfall where request_id = request.id) = (
+          select coalesce(max(case when number = 1
+            then request.units - (
+              select coalesce(sum(units), 0) from pick
+              where request_id = request.id and sku = request.sku and round_number = 1)
+            else units_missing end), 0)
+          from round where depot_id = request.depot_id and request_id = request.id)
+        """,
+    ),
+    db_rules.drop("shortfall_is_what_was_missing"),
   ]
 }

@@ -102,3 +102,56 @@ test "the earlier releases' substitutes are given their causes, and clear them i
     expect column("select units || ' ' || root from loan") == ["1 plain"]
   })
 }
+
+const steps_in_third_release = 38
+
+// Request 1 was for 2 plain, which the customer refused. In a second round they got one Greek,
+// which was put down to no shortage. Request 2 was for one plain, and got a Greek for plain's
+// shortage.
+const rows_of_third_release: Sql = """
+  insert into depot values ('north', 'North');
+  insert into product select 'north', unnest(array['plain', 'greek']), 'Yogurt', 1, 60;
+  with asked as (
+    insert into request select n, 'north', n, 'plain', 3 - n, now() from generate_series(1, 2) n
+  ), rounds as (
+    insert into round values ('north', 1, 1), ('north', 1, 2), ('north', 2, 1)
+  ), missing as (
+    insert into shortfall (depot_id, request_id, sku, root, via, units, at)
+      values ('north', 2, 'plain', 'plain', 'plain', 1, now())
+  ), lent as (
+    insert into loan values ('north', 'greek', 0, false, 'plain', 'plain', 1)
+  ), caused as (
+    insert into pick_cause values ('north', 3, 0, 'plain', 'plain', 1)
+  ), added as (
+    insert into pick (id, request_id, round_number, sku, units, kept, depot_id, picked_at, return_by)
+      select *, 'north', now() + interval '1 hour', now() + interval '2 hours' from (values
+        (1, 1, 1, 'plain', 2, 0), (2, 1, 2, 'greek', 1, null), (3, 2, 1, 'greek', 1, null)) picked
+  )
+  insert into movement (sku, number, reason, change, balance, pick_id, depot_id, at)
+    select *, 'north', now() from (values
+      ('plain', 1, 'delivery', 2, 2, null), ('plain', 2, 'pick', -2, 0, 1),
+      ('greek', 1, 'delivery', 5, 5, null), ('greek', 2, 'pick', -1, 4, 2),
+      ('greek', 3, 'pick', -1, 3, 3)) moved
+  """
+
+test "an older request's refused originals are counted from its next round" {
+  steps = Migrations.steps[..steps_in_third_release]
+  test_db.run(main.main, steps, inserts: [rows_of_third_release], () => {
+    shortfalls: Sql = "select request_id || ': ' || units from shortfall order by id"
+    expect column(shortfalls) == ["2: 1"]
+
+    (_, buyer) = scene.hire("north", "bea", "buyer")
+    crew = Crew { picker: copy buyer, buyer }
+    _ = crew.pick(1, "greek", 1)
+    expect column(shortfalls) == ["2: 1", "1: 2"]
+    expect column("select units from loan") == ["2"]
+
+    // The older substitute is still for no shortage, so it clears none. Its replacement is for one.
+    _ = crew.answer(2, kept: 0)
+    expect crew.bring_back(2, 1, unopened: true).text_at("verdict") == "restocked"
+    expect column("select units from loan") == ["2"]
+    _ = crew.pick(1, "greek", 1)
+    expect column(shortfalls) == ["2: 1", "1: 2"]
+    expect column("select units from loan") == ["3"]
+  })
+}

@@ -385,6 +385,8 @@ test "a substitute that comes straight back changes no shortage's blame" {
       units = min(request.units - held, model.stock[sku])
       if request.causes is none or sku == request.sku or units == 0 { continue }
 
+      // The round itself may add to the shortfall, so let one with no substitute do that first.
+      expect crew.try_pick(request.id, []).status() == 201
       before = loans()
       pick = crew.pick(request.id, sku, units)
       _ = crew.answer(pick, kept: 0)

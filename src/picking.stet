@@ -6,13 +6,25 @@ import ./values { Sku, Units }
 
 pub data Item is Json { sku: Sku, units: Units }
 
-// What earlier rounds took for a request. A unit is held unless the customer has refused it.
-pub data EarlierPicks is Row { rounds: Size, units_held: Size }
+// What earlier rounds did for a request. A unit is held unless the customer has refused it.
+pub data EarlierPicks is Row {
+  rounds: Size,
+  units_held: Size,
+  originals_held: Size,  // Those that are of the requested product.
+  units_short: Size,
+}
 
 pub type Refusal = more_than_wanted | not_enough_stock
 
 pub spec fn units_of(items: [Item], sku: Sku) -> Int {
   items.sum(item => if item.sku == sku { item.units } else { 0 })
+}
+
+// How many units of the requested product the customer is without, once they have a round's
+// `items`.
+pub fn units_missing(requested: Item, earlier: EarlierPicks, items: [Item]) -> Int {
+  found = items.sum(item => if item.sku == requested.sku { item.units } else { 0 })
+  requested.units - earlier.originals_held - found
 }
 
 // Takes each item off its own shelf. `wanted` is how many units the customer is still waiting for.

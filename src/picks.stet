@@ -56,7 +56,11 @@ fn add_round(worker: Worker, edit tx: Tx, id: Int, round: Round) -> Created<Pick
   picking.take_items(edit after, round.items, wanted) catch refusal { fail explain(refusal) }
 
   number = earlier.rounds + 1
-  tx.execute("insert into {worker.rounds()} (request_id, number) values ({request.id}, {number})")
+  missing = picking.units_missing(request.item(), earlier, round.items)
+  tx.execute("""
+    insert into {worker.rounds()} (request_id, number, units_missing)
+    values ({request.id}, {number}, {missing})
+    """)
 
   var picks = List<Pick>()
   for item in round.items {
@@ -92,7 +96,11 @@ fn explain(refusal: Refusal) -> error.Error {
 fn earlier_picks(worker: Worker, edit tx: Tx, request: Request) -> EarlierPicks {
   row.required(tx.one<EarlierPicks>("""
     select (select count(*) from {worker.rounds()} where request_id = {request.id}) as rounds,
-      coalesce(sum(coalesce(kept, units)), 0)::bigint as units_held
+      coalesce(sum(coalesce(kept, units)), 0)::bigint as units_held,
+      coalesce(sum(coalesce(kept, units)) filter (where sku = {request.sku}), 0)::bigint
+        as originals_held,
+      (select coalesce(sum(units), 0)::bigint from {worker.shortfalls()}
+        where request_id = {request.id}) as units_short
     from {worker.picks()} where request_id = {request.id}
     """))
 }

@@ -7,6 +7,7 @@ import server/http { Created }
 import server/owned
 import server/verbs { Verbs }
 import ./access { Worker }
+import ./picking { Item }
 import ./products
 import ./values { OrderRef, Sku, Units }
 
@@ -45,6 +46,8 @@ pub data Request is Json, Row {
   units: Units,
   requested_at: Moment,
 }
+
+pub fn Request.item(self) -> Item { Item { sku: @sku, units: @units } }
 
 // Fails with 404 if the depot has no such request.
 pub fn find(worker: Worker, edit tx: Tx, id: Int) -> Request {

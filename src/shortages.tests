@@ -103,7 +103,7 @@ test "a restocked substitute clears the shortage that it was picked for, and no 
   })
 }
 
-test "a restocked substitute that was picked for no shortage clears none" {
+test "a restocked substitute for a refused original clears only its own unit" {
   with_depot(crew => {
     crew.deliver("greek", 3)
     substitute(crew, "plain", "greek", 1)

@@ -21,13 +21,12 @@ pub fn record_round(
   picks: [Pick],
   shelves: Map<Sku, Shelf>,
 ) {
-  unfilled = if earlier.rounds > 0 { load_unfilled(worker, edit tx, request) } else { [] }
+  unfilled = if earlier.units_short > 0 { load_unfilled(worker, edit tx, request) } else { [] }
   var before = Map<Sku, Loans>()
   for sku, _ in shelves { before[sku] = load_loans(worker, edit tx, sku) }
 
-  requested = Item { sku: request.sku, units: request.units }
   items = picks.map(pick => Item { sku: pick.sku, units: pick.units })
-  trace = chains.follow_round(requested, earlier, unfilled, items, shelves, before)
+  trace = chains.follow_round(request.item(), earlier, unfilled, items, shelves, before)
 
   // A chain's links are listed by their times, so the shelf that was short is recorded first.
   save_visit(worker, edit tx, before[request.sku], trace.requested)

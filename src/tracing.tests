@@ -174,7 +174,9 @@ test "the database refuses a substitute unless each unit is for one shortage" {
 
 fn add_shortfall(request: Int, sku: Str, units: Int) -> sql.Statement {
   """
-    with first_round as (insert into round values ('north', {request}, 1) on conflict do nothing)
+    with first_round as (
+      insert into round select depot_id, id, 1, units from request where id = {request}
+      on conflict do nothing)
     insert into shortfall (depot_id, request_id, sku, root, via, units, at)
     values ('north', {request}, {sku}, {sku}, {sku}, {units}, now())
     """
@@ -186,11 +188,11 @@ test "the database refuses a shortfall that isn't exactly what was missing" {
     (half_found, unpicked) = (crew.request("plain", 4), crew.request("plain", 3))
     _ = crew.pick(half_found, "plain", 2)
 
-    rule = "shortfall_is_what_was_missing"
+    rule = "shortfall_is_the_most_missing"
     expect breaks(rule, add_shortfall(half_found, "plain", 1))
     expect breaks(rule, add_shortfall(unpicked, "plain", 2))
     expect breaks(rule, add_shortfall(unpicked, "plain", 4))
-    expect breaks(rule, "insert into round values ('north', {unpicked}, 1)")
+    expect breaks(rule, "insert into round values ('north', {unpicked}, 1, 3)")
     expect breaks("shortfall_is_of_its_product", add_shortfall(unpicked, "greek", 3))
     expect not breaks(rule, add_shortfall(unpicked, "plain", 3))
     expect shortfalls() == ["2 plain < plain", "3 plain < plain"]
@@ -204,5 +206,34 @@ test "the database refuses a shortfall that isn't exactly what was missing" {
         delete from shortfall where request_id = {unpicked}
         """,
     )
+  })
+}
+
+// Records a round that says it left `missing` units missing, and adds `added` to the shortfall.
+fn add_round(request: Int, number: Int, missing: Int?, added: Int) -> sql.Statement {
+  """
+    with later as (insert into round values ('north', {request}, {number}, {missing}))
+    insert into shortfall (depot_id, request_id, sku, root, via, units, at)
+    select 'north', {request}, 'plain', 'plain', 'plain', {added}, now() where {added} > 0
+    """
+}
+
+test "the database lets only a round add to a shortfall, and by just what's newly missing" {
+  with_depot(crew => {
+    crew.deliver("plain", 3)
+    request = crew.request("plain", 4)
+    _ = crew.answer(crew.pick(request, "plain", 3), kept: 1)
+
+    rule = "shortfall_is_the_most_missing"
+    expect breaks(rule, add_shortfall(request, "plain", 2))
+    for added in [0, 1, 3] { expect breaks(rule, add_round(request, 2, 3, added)) }
+    expect breaks("round_says_what_is_missing", add_round(request, 2, none, 0))
+    expect breaks("round_says_what_is_missing", add_round(request, 2, 2, 1))
+    expect breaks("round_says_what_is_missing", add_round(request, 2, 4, 3))
+    expect not breaks(rule, add_round(request, 2, 3, 2))
+    expect shortfalls() == ["1 plain < plain", "2 plain < plain"]
+
+    expect breaks(rule, add_round(request, 3, 3, 1))
+    expect breaks("round_is_final", "update round set units_missing = 0 where number = 1")
   })
 }
