@@ -287,6 +287,22 @@ test "units that a later round adds count from that round" with Date = StoppedDa
   })
 }
 
+test "a count of zero lists the shelf, once, and a delivery doesn't undo that" {
+  with_depot(crew => {
+    crew.deliver("greek", 7)
+    substitute(crew, "plain", "greek", 6)
+    crew.count("greek", 0)
+
+    emptied: List<Link> = [link("greek", "plain", 6, 0)]
+    expected = Shortage { sku: "plain", units_short: 6, knock_on_units: 0, emptied }
+    expect shortages(crew) == [expected]
+
+    crew.count("greek", 0)
+    crew.deliver("greek", 12)
+    expect shortages(crew) == [expected]
+  })
+}
+
 // A pick of Greek, with the units that are still off the shelf.
 data Away { pick: Int, in_place_of: Sku, units: Int, is_counted: Bool = false }
 
