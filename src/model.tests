@@ -211,6 +211,7 @@ fn take_step(crew: Crew, edit model: Model, edit rng: random.Rng) {
       crew.count(sku, units - 1)
       while model.stock[sku] < units - 1 { model.add_unit(sku) }
       model.stock[sku] = units - 1
+      if model.stock[sku] == 0 { model.run_out(sku) }
     }
     2 | 3 => Date.advance(pauses[rng.below(pauses.size)])
     4 => {

@@ -309,10 +309,14 @@ data Away { pick: Int, in_place_of: Sku, units: Int, is_counted: Bool = false }
 test "a unit counts as taken, once, exactly if it's away when its shelf runs out" {
   var rng = random.new(each(1, 2, 3))
   with_depot(crew => {
-    var stock = 8, away = List<Away>(), taken = Map<Sku, Int>()
-    crew.deliver("greek", stock)
-
+    var stock = 0, away = List<Away>(), taken = Map<Sku, Int>()
     for _ in 0..60 {
+      // Stock only arrives while nothing is away, so that it makes nothing good.
+      if away.is_empty() {
+        stock = 8
+        crew.count("greek", stock)
+      }
+
       if stock == 0 or (not away.is_empty() and rng.below(2) == 0) {
         edit refused = away[rng.below(away.size)]
         units = 1 + rng.below(refused.units)
@@ -328,8 +332,14 @@ test "a unit counts as taken, once, exactly if it's away when its shelf runs out
       pick = crew.pick(crew.request(in_place_of, units), "greek", units)
       away.push(Away { pick, in_place_of, units })
       stock -= units
-      if stock > 0 { continue }
 
+      // The shelf runs out with this pick, or sometimes because the rest isn't there.
+      if rng.below(5) == 0 {
+        stock = 0
+        crew.count("greek", 0)
+      }
+
+      if stock > 0 { continue }
       for edit each in away {
         if not each.is_counted { taken.get_or_insert(each.in_place_of, 0) += each.units }
         each.is_counted = true
