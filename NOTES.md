@@ -20,8 +20,6 @@ SPEC.md leaves these open. Each has the answer that the service gives today.
 - **When has a shortage emptied another shelf?** When that shelf runs out while units that left it as
   substitutes haven't been made good. It's blamed for no more units than it took. A routine delivery
   makes them good too, so a shelf that runs out after one may not be blamed on the shortage.
-- **Does a count of zero list a shelf as emptied?** No. That happens when a request's first round next
-  finds it empty.
 - **What if a picker sends what they found in two rounds?** Each is taken as all that they could find,
   so sending the substitutes first overstates the shortage. Orders aren't affected.
 
@@ -35,6 +33,8 @@ SPEC.md leaves these open. Each has the answer that the service gives today.
 7. Nobody sees or changes a depot that they don't work at.
 8. Every substitute is put down to exactly one shortage, and no missing unit is counted twice, however
    often its substitutes are refused and replaced.
+9. A shelf that's found empty, by a round or by a count, is listed under each shortage whose
+   substitutes it's still missing.
 
 ## Other rules
 - A report's period ends now, and each of its days is 24 hours. What's exactly that old is left out.
@@ -43,6 +43,7 @@ SPEC.md leaves these open. Each has the answer that the service gives today.
   units that a round adds count in the reports from the time of that round.
 - A round that adds to a request's shortfall shows that the requested product's shelf has run out,
   whatever the books say. It doesn't correct the books, which takes a count.
+- A count of zero is the shelf running out, just as a pick of its last unit is.
 - Where several shortages drew on one shelf, the one that drew first is blamed first, and is made
   good first.
 - A delivery, or a count that finds more, makes good what substitutes took, unit for unit. A restocked

@@ -5,7 +5,7 @@ import ./picking { EarlierPicks, Item, units_of }
 import ./shelf { Shelf }
 import ./values { Sku }
 
-// What a round did to one shelf.
+// What a round or a count did to one shelf.
 pub data Visit {
   sku: Sku,
   loans: Loans,
@@ -65,8 +65,7 @@ pub fn follow_round(
   spec added = short - earlier.units_short
   spec had_lent = lent[requested.sku]
   spec owed = had_lent.missed + had_lent.recent
-  spec has_run_out =
-    added > 0 or (shelves[requested.sku].available == 0 and units_of(items, requested.sku) > 0)
+  spec has_run_out = added > 0 or shelves[requested.sku].available == 0
   spec others = items.filter(item => item.sku != requested.sku)
 
   // The request is short by what the customer doesn't hold of its product, unless it was already
@@ -108,11 +107,10 @@ pub fn follow_round(
   }
 
   newly_short = max(picking.units_missing(requested, earlier, items) - earlier.units_short, 0)
-  is_picked = items.any(item => item.sku == requested.sku)
 
   // A picker who comes back short has found the shelf empty, whatever the books show.
   var own = Visit { sku: requested.sku, loans: lent[requested.sku] }
-  if newly_short > 0 or (is_picked and shelves[requested.sku].available == 0) {
+  if newly_short > 0 or shelves[requested.sku].available == 0 {
     own.emptied_by = own.loans.run_out()
   }
 

@@ -60,6 +60,8 @@ fn update(worker: Worker, edit tx: Tx, sku: Sku, reason: Reason, change: fn(edit
 
   if after.available > before.available {
     tracing.repay(worker, edit tx, sku, after.available - before.available)
+  } else if after.available == 0 {
+    tracing.record_empty_shelf(worker, edit tx, sku)
   }
 
   Level { available: after.available }

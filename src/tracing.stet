@@ -48,6 +48,14 @@ pub fn repay(worker: Worker, edit tx: Tx, sku: Sku, units: Size) {
   update_loans(worker, edit tx, sku, lent => lent.repay(units))
 }
 
+// Notes that a count has found nothing on a shelf.
+pub fn record_empty_shelf(worker: Worker, edit tx: Tx, sku: Sku) {
+  before = load_loans(worker, edit tx, sku)
+  var visit = Visit { sku, loans: before }
+  visit.emptied_by = visit.loans.run_out()
+  save_visit(worker, edit tx, before, visit)
+}
+
 // Notes that `units` of a pick are back on its shelf. `pick` is as it was before they came.
 pub fn record_restock(worker: Worker, edit tx: Tx, pick: Pick, units: Size) {
   restock = Restock {
