@@ -157,6 +157,24 @@ test "a substitute that's back before its shelf runs out isn't counted as taken"
   })
 }
 
+test "a substitute that's back in time isn't counted as taken, though another shelf ran out" {
+  with_depot(crew => {
+    for (sku, units) in [("greek", 5), ("vanilla", 1)] { crew.deliver(sku, units) }
+    substitute(crew, "plain", "greek", 5)
+    crew.deliver("greek", 2)
+
+    refused = crew.pick(crew.request("plain", 1), "greek", 1)
+    substitute(crew, "plain", "vanilla", 1)
+    _ = crew.answer(refused, kept: 0)
+    _ = crew.bring_back(refused, 1, unopened: true)
+    _ = crew.pick(crew.request("greek", 2), "greek", 2)
+
+    emptied: List<Link> = [link("greek", "plain", 5, 0), link("vanilla", "plain", 1, 0)]
+    expect shortages(crew)
+      == [Shortage { sku: "plain", units_short: 7, knock_on_units: 0, emptied }]
+  })
+}
+
 test "a shelf that a round finds empty passes on the blame, though the books show stock" {
   with_depot(crew => {
     for (sku, units) in [("greek", 7), ("vanilla", 4)] { crew.deliver(sku, units) }
@@ -303,52 +321,64 @@ test "a count of zero lists the shelf, once, and a delivery doesn't undo that" {
   })
 }
 
-// A pick of Greek, with the units that are still off the shelf.
+// A pick, with the units that are still off its shelf.
 data Away { pick: Int, in_place_of: Sku, units: Int, is_counted: Bool = false }
 
-test "a unit counts as taken, once, exactly if it's away when its shelf runs out" {
+data Lender { sku: Sku, stock: Int = 0, away: List<Away> = [] }
+
+test "a unit counts as taken, once, exactly if it's away when its own shelf runs out" {
   var rng = random.new(each(1, 2, 3))
   with_depot(crew => {
-    var stock = 0, away = List<Away>(), taken = Map<Sku, Int>()
-    for _ in 0..60 {
+    var shelves = [Lender { sku: "greek" }, Lender { sku: "vanilla" }]
+    var taken = Map<(Sku, Sku), Int>()
+
+    for _ in 0..120 {
+      edit shelf = shelves[rng.below(2)]
+
       // Stock only arrives while nothing is away, so that it makes nothing good.
-      if away.is_empty() {
-        stock = 8
-        crew.count("greek", stock)
+      if shelf.away.is_empty() {
+        shelf.stock = 8
+        crew.count(shelf.sku, shelf.stock)
       }
 
-      if stock == 0 or (not away.is_empty() and rng.below(2) == 0) {
-        edit refused = away[rng.below(away.size)]
+      if shelf.stock == 0 or (not shelf.away.is_empty() and rng.below(2) == 0) {
+        edit refused = shelf.away[rng.below(shelf.away.size)]
         units = 1 + rng.below(refused.units)
         refused.units -= units
-        stock += units
+        shelf.stock += units
         _ = crew.answer(refused.pick, kept: refused.units)
-        expect crew.bring_back(refused.pick, units, unopened: true).int_at("available") == stock
-        away.retain(each => each.units > 0)
+        expect crew.bring_back(refused.pick, units, unopened: true).int_at("available")
+          == shelf.stock
+        shelf.away.retain(each => each.units > 0)
         continue
       }
 
-      (in_place_of, units) = (["cherry", "plain"][rng.below(2)], 1 + rng.below(min(stock, 3)))
-      pick = crew.pick(crew.request(in_place_of, units), "greek", units)
-      away.push(Away { pick, in_place_of, units })
-      stock -= units
+      in_place_of = ["cherry", "plain"][rng.below(2)]
+      units = 1 + rng.below(min(shelf.stock, 3))
+      pick = crew.pick(crew.request(in_place_of, units), shelf.sku, units)
+      shelf.away.push(Away { pick, in_place_of, units })
+      shelf.stock -= units
 
       // The shelf runs out with this pick, or sometimes because the rest isn't there.
       if rng.below(5) == 0 {
-        stock = 0
-        crew.count("greek", 0)
+        shelf.stock = 0
+        crew.count(shelf.sku, 0)
       }
 
-      if stock > 0 { continue }
-      for edit each in away {
-        if not each.is_counted { taken.get_or_insert(each.in_place_of, 0) += each.units }
+      if shelf.stock > 0 { continue }
+      for edit each in shelf.away {
+        if not each.is_counted {
+          taken.get_or_insert((shelf.sku, each.in_place_of), 0) += each.units
+        }
+
         each.is_counted = true
       }
 
-      expect Map.of(shortages(crew), each => (each.sku, each.emptied[0].units_taken)) == taken
+      links = shortages(crew).flat_map(each => each.emptied)
+      expect Map.of(links, each => ((each.sku, each.in_place_of), each.units_taken)) == taken
     }
 
-    expect taken.size == 2
+    expect taken.size == 4
   })
 }
 
