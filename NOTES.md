@@ -33,8 +33,9 @@ SPEC.md leaves these open. Each has the answer that the service gives today.
 7. Nobody sees or changes a depot that they don't work at.
 8. Every substitute is put down to exactly one shortage, and no missing unit is counted twice, however
    often its substitutes are refused and replaced.
-9. A shelf that's found empty, by a round or by a count, is listed under each shortage whose
-   substitutes it's still missing.
+9. A shortage is never blamed for more units than it took from a shelf.
+10. A shelf that's found empty, by a round or by a count, is listed under each shortage whose
+    substitutes it's still missing.
 
 ## Other rules
 - A report's period ends now, and each of its days is 24 hours. What's exactly that old is left out.

@@ -399,3 +399,31 @@ test "a substitute that comes straight back changes no shortage's blame" {
     expect tries >= 10
   })
 }
+
+test "a shortage is never blamed for more units than it took from a shelf" {
+  set_time_limit(120s)
+  var rng = random.new(each(7, 8))
+
+  with_stopped_clock(crew => {
+    var model = Model {}, links = List<Link>()
+    for step in 1..=300 {
+      take_step(crew, edit model, edit rng)
+      if step % 10 != 0 { continue }
+
+      links = read_all_pages<Shortage>(crew, "shortages?days=366").flat_map(each => each.emptied)
+      for link in links {
+        picked = model.picks
+          .filter(
+            pick => pick.sku == link.sku and model.requests[pick.request].sku == link.in_place_of
+          )
+          .sum(pick => pick.units)
+        blamed = links
+          .filter(other => other.sku == link.sku and other.in_place_of == link.in_place_of)
+          .sum(other => other.units_taken)
+        expect link.units_short <= link.units_taken and blamed <= picked
+      }
+    }
+
+    expect links.any(link => link.units_short > 0)
+  })
+}
