@@ -1,6 +1,7 @@
 import json
 import keys
 import random
+import tasks
 import server/scenarios { day, move_clock, wait }
 import ./scene { Crew, Date, StoppedDate, with_depot, with_stopped_clock }
 
@@ -318,6 +319,24 @@ test "a count of zero lists the shelf, once, and a delivery doesn't undo that" {
     crew.count("greek", 0)
     crew.deliver("greek", 12)
     expect shortages(crew) == [expected]
+  })
+}
+
+test "rounds and counts that find a shelf empty at once count each unit once" {
+  with_depot(crew => {
+    crew.deliver("greek", 6)
+    substitute(crew, "plain", "greek", 3)
+    request = refuse_original(crew, "greek", 2)
+
+    _ = tasks.map_index(4, i => {
+      if i % 2 == 0 {
+        crew.count("greek", 0)
+      } else {
+        expect crew.try_pick(request, []).status() == 201
+      }
+    })
+
+    expect shortages(crew).map(each => each.emptied) == [[link("greek", "plain", 3, 2)]]
   })
 }
 

@@ -103,6 +103,30 @@ def send_the_largest_inputs():
     assert len(depot("GET", "/shortages?days=366")["items"][0]["emptied"]) == 50
 
 
+def find_the_largest_hidden_shortage():
+    """A customer refuses the most that they can ask for, and gets it from 50 other shelves. The books
+    show one unit too many on each, so it takes a count to list them."""
+    depot = open_depot("hidden")
+    wanted, *others = [str(n).zfill(64) for n in range(51)]
+    for sku in [wanted] + others:
+        depot("PUT", f"/products/{sku}", {"name": "Yogurt", "case_size": 1, "return_minutes": 60})
+        units = MOST if sku == wanted else MOST // 50 + 1
+        depot("POST", f"/products/{sku}/deliveries", {"units": units})
+
+    request = depot("POST", "/requests", {"order_ref": "A1", "sku": wanted, "units": MOST})
+    path = f"/requests/{request['id']}/picks"
+    [pick] = depot("POST", path, {"items": [{"sku": wanted, "units": MOST}]})["picks"]
+    depot("PUT", f"/picks/{pick['id']}/answer", {"kept": 0})
+    depot("POST", path, {"items": [{"sku": sku, "units": MOST // 50} for sku in others]})
+    assert depot("GET", "/shortages")["items"] == []
+
+    for sku in others:
+        depot("POST", f"/products/{sku}/counts", {"units": 0})
+    [shortage] = depot("GET", "/shortages")["items"]
+    assert shortage["units_short"] == MOST
+    assert [link["units_taken"] for link in shortage["emptied"]] == [MOST // 50] * 50
+
+
 servers = []
 try:
     for port in PORTS:
@@ -113,6 +137,7 @@ try:
         wait_until_up(port)
     race_for_a_shelf()
     send_the_largest_inputs()
+    find_the_largest_hidden_shortage()
 finally:
     for server in servers:
         server.terminate()
