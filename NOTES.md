@@ -1,27 +1,10 @@
 # Notes
 
 ## Open questions
-SPEC.md leaves these open. Each has the answer that the service gives today.
-
-- **When does a substitute's time limit start, and who sets it?** A buyer sets it for each product.
-  It starts at the pick, and the limit that applies is the substitute's, as it was at that moment.
-- **Whose clock counts?** The service's. A return that's recorded late is late, so it's written off.
-  Nothing can be backdated, and a depot's history can't be imported.
-- **What if a picker holds more than the books show?** The pick is refused, and the picker counts the
-  shelf first. The other choice was to let stock go below zero.
-- **Can a request be canceled or corrected?** No. Every requested unit counts as demand, so a
-  mistyped quantity swells the order until it's older than the report's period.
-- **How much is a corrected order?** Enough whole cases to cover the coming days at the recent rate of
-  demand, less what's available. The service doesn't place orders, so it doesn't know of stock that's
-  on its way, and the buyer has to subtract that.
-- **What's the rate at a depot with less history than the period?** The days before it began count as
-  days of no demand. After one day, the default order is a seventh of a week's need, unless the buyer
-  asks for `days=1`.
-- **When has a shortage emptied another shelf?** When that shelf runs out while units that left it as
-  substitutes haven't been made good. It's blamed for no more units than it took. A routine delivery
-  makes them good too, so a shelf that runs out after one may not be blamed on the shortage.
-- **What if a picker sends what they found in two rounds?** Each is taken as all that they could find,
-  so sending the substitutes first overstates the shortage. Orders aren't affected.
+- **Should a shelf that stays empty be listed again?** Today it isn't. Each substitute is listed once,
+  when its shelf first runs out without it, so rule 10 holds for a period that reaches back that far.
+  After that the link only shows while the shelf's own customers go without for lack of those units.
+  Listing them again would count them twice in a longer period, against rule 9.
 
 ## Rules that must always hold
 1. Each unit that a customer asks for counts as demand exactly once, for the product they first asked for.
@@ -38,7 +21,20 @@ SPEC.md leaves these open. Each has the answer that the service gives today.
     substitutes it's still missing.
 
 ## Other rules
+- A buyer sets each product's time limit. It starts at the pick, and the limit that applies is the
+  substitute's, as it was at that moment.
+- The service's clock is the one that counts. A return that's recorded late is late, so it's written
+  off. Nothing can be backdated, and a depot's history can't be imported.
+- A pick of more than the books show is refused, so the picker counts the shelf first.
+- A request can't be canceled or corrected, so a mistyped quantity swells the order until it's older
+  than the report's period.
+- A corrected order is enough whole cases to cover the coming days at the recent rate of demand, less
+  what's available. It doesn't allow for stock that's on its way, so the buyer has to subtract that.
+- The days before a depot began count as days of no demand.
 - A report's period ends now, and each of its days is 24 hours. What's exactly that old is left out.
+- A shortage has emptied another shelf when that shelf runs out while units that left it as
+  substitutes haven't been made good.
+- A round is taken as all that the picker could find, even if they sent it in parts.
 - After each round, a request is short by the units requested, less those of that product which the
   customer holds. If it was already short by more, that stands. A refusal alone adds nothing, and the
   units that a round adds count in the reports from the time of that round.
@@ -47,10 +43,12 @@ SPEC.md leaves these open. Each has the answer that the service gives today.
 - A count of zero is the shelf running out, just as a pick of its last unit is.
 - Where several shortages drew on one shelf, the one that drew first is blamed first, and is made
   good first.
-- A delivery, or a count that finds more, makes good what substitutes took, unit for unit. A restocked
-  substitute only makes good what was taken in place of the same product, for the same shortage.
-- A substitute that's back before its shelf runs out isn't in `units_taken`. One that comes back
-  later stays there, and counts again if it's picked again and the shelf runs out again.
+- A delivery, even one that was coming anyway, makes good what substitutes took, unit for unit. So
+  does a count that finds more. A restocked substitute only makes good what was taken in place of the
+  same product, for the same shortage.
+- A substitute that's back before its own shelf runs out isn't in `units_taken`, whatever happens to
+  other shelves meanwhile. One that comes back later stays there, and counts again if it's picked again
+  and the shelf runs out again.
 - Where one pick was for several shortages, its last units are the first to be refused or come back.
 - Substitutes fill a request's shortfall in the order that its rounds added to it. Of one round's
   units, the product's own shortage comes first, and then the others in order. A substitute that the

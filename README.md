@@ -15,8 +15,9 @@ and any number of copies can share them.
 It listens on 127.0.0.1:8080, unless you set HOST or PORT. Set HOSTS to the names that it answers to.
 
 To upgrade, stop the older release's copies before you start this one. They don't record all that it
-needs, and won't start on its tables. They also didn't record which shortage a substitute was for, so
-the upgrade infers that from its request's shortfall.
+needs, and won't start on its tables. The first two releases didn't record which shortage a substitute
+was for, so the upgrade infers that from its request's shortfall. Shortages that an older release missed
+aren't traced in hindsight, though a request or a shelf catches up at its next round or count of zero.
 
 ## An example
 Plain yogurt is out. Its customers get the last of the Greek, so a Greek customer gets vanilla.
@@ -60,6 +61,19 @@ empty shelves are traced to plain:
 `units_taken` is the substitutes that were missing from a shelf when it ran out, and `units_short` is
 what that shelf's own customers then went without. `knock_on_units` adds those up for the whole chain.
 
+A shelf has run out when a pick takes its last unit, when a count finds none, or when a round adds to
+what a request for it is short by. The picker is believed whatever the books show, but only a count
+corrects them.
+
+## Limits that can mislead a buyer
+- **A delivery makes good what substitutes took, even if it was coming anyway.** So a shelf that runs
+  out after a routine delivery may not be blamed on the shortage that drew on it.
+- **The days before a depot began count as days of no demand.** After one day, the default order covers
+  a seventh of a week's demand. If your depot has less than a week's history, set `days` to the number
+  of days that it has, as in `/corrected-order?days=2`.
+- **A round is taken as all that the picker could find.** Sending it in parts overstates the shortage,
+  and can list a shelf that never ran out. Orders aren't affected.
+
 ## Routes
 Send a token as `Authorization: Bearer …`. Staff, such as the holder of ADMIN_TOKEN, set things up:
 
@@ -83,7 +97,7 @@ a repeat with the same key gets the first reply and moves nothing.
 | `GET /products/:sku/movements` | Picker | Shows the stock's ledger, newest first |
 | `POST /requests` | Picker | Records `order_ref`, `sku` and `units`. The same order and product again gets 409 |
 | `GET /requests?order_ref=`, `/requests/:id` | Picker | Shows requests, newest first |
-| `POST /requests/:id/picks` † | Picker | Records a round of `items`, each a `sku` and `units`. Send all that was found in the first round, or `[]` for nothing. A later round fills what's missing or was refused |
+| `POST /requests/:id/picks` † | Picker | Records a round of `items`, each a `sku` and `units`. Send all that was found in one round, or `[]` for nothing. A later round fills what's missing or was refused |
 | `GET /requests/:id/picks` | Picker | Shows the picks, and what became of each |
 | `PUT /picks/:id/answer` | Picker | Records how many units the customer `kept` |
 | `POST /picks/:id/returns` † | Picker | Takes back refused `units`, `unopened` or not. The `verdict` is restocked, opened or late |
