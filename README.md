@@ -117,19 +117,22 @@ don't cover loading a rule's inputs or saving its result.
   more come back than were refused (outcome.stet).
 - An order is the fewest whole cases that, with the stock, cover the demand it's given. It's nothing if
   there's no demand (reorder.stet). Adding up the demand is only tested.
-- A request is short by exactly the units that its first round didn't find, and each is blamed on one
-  shortage. Another product is blamed only if the shelf is empty, and only once for each unit that its
-  shortage took from that shelf (chains.stet).
+- After a round, a request is short by exactly the units of its product that the customer doesn't hold,
+  unless it was already short by more. Each unit that the round adds is blamed on one shortage. The
+  shortages that took from its shelf are blamed as far as they go, whatever the books show, and only
+  once for each unit that they took (chains.stet).
 - A substitute is put down to the shortage behind the next missing unit that has no substitute, however
-  long the chain has become. When a round finds or leaves a shelf empty, each substitute that's still
-  missing from it is reported once (chains.stet).
+  long the chain has become. That there always is such a unit is checked by the database. When a round
+  finds or leaves a shelf empty, each substitute that's still missing from it is reported once
+  (chains.stet).
 - A restocked substitute makes good one unit that was taken for the same product and shortage, while
   there are any, and no others. If the shelf hasn't run out since its pick, it's never one that has been
   reported. A delivery makes good any, unit for unit, beginning with those that have been (loans.stet).
 
-Two parts of the tracing are only tested. One is matching a refusal or a restock to its pick's history:
-which shortages those units were for, and whether the shelf has run out since. The other is the order
-in which several shortages that share a shelf or a request are blamed, filled and made good.
+Three parts of the tracing are only tested. One is matching a refusal or a restock to its pick's history:
+which shortages those units were for, and whether the shelf has run out since. Another is the order in
+which several shortages that share a shelf or a request are blamed, filled and made good. The third is
+that a count of zero lists its shelf.
 
 **Checked by the database at each commit** (database.stet), and not proved:
 - An order asks for a product once, and a request is never changed or deleted.
@@ -139,14 +142,19 @@ in which several shortages that share a shelf or a request are blamed, filled an
 - A new pick's deadline is its product's limit after the pick, and is never moved later.
 - Only refused units come back, and neither a refusal nor a write-off is undone. None is restocked after
   its deadline, or unless it's recorded as unopened. The first release's restocks don't record that.
-- Once a request has had a round, its shortfalls add up to exactly what the first round didn't find.
-  They're for its own product, and are never changed or deleted. What they're blamed on isn't checked.
+- A request's shortfalls add up to exactly the most of its product that any round left the customer
+  without. Of an earlier release's rounds, only the first counts. They're for its own product, and are
+  never changed or deleted. What they're blamed on isn't checked.
+- Each unit of a new substitute is put down to one shortage. Which one isn't checked.
 
 **Only tested:**
 - Every number in both reports, and their order, against a model that follows each unit through busy
   random weeks, with several periods, case sizes and return limits.
 - That random runs of refusals, replacements and restocks leave each shortage with just the substitutes
-  that it caused, and that `units_taken` counts just the units that were away when the shelf ran out.
+  that it caused, and that `units_taken` counts just the units that were away when their own shelf ran
+  out, by a pick or a count.
+- That random chains are traced to the shortage that began them, though the books are wrong or customers
+  refuse what they asked for, and that the list never blames a shortage for more than it took.
 - The edge of each report's period, and a return's deadline, to the microsecond.
 - That depots and jobs are kept apart on every route, and that one depot's replies are the same whether
   or not another has been picking. How long a reply takes isn't compared.
