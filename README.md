@@ -17,7 +17,7 @@ It listens on 127.0.0.1:8080, unless you set HOST or PORT. Set HOSTS to the name
 To upgrade, stop the older release's copies before you start this one. They don't record all that it
 needs, and won't start on its tables. The first two releases didn't record which shortage a substitute
 was for, so the upgrade infers that from its request's shortfall. Shortages that an older release missed
-aren't traced in hindsight, though a request or a shelf catches up at its next round or count of zero.
+aren't traced in hindsight, but its requests follow today's rules from their next round.
 
 ## An example
 Plain yogurt is out. Its customers get the last of the Greek, so a Greek customer gets vanilla.
