@@ -1,10 +1,9 @@
 # Notes
 
 ## Open questions
-- **Should a shelf that stays empty be listed again?** Today it isn't. Each substitute is listed once,
-  when its shelf first runs out without it, so rule 10 holds for a period that reaches back that far.
-  After that the link only shows while the shelf's own customers go without for lack of those units.
-  Listing them again would count them twice in a longer period, against rule 9.
+- **Should one item of a supplier order be allowed more than 1,000,000 units?** Today it isn't, like any
+  other quantity. The corrected order can advise more, and the buyer then has to place that as several
+  orders, which together bring the advice to zero.
 
 ## Rules that must always hold
 1. Each unit that a customer asks for counts as demand exactly once, for the product they first asked for.
@@ -19,6 +18,11 @@
 9. A shortage is never blamed for more units than it took from a shelf.
 10. A shelf that's found empty, by a round or by a count, is listed under each shortage whose
     substitutes it's still missing.
+11. Each ordered unit is exactly one of outstanding, received and closed. It reaches the shelf at most
+    once, even when workers race or send a receipt again.
+12. Placing what the corrected order advises brings that advice to zero, and receiving it doesn't bring
+    the advice back.
+13. Placing or closing a supplier order never changes stock, demand or which shortage is blamed.
 
 ## Other rules
 - A buyer sets each product's time limit. It starts at the pick, and the limit that applies is the
@@ -28,8 +32,20 @@
 - A pick of more than the books show is refused, so the picker counts the shelf first.
 - A request can't be canceled or corrected, so a mistyped quantity swells the order until it's older
   than the report's period.
-- A corrected order is enough whole cases to cover the coming days at the recent rate of demand, less
-  what's available. It doesn't allow for stock that's on its way, so the buyer has to subtract that.
+- A corrected order is the fewest whole cases that bring `available` + `on_order` − `waiting` up to the
+  demand of `lead_days` + `cover_days`, at the period's rate. The uncorrected order does the same at
+  the rate of the outflow, so it too buys for customers who are waiting.
+- A request is waiting until its first round, even an empty one, and a refusal doesn't renew that. One
+  that's older than the report's period isn't counted.
+- An item of a supplier order is due after its product's lead time, as it was when the order was placed.
+  It's overdue from that very instant, and stays on order until it's received or closed.
+- A supplier order is for whole cases, at the case size when it's placed. A receipt needn't be.
+- Each item of a receipt is a delivery in every way. An ordinary delivery never counts against an order.
+- A supplier order can't be changed or reopened, and its `ref` is never free again.
+- Where a supplier order or a receipt has several faults, an unknown product is reported first, and a
+  used `ref` before a broken case.
+- A `lead_days` or a closing `sku` that's null gets 400, so that a slip can't close a whole order.
+- `?open=false` lists every supplier order, as leaving it out does.
 - The days before a depot began count as days of no demand.
 - A report's period ends now, and each of its days is 24 hours. What's exactly that old is left out.
 - A shortage has emptied another shelf when that shelf runs out while units that left it as
@@ -41,6 +57,9 @@
 - A round that adds to a request's shortfall shows that the requested product's shelf has run out,
   whatever the books say. It doesn't correct the books, which takes a count.
 - A count of zero is the shelf running out, just as a pick of its last unit is.
+- A shelf that stays empty is listed once, when it first runs out, so rule 10 holds for a period that
+  reaches back that far. After that the link only shows while the shelf's own customers go without for
+  lack of those units.
 - Where several shortages drew on one shelf, the one that drew first is blamed first, and is made
   good first.
 - A delivery, even one that was coming anyway, makes good what substitutes took, unit for unit. So
