@@ -430,5 +430,9 @@ pub Migrations is db.Schema {
         """,
     ),
     db_rules.drop("shortfall_is_what_was_missing"),
+    db.step(
+      "add_product_lead_days",
+      "alter table product add lead_days bigint not null default 0 check (lead_days >= 0)",
+    ),
   ]
 }

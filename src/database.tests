@@ -155,3 +155,11 @@ test "an older request's refused originals are counted from its next round" {
     expect column("select units from loan") == ["3"]
   })
 }
+
+test "an older release's products have no lead time" {
+  steps = Migrations.steps[..steps_in_third_release]
+  test_db.run(main.main, steps, inserts: [rows_of_third_release], () => {
+    (_, buyer) = scene.hire("north", "bea", "buyer")
+    expect buyer.get("/depots/north/products/plain").int_at("lead_days") == 0
+  })
+}

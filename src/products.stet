@@ -7,7 +7,7 @@ import server/http
 import server/owned
 import server/verbs { Verbs }
 import ./access { Buyer, Worker }
-import ./values { Minutes, Name, Sku, Units }
+import ./values { DaysOrZero, Minutes, Name, Sku, Units }
 
 pub fn add_routes(edit router: http.Router<Text>) {
   router.change("PUT /depots/:depot/products/:sku", put_product)
@@ -15,18 +15,23 @@ pub fn add_routes(edit router: http.Router<Text>) {
   router.query("GET /depots/:depot/products", list_products)
 }
 
-data Details is Json {
+data Details {
   name: Name,
   case_size: Units,         // The supplier only sells whole cases.
   return_minutes: Minutes,  // How long a unit may be off the shelf and still be sold again.
+  lead_days: DaysOrZero?,   // How long the supplier takes. It stays as it was if it's left out.
 }
+
+Details is Json { null_is_none = false }
 
 fn put_product(buyer: Buyer, edit tx: Tx, sku: Sku, details: Details) {
   tx.execute("""
-    insert into {buyer.editable_products()} (sku, name, case_size, return_minutes)
-    values ({sku}, {details.name}, {details.case_size}, {details.return_minutes})
+    insert into {buyer.editable_products()} (sku, name, case_size, return_minutes, lead_days)
+    values (
+      {sku}, {details.name}, {details.case_size}, {details.return_minutes}, {details.lead_days else 0})
     on conflict (depot_id, sku) do update
-    set name = excluded.name, case_size = excluded.case_size, return_minutes = excluded.return_minutes
+    set name = excluded.name, case_size = excluded.case_size, return_minutes = excluded.return_minutes,
+      lead_days = coalesce({details.lead_days}, product.lead_days)
     """)
 }
 
@@ -35,6 +40,7 @@ pub data Product {
   name: Text,
   case_size: Units,
   return_minutes: Minutes,
+  lead_days: DaysOrZero,
   available: Size,
 }
 
@@ -43,7 +49,7 @@ pub Product is Row { keyed_by = ["sku"] }
 
 pub fn with_stock(worker: Worker) -> sql.Rows<Product> {
   """
-    select sku, name, case_size, return_minutes, coalesce((
+    select sku, name, case_size, return_minutes, lead_days, coalesce((
       select balance from {worker.movements()} where movement.sku = product.sku
       order by number desc limit 1), 0) as available
     from {worker.products()}

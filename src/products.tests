@@ -17,6 +17,30 @@ test "a buyer adds and changes products, and a picker only reads them" {
   })
 }
 
+test "a lead time begins at 0, and stays as it was when it's left out" {
+  with_depot(crew => {
+    path = "/depots/north/products/plain"
+    expect crew.picker.get(path).int_at("lead_days") == 0
+
+    for (sent, status, shown) in [
+      (some(5), 204, 5),
+      (none, 204, 5),
+      (some(367), 400, 5),
+      (some(-1), 400, 5),
+      (some(366), 204, 366),
+      (some(0), 204, 0),
+    ] {
+      expect scene.put_product(crew.buyer, "plain", lead_days: sent).status() == status
+      expect crew.picker.get(path).int_at("lead_days") == shown
+    }
+
+    details = `{"name":"Plain","case_size":1,"return_minutes":60,"lead_days":null}`
+    expect crew.buyer.put(path, details).status() == 400
+    _ = scene.put_product(crew.buyer, "almond", lead_days: 3)
+    expect crew.picker.get("/depots/north/products").int_at("items.0.lead_days") == 3
+  })
+}
+
 test "products are listed a page at a time" {
   with_depot(crew => {
     first = crew.picker.get("/depots/north/products?limit=3")

@@ -51,11 +51,13 @@ pub fn put_product(
   sku: Str,
   case_size: Int = 1,
   return_minutes: Int = 60,
+  lead_days: Int? = none,
 ) -> Reply {
-  body = json.object()
+  var body = json.object()
     .put("name", "{sku} yogurt")
     .put("case_size", case_size)
     .put("return_minutes", return_minutes)
+  if lead_days is some(days) { body = body.put("lead_days", days) }
   buyer.put("/depots/north/products/{sku}", body.finish())
 }
 

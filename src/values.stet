@@ -21,3 +21,4 @@ pub type Units = Int where 1 <= it <= max_units
 pub type UnitsOrZero = Int where 0 <= it <= max_units
 pub type Minutes = Int where 1 <= it <= 366 * 24 * 60
 pub type Days = Int where 1 <= it <= 366
+pub type DaysOrZero = Int where 0 <= it <= 366
