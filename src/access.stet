@@ -150,6 +150,7 @@ Requests is tables.OfTenant {
   Tenant = InDepot
   name = "request"
   tenant_column = "depot_id"
+  outlives = ["order_ref"]  // It's a customer's order, and has nothing to do with a supplier's.
 }
 
 pub fn Worker.requests(self) -> sql.Writable<Requests> { Requests.writable(@depot) }
@@ -223,3 +224,28 @@ Emptyings is tables.OfTenant {
 }
 
 pub fn Worker.emptyings(self) -> sql.Writable<Emptyings> { Emptyings.writable(@depot) }
+
+pub type SupplierOrders {}
+
+SupplierOrders is tables.OfTenant {
+  Tenant = InDepot
+  name = "supplier_order"
+  tenant_column = "depot_id"
+}
+
+pub fn Worker.supplier_orders(self) -> sql.Rows<SupplierOrders> { SupplierOrders.readable(@depot) }
+
+pub fn Buyer.editable_supplier_orders(self) -> sql.Writable<SupplierOrders> {
+  SupplierOrders.writable(@worker.depot)
+}
+
+// What each supplier order has of each product.
+pub type SupplierItems {}
+
+SupplierItems is tables.OfTenant {
+  Tenant = InDepot
+  name = "supplier_item"
+  tenant_column = "depot_id"
+}
+
+pub fn Worker.supplier_items(self) -> sql.Writable<SupplierItems> { SupplierItems.writable(@depot) }

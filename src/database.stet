@@ -434,5 +434,40 @@ pub Migrations is db.Schema {
       "add_product_lead_days",
       "alter table product add lead_days bigint not null default 0 check (lead_days >= 0)",
     ),
+
+    // An older build would advise buying again what's on order.
+    db.step(
+      "create_supplier_order",
+      """
+        create table supplier_order (
+          depot_id text not null references depot,
+          ref text not null,
+          number bigint not null check (number > 0),
+          placed_at timestamptz not null,
+          primary key (depot_id, ref),
+          unique (depot_id, number));
+
+        create table supplier_item (
+          depot_id text not null,
+          ref text not null,
+          sku text not null,
+          units bigint not null check (units > 0),
+          received bigint not null check (received >= 0),
+          closed bigint not null check (closed >= 0),
+          outstanding bigint not null check (outstanding >= 0),
+          due_at timestamptz not null,
+          constraint each_unit_is_counted_once check (outstanding + received + closed = units),
+          primary key (depot_id, ref, sku),
+          foreign key (depot_id, ref) references supplier_order,
+          foreign key (depot_id, sku) references product);
+        create index supplier_item_outstanding on supplier_item (depot_id, sku) where outstanding > 0
+        """,
+    ).block_rollback(),
+    db_rules.on_update(
+      "supplier_item_is_fixed",
+      "supplier_item",
+      "(new.ref, new.sku, new.units, new.due_at) = (old.ref, old.sku, old.units, old.due_at)",
+    ),
+    db_rules.on_delete("supplier_item_is_kept", "supplier_item", "false"),
   ]
 }

@@ -21,6 +21,7 @@ import ./requests
 import ./returns
 import ./shortages
 import ./stock
+import ./supplier_orders
 
 fn add_routes(edit router: http.Router<Text>) {
   accounts.add_routes(edit router)
@@ -31,6 +32,7 @@ fn add_routes(edit router: http.Router<Text>) {
   picks.add_routes(edit router)
   returns.add_routes(edit router)
   orders.add_routes(edit router)
+  supplier_orders.add_routes(edit router)
   shortages.add_routes(edit router)
   router.health("/healthz", () => true)
 }

@@ -44,6 +44,12 @@ fn set_up_depot(name: Str) -> Customer {
   _ = with_key(picker, "return").post("{depot}/picks/{pick}/returns", `{"units":1,"unopened":true}`)
   _ = with_key(picker, "count").post("{depot}/products/{greek}/counts", `{"units":50}`)
 
+  for ref in ["{name}-1", "{name}-2"] {
+    order = "\{\"ref\":\"{ref}\",\"items\":[\{\"sku\":\"{greek}\",\"units\":60}]}"
+    _ = buyer.post("{depot}/supplier-orders", order)
+    _ = picker.get("{depot}/supplier-orders/{ref}")
+  }
+
   for list in [
     "products",
     "products/{greek}/movements",
@@ -62,10 +68,13 @@ fn set_up_depot(name: Str) -> Customer {
     never_changes: [
       ([copy picker], "select * from product"),
       ([copy picker], "select * from membership"),
+      ([copy picker], "select * from supplier_order"),
+      ([copy picker], "select depot_id, ref, sku, units, closed, due_at from supplier_item"),
     ],
     refused: [
       (copy picker, "GET /depots/:depot/corrected-order"),
       (copy picker, "GET /depots/:depot/shortages"),
+      (copy picker, "POST /depots/:depot/supplier-orders"),
     ],
     leavers: [(spare, scene.admin().new_request("DELETE", "{depot}/workers/{spare_id}", ""))],
   }

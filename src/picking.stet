@@ -6,6 +6,8 @@ import ./values { Sku, Units }
 
 pub data Item is Json { sku: Sku, units: Units }
 
+pub fn has_repeats(items: [Item]) -> Bool { Set.of(items.map(item => item.sku)).size < items.size }
+
 // What earlier rounds did for a request. A unit is held unless the customer has refused it.
 pub data EarlierPicks is Row {
   rounds: Size,

@@ -36,10 +36,8 @@ pub data Pick is Row {
 
 pub Pick is Json { writes_null = true }
 
-fn has_repeats(items: [Item]) -> Bool { Set.of(items.map(item => item.sku)).size < items.size }
-
 type Items = List<Item>
-  where it.size <= 50 and not has_repeats(it), "must have up to 50 different products"
+  where it.size <= 50 and not picking.has_repeats(it), "must have up to 50 different products"
 
 data Round is Json { items: Items }
 data Picked is Json { picks: List<Pick> }

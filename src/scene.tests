@@ -148,9 +148,14 @@ pub fn Crew.request(self, sku: Str, units: Int) -> Int {
   post(@picker, "/requests", body.finish()).int_at("id")
 }
 
-pub fn Crew.try_pick(self, request: Int, items: [(Str, Int)]) -> Reply {
+// The field "items" of a body.
+fn items_field(items: [(Str, Int)]) -> Text {
   listed = items.map(((sku, units)) => json.object().put("sku", sku).put("units", units).finish())
-  post(@picker, "/requests/{request}/picks", "\{\"items\":[{listed.join(",")}]}")
+  "\"items\":[{listed.join(",")}]"
+}
+
+pub fn Crew.try_pick(self, request: Int, items: [(Str, Int)]) -> Reply {
+  post(@picker, "/requests/{request}/picks", "\{{items_field(items)}}")
 }
 
 // Returns the id of the new pick.
@@ -168,4 +173,12 @@ pub fn Crew.bring_back(self, pick: Int, units: Int, unopened: Bool) -> Reply {
     "/picks/{pick}/returns",
     json.object().put("units", units).put("unopened", unopened).finish(),
   )
+}
+
+pub fn Crew.try_place(self, ref: Str, items: [(Str, Int)]) -> Reply {
+  @buyer.post("/depots/north/supplier-orders", "\{\"ref\":\"{ref}\",{items_field(items)}}")
+}
+
+pub fn Crew.place(self, ref: Str, items: [(Str, Int)]) {
+  expect @try_place(ref, items).status() == 201
 }

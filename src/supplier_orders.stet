@@ -1,0 +1,75 @@
+// What buyers have ordered from suppliers, and what has become of it.
+import error
+import json { Json }
+import sql { Row }
+import server/db { Tx }
+import server/http { Created }
+import server/row_ids
+import server/verbs { Verbs }
+import ./access { Buyer, Worker }
+import ./picking { Item }
+import ./products
+import ./supply { OrderItem, Refusal }
+import ./values { OrderRef }
+
+pub fn add_routes(edit router: http.Router<Text>) {
+  router.change("POST /depots/:depot/supplier-orders", place_order)
+  router.query("GET /depots/:depot/supplier-orders/:ref", find)
+}
+
+data Order is Json { ref: OrderRef, placed_at: Moment, is_open: Bool, items: List<OrderItem> }
+
+// An order and its items are never deleted, so a repeated reply can't show text that's gone.
+Order is row_ids.Searchable { skip ref, items }
+
+// `number` counts a depot's orders, so it says which came first even where clocks disagree.
+data Heading { ref: OrderRef, number: Int, placed_at: Moment }
+Heading is Row { keyed_by = ["ref"] }
+
+data ItemRow { ref: OrderRef, item: OrderItem }
+ItemRow is Row { keyed_by = ["ref", "sku"] }
+
+// Fails with 404 if the depot has no such order.
+fn find(worker: Worker, edit tx: Tx, ref: OrderRef) -> Order {
+  heading = error.found(tx.find<Heading>(worker.supplier_orders(), ref))
+  items =
+    tx.all<OrderItem>("select * from {worker.supplier_items()} where ref = {ref} order by sku")
+  Order {
+    ref,
+    placed_at: heading.placed_at,
+    is_open: items.any(item => item.outstanding > 0),
+    items,
+  }
+}
+
+type Items = List<Item>
+  where 1 <= it.size <= 200 and not picking.has_repeats(it), "must have 1 to 200 different products"
+
+data NewOrder is Json { ref: OrderRef, items: Items }
+
+fn place_order(buyer: Buyer, edit tx: Tx, new: NewOrder) -> Created<Order> {
+  worker = buyer.worker
+  now = Clock.now()
+  wanted = new.items.map(item => (products.find(worker, edit tx, item.sku), item.units))
+
+  _ = tx.execute_one<Heading>("""
+    insert into {buyer.editable_supplier_orders()} (ref, number, placed_at)
+    values ({new.ref}, (select coalesce(max(number), 0) + 1 from {worker.supplier_orders()}), {now})
+    on conflict (depot_id, ref) do nothing returning *
+    """)
+    else fail error.conflict("the depot has already used that ref", code: "already_placed")
+
+  items = wanted.map(((product, units)) => OrderItem.place(product, units, now)) catch refusal {
+    fail explain(refusal)
+  }
+
+  _ = tx.insert_all(worker.supplier_items(), items.map(item => ItemRow { ref: new.ref, item }))
+  Created(find(worker, edit tx, new.ref))
+}
+
+fn explain(refusal: Refusal) -> error.Error {
+  match refusal {
+    :not_whole_cases =>
+      error.conflict("the supplier only sells whole cases", code: "not_whole_cases")
+  }
+}

@@ -1,0 +1,33 @@
+// The rules for one item of a supplier order.
+import json { Json }
+import sql { Row }
+import ./products { Product }
+import ./values { Sku, Units, UnitsOrZero }
+
+pub type OrderItem {
+  pub readonly sku: Sku,
+  pub readonly units: Units,
+  pub readonly received: UnitsOrZero,
+  pub readonly closed: UnitsOrZero,  // Given up on, for good.
+  pub readonly outstanding: UnitsOrZero,
+  pub readonly due_at: Moment,
+}
+  // Each ordered unit is exactly one of these.
+  claim @outstanding + @received + @closed == @units
+
+pub OrderItem is Json
+pub OrderItem is Row
+
+pub type Refusal = not_whole_cases
+
+// The due date is fixed here, so that a later change to the product can't move it.
+pub fn OrderItem.place(product: Product, units: Units, now: Moment) -> OrderItem {
+  claim succeeds == (units % product.case_size == 0)
+  claim if succeeds { result.sku == product.sku and result.units == units }
+  claim if succeeds { result.outstanding == units }
+  claim if succeeds { result.due_at == now + 24h * product.lead_days }
+
+  if units % product.case_size != 0 { fail Refusal.not_whole_cases }
+  due_at = now + 24h * product.lead_days
+  OrderItem { sku: product.sku, units, received: 0, closed: 0, outstanding: units, due_at }
+}
