@@ -469,5 +469,29 @@ pub Migrations is db.Schema {
       "(new.ref, new.sku, new.units, new.due_at) = (old.ref, old.sku, old.units, old.due_at)",
     ),
     db_rules.on_delete("supplier_item_is_kept", "supplier_item", "false"),
+    db.step(
+      "add_movement_supplier_order",
+      """
+        alter table movement
+          add supplier_order text,
+          add foreign key (depot_id, supplier_order, sku) references supplier_item,
+          add constraint receipt_is_a_delivery
+            check (supplier_order is null or (reason = 'delivery' and change > 0));
+        create index movement_by_supplier_item on movement (depot_id, supplier_order, sku)
+          where supplier_order is not null
+        """,
+    ),
+
+    // The ledger is final, so a unit that has been received can't be outstanding again.
+    db_rules.always(
+      "received_units_reach_the_shelf_once",
+      "supplier_item",
+      """
+        received = (
+          select coalesce(sum(change), 0) from movement
+          where depot_id = supplier_item.depot_id and supplier_order = supplier_item.ref
+            and sku = supplier_item.sku)
+        """,
+    ),
   ]
 }

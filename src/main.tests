@@ -48,6 +48,8 @@ fn set_up_depot(name: Str) -> Customer {
     order = "\{\"ref\":\"{ref}\",\"items\":[\{\"sku\":\"{greek}\",\"units\":60}]}"
     _ = buyer.post("{depot}/supplier-orders", order)
     _ = picker.get("{depot}/supplier-orders/{ref}")
+    items = "\{\"items\":[\{\"sku\":\"{greek}\",\"units\":1}]}"
+    _ = with_key(picker, ref).post("{depot}/supplier-orders/{ref}/receipts", items)
   }
 
   for list in [

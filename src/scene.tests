@@ -182,3 +182,9 @@ pub fn Crew.try_place(self, ref: Str, items: [(Str, Int)]) -> Reply {
 pub fn Crew.place(self, ref: Str, items: [(Str, Int)]) {
   expect @try_place(ref, items).status() == 201
 }
+
+// Sends a receipt as the picker, under a new idempotency key unless it's given one.
+pub fn Crew.receive(self, ref: Str, items: [(Str, Int)], key: Text? = none) -> Reply {
+  @picker.with_header("idempotency-key", key else "{uuid.v4(Random.bytes(16))}")
+    .post("/depots/north/supplier-orders/{ref}/receipts", "\{{items_field(items)}}")
+}

@@ -9,7 +9,7 @@ import ./access { Worker }
 import ./products
 import ./shelf { Shelf }
 import ./tracing
-import ./values { Sku, Units, UnitsOrZero }
+import ./values { OrderRef, Sku, Units, UnitsOrZero }
 
 // A write that would move stock again if it were sent twice has to have an idempotency key.
 pub fn add_routes(edit router: http.Router<Text>) {
@@ -38,25 +38,34 @@ pub fn save(
   at: Moment,
   pick_id: Int? = none,
   is_unopened: Bool? = none,  // For a restock: what the picker said, for the database to check.
+  supplier_order: OrderRef? = none,
 ) {
   last = tx.one<Int>(
     "select number from {worker.movements()} where sku = {sku} order by number desc limit 1"
   ) else 0
 
   tx.execute("""
-    insert into {worker.movements()} (sku, number, reason, change, balance, pick_id, is_unopened, at)
+    insert into {worker.movements()}
+      (sku, number, reason, change, balance, pick_id, is_unopened, supplier_order, at)
     values ({sku}, {last + 1}, {reason}, {after.available - before.available},
-      {after.available}, {pick_id}, {is_unopened}, {at})
+      {after.available}, {pick_id}, {is_unopened}, {supplier_order}, {at})
     """)
 }
 
-data Level is Json { available: Size }
+pub data Level is Json { available: Size }
 
-fn update(worker: Worker, edit tx: Tx, sku: Sku, reason: Reason, change: fn(edit Shelf)) -> Level {
+fn update(
+  worker: Worker,
+  edit tx: Tx,
+  sku: Sku,
+  reason: Reason,
+  supplier_order: OrderRef?,
+  change: fn(edit Shelf),
+) -> Level {
   before = load(worker, edit tx, sku)
   var after = copy before
   change(edit after)
-  save(worker, edit tx, sku, before, after, reason, Clock.now())
+  save(worker, edit tx, sku, before, after, reason, Clock.now(), supplier_order: supplier_order)
 
   if after.available > before.available {
     tracing.repay(worker, edit tx, sku, after.available - before.available)
@@ -67,16 +76,29 @@ fn update(worker: Worker, edit tx: Tx, sku: Sku, reason: Reason, change: fn(edit
   Level { available: after.available }
 }
 
+// Books a delivery. `supplier_order` is the order that it was received on, if any.
+pub fn deliver(
+  worker: Worker,
+  edit tx: Tx,
+  sku: Sku,
+  units: Units,
+  supplier_order: OrderRef? = none,
+) -> Level {
+  update(worker, edit tx, sku, :delivery, supplier_order, shelf => shelf.receive(units))
+}
+
 data Delivery is Json { units: Units }
 
 fn add_delivery(worker: Worker, edit tx: Tx, sku: Sku, delivery: Delivery) -> Created<Level> {
-  Created(update(worker, edit tx, sku, :delivery, shelf => shelf.receive(delivery.units)))
+  Created(deliver(worker, edit tx, sku, delivery.units))
 }
 
 data Count is Json { units: UnitsOrZero }
 
 fn add_count(worker: Worker, edit tx: Tx, sku: Sku, count: Count) -> Created<Level> {
-  Created(update(worker, edit tx, sku, :count, shelf => shelf.recount(count.units)))
+  Created(
+    update(worker, edit tx, sku, :count, supplier_order: none, shelf => shelf.recount(count.units))
+  )
 }
 
 data Movement is Json, Row {
@@ -85,6 +107,7 @@ data Movement is Json, Row {
   change: Int,
   balance: Int,
   pick_id: Int?,
+  supplier_order: OrderRef?,
   at: Moment,
 }
 

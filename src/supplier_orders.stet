@@ -9,12 +9,14 @@ import server/verbs { Verbs }
 import ./access { Buyer, Worker }
 import ./picking { Item }
 import ./products
+import ./stock
 import ./supply { OrderItem, Refusal }
-import ./values { OrderRef }
+import ./values { OrderRef, Sku }
 
 pub fn add_routes(edit router: http.Router<Text>) {
   router.change("POST /depots/:depot/supplier-orders", place_order)
   router.query("GET /depots/:depot/supplier-orders/:ref", find)
+  router.change("POST /depots/:depot/supplier-orders/:ref/receipts", add_receipt, key: :required)
 }
 
 data Order is Json { ref: OrderRef, placed_at: Moment, is_open: Bool, items: List<OrderItem> }
@@ -42,6 +44,13 @@ fn find(worker: Worker, edit tx: Tx, ref: OrderRef) -> Order {
   }
 }
 
+// Fails with 404 if the product isn't on the order.
+fn Order.row_for(self, sku: Sku) -> ItemRow {
+  item = @items.first_where(each => each.sku == sku)
+    else fail error.not_found("that product isn't on the order")
+  ItemRow { ref: @ref, item }
+}
+
 type Items = List<Item>
   where 1 <= it.size <= 200 and not picking.has_repeats(it), "must have 1 to 200 different products"
 
@@ -67,9 +76,29 @@ fn place_order(buyer: Buyer, edit tx: Tx, new: NewOrder) -> Created<Order> {
   Created(find(worker, edit tx, new.ref))
 }
 
+data Receipt is Json { items: Items }
+
+fn add_receipt(worker: Worker, edit tx: Tx, ref: OrderRef, receipt: Receipt) -> Created<Order> {
+  order = find(worker, edit tx, ref)
+  arrived = receipt.items.map(item => (order.row_for(item.sku), item.units))
+
+  for (before, units) in arrived {
+    var after = copy before
+    after.item.receive(units) catch refusal { fail explain(refusal) }
+    tx.save(worker.supplier_items(), before, after)
+    _ = stock.deliver(worker, edit tx, after.item.sku, units, ref)
+  }
+
+  Created(find(worker, edit tx, ref))
+}
+
 fn explain(refusal: Refusal) -> error.Error {
   match refusal {
     :not_whole_cases =>
       error.conflict("the supplier only sells whole cases", code: "not_whole_cases")
+    :more_than_outstanding => error.conflict(
+      "that's more than is outstanding, so book the surplus as an ordinary delivery",
+      code: "more_than_outstanding",
+    )
   }
 }

@@ -104,3 +104,95 @@ test "the database keeps what was ordered, and accounts for each unit" {
     expect breaks("supplier_item_is_kept", "delete from supplier_item")
   })
 }
+
+// ## Receipts
+
+fn ledger(crew: Crew, sku: Str) -> Reply {
+  crew.picker.get("/depots/north/products/{sku}/movements")
+}
+
+test "goods come in several receipts and in broken cases, each written in the ledger" {
+  with_depot(crew => {
+    _ = scene.put_product(crew.buyer, "plain", case_size: 6)
+    crew.place("S1", [("plain", 12), ("greek", 1)])
+    first = crew.receive("S1", [("plain", 5)], key: "k")
+    expect first.status() == 201 and tally(first) == ["greek 1 0 0 1", "plain 12 5 0 7"]
+
+    crew.deliver("plain", 1)
+    last = crew.receive("S1", [("plain", 7), ("greek", 1)])
+    expect tally(last) == ["greek 1 1 0 0", "plain 12 12 0 0"]
+      and last.json_at("is_open") == "false"
+    expect crew.receive("S1", [("plain", 5)], key: "k").body == first.body
+    expect crew.available("plain") == 13 and crew.available("greek") == 1
+
+    entries = ledger(crew, "plain")
+    expect entries.int_at("items.size") == 3
+    expect entries.text_at("items.0.reason") == "delivery" and entries.int_at("items.0.change") == 7
+    expect entries.text_at("items.0.supplier_order") == "S1"
+    expect not entries.json_at("items.1").contains("supplier_order")
+  })
+}
+
+test "a refused receipt changes nothing, not even its valid items" {
+  with_depot(crew => {
+    crew.place("S1", [("plain", 6), ("greek", 4)])
+    expect is_conflict(crew.receive("S1", [("plain", 6), ("greek", 5)]), "more_than_outstanding")
+    expect crew.receive("S1", [("plain", 6), ("vanilla", 1)]).status() == 404
+    expect crew.receive("S1", [("plain", 7), ("lemon", 1)]).status() == 404
+    expect crew.receive("S2", [("plain", 6)]).status() == 404
+    expect crew.receive("S1", []).status() == 400
+    expect crew.receive("S1", [("plain", 1), ("plain", 1)]).status() == 400
+    body = `{"items":[{"sku":"plain","units":1}]}`
+    expect crew.picker.post("/depots/north/supplier-orders/S1/receipts", body).status() == 400
+
+    expect tally(show(crew, "S1")) == ["greek 4 0 0 4", "plain 6 0 0 6"]
+    expect crew.available("plain") == 0 and ledger(crew, "plain").int_at("items.size") == 0
+  })
+}
+
+test "of receipts that race, only those for outstanding units are taken" {
+  with_depot(crew => {
+    crew.place("S1", [("plain", 10)])
+    replies = tasks.map_index(20, _ => crew.receive("S1", [("plain", 1)]))
+    expect replies.count(reply => reply.status() == 201) == 10
+    expect replies.count(reply => is_conflict(reply, "more_than_outstanding")) == 10
+    expect crew.available("plain") == 10 and tally(show(crew, "S1")) == ["plain 10 10 0 0"]
+  })
+}
+
+test "whatever fails, a receipt that's sent again is recorded once, and in full" {
+  set_time_limit(5m)
+  with_depot(crew => {
+    crew.place("S1", [("plain", 6), ("greek", 4)])
+    _ = simulate(() => crew.receive("S1", [("plain", 2), ("greek", 1)], key: "k"))
+
+    expect crew.receive("S1", [("plain", 2), ("greek", 1)], key: "k").status() == 201
+    expect tally(show(crew, "S1")) == ["greek 4 1 0 3", "plain 6 2 0 4"]
+    expect crew.available("plain") == 2 and crew.available("greek") == 1
+  })
+}
+
+test "the database puts each received unit on the shelf once" {
+  with_depot(crew => {
+    crew.place("S1", [("plain", 6)])
+    _ = crew.receive("S1", [("plain", 2)])
+    once = "received_units_reach_the_shelf_once"
+    for received in [1, 3] {
+      expect breaks(
+        once,
+        "update supplier_item set received = {received}, outstanding = {6 - received}",
+      )
+    }
+
+    for (rule, reason, change) in [
+      (once, "delivery", 1),
+      ("receipt_is_a_delivery", "count", 1),
+      ("receipt_is_a_delivery", "delivery", -1),
+    ] {
+      expect breaks(rule, """
+        insert into movement (depot_id, sku, number, reason, change, balance, at, supplier_order)
+        values ('north', 'plain', 2, {reason}, {change}, {2 + change}, now(), 'S1')
+        """)
+    }
+  })
+}

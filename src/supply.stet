@@ -18,7 +18,7 @@ pub type OrderItem {
 pub OrderItem is Json
 pub OrderItem is Row
 
-pub type Refusal = not_whole_cases
+pub type Refusal = not_whole_cases | more_than_outstanding
 
 // The due date is fixed here, so that a later change to the product can't move it.
 pub fn OrderItem.place(product: Product, units: Units, now: Moment) -> OrderItem {
@@ -30,4 +30,19 @@ pub fn OrderItem.place(product: Product, units: Units, now: Moment) -> OrderItem
   if units % product.case_size != 0 { fail Refusal.not_whole_cases }
   due_at = now + 24h * product.lead_days
   OrderItem { sku: product.sku, units, received: 0, closed: 0, outstanding: units, due_at }
+}
+
+pub fn OrderItem.receive(edit self, units: Units) {
+  spec was = old self
+
+  claim succeeds == (units <= was.outstanding)
+  claim @received == was.received + if succeeds { units } else { 0 }
+  claim @sku == was.sku and @units == was.units and @closed == was.closed and @due_at == was.due_at
+
+  // No more is taken in than was ordered, and nothing that was given up on.
+  claim @received <= was.units - was.closed
+
+  if units > @outstanding { fail Refusal.more_than_outstanding }
+  @outstanding -= units
+  @received += units
 }
