@@ -493,5 +493,6 @@ pub Migrations is db.Schema {
             and sku = supplier_item.sku)
         """,
     ),
+    db_rules.on_update("closing_is_final", "supplier_item", "new.closed >= old.closed"),
   ]
 }

@@ -52,6 +52,8 @@ fn set_up_depot(name: Str) -> Customer {
     _ = with_key(picker, ref).post("{depot}/supplier-orders/{ref}/receipts", items)
   }
 
+  _ = buyer.post("{depot}/supplier-orders/{name}-1/close", json.object().put("sku", greek).finish())
+
   for list in [
     "products",
     "products/{greek}/movements",
@@ -77,6 +79,7 @@ fn set_up_depot(name: Str) -> Customer {
       (copy picker, "GET /depots/:depot/corrected-order"),
       (copy picker, "GET /depots/:depot/shortages"),
       (copy picker, "POST /depots/:depot/supplier-orders"),
+      (copy picker, "POST /depots/:depot/supplier-orders/:ref/close"),
     ],
     leavers: [(spare, scene.admin().new_request("DELETE", "{depot}/workers/{spare_id}", ""))],
   }

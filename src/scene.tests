@@ -188,3 +188,14 @@ pub fn Crew.receive(self, ref: Str, items: [(Str, Int)], key: Text? = none) -> R
   @picker.with_header("idempotency-key", key else "{uuid.v4(Random.bytes(16))}")
     .post("/depots/north/supplier-orders/{ref}/receipts", "\{{items_field(items)}}")
 }
+
+// Closes one item of a supplier order, or all of them.
+pub fn Crew.close(self, ref: Str, sku: Str? = none) -> Reply {
+  body = if sku is some(one) {
+    json.object().put("sku", one).finish()
+  } else {
+    json.object().finish()
+  }
+
+  @buyer.post("/depots/north/supplier-orders/{ref}/close", body)
+}

@@ -17,6 +17,7 @@ pub fn add_routes(edit router: http.Router<Text>) {
   router.change("POST /depots/:depot/supplier-orders", place_order)
   router.query("GET /depots/:depot/supplier-orders/:ref", find)
   router.change("POST /depots/:depot/supplier-orders/:ref/receipts", add_receipt, key: :required)
+  router.change("POST /depots/:depot/supplier-orders/:ref/close", close_items)
 }
 
 data Order is Json { ref: OrderRef, placed_at: Moment, is_open: Bool, items: List<OrderItem> }
@@ -90,6 +91,27 @@ fn add_receipt(worker: Worker, edit tx: Tx, ref: OrderRef, receipt: Receipt) -> 
   }
 
   Created(find(worker, edit tx, ref))
+}
+
+// With no `sku` it closes every item. That can't be undone, so a null isn't taken to mean it.
+data Closing { sku: Sku? }
+Closing is Json { null_is_none = false }
+
+fn close_items(buyer: Buyer, edit tx: Tx, ref: OrderRef, closing: Closing) -> Order {
+  worker = buyer.worker
+  order = find(worker, edit tx, ref)
+  rows: List<ItemRow> = match closing.sku {
+    some(sku) => [order.row_for(sku)]
+    none => order.items.map(item => ItemRow { ref, item })
+  }
+
+  for before in rows {
+    var after = copy before
+    after.item.close()
+    tx.save(worker.supplier_items(), before, after)
+  }
+
+  find(worker, edit tx, ref)
 }
 
 fn explain(refusal: Refusal) -> error.Error {

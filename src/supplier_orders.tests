@@ -196,3 +196,63 @@ test "the database puts each received unit on the shelf once" {
     }
   })
 }
+
+// ## Closing
+
+test "a buyer closes one item or all of them, and a repeat changes nothing" {
+  with_depot(crew => {
+    for ref in ["S1", "S2"] { crew.place(ref, [("plain", 6), ("greek", 4), ("cherry", 1)]) }
+    _ = crew.receive("S1", [("plain", 2), ("greek", 1)])
+
+    one = crew.close("S1", "greek")
+    expect one.status() == 200 and one.json_at("is_open") == "true"
+    expect tally(one) == ["cherry 1 0 0 1", "greek 4 1 3 0", "plain 6 2 0 4"]
+    expect crew.close("S1", "greek").body == one.body
+    expect is_conflict(crew.receive("S1", [("greek", 1)]), "more_than_outstanding")
+
+    whole = crew.close("S1")
+    expect whole.status() == 200 and whole.json_at("is_open") == "false"
+    expect tally(whole) == ["cherry 1 0 1 0", "greek 4 1 3 0", "plain 6 2 4 0"]
+    expect crew.close("S1").body == whole.body and show(crew, "S1").body == whole.body
+
+    expect is_conflict(crew.try_place("S1", [("plain", 1)]), "already_placed")
+    expect tally(show(crew, "S2")) == ["cherry 1 0 0 1", "greek 4 0 0 4", "plain 6 0 0 6"]
+  })
+}
+
+test "closing needs a buyer, and a product on the order or plainly none" {
+  with_depot(crew => {
+    crew.place("S1", [("plain", 6)])
+    path = "/depots/north/supplier-orders/S1/close"
+    expect crew.picker.post(path, `{}`).status() == 403
+    expect crew.close("S1", "greek").status() == 404 and crew.close("S2").status() == 404
+    for body in ["", `{"sku":null}`, `{"sku":""}`, `{"skus":["plain"]}`] {
+      expect crew.buyer.post(path, body).status() == 400
+    }
+
+    expect tally(show(crew, "S1")) == ["plain 6 0 0 6"]
+  })
+}
+
+test "when a close races with receipts, each unit is received or closed" {
+  closer = each(0, 3, 6)
+  with_depot(crew => {
+    crew.place("S1", [("plain", 10)])
+    replies = tasks.map_index(7, i => {
+      if i == closer { crew.close("S1") } else { crew.receive("S1", [("plain", 1)]) }
+    })
+
+    received = replies.count(reply => reply.status() == 201)
+    expect replies.count(reply => is_conflict(reply, "more_than_outstanding")) == 6 - received
+    expect tally(replies[closer]) == ["plain 10 {received} {10 - received} 0"]
+    expect show(crew, "S1").body == replies[closer].body and crew.available("plain") == received
+  })
+}
+
+test "the database never reopens an item" {
+  with_depot(crew => {
+    crew.place("S1", [("plain", 6)])
+    _ = crew.close("S1")
+    expect breaks("closing_is_final", "update supplier_item set closed = 5, outstanding = 1")
+  })
+}

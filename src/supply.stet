@@ -46,3 +46,14 @@ pub fn OrderItem.receive(edit self, units: Units) {
   @outstanding -= units
   @received += units
 }
+
+// Gives up on whatever is still outstanding.
+pub fn OrderItem.close(edit self) {
+  spec was = old self
+
+  claim self == OrderItem { ..was, closed: was.units - was.received, outstanding: 0 }
+  claim if was.outstanding == 0 { self == was }
+
+  @closed += @outstanding
+  @outstanding = 0
+}
