@@ -61,6 +61,7 @@ fn set_up_depot(name: Str) -> Customer {
     "requests/{request}/picks",
     "corrected-order",
     "shortages",
+    "supplier-orders",
   ] {
     _ = buyer.get("{depot}/{list}?after={buyer.get("{depot}/{list}?limit=1").text_at("next")}")
   }

@@ -2,8 +2,9 @@
 import error
 import json { Json }
 import sql { Row }
-import server/db { Tx }
+import server/db { Page, Tx }
 import server/http { Created }
+import server/owned
 import server/row_ids
 import server/verbs { Verbs }
 import ./access { Buyer, Worker }
@@ -16,6 +17,7 @@ import ./values { OrderRef, Sku }
 pub fn add_routes(edit router: http.Router<Text>) {
   router.change("POST /depots/:depot/supplier-orders", place_order)
   router.query("GET /depots/:depot/supplier-orders/:ref", find)
+  router.query("GET /depots/:depot/supplier-orders", list_orders)
   router.change("POST /depots/:depot/supplier-orders/:ref/receipts", add_receipt, key: :required)
   router.change("POST /depots/:depot/supplier-orders/:ref/close", close_items)
 }
@@ -32,17 +34,42 @@ Heading is Row { keyed_by = ["ref"] }
 data ItemRow { ref: OrderRef, item: OrderItem }
 ItemRow is Row { keyed_by = ["ref", "sku"] }
 
+fn with_items(worker: Worker, edit tx: Tx, headings: [Heading]) -> List<Order> {
+  refs = headings.map(heading => heading.ref)
+  rows =
+    tx.all<ItemRow>("select * from {worker.supplier_items()} where ref = any({refs}) order by sku")
+  by_ref = rows.group_by(row => row.ref)
+
+  headings.map(heading => {
+    items = by_ref[heading.ref].map(row => row.item)
+    is_open = items.any(item => item.outstanding > 0)
+    Order { ref: heading.ref, placed_at: heading.placed_at, is_open, items }
+  })
+}
+
 // Fails with 404 if the depot has no such order.
 fn find(worker: Worker, edit tx: Tx, ref: OrderRef) -> Order {
   heading = error.found(tx.find<Heading>(worker.supplier_orders(), ref))
-  items =
-    tx.all<OrderItem>("select * from {worker.supplier_items()} where ref = {ref} order by sku")
-  Order {
-    ref,
-    placed_at: heading.placed_at,
-    is_open: items.any(item => item.outstanding > 0),
-    items,
+  with_items(worker, edit tx, [heading])[0]
+}
+
+data Filter is http.Query { open: Bool = false }
+
+fn list_orders(
+  worker: Worker,
+  edit tx: Tx,
+  filter: Filter,
+  paging: owned.Wanted<200>,
+) -> Page<Order> {
+  var rows = worker.supplier_orders()
+  if filter.open {
+    rows = rows.where(
+      "ref in (select supplier_item.ref from {worker.supplier_items()} where outstanding > 0)"
+    )
   }
+
+  page = tx.page<Heading>(rows, "number desc", paging.page())
+  Page { items: with_items(worker, edit tx, page.items), next: page.next }
 }
 
 // Fails with 404 if the product isn't on the order.

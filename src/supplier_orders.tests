@@ -256,3 +256,34 @@ test "the database never reopens an item" {
     expect breaks("closing_is_final", "update supplier_item set closed = 5, outstanding = 1")
   })
 }
+
+// ## The list
+
+fn list(crew: Crew, query: Str = "") -> Reply {
+  crew.picker.get("/depots/north/supplier-orders{query}")
+}
+
+fn refs(page: Reply) -> List<Text> {
+  List.filled_by(page.int_at("items.size"), at => page.text_at("items.{at}.ref"))
+}
+
+test "orders are listed newest first and in pages, even if they share an instant"
+    with Date = StoppedDate() {
+  with_stopped_clock(crew => {
+    expect refs(list(crew)).is_empty()
+    for ref in ["B", "D", "A", "C"] { crew.place(ref, [("plain", 2), ("greek", 1)]) }
+    _ = crew.close("D")
+    _ = crew.close("B", "plain")
+    _ = crew.receive("C", [("plain", 2), ("greek", 1)])
+
+    first = list(crew, "?limit=3")
+    expect refs(first) == ["C", "A", "D"]
+    for at, ref in refs(first) { expect first.json_at("items.{at}") == show(crew, ref).body }
+    expect refs(list(crew, "?after={first.text_at("next")}")) == ["B"]
+    expect refs(list(crew, "?open=false")) == ["C", "A", "D", "B"]
+
+    open = list(crew, "?open=true&limit=1")
+    expect refs(open) == ["A"]
+    expect refs(list(crew, "?open=true&after={open.text_at("next")}")) == ["B"]
+  })
+}
