@@ -7,20 +7,22 @@ import server/owned
 import server/verbs { Verbs }
 import ./access { Buyer }
 import ./products { Product }
-import ./reorder
-import ./values { Days, Sku, Units }
+import ./reorder { Position }
+import ./supplier_orders { Incoming }
+import ./values { Days, DaysOrZero, Sku, Units }
 
 pub fn add_routes(edit router: http.Router<Text>) {
   router.query("GET /depots/:depot/corrected-order", show_order)
 }
 
-// Look back over `days`, and buy enough for `cover_days`.
+// Look back over `days`, and buy enough for each product's lead time and `cover_days` more.
 data Plan is http.Query { days: Days = 7, cover_days: Days = 7 }
 
 data Totals is Row {
   sku: Sku,
   name: Text,
   case_size: Units,
+  lead_days: DaysOrZero,
   available: Size,
   demand: Size,
   outflow: Size,
@@ -29,33 +31,45 @@ data Totals is Row {
 data Line is Json {
   sku: Sku,
   name: Text,
+  lead_days: DaysOrZero,
   available: Size,
+  on_order: Size,
+  overdue: Size,
   demand: Size,  // What customers asked for, whether or not they got it.
   order: Int,
   outflow: Size,           // What left the shelf and wasn't restocked, whoever it went to.
   uncorrected_order: Int,  // What ordinary reordering would buy, by taking the outflow for demand.
 }
 
-fn Totals.line(self, plan: Plan) -> Line {
+fn Totals.line(self, incoming: Incoming, plan: Plan) -> Line {
+  position = Position {
+    available: @available,
+    on_order: incoming.on_order,
+    lead_days: @lead_days,
+    case_size: @case_size,
+  }
+
   Line {
     sku: @sku,
     name: @name,
+    lead_days: @lead_days,
     available: @available,
+    on_order: incoming.on_order,
+    overdue: incoming.overdue,
     demand: @demand,
-    order: reorder.units_to_order(@demand, plan.days, plan.cover_days, @available, @case_size),
+    order: reorder.units_to_order(@demand, plan.days, plan.cover_days, position),
     outflow: @outflow,
-    uncorrected_order: reorder.units_to_order(
-      @outflow, plan.days, plan.cover_days, @available, @case_size,
-    ),
+    uncorrected_order: reorder.units_to_order(@outflow, plan.days, plan.cover_days, position),
   }
 }
 
 fn show_order(buyer: Buyer, edit tx: Tx, plan: Plan, paging: owned.Wanted<200>) -> Page<Line> {
   worker = buyer.worker
-  since = Clock.now() - 24h * plan.days
+  now = Clock.now()
+  since = now - 24h * plan.days
 
   totals: sql.Rows<Totals> = """
-    select sku, name, case_size, available,
+    select sku, name, case_size, lead_days, available,
       (select coalesce(sum(units), 0)::bigint from {worker.requests()}
         where request.sku = stocked.sku and requested_at > {since}) as demand,
       (select coalesce(sum(units - restocked), 0)::bigint from {worker.picks()}
@@ -64,5 +78,6 @@ fn show_order(buyer: Buyer, edit tx: Tx, plan: Plan, paging: owned.Wanted<200>) 
     """
 
   page = tx.page<Totals>(totals, "sku", paging.page())
-  Page { items: page.items.map(each => each.line(plan)), next: page.next }
+  incoming = supplier_orders.incoming(worker, edit tx, page.items.map(each => each.sku), now)
+  Page { items: page.items.map(each => each.line(incoming[each.sku], plan)), next: page.next }
 }

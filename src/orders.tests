@@ -73,3 +73,22 @@ test "a request and its pick each count until they're exactly a period old"
     }
   })
 }
+
+test "a unit is overdue from the instant that it's due, and stays on order however old"
+    with Date = StoppedDate() {
+  with_stopped_clock(crew => {
+    _ = scene.put_product(crew.buyer, "plain", lead_days: 2)
+    crew.place("S1", [("plain", 5), ("greek", 1)])
+    _ = crew.receive("S1", [("plain", 2)])
+
+    Date.advance(48h - 1us)
+    for (overdue, pause) in [(0, 1us), (3, day * 400), (3, 0s)] {
+      expect column(crew, "on_order") == [0, 1, 3, 0]
+      expect column(crew, "overdue") == [0, 1, overdue, 0]
+      Date.advance(pause)
+    }
+
+    _ = crew.close("S1", "plain")
+    expect column(crew, "on_order") == [0, 1, 0, 0] and column(crew, "overdue") == [0, 1, 0, 0]
+  })
+}

@@ -1,29 +1,71 @@
 // How much of a product to buy.
-import ./values { Days, Units }
+import ./values { Days, DaysOrZero, Units }
 
-// Returns the units to buy so that stock lasts `cover_days`, at a rate of `demand` every `days`.
-pub fn units_to_order(
-  demand: Size,
-  days: Days,
-  cover_days: Days,
+// What a depot has of a product, and the terms on which it can get more.
+pub data Position {
   available: Size,
-  case_size: Units,
-) -> Int {
-  claim result >= 0 and result % case_size == 0
+  on_order: Size = 0,
+  lead_days: DaysOrZero = 0,
+  case_size: Units = 1,
+}
+
+// Returns the units to buy so that stock lasts until they come and `cover_days` more, at a rate of
+// `demand` every `days`.
+pub fn units_to_order(demand: Size, days: Days, cover_days: Days, position: Position) -> Int {
+  spec covered = position.available + position.on_order + result
+  spec target = demand * (position.lead_days + cover_days)
+
+  claim result >= 0 and result % position.case_size == 0
 
   // It's enough, and one case fewer wouldn't be.
-  claim (available + result) * days >= demand * cover_days
-  claim result == 0 or (available + result - case_size) * days < demand * cover_days
+  claim covered * days >= target
+  claim result == 0 or (covered - position.case_size) * days < target
 
   // What nobody asked for is never bought.
   claim if demand == 0 { result == 0 }
 
-  needed = (demand * cover_days).ceil_div(days)
-  if needed <= available { return 0 }
-  (needed - available).round_up(case_size)
+  needed = (demand * (position.lead_days + cover_days)).ceil_div(days)
+  free = position.available + position.on_order
+  if needed <= free { return 0 }
+  (needed - free).round_up(position.case_size)
 }
 
-expect units_to_order(demand: 14, days: 7, cover_days: 3, available: 1, case_size: 1) == 5
-expect units_to_order(demand: 14, days: 7, cover_days: 3, available: 1, case_size: 4) == 8
-expect units_to_order(demand: 14, days: 7, cover_days: 3, available: 6, case_size: 4) == 0
-expect units_to_order(demand: 1, days: 366, cover_days: 1, available: 0, case_size: 6) == 6
+// Once the advice has been placed there's none left, however much of what's on order has come.
+pub proof fn advice_is_given_once(
+  demand: Size,
+  days: Days,
+  cover_days: Days,
+  before: Position,
+  after: Position,
+  received: Size,
+) {
+  require after.lead_days == before.lead_days and after.case_size == before.case_size
+  require after.available == before.available + received
+  require after.on_order
+    == before.on_order + units_to_order(demand, days, cover_days, before) - received
+
+  claim units_to_order(demand, days, cover_days, after) == 0
+}
+
+expect units_to_order(demand: 14, days: 7, cover_days: 3, position: Position { available: 1 }) == 5
+
+expect units_to_order(demand: 14, days: 7, cover_days: 3, position: Position {
+  available: 1,
+  case_size: 4,
+}) == 8
+
+expect units_to_order(demand: 14, days: 7, cover_days: 3, position: Position {
+  available: 6,
+  case_size: 4,
+}) == 0
+
+expect units_to_order(demand: 1, days: 366, cover_days: 1, position: Position {
+  available: 0,
+  case_size: 6,
+}) == 6
+
+expect units_to_order(demand: 14, days: 7, cover_days: 3, position: Position {
+  available: 1,
+  on_order: 2,
+  lead_days: 2,
+}) == 7

@@ -199,3 +199,13 @@ pub fn Crew.close(self, ref: Str, sku: Str? = none) -> Reply {
 
   @buyer.post("/depots/north/supplier-orders/{ref}/close", body)
 }
+
+// Returns some figures from a product's line of the corrected order.
+pub fn Crew.line(self, sku: Str, fields: [Str]) -> List<Int> {
+  order = @buyer.get("/depots/north/corrected-order")
+  at = List
+      .filled_by(order.int_at("items.size"), i => order.text_at("items.{i}.sku"))
+      .find_where(each => each == sku)
+    else panic("each product has a line")
+  fields.map(field => order.int_at("items.{at}.{field}"))
+}

@@ -151,3 +151,19 @@ fn explain(refusal: Refusal) -> error.Error {
     )
   }
 }
+
+// All of a product's outstanding units, and those of them whose date has come.
+pub data Incoming is Row { sku: Sku, on_order: Size, overdue: Size }
+
+// Has an entry for each of these products, even if none of it is on order.
+pub fn incoming(worker: Worker, edit tx: Tx, skus: [Sku], now: Moment) -> Map<Sku, Incoming> {
+  rows = tx.all<Incoming>("""
+    select product.sku, coalesce(sum(outstanding), 0)::bigint as on_order,
+      coalesce(sum(outstanding) filter (where due_at <= {now}), 0)::bigint as overdue
+    from {worker.products()}
+      left join {worker.supplier_items()} on supplier_item.sku = product.sku and outstanding > 0
+    where product.sku = any({skus}) group by product.sku
+    """)
+
+  Map.of(rows, row => (row.sku, row))
+}

@@ -157,6 +157,7 @@ test "of receipts that race, only those for outstanding units are taken" {
     expect replies.count(reply => reply.status() == 201) == 10
     expect replies.count(reply => is_conflict(reply, "more_than_outstanding")) == 10
     expect crew.available("plain") == 10 and tally(show(crew, "S1")) == ["plain 10 10 0 0"]
+    expect crew.line("plain", ["available", "on_order"]) == [10, 0]
   })
 }
 
@@ -285,5 +286,66 @@ test "orders are listed newest first and in pages, even if they share an instant
     open = list(crew, "?open=true&limit=1")
     expect refs(open) == ["A"]
     expect refs(list(crew, "?open=true&after={open.text_at("next")}")) == ["B"]
+  })
+}
+
+// ## What's on order
+
+test "placed advice isn't given again, until what didn't come is closed" {
+  with_depot(crew => {
+    _ = scene.put_product(crew.buyer, "plain", case_size: 6, lead_days: 2)
+    crew.deliver("greek", 20)
+    _ = crew.pick(crew.request("plain", 14), "greek", 14)
+    expect crew.line("plain", ["lead_days", "order"]) == [2, 18]
+    expect crew.line("greek", ["order", "uncorrected_order"]) == [0, 8]
+
+    placed = crew.try_place("S1", [("plain", 18)])
+    expect moment_at(placed, "items.0.due_at") == moment_at(placed, "placed_at") + 48h
+    expect crew.line("plain", ["available", "on_order", "overdue", "order"]) == [0, 18, 0, 0]
+
+    for _ in 0..2 {
+      expect crew.receive("S1", [("plain", 10)], key: "k").status() == 201
+    }
+
+    expect crew.line("plain", ["available", "on_order", "order"]) == [10, 8, 0]
+    entries = ledger(crew, "plain")
+    expect entries.int_at("items.size") == 1 and entries.text_at("items.0.supplier_order") == "S1"
+    expect entries.text_at("items.0.reason") == "delivery"
+      and entries.int_at("items.0.change") == 10
+    expect is_conflict(crew.receive("S1", [("plain", 9)]), "more_than_outstanding")
+
+    closed = crew.close("S1")
+    expect tally(closed) == ["plain 18 10 8 0"] and closed.json_at("is_open") == "false"
+    expect crew.line("plain", ["order"]) == [12]
+    expect crew.close("S1").body == closed.body
+    expect is_conflict(crew.receive("S1", [("plain", 1)]), "more_than_outstanding")
+  })
+}
+
+test "an ordinary delivery never counts against a supplier order" {
+  with_depot(crew => {
+    crew.place("S1", [("plain", 6), ("greek", 4)])
+    crew.place("S2", [("vanilla", 1)])
+    _ = crew.close("S1", "greek")
+    crew.deliver("plain", 6)
+    expect show(crew, "S1").json_at("is_open") == "true"
+    expect crew.line("plain", ["available", "on_order"]) == [6, 6]
+    expect crew.line("greek", ["on_order"]) == [0]
+
+    _ = crew.receive("S1", [("plain", 6)])
+    expect crew.available("plain") == 12
+    expect refs(list(crew)) == ["S2", "S1"] and refs(list(crew, "?open=true")) == ["S2"]
+  })
+}
+
+test "a new lead time only applies to later orders" {
+  with_depot(crew => {
+    _ = scene.put_product(crew.buyer, "plain", case_size: 6, lead_days: 3)
+    due_at = moment_at(crew.try_place("S1", [("plain", 6)]), "items.0.due_at")
+    _ = scene.put_product(crew.buyer, "plain", case_size: 4, lead_days: 0)
+    crew.place("S2", [("plain", 4)])
+
+    expect moment_at(show(crew, "S1"), "items.0.due_at") == due_at
+    expect crew.line("plain", ["on_order", "overdue"]) == [10, 4]
   })
 }
