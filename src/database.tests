@@ -41,6 +41,7 @@ test "the first release's picks are given rounds, and picking goes on from there
 
     (_, buyer) = scene.hire("north", "bea", "buyer")
     crew = Crew { picker: copy buyer, buyer }
+    expect crew.line("plain", ["demand", "waiting"]) == [10, 2]
     expect crew.request("plain", 1) == 10_000_000_001
     for request in [1, 4, 5] { _ = crew.pick(request, "plain", 1) }
     expect column("select request_id || ': ' || units from shortfall order by id")

@@ -235,6 +235,7 @@ fn take_step(crew: Crew, edit model: Model, edit rng: random.Rng) {
 data Line is Json {
   sku: Text,
   available: Int,
+  waiting: Int,
   demand: Int,
   order: Int,
   outflow: Int,
@@ -246,10 +247,18 @@ data Shortage is Json { sku: Text, units_short: Int, knock_on_units: Int, emptie
 
 fn is_in_period(at: Moment, days: Int) -> Bool { Date.now() - at < 24h * days }
 
+// A request has no causes until its first round.
+fn Model.waiting(self, sku: Text, days: Int) -> Int {
+  @requests
+    .filter(each => each.sku == sku and is_in_period(each.at, days) and each.causes is none)
+    .sum(each => each.units)
+}
+
 // Buys a case at a time, until the stock would last for `cover_days` at that rate.
 fn Model.order(self, sku: Text, used: Int, days: Int, cover_days: Int) -> Int {
   var order = 0
-  while (@stock[sku] + order) * days < used * cover_days { order += @terms[sku].case_size }
+  free = @stock[sku] - @waiting(sku, days)
+  while (free + order) * days < used * cover_days { order += @terms[sku].case_size }
   order
 }
 
@@ -264,6 +273,7 @@ fn Model.line(self, sku: Text, days: Int, cover_days: Int) -> Line {
   Line {
     sku,
     available: @stock[sku],
+    waiting: @waiting(sku, days),
     demand,
     order: @order(sku, demand, days, cover_days),
     outflow,

@@ -25,6 +25,7 @@ data Totals is Row {
   lead_days: DaysOrZero,
   available: Size,
   demand: Size,
+  waiting: Size,
   outflow: Size,
 }
 
@@ -35,16 +36,26 @@ data Line is Json {
   available: Size,
   on_order: Size,
   overdue: Size,
-  demand: Size,  // What customers asked for, whether or not they got it.
+  waiting: Size,  // The part of the demand whose requests have had no round yet.
+  demand: Size,   // What customers asked for, whether or not they got it.
   order: Int,
   outflow: Size,           // What left the shelf and wasn't restocked, whoever it went to.
   uncorrected_order: Int,  // What ordinary reordering would buy, by taking the outflow for demand.
 }
 
 fn Totals.line(self, incoming: Incoming, plan: Plan) -> Line {
+  require @waiting <= @demand
+
+  // What nobody asked for is never bought, however much of it has left as substitutes.
+  claim if result.demand == 0 { result.order == 0 }
+
+  // There's enough for the customers who are waiting.
+  claim result.available + result.on_order + result.order >= result.waiting
+
   position = Position {
     available: @available,
     on_order: incoming.on_order,
+    waiting: @waiting,
     lead_days: @lead_days,
     case_size: @case_size,
   }
@@ -56,6 +67,7 @@ fn Totals.line(self, incoming: Incoming, plan: Plan) -> Line {
     available: @available,
     on_order: incoming.on_order,
     overdue: incoming.overdue,
+    waiting: @waiting,
     demand: @demand,
     order: reorder.units_to_order(@demand, plan.days, plan.cover_days, position),
     outflow: @outflow,
@@ -72,6 +84,9 @@ fn show_order(buyer: Buyer, edit tx: Tx, plan: Plan, paging: owned.Wanted<200>) 
     select sku, name, case_size, lead_days, available,
       (select coalesce(sum(units), 0)::bigint from {worker.requests()}
         where request.sku = stocked.sku and requested_at > {since}) as demand,
+      (select coalesce(sum(units), 0)::bigint from {worker.requests()}
+        where request.sku = stocked.sku and requested_at > {since}
+          and not exists (select 1 from {worker.rounds()} where request_id = request.id)) as waiting,
       (select coalesce(sum(units - restocked), 0)::bigint from {worker.picks()}
         where pick.sku = stocked.sku and picked_at > {since}) as outflow
     from {products.with_stock(worker)} stocked

@@ -38,7 +38,8 @@ test "a unit counts once, whether it's refused, replaced or never picked" {
 
     expect column(crew, "demand") == [3, 0, 2, 0]
     expect column(crew, "outflow") == [0, 1, 0, 2]
-    expect column(crew, "order") == [3, 0, 2, 0]
+    expect column(crew, "waiting") == [3, 0, 0, 0]
+    expect column(crew, "order") == [6, 0, 2, 0]
   })
 }
 
@@ -49,9 +50,9 @@ test "the buyer chooses how far to look back, and how long stock should last" {
     _ = crew.request("plain", 7)
     crew.deliver("plain", 1)
 
-    expect column(crew, "order") == [0, 0, 6, 0]
-    expect column(crew, "order", "?days=9&cover_days=2") == [0, 0, 5, 0]
-    expect column(crew, "order", "?limit=3") == [0, 0, 6]
+    expect column(crew, "order") == [0, 0, 13, 0]
+    expect column(crew, "order", "?days=9&cover_days=2") == [0, 0, 32, 0]
+    expect column(crew, "order", "?limit=3") == [0, 0, 13]
     expect crew.buyer.get("/depots/north/corrected-order?days=0").status() == 400
   })
 }
@@ -90,5 +91,34 @@ test "a unit is overdue from the instant that it's due, and stays on order howev
 
     _ = crew.close("S1", "plain")
     expect column(crew, "on_order") == [0, 1, 0, 0] and column(crew, "overdue") == [0, 1, 0, 0]
+  })
+}
+
+test "stock that customers are waiting for isn't free, until their first round" {
+  with_depot(crew => {
+    figures: List<Str> = ["waiting", "order", "uncorrected_order"]
+    crew.deliver("plain", 10)
+    first = crew.request("plain", 10)
+    expect crew.line("plain", figures) == [10, 10, 0]
+    pick = crew.pick(first, "plain", 10)
+    expect crew.line("plain", figures) == [0, 10, 10]
+
+    second = crew.request("plain", 4)
+    expect crew.line("plain", figures) == [4, 18, 14]
+    expect crew.try_pick(second, [("plain", 1)]).status() == 409
+    expect crew.line("plain", figures) == [4, 18, 14]
+    expect crew.try_pick(second, []).status() == 201 and crew.answer(pick, kept: 0).status() == 204
+    expect crew.line("plain", figures) == [0, 14, 10]
+  })
+}
+
+test "a request that's never picked waits until it's exactly a period old"
+    with Date = StoppedDate() {
+  with_stopped_clock(crew => {
+    _ = crew.request("plain", 3)
+    Date.advance(day * 7 - 1us)
+    expect crew.line("plain", ["waiting", "order"]) == [3, 6]
+    Date.advance(1us)
+    expect crew.line("plain", ["waiting", "order"]) == [0, 0]
   })
 }

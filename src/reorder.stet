@@ -1,10 +1,11 @@
 // How much of a product to buy.
 import ./values { Days, DaysOrZero, Units }
 
-// What a depot has of a product, and the terms on which it can get more.
+// What a depot has and owes of a product, and the terms on which it can get more.
 pub data Position {
   available: Size,
   on_order: Size = 0,
+  waiting: Size = 0,  // Asked for, and still to be picked.
   lead_days: DaysOrZero = 0,
   case_size: Units = 1,
 }
@@ -12,7 +13,7 @@ pub data Position {
 // Returns the units to buy so that stock lasts until they come and `cover_days` more, at a rate of
 // `demand` every `days`.
 pub fn units_to_order(demand: Size, days: Days, cover_days: Days, position: Position) -> Int {
-  spec covered = position.available + position.on_order + result
+  spec covered = position.available + position.on_order - position.waiting + result
   spec target = demand * (position.lead_days + cover_days)
 
   claim result >= 0 and result % position.case_size == 0
@@ -22,10 +23,10 @@ pub fn units_to_order(demand: Size, days: Days, cover_days: Days, position: Posi
   claim result == 0 or (covered - position.case_size) * days < target
 
   // What nobody asked for is never bought.
-  claim if demand == 0 { result == 0 }
+  claim if demand == 0 and position.waiting == 0 { result == 0 }
 
   needed = (demand * (position.lead_days + cover_days)).ceil_div(days)
-  free = position.available + position.on_order
+  free = position.available + position.on_order - position.waiting
   if needed <= free { return 0 }
   (needed - free).round_up(position.case_size)
 }
@@ -40,6 +41,7 @@ pub proof fn advice_is_given_once(
   received: Size,
 ) {
   require after.lead_days == before.lead_days and after.case_size == before.case_size
+  require after.waiting == before.waiting
   require after.available == before.available + received
   require after.on_order
     == before.on_order + units_to_order(demand, days, cover_days, before) - received
@@ -68,4 +70,9 @@ expect units_to_order(demand: 14, days: 7, cover_days: 3, position: Position {
   available: 1,
   on_order: 2,
   lead_days: 2,
+}) == 7
+
+expect units_to_order(demand: 4, days: 7, cover_days: 7, position: Position {
+  available: 1,
+  waiting: 4,
 }) == 7
