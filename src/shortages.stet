@@ -6,6 +6,7 @@ import server/http
 import server/owned
 import server/verbs { Verbs }
 import ./access { Buyer, Worker }
+import ./supplier_orders
 import ./values { Days, Sku }
 
 pub fn add_routes(edit router: http.Router<Text>) {
@@ -27,6 +28,8 @@ data Shortage is Json {
   sku: Sku,
   units_short: Int,
   knock_on_units: Int,  // The total of its links' `units_short`.
+  on_order: Int,        // Of its own product, as is `overdue`.
+  overdue: Int,
   emptied: List<Link>,  // In the order that they began.
 }
 
@@ -58,7 +61,8 @@ fn list_shortages(
   paging: owned.Wanted<50>,
 ) -> Page<Shortage> {
   worker = buyer.worker
-  since = Clock.now() - 24h * period.days
+  now = Clock.now()
+  since = now - 24h * period.days
   links = links_since(worker, since)
 
   ranked: sql.Rows<Root> = """
@@ -78,10 +82,13 @@ fn list_shortages(
     where sku = root and root = any({roots}) and at > {since} group by sku
     """)
 
+  incoming = supplier_orders.incoming(worker, edit tx, roots, now)
   items = page.items.map(each => Shortage {
     sku: each.root,
     units_short: own.first_where(short => short.sku == each.root)?.units else 0,
     knock_on_units: each.knock_on_units,
+    on_order: incoming[each.root].on_order,
+    overdue: incoming[each.root].overdue,
     emptied: chains.filter(chain => chain.root == each.root).map(chain => chain.link),
   })
 

@@ -24,6 +24,11 @@ fn link(sku: Sku, in_place_of: Sku, taken: Int, short: Int) -> Link {
   Link { sku, in_place_of, units_taken: taken, units_short: short }
 }
 
+// The shortage of a product that isn't on order.
+fn listed(sku: Sku, emptied: List<Link>, short: Int, knock_on: Int) -> Shortage {
+  Shortage { sku, units_short: short, knock_on_units: knock_on, on_order: 0, overdue: 0, emptied }
+}
+
 fn substitute(crew: Crew, wanted: Str, picked: Str, units: Int) {
   _ = crew.pick(crew.request(wanted, units), picked, units)
   wait(1s)
@@ -37,8 +42,7 @@ test "a chain of empty shelves is listed under the shortage that began it" {
     substitute(crew, "vanilla", "cherry", 1)
 
     emptied: List<Link> = [link("greek", "plain", 5, 3), link("vanilla", "greek", 3, 1)]
-    expect shortages(crew)
-      == [Shortage { sku: "plain", units_short: 5, knock_on_units: 4, emptied }]
+    expect shortages(crew) == [listed("plain", emptied, short: 5, knock_on: 4)]
     expect crew.picker.get("/depots/north/shortages").status() == 403
 
     move_clock(day * 8)
@@ -81,8 +85,7 @@ test "a chain that comes back to its root ends there" {
     _ = crew.try_pick(crew.request("plain", 1), [])
 
     emptied: List<Link> = [link("greek", "plain", 1, 1)]
-    expect shortages(crew)
-      == [Shortage { sku: "plain", units_short: 2, knock_on_units: 1, emptied }]
+    expect shortages(crew) == [listed("plain", emptied, short: 2, knock_on: 1)]
   })
 }
 
@@ -99,8 +102,7 @@ test "a restocked substitute clears the shortage that it was picked for, and no 
     _ = crew.pick(crew.request("vanilla", 9), "vanilla", 5)
 
     emptied: List<Link> = [link("greek", "plain", 5, 5), link("vanilla", "greek", 5, 4)]
-    expect shortages(crew)
-      == [Shortage { sku: "plain", units_short: 5, knock_on_units: 9, emptied }]
+    expect shortages(crew) == [listed("plain", emptied, short: 5, knock_on: 9)]
   })
 }
 
@@ -171,8 +173,7 @@ test "a substitute that's back in time isn't counted as taken, though another sh
     _ = crew.pick(crew.request("greek", 2), "greek", 2)
 
     emptied: List<Link> = [link("greek", "plain", 5, 0), link("vanilla", "plain", 1, 0)]
-    expect shortages(crew)
-      == [Shortage { sku: "plain", units_short: 7, knock_on_units: 0, emptied }]
+    expect shortages(crew) == [listed("plain", emptied, short: 7, knock_on: 0)]
   })
 }
 
@@ -183,16 +184,14 @@ test "a shelf that a round finds empty passes on the blame, though the books sho
     substitute(crew, "greek", "vanilla", 4)
 
     var emptied: List<Link> = [link("greek", "plain", 6, 4), link("vanilla", "greek", 4, 0)]
-    expect shortages(crew)
-      == [Shortage { sku: "plain", units_short: 6, knock_on_units: 4, emptied }]
+    expect shortages(crew) == [listed("plain", emptied, short: 6, knock_on: 4)]
     expect crew.available("greek") == 1
     expect order_column(crew, "order") == ["cherry 0", "greek 3", "plain 6", "vanilla 0"]
 
     // Plain took only 6, so one of these is Greek's own shortage.
     _ = crew.try_pick(crew.request("greek", 3), [])
     emptied[0] = link("greek", "plain", 6, 6)
-    expect shortages(crew)
-      == [Shortage { sku: "plain", units_short: 6, knock_on_units: 6, emptied }]
+    expect shortages(crew) == [listed("plain", emptied, short: 6, knock_on: 6)]
   })
 }
 
@@ -228,8 +227,7 @@ test "a chain is traced to the shortage that began it, whatever is refused or in
 
     emptied = [1, 2, 3].map(at => link(chain[at], chain[at - 1], asked[at], asked[at]))
     knock_on_units = asked[1..].sum()
-    expect shortages(crew)
-      == [Shortage { sku: chain[0], units_short: asked[0], knock_on_units, emptied }]
+    expect shortages(crew) == [listed(chain[0], emptied, short: asked[0], knock_on: knock_on_units)]
   })
 }
 
@@ -248,7 +246,7 @@ test "a refused original that the shelf can't replace is a shortage, once" {
     _ = crew.try_pick(crew.request("greek", 2), [])
 
     emptied: List<Link> = [link("greek", "plain", 2, 2)]
-    expected = Shortage { sku: "plain", units_short: 2, knock_on_units: 2, emptied }
+    expected = listed("plain", emptied, short: 2, knock_on: 2)
     expect shortages(crew) == [expected]
 
     _ = crew.answer(greek, kept: 0)
@@ -265,8 +263,7 @@ test "a refused original is blamed on the shortage that took its replacement" {
     _ = crew.pick(refuse_original(crew, "greek", 2), "vanilla", 2)
 
     emptied: List<Link> = [link("greek", "plain", 3, 2), link("vanilla", "greek", 2, 0)]
-    expect shortages(crew)
-      == [Shortage { sku: "plain", units_short: 3, knock_on_units: 2, emptied }]
+    expect shortages(crew) == [listed("plain", emptied, short: 3, knock_on: 2)]
   })
 }
 
@@ -288,8 +285,7 @@ test "a later round never lowers a shortfall" {
     _ = crew.pick(request, "plain", 2)
 
     emptied: List<Link> = [link("greek", "plain", 3, 0)]
-    expect shortages(crew)
-      == [Shortage { sku: "plain", units_short: 5, knock_on_units: 0, emptied }]
+    expect shortages(crew) == [listed("plain", emptied, short: 5, knock_on: 0)]
   })
 }
 
@@ -313,7 +309,7 @@ test "a count of zero lists the shelf, once, and a delivery doesn't undo that" {
     crew.count("greek", 0)
 
     emptied: List<Link> = [link("greek", "plain", 6, 0)]
-    expected = Shortage { sku: "plain", units_short: 6, knock_on_units: 0, emptied }
+    expected = listed("plain", emptied, short: 6, knock_on: 0)
     expect shortages(crew) == [expected]
 
     crew.count("greek", 0)
@@ -415,11 +411,39 @@ test "each part of a chain counts until it's exactly a period old" with Date = S
     Date.advance(day * days - 3us)
     for (units_short, taken) in [(3, 3), (0, 3), (0, 0)] {
       emptied: List<Link> = [link("greek", "plain", taken, 2)]
-      expect shortages(crew, query)
-        == [Shortage { sku: "plain", units_short, knock_on_units: 2, emptied }]
+      expect shortages(crew, query) == [listed("plain", emptied, short: units_short, knock_on: 2)]
       Date.advance(1us)
     }
 
     expect shortages(crew, query).is_empty()
+  })
+}
+
+test "a shortage shows what's on order of its own product, and a receipt makes good what it took" {
+  with_depot(crew => {
+    crew.deliver("greek", 6)
+    substitute(crew, "plain", "greek", 6)
+    crew.place("S1", [("plain", 5), ("greek", 6)])
+    _ = crew.try_pick(crew.request("greek", 2), [])
+
+    emptied: List<Link> = [link("greek", "plain", 6, 2)]
+    expected = Shortage {
+      sku: "plain",
+      units_short: 6,
+      knock_on_units: 2,
+      on_order: 5,
+      overdue: 5,
+      emptied,
+    }
+
+    expect shortages(crew) == [copy expected]
+
+    _ = crew.receive("S1", [("greek", 6)])
+    _ = crew.pick(crew.request("greek", 9), "greek", 6)
+    expect shortages(crew) == [copy expected]
+
+    _ = scene.put_product(crew.buyer, "plain", lead_days: 1)
+    crew.place("S2", [("plain", 3)])
+    expect shortages(crew) == [Shortage { ..expected, on_order: 8 }]
   })
 }
