@@ -17,7 +17,8 @@ data Lent { shelf: Text, root: Text, via: Text, is_missed: Bool = false }
 data Effect { shelf: Text, root: Text, via: Text, is_short: Bool, at: Moment }
 data Cause { root: Text, via: Text }
 data Asked { id: Int, sku: Text, units: Int, at: Moment, causes: List<Cause>? = none }
-data Terms { case_size: Int = 1, return_minutes: Int = 60 }
+data Terms { case_size: Int = 1, return_minutes: Int = 60, lead_days: Int = 0 }
+data Awaited { ref: Text, sku: Text, due_at: Moment }  // One outstanding unit.
 
 data Sent {
   id: Int = 0,
@@ -40,6 +41,8 @@ data Model {
   picks: List<Sent> = [],
   lent: List<Lent> = [],
   effects: List<Effect> = [],
+  supplier_orders: Map<Text, List<Text>> = Map(),  // The products on each.
+  awaited: List<Awaited> = [],
 }
 
 fn Model.add_unit(edit self, sku: Text) {
@@ -215,7 +218,12 @@ fn take_step(crew: Crew, edit model: Model, edit rng: random.Rng) {
     }
     2 | 3 => Date.advance(pauses[rng.below(pauses.size)])
     4 => {
-      terms = Terms { case_size: 1 + rng.below(12), return_minutes: [30, 60, 1440][rng.below(3)] }
+      terms = Terms {
+        ..model.terms[sku],
+        case_size: 1 + rng.below(12),
+        return_minutes: [30, 60, 1440][rng.below(3)],
+      }
+
       expect scene.put_product(crew.buyer, sku, terms.case_size, terms.return_minutes).status()
         == 204
       model.terms[sku] = terms
@@ -230,11 +238,104 @@ fn take_step(crew: Crew, edit model: Model, edit rng: random.Rng) {
   }
 }
 
+// ## Supplier orders
+
+fn send_order(crew: Crew, edit model: Model, ref: Text, items: [(Text, Int)]) {
+  reply = crew.try_place(ref, items.map(item => (item.0[..], item.1)))
+  is_accepted = not model.supplier_orders.has(ref)
+    and items.all(((sku, units)) => units % model.terms[sku].case_size == 0)
+  expect reply.status() == if is_accepted { 201 } else { 409 }
+  if not is_accepted { return }
+
+  model.supplier_orders[ref] = items.map(item => item.0)
+  for (sku, units) in items {
+    due_at = Date.now() + 24h * model.terms[sku].lead_days
+    model.awaited.grow_by(units, Awaited { ref, sku, due_at })
+  }
+}
+
+fn send_receipt(crew: Crew, edit model: Model, ref: Text, items: [(Text, Int)]) {
+  status = crew.receive(ref, items.map(item => (item.0[..], item.1))).status()
+  if items.any(item => not model.supplier_orders[ref].has(item.0)) {
+    expect status == 404
+    return
+  }
+
+  var after = copy model
+  for (sku, units) in items {
+    for _ in 0..units {
+      at = after.awaited.find_where(unit => unit.ref == ref and unit.sku == sku) else {
+        expect status == 409
+        return
+      }
+
+      _ = after.awaited.remove(at)
+      after.add_unit(sku)
+    }
+  }
+
+  expect status == 201
+  model = after
+}
+
+fn send_close(crew: Crew, edit model: Model, ref: Text, only: Str?) {
+  is_on_order = model.supplier_orders[ref].any(sku => sku == (only else sku))
+  expect crew.close(ref, only).status() == if is_on_order { 200 } else { 404 }
+  model.awaited.retain(unit => unit.ref != ref or unit.sku != (only else unit.sku))
+}
+
+fn take_supplier_step(crew: Crew, edit model: Model, edit rng: random.Rng) {
+  count = model.supplier_orders.size
+  ref = "S{max(count - 1 - rng.below(3), 0)}"
+
+  // Receipts are mostly of what's on one of the last few orders.
+  var some_skus = copy skus
+  kind = if count == 0 { 0 } else { rng.below(10) }
+  if kind >= 5 and rng.below(6) > 0 { some_skus = copy model.supplier_orders[ref] }
+  rng.shuffle(edit some_skus)
+  some_skus.truncate(1 + rng.below(3))
+
+  match kind {
+    0..=2 => {
+      var items = List<(Text, Int)>()
+      for sku in some_skus {
+        spare = if rng.below(10) == 0 { 1 } else { 0 }
+        items.push((copy sku, model.terms[sku].case_size * (1 + rng.below(2)) + spare))
+      }
+
+      send_order(crew, edit model, if rng.below(8) == 0 { ref } else { "S{count}" }, items)
+    }
+    3 => {
+      sku = some_skus[0]
+      edit terms = model.terms[sku]
+      terms.lead_days = rng.below(4)
+      expect scene.put_product(
+        crew.buyer, sku, terms.case_size, terms.return_minutes, terms.lead_days,
+      ).status() == 204
+    }
+    4 | 5 =>
+      send_close(crew, edit model, ref, if rng.below(3) == 0 { none } else { some_skus[0][..] })
+    else => {
+      units = 1 + rng.below(3)
+      send_receipt(crew, edit model, ref, some_skus.map(sku => (sku, units)))
+    }
+  }
+}
+
+fn Model.on_order(self, sku: Text) -> Int { @awaited.count(unit => unit.sku == sku) }
+
+fn Model.overdue(self, sku: Text) -> Int {
+  @awaited.count(unit => unit.sku == sku and Date.now() >= unit.due_at)
+}
+
 // ## The reports
 
 data Line is Json {
   sku: Text,
+  lead_days: Int,
   available: Int,
+  on_order: Int,
+  overdue: Int,
   waiting: Int,
   demand: Int,
   order: Int,
@@ -243,7 +344,15 @@ data Line is Json {
 }
 
 data Link { sku: Text, in_place_of: Text, units_taken: Int, units_short: Int }
-data Shortage is Json { sku: Text, units_short: Int, knock_on_units: Int, emptied: List<Link> }
+
+data Shortage is Json {
+  sku: Text,
+  units_short: Int,
+  knock_on_units: Int,
+  on_order: Int,
+  overdue: Int,
+  emptied: List<Link>,
+}
 
 fn is_in_period(at: Moment, days: Int) -> Bool { Date.now() - at < 24h * days }
 
@@ -254,11 +363,15 @@ fn Model.waiting(self, sku: Text, days: Int) -> Int {
     .sum(each => each.units)
 }
 
-// Buys a case at a time, until the stock would last for `cover_days` at that rate.
+// Buys a case at a time, until the stock would last for the lead time and `cover_days` at that
+// rate.
 fn Model.order(self, sku: Text, used: Int, days: Int, cover_days: Int) -> Int {
   var order = 0
-  free = @stock[sku] - @waiting(sku, days)
-  while (free + order) * days < used * cover_days { order += @terms[sku].case_size }
+  free = @stock[sku] + @on_order(sku) - @waiting(sku, days)
+  while (free + order) * days < used * (@terms[sku].lead_days + cover_days) {
+    order += @terms[sku].case_size
+  }
+
   order
 }
 
@@ -272,7 +385,10 @@ fn Model.line(self, sku: Text, days: Int, cover_days: Int) -> Line {
 
   Line {
     sku,
+    lead_days: @terms[sku].lead_days,
     available: @stock[sku],
+    on_order: @on_order(sku),
+    overdue: @overdue(sku),
     waiting: @waiting(sku, days),
     demand,
     order: @order(sku, demand, days, cover_days),
@@ -282,7 +398,15 @@ fn Model.line(self, sku: Text, days: Int, cover_days: Int) -> Line {
 }
 
 fn Model.shortage(self, root: Text, days: Int) -> Shortage {
-  var shortage = Shortage { sku: root, units_short: 0, knock_on_units: 0, emptied: [] }
+  var shortage = Shortage {
+    sku: root,
+    units_short: 0,
+    knock_on_units: 0,
+    on_order: @on_order(root),
+    overdue: @overdue(root),
+    emptied: [],
+  }
+
   effects = @effects.filter(each => each.root == root and is_in_period(each.at, days))
 
   for effect in effects.sorted_by(each => (each.at, each.shelf[..], each.via[..])) {
@@ -370,6 +494,33 @@ test "the server agrees with a model that follows each unit" {
   })
 }
 
+test "the server agrees with the model when goods are also ordered, received and closed" {
+  set_time_limit(120s)
+  var rng = random.new(each(11, 12, 13))
+
+  with_stopped_clock(crew => {
+    var model = Model {}, was_partly_overdue = false
+    for step in 1..=300 {
+      take_step(crew, edit model, edit rng)
+      if step % 3 == 0 { take_supplier_step(crew, edit model, edit rng) }
+      if step % 6 != 0 { continue }
+
+      compare(
+        crew,
+        model,
+        days: 1 + rng.below(8),
+        cover_days: 1 + rng.below(14),
+        limit: 2 + rng.below(3),
+      )
+      if skus.any(sku => 0 < model.overdue(sku) < model.on_order(sku)) { was_partly_overdue = true }
+    }
+
+    compare(crew, model, days: 366, cover_days: 366, limit: 50)
+    expect was_partly_overdue
+      and model.effects.any(each => each.is_short and each.root != each.shelf)
+  })
+}
+
 // ## Laws that don't depend on the model's rules for blame
 
 // What each shelf is missing, and for which shortage.
@@ -435,5 +586,52 @@ test "a shortage is never blamed for more units than it took from a shelf" {
     }
 
     expect links.any(link => link.units_short > 0)
+  })
+}
+
+// The rows behind stock, demand and blame.
+fn books() -> List<List<Text?>> {
+  test_db.rows("""
+    select movement::text from movement union all select request::text from request
+    union all select loan::text from loan union all select shortfall::text from shortfall
+    union all select emptying::text from emptying union all select pick_cause::text from pick_cause
+    order by 1
+    """)
+}
+
+test "advice that's placed stays away as it's received, and placing or closing moves nothing" {
+  set_time_limit(120s)
+  var rng = random.new(each(14, 15))
+
+  with_stopped_clock(crew => {
+    var model = Model {}, tries = 0
+    for step in 1..=240 {
+      take_step(crew, edit model, edit rng)
+      if step % 4 == 0 { take_supplier_step(crew, edit model, edit rng) }
+      if step % 20 != 0 { continue }
+
+      report = "corrected-order?days={1 + rng.below(8)}&cover_days={1 + rng.below(4)}"
+      advice = read_all_pages<Line>(crew, report)
+        .filter(line => line.order > 0)
+        .map(line => (line.sku, line.order))
+      if advice.is_empty() { continue }
+
+      (ref, before_placing) = ("S{model.supplier_orders.size}", books())
+      send_order(crew, edit model, ref, advice)
+      expect books() == before_placing
+      expect read_all_pages<Line>(crew, report).all(line => line.order == 0)
+
+      for (sku, units) in advice {
+        send_receipt(crew, edit model, ref, [(copy sku, 1 + rng.below(units))])
+        expect read_all_pages<Line>(crew, report).all(line => line.order == 0)
+      }
+
+      before_closing = books()
+      send_close(crew, edit model, ref, none)
+      expect books() == before_closing
+      tries += 1
+    }
+
+    expect tries >= 5
   })
 }
