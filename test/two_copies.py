@@ -73,11 +73,28 @@ def race_for_a_shelf():
 
     greek, plain = depot("GET", "/corrected-order")["items"]
     assert (greek["available"], greek["order"], greek["uncorrected_order"]) == (0, 0, 100)
-    assert (plain["demand"], plain["order"]) == (150, 150)
+    assert (plain["demand"], plain["waiting"], plain["order"]) == (150, 50, 200)
     [shortage] = depot("GET", "/shortages")["items"]
     assert shortage["emptied"] == [
         {"sku": "greek", "in_place_of": "plain", "units_taken": 100, "units_short": 0}
     ]
+
+
+def race_to_receive():
+    depot = open_depot("receipts")
+    depot("PUT", "/products/plain", {"name": "Plain", "case_size": 1, "return_minutes": 60})
+    depot("POST", "/supplier-orders", {"ref": "S1", "items": [{"sku": "plain", "units": 10}]})
+
+    def receive(n):
+        receipt = {"items": [{"sku": "plain", "units": 1}]}
+        reply = depot("POST", "/supplier-orders/S1/receipts", receipt, n % 2, (201, 409))
+        return reply.get("code", "received")
+
+    with ThreadPoolExecutor(20) as pickers:
+        outcomes = list(pickers.map(receive, range(20)))
+    assert (outcomes.count("received"), outcomes.count("more_than_outstanding")) == (10, 10)
+    [plain] = depot("GET", "/corrected-order")["items"]
+    assert (plain["available"], plain["on_order"]) == (10, 0)
 
 
 def send_the_largest_inputs():
@@ -127,6 +144,33 @@ def find_the_largest_hidden_shortage():
     assert [link["units_taken"] for link in shortage["emptied"]] == [MOST // 50] * 50
 
 
+def place_the_largest_supplier_orders():
+    """Fills a page with orders that each have the most of 200 products."""
+    depot = open_depot("suppliers")
+    skus = [str(n).zfill(64) for n in range(200)]
+    for sku in skus:
+        details = {"name": "Yogurt", "case_size": MOST, "return_minutes": 60, "lead_days": 366}
+        depot("PUT", f"/products/{sku}", details)
+    depot("POST", "/requests", {"order_ref": "A1", "sku": skus[0], "units": MOST})
+
+    refs = [str(n).zfill(64) for n in range(200)]
+    items = [{"sku": sku, "units": MOST} for sku in skus]
+    for ref in refs:
+        depot("POST", "/supplier-orders", {"ref": ref, "items": items})
+    page = depot("GET", "/supplier-orders?open=true")["items"]
+    assert [order["ref"] for order in page] == refs[::-1]
+    assert all([item["sku"] for item in order["items"]] == skus for order in page)
+
+    received = depot("POST", f"/supplier-orders/{refs[0]}/receipts", {"items": items})
+    assert [item["received"] for item in received["items"]] == [MOST] * 200
+    closed = depot("POST", f"/supplier-orders/{refs[1]}/close", {})
+    assert [item["closed"] for item in closed["items"]] == [MOST] * 200
+
+    lines = depot("GET", "/corrected-order?days=1&cover_days=366")["items"]
+    assert [(line["available"], line["on_order"]) for line in lines] == [(MOST, 198 * MOST)] * 200
+    assert (lines[0]["waiting"], lines[0]["order"]) == (MOST, (732 + 1 - 199) * MOST)
+
+
 servers = []
 try:
     for port in PORTS:
@@ -136,8 +180,10 @@ try:
     for port in PORTS:
         wait_until_up(port)
     race_for_a_shelf()
+    race_to_receive()
     send_the_largest_inputs()
     find_the_largest_hidden_shortage()
+    place_the_largest_supplier_orders()
 finally:
     for server in servers:
         server.terminate()
