@@ -17,9 +17,13 @@ import ./values { OrderRef, Sku }
 pub fn add_routes(edit router: http.Router<Text>) {
   router.change("POST /depots/:depot/supplier-orders", place_order)
   router.query("GET /depots/:depot/supplier-orders/:ref", find)
-  router.query("GET /depots/:depot/supplier-orders", list_orders)
   router.change("POST /depots/:depot/supplier-orders/:ref/receipts", add_receipt, key: :required)
   router.change("POST /depots/:depot/supplier-orders/:ref/close", close_items)
+
+  // A page can have 40,000 items, which takes about half of the usual limit.
+  router.with(http.Options { cpu: 2s }, group => {
+    group.query("GET /depots/:depot/supplier-orders", list_orders)
+  })
 }
 
 data Order is Json { ref: OrderRef, placed_at: Moment, is_open: Bool, items: List<OrderItem> }
