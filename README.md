@@ -3,6 +3,7 @@
 An HTTP service on Postgres that untangles the stock movements caused by substitutions. It records
 what was requested, what was picked and whether the customer kept it. Each depot's buyers get an order
 for what customers wanted in the first place, and a list of the shortages that emptied other shelves.
+The order allows for lead times, waiting customers and what suppliers have yet to send.
 NOTES.md has the open questions and the finer rules.
 
 ## Running it
@@ -53,7 +54,7 @@ The order is for 6 plain and 2 Greek, where ordinary reordering would buy 6 Gree
 empty shelves are traced to plain:
 
 ```json
-{"items": [{"sku": "plain", "units_short": 6, "knock_on_units": 2, "emptied": [
+{"items": [{"sku": "plain", "units_short": 6, "knock_on_units": 2, "on_order": 0, "overdue": 0, "emptied": [
   {"sku": "greek", "in_place_of": "plain", "units_taken": 6, "units_short": 2},
   {"sku": "vanilla", "in_place_of": "greek", "units_taken": 2, "units_short": 0}]}]}
 ```
@@ -65,7 +66,28 @@ A shelf has run out when a pick takes its last unit, when a count finds none, or
 what a request for it is short by. The picker is believed whatever the books show, but only a count
 corrects them.
 
+## Ordering from a supplier
+The buyer places what was advised, which brings the advice to zero. Here 4 plain arrive, and the buyer
+gives up on the other 2, so the order advises those again.
+
+```sh
+send POST /depots/north/supplier-orders \
+  '{"ref": "S1", "items": [{"sku": "plain", "units": 6}, {"sku": "greek", "units": 2}]}'
+send POST /depots/north/supplier-orders/S1/receipts '{"items": [{"sku": "plain", "units": 4}]}'
+send POST /depots/north/supplier-orders/S1/close '{"sku": "plain"}'
+```
+
+A line's `order` is the fewest whole cases that bring `available` + `on_order` − `waiting` up to the
+demand of `lead_days` + `cover_days`, at the period's rate. `uncorrected_order` does the same at the rate
+of the outflow.
+- `on_order` is all of the product's outstanding units, however old.
+- `overdue` is those of them whose `due_at` has come. They stay on order until they're received or closed.
+- `waiting` is the units of the period's requests that have had no round yet.
+
 ## Limits that can mislead a buyer
+- **Ordered goods that are booked as an ordinary delivery count twice,** as `available` and as
+  `on_order`, until their item is closed. The advice is too low meanwhile. So book them as a receipt, and
+  only a surplus as a delivery.
 - **A delivery makes good what substitutes took, even if it was coming anyway.** So a shelf that runs
   out after a routine delivery may not be blamed on the shortage that drew on it.
 - **The days before a depot began count as days of no demand.** After one day, the default order covers
@@ -90,22 +112,27 @@ a repeat with the same key gets the first reply and moves nothing.
 
 | Route | Who | What it does |
 |-|-|-|
-| `PUT /products/:sku` | Buyer | Sets `name`, `case_size` and `return_minutes`, the time limit for a refused unit |
+| `PUT /products/:sku` | Buyer | Sets `name`, `case_size` and `return_minutes`, the time limit for a refused unit. `lead_days`, from 0 to 366, begins at 0 and stays as it was if it's left out |
 | `GET /products`, `/products/:sku` | Picker | Shows products, with what's `available` |
-| `POST /products/:sku/deliveries` † | Picker | Adds `units` |
+| `POST /products/:sku/deliveries` † | Picker | Adds `units`. It never counts against a supplier order |
 | `POST /products/:sku/counts` † | Picker | Sets the stock to the `units` that were counted |
-| `GET /products/:sku/movements` | Picker | Shows the stock's ledger, newest first |
+| `GET /products/:sku/movements` | Picker | Shows the stock's ledger, newest first. A receipt's entry gives its `supplier_order` |
 | `POST /requests` | Picker | Records `order_ref`, `sku` and `units`. The same order and product again gets 409 |
 | `GET /requests?order_ref=`, `/requests/:id` | Picker | Shows requests, newest first |
 | `POST /requests/:id/picks` † | Picker | Records a round of `items`, each a `sku` and `units`. Send all that was found in one round, or `[]` for nothing. A later round fills what's missing or was refused |
 | `GET /requests/:id/picks` | Picker | Shows the picks, and what became of each |
 | `PUT /picks/:id/answer` | Picker | Records how many units the customer `kept` |
 | `POST /picks/:id/returns` † | Picker | Takes back refused `units`, `unopened` or not. The `verdict` is restocked, opened or late |
-| `GET /corrected-order?days=7&cover_days=7` | Buyer | For each product, the `demand` of the last `days` and the `order` that covers `cover_days`, beside its `outflow` and the `uncorrected_order` for that |
-| `GET /shortages?days=7` | Buyer | Lists the shortages that emptied other shelves, the worst first |
+| `POST /supplier-orders` | Buyer | Places an order of `items`, each a `sku` and `units`, under a `ref` of your choice. A used ref gets 409 `already_placed`, and a broken case 409 `not_whole_cases` |
+| `GET /supplier-orders?open=true`, `/supplier-orders/:ref` | Picker | Shows orders, newest first, with `placed_at` and `is_open`. Each item has its `units`, how many are `received`, `closed` and `outstanding`, and its `due_at`. Leave out `open` to list them all |
+| `POST /supplier-orders/:ref/receipts` † | Picker | Takes in `items`, each as a delivery. Too many get 409 `more_than_outstanding` |
+| `POST /supplier-orders/:ref/close` | Buyer | Gives up for good on what's outstanding of one `sku`, or of every item if the body is `{}` |
+| `GET /corrected-order?days=7&cover_days=7` | Buyer | For each product, the `demand` of the last `days` and the `order` that covers its lead time and `cover_days`, beside its `outflow` and the `uncorrected_order` for that |
+| `GET /shortages?days=7` | Buyer | Lists the shortages that emptied other shelves, the worst first, each with its own product's `on_order` and `overdue` |
 
 A list has `items`, and a `next` to pass as `?after=` if there's more. It also takes `limit`. A quantity
-is at most 1,000,000, a round has up to 50 products, and a period or a time limit is at most 366 days.
+is at most 1,000,000, so larger advice has to be placed as several supplier orders. A round has up to 50
+products, and a supplier order or a receipt up to 200. A period or a time limit is at most 366 days.
 An id that you choose has up to 64 letters, digits, hyphens and underscores. `GET /healthz` is public.
 
 ## What's proved, checked and tested
@@ -115,8 +142,13 @@ don't cover loading a rule's inputs or saving its result.
   shelves have that much and the customer is waiting for that many (picking.stet).
 - A returned unit goes back on the shelf exactly when it's unopened and no later than its deadline. No
   more come back than were refused (outcome.stet).
-- An order is the fewest whole cases that, with the stock, cover the demand it's given. It's nothing if
-  there's no demand (reorder.stet). Adding up the demand is only tested.
+- An order is the fewest whole cases that, with the stock and what's on order, cover the waiting
+  customers and the demand of the lead time and the days of cover. Once it's on order the advice is zero,
+  and stays so as units move from there to the shelf (reorder.stet). A corrected order is nothing if
+  there's no demand (orders.stet). Adding up the demand, what's waiting and what's on order is only tested.
+- Each ordered unit is exactly one of outstanding, received and closed. An item can be placed exactly when
+  it's whole cases, and is due after its product's lead time. Units are received exactly when that many
+  are outstanding. Closing gives up on just the rest, and a repeat changes nothing (supply.stet).
 - After a round, a request is short by exactly the units of its product that the customer doesn't hold,
   unless it was already short by more. Each unit that the round adds is blamed on one shortage. The
   shortages that took from its shelf are blamed as far as they go, whatever the books show, and only
@@ -146,18 +178,24 @@ that a count of zero lists its shelf.
   without. Of an earlier release's rounds, only the first counts. They're for its own product, and are
   never changed or deleted. What they're blamed on isn't checked.
 - Each unit of a new substitute is put down to one shortage. Which one isn't checked.
+- A supplier order's outstanding, received and closed units add up to what was ordered. Those received
+  are exactly its deliveries in the ledger. An item is never reopened or deleted, and its units and its
+  date never change.
 
 **Only tested:**
 - Every number in both reports, and their order, against a model that follows each unit through busy
-  random weeks, with several periods, case sizes and return limits.
+  random weeks, with several periods, case sizes, return limits, lead times and supplier orders.
+- That placing or closing a supplier order changes no stock, demand or blame, and that a refused order or
+  receipt changes nothing.
 - That random runs of refusals, replacements and restocks leave each shortage with just the substitutes
   that it caused, and that `units_taken` counts just the units that were away when their own shelf ran
   out, by a pick or a count.
 - That random chains are traced to the shortage that began them, though the books are wrong or customers
   refuse what they asked for, and that the list never blames a shortage for more than it took.
-- The edge of each report's period, and a return's deadline, to the microsecond.
+- The edge of each report's period, a return's deadline and an item's due date, to the microsecond.
 - That depots and jobs are kept apart on every route, and that one depot's replies are the same whether
   or not another has been picking. How long a reply takes isn't compared.
-- That pickers who race, and a round that's sent again after a crash or a lost reply, move stock once.
+- That pickers who race, and a round or a receipt that's sent again after a crash or a lost reply, move
+  stock once.
 - The upgrade of earlier releases' rows.
 - The largest inputs, on the built program.
