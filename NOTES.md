@@ -1,9 +1,15 @@
 # Notes
 
 ## Open questions
-- **Should one item of a supplier order be allowed more than 1,000,000 units?** Today it isn't, like any
-  other quantity. The corrected order can advise more, and the buyer then has to place that as several
-  orders, which together bring the advice to zero.
+- **Should a correction be allowed below what the customer holds?** The ticket allows any quantity, but
+  the customer would then have been sent more than they asked for, against rule 4. So it gets 409
+  `less_than_held`. Substitutes count, and so does a pick that hasn't been answered. Once the surplus is
+  recorded as refused, the correction goes through.
+- **Should lowering a request take back what its earlier rounds recorded as short?** Today it doesn't,
+  since the ticket names only `demand`, `waiting` and what a round may pick. Request 60 plain, pick 6
+  Greek and correct it to 6: the order is right, but the shortage list keeps `units_short` 60 until that
+  round leaves the period. Taking it back would also mean tracing again the substitutes and the later
+  shortfalls that were blamed on the strength of it.
 
 ## Rules that must always hold
 1. Each unit that a customer asks for counts as demand exactly once, for the product they first asked for.
@@ -23,6 +29,8 @@
 12. Placing what the corrected order advises brings that advice to zero, and receiving it doesn't bring
     the advice back.
 13. Placing or closing a supplier order never changes stock, demand or which shortage is blamed.
+14. A request counts at its latest quantity, however often a correction is sent.
+15. A correction never moves stock.
 
 ## Other rules
 - A buyer sets each product's time limit. It starts at the pick, and the limit that applies is the
@@ -30,13 +38,15 @@
 - The service's clock is the one that counts. A return that's recorded late is late, so it's written
   off. Nothing can be backdated, and a depot's history can't be imported.
 - A pick of more than the books show is refused, so the picker counts the shelf first.
-- A request can't be canceled or corrected, so a mistyped quantity swells the order until it's older
-  than the report's period.
+- Only a request's quantity can be corrected, so it stays in the same report periods. `first_units` is
+  always the quantity that was first recorded.
+- A request that's corrected to 0 is still listed, and its order can't ask for that product again. It
+  can still have an empty round, which ends its wait like any other.
 - A corrected order is the fewest whole cases that bring `available` + `on_order` − `waiting` up to the
   demand of `lead_days` + `cover_days`, at the period's rate. The uncorrected order does the same at
   the rate of the outflow, so it too buys for customers who are waiting.
-- A request is waiting until its first round, even an empty one, and a refusal doesn't renew that. One
-  that's older than the report's period isn't counted.
+- A request is waiting until its first round, even an empty one, and neither a refusal nor a correction
+  renews that. One that's older than the report's period isn't counted.
 - An item of a supplier order is due after its product's lead time, as it was when the order was placed.
   It's overdue from that very instant, and stays on order until it's received or closed.
 - A supplier order is for whole cases, at the case size when it's placed. A receipt needn't be.
@@ -51,9 +61,9 @@
 - A shortage has emptied another shelf when that shelf runs out while units that left it as
   substitutes haven't been made good.
 - A round is taken as all that the picker could find, even if they sent it in parts.
-- After each round, a request is short by the units requested, less those of that product which the
-  customer holds. If it was already short by more, that stands. A refusal alone adds nothing, and the
-  units that a round adds count in the reports from the time of that round.
+- After each round, a request is short by its quantity at that time, less the units of that product which
+  the customer holds. If it was already short by more, that stands. A refusal or a correction alone
+  changes no shortfall, and the units that a round adds count in the reports from the time of that round.
 - A round that adds to a request's shortfall shows that the requested product's shelf has run out,
   whatever the books say. It doesn't correct the books, which takes a count.
 - A count of zero is the shelf running out, just as a pick of its last unit is.
