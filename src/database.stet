@@ -494,5 +494,15 @@ pub Migrations is db.Schema {
         """,
     ),
     db_rules.on_update("closing_is_final", "supplier_item", "new.closed >= old.closed"),
+
+    // A request is final, so the column is generated to fill it without an update. An older build
+    // can't record a request.
+    db.step(
+      "add_request_first_units",
+      """
+        alter table request add first_units bigint not null generated always as (units) stored;
+        alter table request alter first_units drop expression, add check (first_units > 0)
+        """,
+    ).block_rollback(),
   ]
 }

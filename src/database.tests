@@ -164,3 +164,12 @@ test "an older release's products have no lead time" {
     expect buyer.get("/depots/north/products/plain").int_at("lead_days") == 0
   })
 }
+
+test "an older release's requests were first for the units that they have" {
+  steps = Migrations.steps[..steps_in_third_release]
+  test_db.run(main.main, steps, inserts: [rows_of_third_release], () => {
+    (_, buyer) = scene.hire("north", "bea", "buyer")
+    expect [1, 2].map(id => buyer.get("/depots/north/requests/{id}").int_at("first_units"))
+      == [2, 1]
+  })
+}

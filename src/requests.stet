@@ -25,10 +25,10 @@ fn add_request(worker: Worker, edit tx: Tx, new: NewRequest) -> Created<Added> {
   _ = products.find(worker, edit tx, new.sku)
 
   added = tx.execute_one<Added>("""
-    insert into {worker.requests()} (id, order_ref, sku, units, requested_at)
+    insert into {worker.requests()} (id, order_ref, sku, units, first_units, requested_at)
     values (
       (select greatest(id_base, (select max(id) from {worker.requests()})) + 1 from {worker.own_depot()}),
-      {new.order_ref}, {new.sku}, {new.units}, {Clock.now()})
+      {new.order_ref}, {new.sku}, {new.units}, {new.units}, {Clock.now()})
     on conflict (depot_id, order_ref, sku) do nothing returning id
     """)
     else fail error.conflict(
@@ -44,6 +44,7 @@ pub data Request is Json, Row {
   order_ref: Text,
   sku: Sku,
   units: Units,
+  first_units: Units,
   requested_at: Moment,
 }
 

@@ -10,11 +10,13 @@ test "a request is recorded for a product that the depot sells, even if it's out
   with_depot(crew => {
     id = post(crew.picker, "/requests", `{"order_ref":"A1","sku":"plain","units":2}`).int_at("id")
     _ = crew.request("greek", 1)
-    expect crew.buyer.get("/depots/north/requests/{id}").int_at("units") == 2
+    shown = crew.buyer.get("/depots/north/requests/{id}")
+    expect shown.int_at("units") == 2 and shown.int_at("first_units") == 2
     expect crew.buyer.get("/depots/north/requests").int_at("items.size") == 2
 
     of_order = crew.buyer.get("/depots/north/requests?order_ref=A1")
     expect of_order.int_at("items.size") == 1 and of_order.int_at("items.0.id") == id
+    expect of_order.int_at("items.0.first_units") == 2
 
     expect post(crew.picker, "/requests", `{"order_ref":"A1","sku":"lemon","units":2}`).status()
       == 404
