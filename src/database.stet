@@ -504,5 +504,33 @@ pub Migrations is db.Schema {
         alter table request alter first_units drop expression, add check (first_units > 0)
         """,
     ).block_rollback(),
+
+    // Only a request's quantity can be corrected, so its demand stays with its product and period.
+    db_rules.on_update(
+      "request_is_fixed_but_for_units",
+      "request",
+      """
+        (new.id, new.depot_id, new.order_ref, new.sku, new.first_units, new.requested_at)
+          = (old.id, old.depot_id, old.order_ref, old.sku, old.first_units, old.requested_at)
+        """,
+    ),
+
+    // A round is judged by the quantity that its request had then. An earlier release's first round
+    // doesn't say what it left missing, but it came before any correction.
+    db_rules.always(
+      "shortfall_is_the_most_a_round_missed",
+      "request",
+      """
+        (select coalesce(sum(units), 0) from shortfall where request_id = request.id) = (
+          select coalesce(max(case when number = 1 and units_missing is null
+            then request.first_units - (
+              select coalesce(sum(units), 0) from pick
+              where request_id = request.id and sku = request.sku and round_number = 1)
+            else units_missing end), 0)
+          from round where depot_id = request.depot_id and request_id = request.id)
+        """,
+    ),
+    db_rules.drop("shortfall_is_the_most_missing"),
+    db_rules.drop("request_is_final"),
   ]
 }

@@ -173,3 +173,16 @@ test "an older release's requests were first for the units that they have" {
       == [2, 1]
   })
 }
+
+test "a request that an older release picked can be corrected, and picked again" {
+  steps = Migrations.steps[..steps_in_third_release]
+  test_db.run(main.main, steps, inserts: [rows_of_third_release], () => {
+    (_, buyer) = scene.hire("north", "bea", "buyer")
+    crew = Crew { picker: copy buyer, buyer }
+    crew.correct(1, 1)
+    crew.correct(2, 3)
+    _ = crew.pick(2, "greek", 2)
+    expect column("select request_id || ': ' || units from shortfall order by id")
+      == ["2: 1", "2: 2"]
+  })
+}

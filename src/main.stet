@@ -12,6 +12,7 @@ import server/db { Db }
 import server/http
 import ./access { Role }
 import ./accounts
+import ./corrections
 import ./database
 import ./depots
 import ./orders
@@ -29,6 +30,7 @@ fn add_routes(edit router: http.Router<Text>) {
   products.add_routes(edit router)
   stock.add_routes(edit router)
   requests.add_routes(edit router)
+  corrections.add_routes(edit router)
   picks.add_routes(edit router)
   returns.add_routes(edit router)
   orders.add_routes(edit router)

@@ -33,6 +33,7 @@ fn set_up_depot(name: Str) -> Customer {
   for kind in ["plain", "cherry"] {
     line = json.object().put("order_ref", name).put("sku", "{name}-{kind}").put("units", 30)
     request = picker.post("{depot}/requests", line.finish()).int_at("id")
+    _ = picker.put("{depot}/requests/{request}/units", `{"units":25}`)
     for round in 0..2 {
       items = "\{\"items\":[\{\"sku\":\"{greek}\",\"units\":5}]}"
       reply = with_key(picker, "{kind}{round}").post("{depot}/requests/{request}/picks", items)
@@ -145,6 +146,7 @@ test "someone who works at two depots can't use one's ids or job at the other" {
     expect ann.get("/depots/north/requests/{request}").status() == 200
     expect ann.get("/depots/north/shortages").status() == 403
     expect ann.get("/depots/south/requests/{request}").status() == 404
+    expect ann.put("/depots/south/requests/{request}/units", `{"units":9}`).status() == 404
     expect ann.put("/depots/south/picks/{pick}/answer", `{"kept":0}`).status() == 404
     for (path, body) in [
       ("requests/{request}/picks", `{"items":[]}`),

@@ -91,7 +91,7 @@ fn explain(refusal: Refusal) -> error.Error {
   }
 }
 
-fn earlier_picks(worker: Worker, edit tx: Tx, request: Request) -> EarlierPicks {
+pub fn earlier_picks(worker: Worker, edit tx: Tx, request: Request) -> EarlierPicks {
   row.required(tx.one<EarlierPicks>("""
     select (select count(*) from {worker.rounds()} where request_id = {request.id}) as rounds,
       coalesce(sum(coalesce(kept, units)), 0)::bigint as units_held,

@@ -5,6 +5,7 @@ import sql { Row }
 import server/db { Page, Tx }
 import server/http { Created }
 import server/owned
+import server/row_ids
 import server/verbs { Verbs }
 import ./access { Worker }
 import ./picking { Item }
@@ -47,6 +48,9 @@ pub data Request is Json, Row {
   first_units: Units,
   requested_at: Moment,
 }
+
+// A request is never deleted, so a repeated reply can't show text that's gone.
+pub Request is row_ids.Searchable { skip order_ref, sku }
 
 pub fn Request.item(self) -> Item { Item { sku: @sku, units: @units } }
 

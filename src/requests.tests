@@ -37,7 +37,12 @@ test "a line that's sent several times at once is recorded once" {
 test "the database won't let demand move to another product, or vanish" {
   with_depot(crew => {
     _ = crew.request("plain", 2)
-    expect breaks("request_is_final", "update request set sku = 'greek'")
+    rule = "request_is_fixed_but_for_units"
+    expect breaks(rule, "update request set sku = 'greek'")
+    expect breaks(rule, "update request set id = 1")
+    expect breaks(rule, "update request set order_ref = 'B2'")
+    expect breaks(rule, "update request set first_units = 3")
+    expect breaks(rule, "update request set requested_at = requested_at + interval '1us'")
     expect breaks("request_is_kept", "delete from request")
   })
 }

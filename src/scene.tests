@@ -148,6 +148,14 @@ pub fn Crew.request(self, sku: Str, units: Int) -> Int {
   post(@picker, "/requests", body.finish()).int_at("id")
 }
 
+pub fn Crew.try_correct(self, request: Int, units: Int) -> Reply {
+  @picker.put("/depots/north/requests/{request}/units", json.object().put("units", units).finish())
+}
+
+pub fn Crew.correct(self, request: Int, units: Int) {
+  expect @try_correct(request, units).int_at("units") == units
+}
+
 // The field "items" of a body.
 fn items_field(items: [(Str, Int)]) -> Text {
   listed = items.map(((sku, units)) => json.object().put("sku", sku).put("units", units).finish())

@@ -447,3 +447,34 @@ test "a shortage shows what's on order of its own product, and a receipt makes g
     expect shortages(crew) == [Shortage { ..expected, on_order: 8 }]
   })
 }
+
+test "a round is short by its request's corrected quantity" {
+  with_depot(crew => {
+    crew.deliver("greek", 6)
+    request = crew.request("plain", 60)
+    crew.correct(request, 6)
+    _ = crew.pick(request, "greek", 6)
+    _ = crew.try_pick(crew.request("greek", 2), [])
+
+    emptied: List<Link> = [link("greek", "plain", 6, 2)]
+    expect shortages(crew) == [listed("plain", emptied, short: 6, knock_on: 2)]
+  })
+}
+
+test "a correction leaves a shortfall as it is, and a later round adds only what's newly missing" {
+  with_depot(crew => {
+    crew.deliver("greek", 6)
+    request = crew.request("plain", 8)
+    _ = crew.pick(request, "greek", 6)
+
+    emptied: List<Link> = [link("greek", "plain", 6, 0)]
+    var short = 8
+    for (units, short_after_round) in [(6, 8), (8, 8), (11, 11), (7, 11)] {
+      crew.correct(request, units)
+      expect shortages(crew) == [listed("plain", emptied, short, knock_on: 0)]
+      expect crew.try_pick(request, []).status() == 201
+      short = short_after_round
+      expect shortages(crew) == [listed("plain", emptied, short, knock_on: 0)]
+    }
+  })
+}

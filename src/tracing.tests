@@ -188,7 +188,7 @@ test "the database refuses a shortfall that isn't exactly what was missing" {
     (half_found, unpicked) = (crew.request("plain", 4), crew.request("plain", 3))
     _ = crew.pick(half_found, "plain", 2)
 
-    rule = "shortfall_is_the_most_missing"
+    rule = "shortfall_is_the_most_a_round_missed"
     expect breaks(rule, add_shortfall(half_found, "plain", 1))
     expect breaks(rule, add_shortfall(unpicked, "plain", 2))
     expect breaks(rule, add_shortfall(unpicked, "plain", 4))
@@ -224,7 +224,7 @@ test "the database lets only a round add to a shortfall, and by just what's newl
     request = crew.request("plain", 4)
     _ = crew.answer(crew.pick(request, "plain", 3), kept: 1)
 
-    rule = "shortfall_is_the_most_missing"
+    rule = "shortfall_is_the_most_a_round_missed"
     expect breaks(rule, add_shortfall(request, "plain", 2))
     for added in [0, 1, 3] { expect breaks(rule, add_round(request, 2, 3, added)) }
     expect breaks("round_says_what_is_missing", add_round(request, 2, none, 0))

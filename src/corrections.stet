@@ -1,0 +1,48 @@
+// Putting right the quantity of a request.
+import error
+import json { Json }
+import server/db { Tx }
+import server/http
+import server/verbs { Verbs }
+import ./access { Worker }
+import ./picks
+import ./requests { Request }
+import ./values { Units }
+
+pub fn add_routes(edit router: http.Router<Text>) {
+  router.change("PUT /depots/:depot/requests/:id/units", set_units)
+}
+
+type LessThanHeld {}
+
+// `units_held` is what the customer has been sent for the request, and hasn't refused.
+fn corrected(request: Request, units: Units, units_held: Size) -> Request {
+  claim succeeds == (units >= units_held)
+  claim if succeeds { result == Request { ..request, units } }
+
+  // Nobody is left holding more than they asked for.
+  claim if succeeds { units_held <= result.units }
+
+  if units < units_held { fail LessThanHeld {} }
+  Request { ..request, units }
+}
+
+data Correction is Json { units: Units }
+
+// What earlier rounds recorded as short stands, and the next round goes by the new quantity.
+fn set_units(worker: Worker, edit tx: Tx, id: Int, correction: Correction) -> Request {
+  // Stock is the balance of the ledger, which a correction never reaches.
+  claim Worker.movements never called
+
+  before = requests.find(worker, edit tx, id)
+  units_held = picks.earlier_picks(worker, edit tx, before).units_held
+  after = corrected(before, correction.units, units_held) catch _ {
+    fail error.conflict(
+      "the customer holds more than that, so record what they refused first",
+      code: "less_than_held",
+    )
+  }
+
+  tx.save(worker.requests(), before, after)
+  after
+}
