@@ -1,7 +1,7 @@
 // The rules for what a round of picking adds to the chains of shortages. They join up the steps in
 // loans.stet, and tracing.stet saves the result.
 import ./loans { Loans, Share, among_first, due_to, is_left_after, total, with_cause }
-import ./picking { EarlierPicks, Item, units_of }
+import ./picking { EarlierPicks, Item, Requested, units_of }
 import ./shelf { Shelf }
 import ./values { Sku }
 
@@ -51,7 +51,7 @@ spec fn notes_emptying(visit: Visit, before: Loans, shelf: Shelf) -> Bool {
 // for. `shelves` and `lent` have the requested product and each item's, with the shelves as the
 // round has left them.
 pub fn follow_round(
-  requested: Item,
+  requested: Requested,
   earlier: EarlierPicks,
   unfilled: [Share],
   items: [Item],

@@ -7,7 +7,7 @@ import server/verbs { Verbs }
 import ./access { Worker }
 import ./picks
 import ./requests { Request }
-import ./values { Units }
+import ./values { UnitsOrZero }
 
 pub fn add_routes(edit router: http.Router<Text>) {
   router.change("PUT /depots/:depot/requests/:id/units", set_units)
@@ -16,7 +16,7 @@ pub fn add_routes(edit router: http.Router<Text>) {
 type LessThanHeld {}
 
 // `units_held` is what the customer has been sent for the request, and hasn't refused.
-fn corrected(request: Request, units: Units, units_held: Size) -> Request {
+fn corrected(request: Request, units: UnitsOrZero, units_held: Size) -> Request {
   claim succeeds == (units >= units_held)
   claim if succeeds { result == Request { ..request, units } }
 
@@ -27,7 +27,7 @@ fn corrected(request: Request, units: Units, units_held: Size) -> Request {
   Request { ..request, units }
 }
 
-data Correction is Json { units: Units }
+data Correction is Json { units: UnitsOrZero }
 
 // What earlier rounds recorded as short stands, and the next round goes by the new quantity.
 fn set_units(worker: Worker, edit tx: Tx, id: Int, correction: Correction) -> Request {

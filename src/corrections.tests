@@ -1,7 +1,7 @@
 import json
 import keys
 import server/scenarios { day, move_clock }
-import ./scene { Crew, breaks, with_depot }
+import ./scene { Crew, breaks, post, with_depot }
 
 with scenarios
 with Keys, keys.KeyChecks = scene.test_keys()
@@ -100,5 +100,61 @@ test "a request can't be lowered below what the customer holds, until they refus
     expect crew.try_correct(id, 2).status() == 409
     crew.correct(id, 3)
     expect crew.line("plain", ["available", "demand"]) == [3, 3] and crew.available("greek") == 2
+  })
+}
+
+test "a line for the wrong product is corrected to 0, and stays on its order" {
+  with_depot(crew => {
+    crew.deliver("greek", 4)
+    mistake = `{"order_ref":"A1","sku":"greek","units":4}`
+    crew.correct(post(crew.picker, "/requests", mistake).int_at("id"), 0)
+    plain = post(crew.picker, "/requests", `{"order_ref":"A1","sku":"plain","units":4}`)
+    _ = crew.pick(plain.int_at("id"), "greek", 4)
+    expect crew.line("greek", ["demand", "order"]) == [0, 0]
+    expect crew.line("plain", ["demand", "order"]) == [4, 4]
+
+    listed = crew.picker.get("/depots/north/requests?order_ref=A1").json_at("items")
+    expect json.decode<List<Request>>(listed)
+        .map(each => "{each.units}/{each.first_units} {each.sku}")
+      == ["4/4 plain", "0/4 greek"]
+    again = post(crew.picker, "/requests", mistake)
+    expect again.status() == 409 and again.text_at("code") == "already_requested"
+  })
+}
+
+test "a request that's corrected to 0 counts for nothing, until it's corrected back" {
+  with_depot(crew => {
+    id = crew.request("plain", 6)
+    crew.correct(id, 0)
+    expect crew.line("plain", figures) == [0, 0, 0, 0]
+    expect crew.try_correct(id, 2).int_at("first_units") == 6
+    expect crew.line("plain", figures) == [0, 2, 2, 4]
+    expect breaks("request_units_check", "update request set units = -1")
+  })
+}
+
+test "a request for 0 can only have an empty round, which ends its wait" {
+  with_depot(crew => {
+    crew.deliver("plain", 1)
+    id = crew.request("plain", 6)
+    crew.correct(id, 0)
+    expect crew.try_pick(id, [("plain", 1)]).text_at("code") == "more_than_wanted"
+    expect crew.try_pick(id, []).status() == 201
+    crew.correct(id, 2)
+    expect crew.line("plain", figures) == [1, 2, 0, 1]
+  })
+}
+
+test "a wrong line that was picked goes to 0 once it's refused, and only its return moves stock" {
+  with_depot(crew => {
+    crew.deliver("greek", 4)
+    id = crew.request("greek", 4)
+    pick = crew.pick(id, "greek", 4)
+    expect crew.try_correct(id, 0).text_at("code") == "less_than_held"
+
+    _ = crew.answer(pick, kept: 0)
+    crew.correct(id, 0)
+    expect crew.line("greek", figures) == [0, 0, 0, 0]
+    expect crew.bring_back(pick, 4, unopened: true).int_at("available") == 4
   })
 }

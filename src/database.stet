@@ -532,5 +532,13 @@ pub Migrations is db.Schema {
     ),
     db_rules.drop("shortfall_is_the_most_missing"),
     db_rules.drop("request_is_final"),
+    db.step(
+      "let_request_units_be_zero",
+      """
+        alter table request
+          drop constraint request_units_check,
+          add constraint request_units_check check (units >= 0)
+        """,
+    ),
   ]
 }

@@ -2,11 +2,14 @@
 import json { Json }
 import sql { Row }
 import ./shelf { Shelf }
-import ./values { Sku, Units }
+import ./values { Sku, Units, UnitsOrZero }
 
 pub data Item is Json { sku: Sku, units: Units }
 
 pub fn has_repeats(items: [Item]) -> Bool { Set.of(items.map(item => item.sku)).size < items.size }
+
+// What a request asks for. Unlike an item, it can be nothing, once it has been corrected.
+pub data Requested { sku: Sku, units: UnitsOrZero }
 
 // What earlier rounds did for a request. A unit is held unless the customer has refused it.
 pub data EarlierPicks is Row {
@@ -24,7 +27,7 @@ pub spec fn units_of(items: [Item], sku: Sku) -> Int {
 
 // How many units of the requested product the customer is without, once they have a round's
 // `items`.
-pub fn units_missing(requested: Item, earlier: EarlierPicks, items: [Item]) -> Int {
+pub fn units_missing(requested: Requested, earlier: EarlierPicks, items: [Item]) -> Int {
   found = items.sum(item => if item.sku == requested.sku { item.units } else { 0 })
   requested.units - earlier.originals_held - found
 }

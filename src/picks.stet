@@ -54,7 +54,7 @@ fn add_round(worker: Worker, edit tx: Tx, id: Int, round: Round) -> Created<Pick
   picking.take_items(edit after, round.items, wanted) catch refusal { fail explain(refusal) }
 
   number = earlier.rounds + 1
-  missing = picking.units_missing(request.item(), earlier, round.items)
+  missing = picking.units_missing(request.requested(), earlier, round.items)
   tx.execute("""
     insert into {worker.rounds()} (request_id, number, units_missing)
     values ({request.id}, {number}, {missing})

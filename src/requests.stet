@@ -8,9 +8,9 @@ import server/owned
 import server/row_ids
 import server/verbs { Verbs }
 import ./access { Worker }
-import ./picking { Item }
+import ./picking { Requested }
 import ./products
-import ./values { OrderRef, Sku, Units }
+import ./values { OrderRef, Sku, Units, UnitsOrZero }
 
 pub fn add_routes(edit router: http.Router<Text>) {
   router.change("POST /depots/:depot/requests", add_request)
@@ -44,7 +44,7 @@ pub data Request is Json, Row {
   id: Int,
   order_ref: Text,
   sku: Sku,
-  units: Units,
+  units: UnitsOrZero,  // The latest quantity, which is the one that counts.
   first_units: Units,
   requested_at: Moment,
 }
@@ -52,7 +52,7 @@ pub data Request is Json, Row {
 // A request is never deleted, so a repeated reply can't show text that's gone.
 pub Request is row_ids.Searchable { skip order_ref, sku }
 
-pub fn Request.item(self) -> Item { Item { sku: @sku, units: @units } }
+pub fn Request.requested(self) -> Requested { Requested { sku: @sku, units: @units } }
 
 // Fails with 404 if the depot has no such request.
 pub fn find(worker: Worker, edit tx: Tx, id: Int) -> Request {

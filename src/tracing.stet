@@ -26,7 +26,7 @@ pub fn record_round(
   for sku, _ in shelves { before[sku] = load_loans(worker, edit tx, sku) }
 
   items = picks.map(pick => Item { sku: pick.sku, units: pick.units })
-  trace = chains.follow_round(request.item(), earlier, unfilled, items, shelves, before)
+  trace = chains.follow_round(request.requested(), earlier, unfilled, items, shelves, before)
 
   // A chain's links are listed by their times, so the shelf that was short is recorded first.
   save_visit(worker, edit tx, before[request.sku], trace.requested)
