@@ -1,5 +1,6 @@
 import json
 import keys
+import tasks
 import server/scenarios { day, move_clock }
 import ./scene { Crew, breaks, post, with_depot }
 
@@ -156,5 +157,35 @@ test "a wrong line that was picked goes to 0 once it's refused, and only its ret
     crew.correct(id, 0)
     expect crew.line("greek", figures) == [0, 0, 0, 0]
     expect crew.bring_back(pick, 4, unopened: true).int_at("available") == 4
+  })
+}
+
+test "when a round and a correction that rules it out come at once, just one goes through" {
+  correction_at = each(0, 1)
+  with_depot(crew => {
+    crew.deliver("plain", 5)
+    id = crew.request("plain", 5)
+    statuses = tasks.map_index(2, i => {
+      if i == correction_at {
+        crew.try_correct(id, 1).status()
+      } else {
+        crew.try_pick(id, [("plain", 5)]).status()
+      }
+    })
+
+    outcome = (statuses.sorted(), crew.line("plain", ["available", "demand"]))
+    expect outcome == ([200, 409], [5, 1]) or outcome == ([201, 409], [0, 5])
+  })
+}
+
+test "whatever fails, a correction that's sent again counts once" {
+  set_time_limit(120s)
+  with_depot(crew => {
+    crew.deliver("plain", 5)
+    id = crew.request("plain", 100)
+    _ = simulate(() => crew.try_correct(id, 1))
+
+    expect crew.try_correct(id, 1).int_at("first_units") == 100
+    expect crew.line("plain", figures) == [5, 1, 1, 0]
   })
 }

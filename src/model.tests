@@ -151,8 +151,8 @@ fn Model.round(edit self, index: Int, items: [(Text, Int)]) -> Bool {
   true
 }
 
-fn send_round(crew: Crew, edit model: Model, edit rng: random.Rng, request: Int) {
-  var items = List<(Text, Int)>(), left = model.requests[request].units
+fn send_round(crew: Crew, edit model: Model, edit rng: random.Rng, request: Int, held: Int = 0) {
+  var items = List<(Text, Int)>(), left = model.requests[request].units - held
   wanted = copy model.requests[request].sku
 
   // Pickers usually offer the next product along, which is how chains form.
@@ -236,6 +236,27 @@ fn take_step(crew: Crew, edit model: Model, edit rng: random.Rng) {
       }
     }
   }
+}
+
+// ## Corrections
+
+// Corrects one of the last few requests, sometimes twice over, and often picks the rest of it.
+// Returns the reply's status.
+fn send_correction(crew: Crew, edit model: Model, edit rng: random.Rng) -> Int {
+  index = model.requests.size - 1 - rng.below(min(model.requests.size, 6))
+  held = model.picks.filter(pick => pick.request == index).sum(pick => pick.kept)
+  units = rng.below(7)
+  status = if units >= held { 200 } else { 409 }
+
+  before = stock_and_blame()
+  for _ in 0..=rng.below(2) {
+    expect crew.try_correct(model.requests[index].id, units).status() == status
+  }
+
+  expect stock_and_blame() == before
+  if status == 200 { model.requests[index].units = units }
+  if rng.below(2) == 0 { send_round(crew, edit model, edit rng, index, held) }
+  status
 }
 
 // ## Supplier orders
@@ -521,6 +542,31 @@ test "the server agrees with the model when goods are also ordered, received and
   })
 }
 
+test "the server agrees with the model when requests are also corrected, which moves nothing" {
+  set_time_limit(120s)
+  var rng = random.new(each(16, 17, 18))
+
+  with_stopped_clock(crew => {
+    var model = Model {}, statuses = Set<Int>()
+    for step in 1..=240 {
+      take_step(crew, edit model, edit rng)
+      if step % 2 == 0 and not model.requests.is_empty() {
+        statuses.add(send_correction(crew, edit model, edit rng))
+      }
+
+      if step % 6 == 0 {
+        compare(crew, model, days: 1 + rng.below(8), cover_days: 7, limit: 50)
+      }
+    }
+
+    compare(crew, model, days: 366, cover_days: 366, limit: 50)
+
+    // Some were refused, and some were lowered below what their rounds had found missing.
+    expect statuses == Set.of([200, 409])
+    expect model.requests.any(each => each.units < (each.causes?.size else 0))
+  })
+}
+
 // ## Laws that don't depend on the model's rules for blame
 
 // What each shelf is missing, and for which shortage.
@@ -589,14 +635,18 @@ test "a shortage is never blamed for more units than it took from a shelf" {
   })
 }
 
-// The rows behind stock, demand and blame.
-fn books() -> List<List<Text?>> {
+fn stock_and_blame() -> List<List<Text?>> {
   test_db.rows("""
-    select movement::text from movement union all select request::text from request
+    select movement::text from movement
     union all select loan::text from loan union all select shortfall::text from shortfall
     union all select emptying::text from emptying union all select pick_cause::text from pick_cause
     order by 1
     """)
+}
+
+// The rows behind stock, demand and blame.
+fn books() -> List<List<Text?>> {
+  stock_and_blame() + test_db.rows("select request::text from request order by 1")
 }
 
 test "advice that's placed stays away as it's received, and placing or closing moves nothing" {
