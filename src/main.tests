@@ -131,6 +131,11 @@ test "a depot can't tell what another has done with the same products" {
     (north, south) = (open_with_yogurts("north"), open_with_yogurts("south"))
     _ = worlds.secretly(owner: north, outsiders: [south], () => run_out_of_greek(north, "north", 5))
     _ = run_out_of_greek(south, "south", 3)
+
+    // The search has to be shown a receipt that's accepted.
+    items = `"items":[{"sku":"plain","units":2}]`
+    _ = south.post("/depots/south/supplier-orders", "\{\"ref\":\"S1\",{items}}")
+    _ = with_key(south, "S1").post("/depots/south/supplier-orders/S1/receipts", "\{{items}}")
   })
 }
 
