@@ -97,6 +97,29 @@ def race_to_receive():
     assert (plain["available"], plain["on_order"]) == (10, 0)
 
 
+def race_to_correct():
+    """Each request for 2 is picked through one copy, while the other corrects it to 1."""
+    depot = open_depot("corrections")
+    depot("PUT", "/products/plain", {"name": "Plain", "case_size": 1, "return_minutes": 60})
+    depot("POST", "/products/plain/deliveries", {"units": 100})
+
+    picked = 0
+    with ThreadPoolExecutor(2) as workers:
+        for n in range(50):
+            request = depot("POST", "/requests", {"order_ref": str(n), "sku": "plain", "units": 2})
+            path, items = f"/requests/{request['id']}", [{"sku": "plain", "units": 2}]
+            calls = [
+                ("POST", f"{path}/picks", {"items": items}, 0, (201, 409)),
+                ("PUT", f"{path}/units", {"units": 1}, 1, (200, 409)),
+            ]
+            codes = [reply.get("code") for reply in workers.map(lambda each: depot(*each), calls)]
+            assert codes in ([None, "less_than_held"], ["more_than_wanted", None]), codes
+            picked += codes[0] is None
+
+    [plain] = depot("GET", "/corrected-order")["items"]
+    assert (plain["available"], plain["demand"]) == (100 - 2 * picked, 50 + picked)
+
+
 def send_the_largest_inputs():
     depot = open_depot("d" * 64)
     wanted, *others = [str(n).zfill(64) for n in range(201)]
@@ -114,6 +137,12 @@ def send_the_largest_inputs():
     depot("PUT", f"/picks/{pick['id']}/answer", {"kept": 0})
     back = depot("POST", f"/picks/{pick['id']}/returns", {"units": MOST // 50, "unopened": True})
     assert back == {"verdict": "restocked", "available": MOST // 50}
+
+    path, held = f"/requests/{request['id']}/units", MOST - MOST // 50
+    assert depot("PUT", path, {"units": held - 1}, statuses=(409,))["code"] == "less_than_held"
+    for units in [held, MOST]:
+        corrected = depot("PUT", path, {"units": units})
+        assert (corrected["units"], corrected["first_units"]) == (units, MOST)
 
     order = depot("GET", "/corrected-order?days=1&cover_days=366")
     assert len(order["items"]) == 200 and order["items"][0]["order"] == 366 * MOST
@@ -181,6 +210,7 @@ try:
         wait_until_up(port)
     race_for_a_shelf()
     race_to_receive()
+    race_to_correct()
     send_the_largest_inputs()
     find_the_largest_hidden_shortage()
     place_the_largest_supplier_orders()
