@@ -66,6 +66,13 @@ A shelf has run out when a pick takes its last unit, when a count finds none, or
 what a request for it is short by. The picker is believed whatever the books show, but only a count
 corrects them.
 
+## Correcting a request
+`PUT /requests/:id/units` sets what the customer really asked for. From then on that's what counts in
+`demand`, in `waiting` and in what a round may pick. It moves no stock, and can be corrected again.
+
+For a line with the wrong product, correct it to 0 and request the right one. A request can't go below
+what its customer holds, so if too much has been picked, first record the surplus as refused.
+
 ## Ordering from a supplier
 The buyer places what was advised, which brings the advice to zero. Here 4 plain arrive, and the buyer
 gives up on the other 2, so the order advises those again.
@@ -95,6 +102,9 @@ of the outflow.
   of days that it has, as in `/corrected-order?days=2`.
 - **A round is taken as all that the picker could find.** Sending it in parts overstates the shortage,
   and can list a shelf that never ran out. Orders aren't affected.
+- **A correction doesn't take back what earlier rounds recorded as short.** If a mistyped request has
+  already had a round, the shortage list still counts and traces the units that it seemed to be missing.
+  So correct it before it's picked. The corrected order is right either way.
 
 ## Routes
 Send a token as `Authorization: Bearer …`. Staff, such as the holder of ADMIN_TOKEN, set things up:
@@ -118,7 +128,8 @@ a repeat with the same key gets the first reply and moves nothing.
 | `POST /products/:sku/counts` † | Picker | Sets the stock to the `units` that were counted |
 | `GET /products/:sku/movements` | Picker | Shows the stock's ledger, newest first. A receipt's entry gives its `supplier_order` |
 | `POST /requests` | Picker | Records `order_ref`, `sku` and `units`. The same order and product again gets 409 |
-| `GET /requests?order_ref=`, `/requests/:id` | Picker | Shows requests, newest first |
+| `GET /requests?order_ref=`, `/requests/:id` | Picker | Shows requests, newest first, each with its latest `units` and the `first_units` that were recorded |
+| `PUT /requests/:id/units` | Picker | Corrects `units`, which may be 0, and replies with the request. Fewer than the customer holds get 409 `less_than_held` |
 | `POST /requests/:id/picks` † | Picker | Records a round of `items`, each a `sku` and `units`. Send all that was found in one round, or `[]` for nothing. A later round fills what's missing or was refused |
 | `GET /requests/:id/picks` | Picker | Shows the picks, and what became of each |
 | `PUT /picks/:id/answer` | Picker | Records how many units the customer `kept` |
@@ -140,6 +151,9 @@ An id that you choose has up to 64 letters, digits, hyphens and underscores. `GE
 don't cover loading a rule's inputs or saving its result.
 - A round takes from each shelf exactly what was picked of that product. It's accepted exactly when the
   shelves have that much and the customer is waiting for that many (picking.stet).
+- A correction is accepted exactly when the customer holds no more than the new quantity. It sets that
+  quantity and changes nothing else of the request, and its route never reaches the stock's ledger
+  (corrections.stet). That the order and later rounds go by the new quantity is only tested.
 - A returned unit goes back on the shelf exactly when it's unopened and no later than its deadline. No
   more come back than were refused (outcome.stet).
 - An order is the fewest whole cases that, with the stock and what's on order, cover the waiting
@@ -167,7 +181,7 @@ which several shortages that share a shelf or a request are blamed, filled and m
 that a count of zero lists its shelf.
 
 **Checked by the database at each commit** (database.stet), and not proved:
-- An order asks for a product once, and a request is never changed or deleted.
+- An order asks for a product once, and a request is never deleted. Only its quantity can change.
 - Each pick is deducted in full from its own product. Each balance follows from the last one, and none
   is below zero.
 - A customer never holds more than they asked for.
@@ -175,8 +189,8 @@ that a count of zero lists its shelf.
 - Only refused units come back, and neither a refusal nor a write-off is undone. None is restocked after
   its deadline, or unless it's recorded as unopened. The first release's restocks don't record that.
 - A request's shortfalls add up to exactly the most of its product that any round left the customer
-  without. Of an earlier release's rounds, only the first counts. They're for its own product, and are
-  never changed or deleted. What they're blamed on isn't checked.
+  without, by its quantity at that round. Of an earlier release's rounds, only the first counts. They're
+  for its own product, and are never changed or deleted. What they're blamed on isn't checked.
 - Each unit of a new substitute is put down to one shortage. Which one isn't checked.
 - A supplier order's outstanding, received and closed units add up to what was ordered. Those received
   are exactly its deliveries in the ledger. An item is never reopened or deleted, and its units and its
@@ -184,7 +198,7 @@ that a count of zero lists its shelf.
 
 **Only tested:**
 - Every number in both reports, and their order, against a model that follows each unit through busy
-  random weeks, with several periods, case sizes, return limits, lead times and supplier orders.
+  random weeks, with several periods, case sizes, return limits, lead times, supplier orders and corrections.
 - That placing or closing a supplier order changes no stock, demand or blame, and that a refused order or
   receipt changes nothing.
 - That random runs of refusals, replacements and restocks leave each shortage with just the substitutes
@@ -197,5 +211,7 @@ that a count of zero lists its shelf.
   or not another has been picking. How long a reply takes isn't compared.
 - That pickers who race, and a round or a receipt that's sent again after a crash or a lost reply, move
   stock once.
+- That a correction changes no blame, and counts once if it's sent again after a crash or a lost reply.
+  If it races with a round that it rules out, just one of them goes through.
 - The upgrade of earlier releases' rows.
 - The largest inputs, on the built program.
