@@ -147,38 +147,49 @@ products, and a supplier order or a receipt up to 200. A period or a time limit 
 An id that you choose has up to 64 letters, digits, hyphens and underscores. `GET /healthz` is public.
 
 ## What's proved, checked and tested
-**Proved,** of the rules that the routes call, for calls that return. The proofs stop at the SQL: they
-don't cover loading a rule's inputs or saving its result.
+**Proved.** Each rule below is proved for the figures that it's given, unless the call crashes. Finding
+those figures, passing them to the rule and saving its answer are only tested. That includes what a
+customer holds, a product's demand, and adding up both reports.
+
+Stock and requests:
 - A round takes from each shelf exactly what was picked of that product. It's accepted exactly when the
-  shelves have that much and the customer is waiting for that many (picking.stet).
-- A correction is accepted exactly when the customer holds no more than the new quantity. It sets that
-  quantity and changes nothing else of the request, and its route never reaches the stock's ledger
-  (corrections.stet). That the order and later rounds go by the new quantity is only tested.
+  shelves have that much and it's no more than the customer has yet to get (picking.stet).
+- A correction is accepted exactly when the customer holds no more than the new quantity. It changes only
+  that quantity, and its route never touches stock (corrections.stet). That the order and later rounds go
+  by the new quantity is only tested.
 - A returned unit goes back on the shelf exactly when it's unopened and no later than its deadline. No
   more come back than were refused (outcome.stet).
-- An order is the fewest whole cases that, with the stock and what's on order, cover the waiting
-  customers and the demand of the lead time and the days of cover. Once it's on order the advice is zero,
-  and stays so as units move from there to the shelf (reorder.stet). A corrected order is nothing if
-  there's no demand (orders.stet). Adding up the demand, what's waiting and what's on order is only tested.
-- Each ordered unit is exactly one of outstanding, received and closed. An item can be placed exactly when
-  it's whole cases, and is due after its product's lead time. Units are received exactly when that many
-  are outstanding. Closing gives up on just the rest, and a repeat changes nothing (supply.stet).
-- After a round, a request is short by exactly the units of its product that the customer doesn't hold,
-  unless it was already short by more. Each unit that the round adds is blamed on one shortage. The
-  shortages that took from its shelf are blamed as far as they go, whatever the books show, and only
-  once for each unit that they took (chains.stet).
-- A substitute is put down to the shortage behind the next missing unit that has no substitute, however
-  long the chain has become. That there always is such a unit is checked by the database. When a round
-  finds or leaves a shelf empty, each substitute that's still missing from it is reported once
-  (chains.stet).
-- A restocked substitute makes good one unit that was taken for the same product and shortage, while
-  there are any, and no others. If the shelf hasn't run out since its pick, it's never one that has been
-  reported. A delivery makes good any, unit for unit, beginning with those that have been (loans.stet).
 
-Three parts of the tracing are only tested. One is matching a refusal or a restock to its pick's history:
-which shortages those units were for, and whether the shelf has run out since. Another is the order in
-which several shortages that share a shelf or a request are blamed, filled and made good. The third is
-that a count of zero lists its shelf.
+Orders:
+- The formula for an order gives the fewest whole cases that, with the stock and what's on order, cover
+  the waiting customers and the demand of the lead time and the days of cover. If nothing else changes,
+  placing that order brings it to zero, and it stays zero as the goods arrive (reorder.stet).
+- A corrected order is nothing if there's no demand, and always leaves enough for the waiting customers
+  (orders.stet). That it gives the formula the right demand, days, lead time and case size is only tested.
+- An item of a supplier order can be placed exactly when it's whole cases, and is due after its product's
+  lead time. Each of its units is exactly one of outstanding, received and closed. Units are received
+  exactly when that many are outstanding. Closing gives up on just the rest, and closing again changes
+  nothing (supply.stet).
+
+Shortages (chains.stet and loans.stet). A shelf is *owed* each unit that left it as a substitute, until
+that unit is made good or a customer has gone without for lack of it.
+- After a round, a request is short by the units of its product that the customer doesn't hold, unless it
+  was already short by more. Each newly missing unit is blamed on exactly one shortage.
+- Whatever the books show, those units are blamed on the shortages that owe their shelf, once for each
+  unit that's owed. The rest are the product's own shortage.
+- A substitute is put down to the shortage behind the request's next missing unit that has no substitute,
+  however long the chain is. The database checks that there always is such a unit.
+- When a round leaves a shelf at zero, or adds to what a request for it is short by, each unit that the
+  shelf is owed is recorded as taken, unless it has been already. A round that finds nothing, but does
+  neither of those, records none.
+- A restocked substitute makes good one owed unit that stood in for the same product and shortage, if
+  there is one. If the shelf hasn't run out since its pick, that's never a unit already recorded as taken.
+- A delivery makes good any owed units, one for one, beginning with those already recorded as taken.
+
+Three more parts of the tracing are only tested:
+- Which shortage a refused or restocked unit was picked for, and whether its shelf has run out since.
+- The order in which shortages that share a shelf or a request are blamed, filled and made good.
+- That a count of zero lists its shelf.
 
 **Checked by the database at each commit** (database.stet), and not proved:
 - An order asks for a product once, and a request is never deleted. Only its quantity can change.
