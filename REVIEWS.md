@@ -49,3 +49,56 @@ Each begins with a new depot and empty shelves. In 1 to 4 the corrected order is
 9. **A refusal isn't remembered under its idempotency key.** A round gets 409 `not_enough_stock`. After a
    delivery, the same call with the same key gets 201 and moves stock. That's probably what's wanted, but
    README.md says that a repeat "gets the first reply and moves nothing", which holds only after a success.
+
+## 2027-01-09, second review, at 8844ede
+**One bug found.** The nine gaps above still stand, since the code hasn't changed.
+
+### Bug: a depot that opens beside busy ones can't get its corrected order
+**Input.** Use Postgres 15 as `stet run` starts it, with autovacuum on. Every step was a call to the API.
+1. Open three depots, each with 200 products in stock. Give each 103,000 requests for 1 unit of a random
+   product, and pick each in full. That's a year at about 280 lines a day.
+2. Open a fourth depot with the same products, and record and pick its requests in the same way.
+3. As its buyer, send `GET /depots/newtown/corrected-order`.
+
+**The right answer** is 200 with the order, in about a second. An older depot got that in 1.2 s, with five
+times as many requests in its period, and this is the report that the service exists to give.
+
+**What the program did.** The wait grows faster than the depot does, until there's no order at all:
+
+| The new depot's requests | Beside 309,000 others | Beside 900,000 others, loaded by SQL |
+|-|-|-|
+| 5,000 | 5 s | 4 s |
+| 10,000 | 14 s | 13 s |
+| 15,000 | 504 after 30 s | 29 s |
+| 20,000 | 504 after 30 s | 504 after 30 s |
+
+The 504 says "the request took too long". It came again after three idle minutes, after a restart of the
+service, and with `days=1`. With `limit=20`, one page took 6 s. The depot's writes stayed quick.
+
+**To see it again,** Postgres must have analyzed the tables before step 2, and not since. Autovacuum leaves
+them so until they've grown by a tenth, which for 900,000 requests is 90,000 more. So if you load the older
+depots by SQL, run `analyze` before step 2 only. After a manual `analyze`, the same call took 0.1 to 0.7 s.
+README.md doesn't say that one is needed.
+
+### What else was tried, where the first review didn't look
+- Upgrades from each of the second to the fifth releases, and through all six in turn, with 42,000 random
+  calls. Each upgrade left stock, demand, outflow and the shortages as they were, and no reply was a 5xx.
+- Upgrades of 900,000 requests, which took 69 s from the first release and 25 s from the second. In the first
+  minute after the former, an order with `days=28` got 504 too. It took 0.4 s once autovacuum had run.
+- 726 connections to the database cut under 2,800 writes, many of them at the commit, with each failed
+  call sent again under its key. Every request, correction, round, return, order and receipt counted once.
+- 7,000 readings of the order during 2,000 receipts. None caught a unit between `on_order` and `available`.
+- A chain's links on the real clock, 300 times, with names against the alphabet. They kept their order.
+- Misspelled, empty and repeated fields in a closing's body. Each got 400.
+
+### For the owner to decide
+The corrected order is right in both.
+
+10. **A shelf that's partly refilled, and runs out again, isn't listed again.** Give the last 6 Greek for
+    plain. Eight days later deliver 2 Greek, pick them for a Greek customer, and count 0. Greek has just run
+    out with 4 units still owed, but the week's list is empty. That follows README.md, which lists each unit
+    once. But NOTES.md only excuses rule 10 for a shelf that *stays* empty. Seen in a test with a moved clock.
+11. **A substitute that has come back still decides which shortage is blamed.** Of 6 Greek, give 1 for plain,
+    2 for cherry and 2 more for plain. The first unit is refused and restocked. Request 4 Greek, and pick the
+    last 2. Plain has `knock_on_units` 2 and cherry 0, though cherry's are the oldest units still away. If
+    that unit comes back before cherry's pick, cherry has the 2 and heads the list.
