@@ -1,58 +1,11 @@
 #!/usr/bin/env python3
 """Runs two copies of the built server on one database. Pickers race through both, and then each
 route gets the largest input that it allows."""
-import json
-import os
-import subprocess
-import time
-import urllib.error
-import urllib.request
-import uuid
 from concurrent.futures import ThreadPoolExecutor
 
-ADMIN = uuid.uuid4().hex
-PORTS = [int(os.environ["PORT"]), int(os.environ["PORT"]) + 1]
+from service import open_depot, running
+
 MOST = 1_000_000
-
-
-def call(token, method, path, body=None, copy=0, statuses=(200, 201, 204)):
-    request = urllib.request.Request(
-        f"http://127.0.0.1:{PORTS[copy]}{path}",
-        method=method,
-        data=None if body is None else json.dumps(body).encode(),
-        headers={
-            "authorization": f"Bearer {token}",
-            "content-type": "application/json",
-            "idempotency-key": uuid.uuid4().hex,
-        },
-    )
-    try:
-        response = urllib.request.urlopen(request, timeout=60)
-    except urllib.error.HTTPError as refusal:
-        response = refusal
-    text = response.read()
-    assert response.status in statuses, (method, path, response.status, text)
-    return json.loads(text) if text else None
-
-
-def wait_until_up(port):
-    for _ in range(600):
-        try:
-            return urllib.request.urlopen(f"http://127.0.0.1:{port}/healthz", timeout=5)
-        except OSError:
-            time.sleep(0.1)
-    raise TimeoutError("the server didn't start")
-
-
-def open_depot(depot):
-    """Returns a function that calls a path in the new depot, as its buyer."""
-    call(ADMIN, "POST", "/depots", {"id": depot, "name": "é" * 200})
-    account = call(ADMIN, "POST", "/accounts", {"name": depot, "role": "member"})["id"]
-    call(ADMIN, "PUT", f"/depots/{depot}/workers/{account}", {"job": "buyer"})
-    token = call(ADMIN, "POST", f"/accounts/{account}/token")["token"]
-    return lambda method, path, *rest, **options: call(
-        token, method, f"/depots/{depot}{path}", *rest, **options
-    )
 
 
 def race_for_a_shelf():
@@ -200,21 +153,10 @@ def place_the_largest_supplier_orders():
     assert (lines[0]["waiting"], lines[0]["order"]) == (MOST, (732 + 1 - 199) * MOST)
 
 
-servers = []
-try:
-    for port in PORTS:
-        settings = {**os.environ, "PORT": str(port), "ADMIN_TOKEN": ADMIN}
-        with open(f"server-{port}.log", "w") as log:
-            servers.append(subprocess.Popen([os.environ["PROGRAM"]], env=settings, stderr=log))
-    for port in PORTS:
-        wait_until_up(port)
+with running(copies=2):
     race_for_a_shelf()
     race_to_receive()
     race_to_correct()
     send_the_largest_inputs()
     find_the_largest_hidden_shortage()
     place_the_largest_supplier_orders()
-finally:
-    for server in servers:
-        server.terminate()
-        server.wait()
