@@ -59,7 +59,7 @@ def running(copies=1):
         for port in PORTS[:copies]:
             settings = {**os.environ, "PORT": str(port), "ADMIN_TOKEN": ADMIN}
             with open(f"server-{port}.log", "a") as log:
-                servers.append(subprocess.Popen([os.environ["PROGRAM"]], env=settings, stderr=log))
+                servers.append(subprocess.Popen([os.environ["PROGRAM"]], env=settings, stdout=log, stderr=log))
         for port in PORTS[:copies]:
             wait_until_up(port)
         yield
