@@ -226,3 +226,5 @@ Three more parts of the tracing are only tested:
   If it races with a round that it rules out, just one of them goes through.
 - The upgrade of earlier releases' rows.
 - The largest inputs, on the built program.
+- That a depot which has opened since Postgres last analyzed the tables gets its order at once, and costs
+  no more to serve than an established one.

@@ -540,5 +540,13 @@ pub Migrations is db.Schema {
           add constraint request_units_check check (units >= 0)
         """,
     ),
+
+    // The list of shortages is planned by its values, so for a new depot it would use any index
+    // that begins with the depot. Leave it only those that go on to the time.
+    db.step(
+      "index_emptying_by_sku",
+      "create index concurrently if not exists emptying_by_sku on emptying (sku, depot_id, last_pick_id)",
+    ),
+    db.step("drop_emptying_by_shelf", "drop index concurrently if exists emptying_by_shelf"),
   ]
 }
