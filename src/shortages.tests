@@ -478,3 +478,91 @@ test "a correction leaves a shortfall as it is, and a later round adds only what
     }
   })
 }
+
+// ## Lowered requests
+
+// Requests `units` of a product, for which the picker finds nothing. Returns the request's id.
+fn go_without(crew: Crew, sku: Str, units: Int) -> Int {
+  request = crew.request(sku, units)
+  expect crew.try_pick(request, []).status() == 201
+  request
+}
+
+// Each listed shortage as "sku short, knock-on", and then its links as "sku for sku taken/short".
+fn summary(crew: Crew, query: Str = "") -> List<Text> {
+  shortages(crew, query).flat_map(each => {
+    heading: List<Text> = ["{each.sku} {each.units_short}, {each.knock_on_units}"]
+    heading + each.emptied.map(
+      link => "{link.sku} for {link.in_place_of} {link.units_taken}/{link.units_short}"
+    )
+  })
+}
+
+// Gives the only `units` of Greek in place of plain.
+fn empty_greek_for_plain(crew: Crew, units: Int) {
+  crew.deliver("greek", units)
+  substitute(crew, "plain", "greek", units)
+}
+
+test "a lowered request is short by its new quantity, until a round finds more missing" {
+  with_depot(crew => {
+    crew.deliver("greek", 2)
+    request = crew.request("plain", 6)
+    _ = crew.pick(request, "greek", 2)
+    for units in [2, 2, 6] {
+      crew.correct(request, units)
+      expect summary(crew) == ["plain 2, 0", "greek for plain 2/0"]
+    }
+
+    expect crew.try_pick(request, []).status() == 201
+    expect summary(crew) == ["plain 6, 0", "greek for plain 2/0"]
+  })
+}
+
+test "a lowered request's units are owed to their shelf again" {
+  with_depot(crew => {
+    empty_greek_for_plain(crew, 10)
+    crew.correct(go_without(crew, "greek", 10), 0)
+    expect summary(crew) == ["plain 10, 0", "greek for plain 10/0"]
+
+    _ = go_without(crew, "greek", 4)
+    expect summary(crew) == ["plain 10, 4", "greek for plain 10/4"]
+  })
+}
+
+test "a lowered request's units aren't owed to a shelf that has had a delivery since" {
+  with_depot(crew => {
+    empty_greek_for_plain(crew, 10)
+    mistake = go_without(crew, "greek", 10)
+    crew.deliver("greek", 10)
+    crew.correct(mistake, 0)
+    _ = crew.pick(crew.request("greek", 14), "greek", 10)
+    expect summary(crew) == ["plain 10, 0", "greek for plain 10/0"]
+  })
+}
+
+test "a lowered request loses its product's own shortage first" {
+  with_depot(crew => {
+    crew.deliver("vanilla", 2)
+    empty_greek_for_plain(crew, 6)
+    request = go_without(crew, "greek", 20)
+    crew.correct(request, 2)
+    _ = crew.pick(request, "vanilla", 2)
+    expect summary(crew) == ["plain 6, 2", "greek for plain 6/2", "vanilla for greek 2/0"]
+
+    _ = go_without(crew, "greek", 5)
+    expect summary(crew) == ["plain 6, 6", "greek for plain 6/6", "vanilla for greek 2/0"]
+  })
+}
+
+test "a lowered request keeps the units that its substitutes fill" {
+  with_depot(crew => {
+    crew.deliver("vanilla", 2)
+    empty_greek_for_plain(crew, 6)
+    request = crew.request("greek", 20)
+    _ = crew.pick(request, "vanilla", 2)
+    crew.correct(request, 2)
+    expect summary(crew)
+      == ["plain 6, 0", "greek for plain 6/0", "greek 2, 0", "vanilla for greek 2/0"]
+  })
+}
