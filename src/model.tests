@@ -259,6 +259,13 @@ fn send_correction(crew: Crew, edit model: Model, edit rng: random.Rng) -> Int {
   status
 }
 
+fn expect_no_request_is_short_by_more_than_it_asks() {
+  expect test_db.rows("""
+    select id from request where units < (select sum(units) from shortfall where request_id = request.id)
+    """)
+    .is_empty()
+}
+
 // ## Supplier orders
 
 fn send_order(crew: Crew, edit model: Model, ref: Text, items: [(Text, Int)]) {
@@ -552,6 +559,7 @@ test "the server agrees with the model when requests are also corrected, which m
       take_step(crew, edit model, edit rng)
       if step % 2 == 0 and not model.requests.is_empty() {
         statuses.add(send_correction(crew, edit model, edit rng))
+        expect_no_request_is_short_by_more_than_it_asks()
       }
 
       if step % 6 == 0 {

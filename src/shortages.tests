@@ -566,3 +566,36 @@ test "a lowered request keeps the units that its substitutes fill" {
       == ["plain 6, 0", "greek for plain 6/0", "greek 2, 0", "vanilla for greek 2/0"]
   })
 }
+
+// Sends random customers through the depot, and returns the list of shortages after each. If
+// `mistypes`, those whose shelf can't spare more are entered too high, and put right after a round.
+fn serve_customers(seed: Int, mistypes: Bool) -> List<List<Text>> {
+  var rng = random.new(seed), lists = List<List<Text>>()
+  with_depot(crew => {
+    var skus: List<Text> = ["cherry", "greek", "plain", "vanilla"]
+    for _ in 0..30 {
+      rng.shuffle(edit skus)
+      (wanted, other, units, surplus) = (skus[0], skus[1], 1 + rng.below(5), 1 + rng.below(6))
+      if crew.available(other) == 0 { crew.deliver(other, 1 + rng.below(4)) }
+
+      found = min(crew.available(wanted), units)
+      is_mistyped = mistypes and crew.available(wanted) <= units
+      request = crew.request(wanted, if is_mistyped { units + surplus } else { units })
+      if found > 0 { _ = crew.pick(request, wanted, found) } else { _ = crew.try_pick(request, []) }
+      if is_mistyped {
+        for lower in [units + surplus / 2, units] { crew.correct(request, lower) }
+      }
+
+      offered = min(crew.available(other), units - found)
+      if offered > 0 { _ = crew.pick(request, other, offered) }
+      lists.push(summary(crew))
+    }
+  })
+
+  lists
+}
+
+test "a quantity that's too high leaves no trace, if it's lowered before its substitutes" {
+  seed = each(1, 2, 3)
+  expect serve_customers(seed, mistypes: true) == serve_customers(seed, mistypes: false)
+}
