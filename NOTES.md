@@ -1,15 +1,7 @@
 # Notes
 
 ## Open questions
-- **Should a correction be allowed below what the customer holds?** The ticket allows any quantity, but
-  the customer would then have been sent more than they asked for, against rule 4. So it gets 409
-  `less_than_held`. Substitutes count, and so does a pick that hasn't been answered. Once the surplus is
-  recorded as refused, the correction goes through.
-- **Should lowering a request take back what its earlier rounds recorded as short?** Today it doesn't,
-  since the ticket names only `demand`, `waiting` and what a round may pick. Request 60 plain, pick 6
-  Greek and correct it to 6: the order is right, but the shortage list keeps `units_short` 60 until that
-  round leaves the period. Taking it back would also mean tracing again the substitutes and the later
-  shortfalls that were blamed on the strength of it.
+None.
 
 ## Rules that must always hold
 1. Each unit that a customer asks for counts as demand exactly once, for the product they first asked for.
@@ -31,6 +23,7 @@
 13. Placing or closing a supplier order never changes stock, demand or which shortage is blamed.
 14. A request counts at its latest quantity, however often a correction is sent.
 15. A correction never moves stock.
+16. A request is never short by more than its latest quantity.
 
 ## Other rules
 - A buyer sets each product's time limit. It starts at the pick, and the limit that applies is the
@@ -40,6 +33,7 @@
 - A pick of more than the books show is refused, so the picker counts the shelf first.
 - Only a request's quantity can be corrected, so it stays in the same report periods. `first_units` is
   always the quantity that was first recorded.
+- What a customer holds includes substitutes, and a pick that hasn't been answered.
 - A request that's corrected to 0 is still listed, and its order can't ask for that product again. It
   can still have an empty round, which ends its wait like any other.
 - A corrected order is the fewest whole cases that bring `available` + `on_order` − `waiting` up to the
@@ -62,8 +56,14 @@
   substitutes haven't been made good.
 - A round is taken as all that the picker could find, even if they sent it in parts.
 - After each round, a request is short by its quantity at that time, less the units of that product which
-  the customer holds. If it was already short by more, that stands. A refusal or a correction alone
+  the customer holds. If it was already short by more, that stands. An answer or a raise alone
   changes no shortfall, and the units that a round adds count in the reports from the time of that round.
+- When a request is lowered, each round is judged by the lesser of the new quantity and the one that it
+  had. So a round that came before a raise never becomes short of the added units.
+- Of the units that no held substitute fills, the latest round's go first: the product's own shortage,
+  and then the others, last blamed first. They leave every report period.
+- Such a unit, if it was blamed on another shortage, is owed to its shelf again, ahead of the others. That's
+  unless the shelf has gained any stock since that round, by a delivery, a count or a restock.
 - A round that adds to a request's shortfall shows that the requested product's shelf has run out,
   whatever the books say. It doesn't correct the books, which takes a count.
 - A count of zero is the shelf running out, just as a pick of its last unit is.
@@ -84,7 +84,8 @@
   customer still holds fills the earliest unit of its cause, and a later round skips those, so a
   replacement is for the same shortage as what it replaces.
 - What an earlier release recorded stays as it is, even a substitute that it put down to no shortage.
-  An older request follows today's rules from its next round.
+  An older request follows today's rules from its next round, or when it's next lowered. So rule 16 leaves
+  out one that an earlier release lowered.
 - The worst shortage is the one with the most `knock_on_units`, then the most units taken, and then
   the last `sku`. Its links are in the order that they began within the period.
 - A chain that comes back to its first product counts as that product's own shortage.

@@ -70,6 +70,10 @@ corrects them.
 `PUT /requests/:id/units` sets what the customer really asked for. From then on that's what counts in
 `demand`, in `waiting` and in what a round may pick. It moves no stock, and can be corrected again.
 
+A lower quantity also takes back what the request was short by, down to what its rounds would have left
+missing at that quantity. Units that the customer holds a substitute for always stay. A higher quantity
+changes no shortage until the request's next round.
+
 For a line with the wrong product, correct it to 0 and request the right one. A request can't go below
 what its customer holds, so if too much has been picked, first record the surplus as refused.
 
@@ -102,9 +106,10 @@ of the outflow.
   of days that it has, as in `/corrected-order?days=2`.
 - **A round is taken as all that the picker could find.** Sending it in parts overstates the shortage,
   and can list a shelf that never ran out. Orders aren't affected.
-- **A correction doesn't take back what earlier rounds recorded as short.** If a mistyped request has
-  already had a round, the shortage list still counts and traces the units that it seemed to be missing.
-  So correct it before it's picked. The corrected order is right either way.
+- **Lowering a request traces nothing else again.** Other requests keep their blame, substitutes that
+  have been picked keep their shortage, and a shelf that was listed stays listed, even if only the slip
+  made it seem empty. So it's still best to correct a request before it's picked. A correction that an
+  earlier release recorded isn't redone. The corrected order is right either way.
 
 ## Routes
 Send a token as `Authorization: Bearer …`. Staff, such as the holder of ADMIN_TOKEN, set things up:
@@ -199,9 +204,11 @@ Three more parts of the tracing are only tested:
 - A new pick's deadline is its product's limit after the pick, and is never moved later.
 - Only refused units come back, and neither a refusal nor a write-off is undone. None is restocked after
   its deadline, or unless it's recorded as unopened. The first release's restocks don't record that.
-- A request's shortfalls add up to exactly the most of its product that any round left the customer
-  without, by its quantity at that round. Of an earlier release's rounds, only the first counts. They're
-  for its own product, and are never changed or deleted. What they're blamed on isn't checked.
+- A request is short by at least the most of its product that any round left the customer without, and
+  a round that adds to its shortfall brings it to just that. A round is judged by its request's quantity
+  then, or the least that it's been lowered to since. Of the first three releases' rounds, only the first counts.
+- Lowering a request leaves it short by no more than that, or than the substitutes that the customer holds.
+- A shortfall is for its request's own product, and can only shrink. What it's blamed on isn't checked.
 - Each unit of a new substitute is put down to one shortage. Which one isn't checked.
 - A supplier order's outstanding, received and closed units add up to what was ordered. Those received
   are exactly its deliveries in the ledger. An item is never reopened or deleted, and its units and its
@@ -222,8 +229,10 @@ Three more parts of the tracing are only tested:
   or not another has been picking. How long a reply takes isn't compared.
 - That pickers who race, and a round or a receipt that's sent again after a crash or a lost reply, move
   stock once.
-- That a correction changes no blame, and counts once if it's sent again after a crash or a lost reply.
-  If it races with a round that it rules out, just one of them goes through.
+- That a quantity which is too high, and is lowered before its substitutes are picked, leaves no trace on
+  a shelf that was really empty.
+- That a raise changes no blame, and that a correction counts once if it's sent again after a crash or
+  a lost reply. If it races with a round that it rules out, just one of them goes through.
 - The upgrade of earlier releases' rows.
 - The largest inputs, on the built program.
 - That a depot which has opened since Postgres last analyzed the tables gets its order at once, and costs

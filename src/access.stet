@@ -162,6 +162,9 @@ Movements is tables.OfTenant {
 
 pub fn Worker.movements(self) -> sql.Writable<Movements> { Movements.writable(@depot) }
 
+// The same rows, for code that mustn't move stock.
+pub fn Worker.ledger(self) -> sql.Rows<Movements> { Movements.readable(@depot) }
+
 pub type Requests {}
 
 Requests is tables.OfTenant {

@@ -7,6 +7,7 @@ import server/verbs { Verbs }
 import ./access { Worker }
 import ./picks
 import ./requests { Request }
+import ./tracing
 import ./values { UnitsOrZero }
 
 pub fn add_routes(edit router: http.Router<Text>) {
@@ -29,9 +30,9 @@ fn corrected(request: Request, units: UnitsOrZero, units_held: Size) -> Request 
 
 data Correction is Json { units: UnitsOrZero }
 
-// What earlier rounds recorded as short stands, and the next round goes by the new quantity.
+// A lower quantity takes back shortfall at once. A higher one adds none until the next round.
 fn set_units(worker: Worker, edit tx: Tx, id: Int, correction: Correction) -> Request {
-  // Stock is the balance of the ledger, which a correction never reaches.
+  // Stock is the balance of the ledger, which a correction can only read.
   claim Worker.movements never called
 
   before = requests.find(worker, edit tx, id)
@@ -44,5 +45,6 @@ fn set_units(worker: Worker, edit tx: Tx, id: Int, correction: Correction) -> Re
   }
 
   tx.save(worker.requests(), before, after)
+  if after.units < before.units { tracing.record_lowering(worker, edit tx, after) }
   after
 }

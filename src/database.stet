@@ -548,5 +548,139 @@ pub Migrations is db.Schema {
       "create index concurrently if not exists emptying_by_sku on emptying (sku, depot_id, last_pick_id)",
     ),
     db.step("drop_emptying_by_shelf", "drop index concurrently if exists emptying_by_shelf"),
+
+    // A lower quantity takes back some of a request's shortfall. An older build doesn't record what
+    // that needs.
+    db.step(
+      "add_columns_for_lowering",
+      """
+        alter table round add units_asked bigint, add units_served bigint;
+        alter table shortfall add round_number bigint, add last_movement bigint
+        """,
+    ).block_rollback(),
+    db_rules.drop("round_is_final"),
+    db_rules.drop("shortfall_is_final"),
+    db_rules.drop("shortfall_is_kept"),
+    db_rules.drop("shortfall_is_the_most_a_round_missed"),
+
+    // An earlier round is taken to be at today's quantity, as far as its picks allow. That can only
+    // be wrong if the request has been both corrected and refused its own product. Of the rounds
+    // that don't say what they left missing, only the first counts, and it came before any
+    // correction.
+    db.step(
+      "fill_columns_for_lowering",
+      """
+        with originals as (
+          select request_id, round_number as number, sum(pick.units) as picked,
+            sum(coalesce(kept, pick.units)) as kept
+          from pick join request on request.id = request_id and request.sku = pick.sku
+          group by request_id, round_number
+        ), known as (
+          select request_id, number, units_missing, first_units, case
+            when units_missing is not null then least(
+              greatest(units - units_missing, coalesce(sum(kept) over so_far + coalesce(picked - kept, 0), 0)),
+              coalesce(sum(picked) over so_far, 0))
+            when number = 1 then coalesce(picked, 0)
+            else first_units end as served
+          from round join request on request.id = request_id left join originals using (request_id, number)
+          window so_far as (partition by request_id order by number)
+        )
+        update round
+        set units_served = served, units_asked = coalesce(served + known.units_missing, first_units)
+        from known where (known.request_id, known.number) = (round.request_id, round.number);
+
+        with added as (
+          select id, min(number) as round_number
+          from (select id, request_id, sum(units) over (partition by request_id order by id) as reach
+            from shortfall) part
+          join round using (request_id) where units_asked - units_served >= reach group by id
+        ), ledger as (
+          select id, max(number) over (partition by depot_id, sku order by at, number nulls last) as number
+          from (
+            select null as id, depot_id, sku, at, number from movement
+            union all select id, depot_id, sku, at, null from shortfall) entry
+        )
+        update shortfall set round_number = added.round_number, last_movement = coalesce(ledger.number, 0)
+        from added join ledger using (id) where added.id = shortfall.id
+        """,
+    ),
+    db.step(
+      "require_columns_for_lowering",
+      """
+        alter table round
+          alter units_asked set not null, add check (units_asked >= 0),
+          alter units_served set not null, add check (units_served >= 0);
+        alter table shortfall
+          alter round_number set not null, alter last_movement set not null,
+          add foreign key (depot_id, request_id, round_number) references round
+        """,
+    ),
+    db_rules.on_insert(
+      "round_says_what_was_asked",
+      "round",
+      """
+        new.units_asked = (select units from request where request.id = new.request_id)
+          and new.units_served = new.units_asked - new.units_missing
+        """,
+    ),
+    db_rules.on_update(
+      "round_is_only_lowered",
+      "round",
+      """
+        (new.depot_id, new.request_id, new.number, new.units_served)
+            = (old.depot_id, old.request_id, old.number, old.units_served)
+          and new.units_missing is not distinct from old.units_missing
+          and new.units_asked < old.units_asked
+          and new.units_asked = (select units from request where request.id = new.request_id)
+        """,
+    ),
+    db_rules.on_delete("round_is_kept", "round", "false"),
+    db_rules.on_update(
+      "shortfall_only_shrinks",
+      "shortfall",
+      """
+        (new.id, new.depot_id, new.request_id, new.round_number, new.sku, new.root, new.via, new.at,
+            new.last_movement)
+          = (old.id, old.depot_id, old.request_id, old.round_number, old.sku, old.root, old.via, old.at,
+            old.last_movement)
+          and new.units < old.units
+        """,
+    ),
+
+    // A request is short by the most that any round left missing. It can only be short by more if
+    // it has been lowered, and substitutes filled those units.
+    db_rules.always(
+      "shortfall_covers_each_round",
+      "request",
+      """
+        (select coalesce(sum(units), 0) from shortfall where request_id = request.id) >= (
+          select coalesce(max(units_asked - units_served), 0) from round
+          where depot_id = request.depot_id and request_id = request.id)
+        """,
+    ),
+    db_rules.on_insert(
+      "shortfall_is_what_a_round_missed",
+      "shortfall",
+      """
+        (select sum(units) from shortfall where request_id = new.request_id) = (
+          select units_asked - units_served from round
+          where depot_id = new.depot_id and request_id = new.request_id and number = new.round_number)
+        """,
+    ),
+    db_rules.on_update(
+      "lowering_takes_back_shortfall",
+      "request",
+      """
+        new.units >= old.units or (
+          not exists (
+            select 1 from round
+            where depot_id = new.depot_id and request_id = new.id and units_asked > new.units)
+          and (select coalesce(sum(units), 0) from shortfall where request_id = new.id) <= greatest(
+            (select max(units_asked - units_served) from round
+              where depot_id = new.depot_id and request_id = new.id),
+            (select coalesce(sum(coalesce(kept, units)), 0) from pick
+              where request_id = new.id and sku <> new.sku)))
+        """,
+    ),
   ]
 }

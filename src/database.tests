@@ -186,3 +186,66 @@ test "a request that an older release picked can be corrected, and picked again"
       == ["2: 1", "2: 2"]
   })
 }
+
+const steps_in_sixth_release = 57
+
+// Plain took the only 7 Greek. Request 2 was for 3 Greek and found none, was raised to 9, and found
+// none again. Request 3 was for 4 plain and found none, and was lowered to 1. Both shelves are
+// empty, but Greek was counted up and back down between request 2's rounds.
+const rows_of_sixth_release: Sql = """
+  insert into depot values ('north', 'North');
+  insert into product select 'north', unnest(array['plain', 'greek']), 'Yogurt', 1, 60;
+  with asked as (
+    insert into request (id, sku, units, first_units, depot_id, order_ref, requested_at)
+      select *, 'north', id, now()
+      from (values (1, 'plain', 7, 7), (2, 'greek', 3, 3), (3, 'plain', 4, 4)) line (id)
+  ), rounds as (
+    insert into round values ('north', 1, 1, 7), ('north', 2, 1, 3), ('north', 3, 1, 4)
+  ), missing as (
+    insert into shortfall (request_id, sku, units, depot_id, root, via, at)
+      select *, 'north', 'plain', 'plain', now()
+      from (values (1, 'plain', 7), (2, 'greek', 3), (3, 'plain', 4)) short
+  ), caused as (
+    insert into pick_cause values ('north', 1, 0, 'plain', 'plain', 7)
+  ), added as (
+    insert into pick (id, depot_id, request_id, round_number, sku, units, picked_at, return_by)
+      values (1, 'north', 1, 1, 'greek', 7, now(), now() + interval '1 hour')
+  )
+  insert into movement (number, reason, change, balance, pick_id, at, depot_id, sku)
+    select *, 'north', 'greek' from (values
+      (1, 'delivery', 7, 7, null, now()), (2, 'pick', -7, 0, 1, now()),
+      (3, 'count', 1, 1, null, now() + interval '1s'), (4, 'count', -1, 0, null, now() + interval '2s')) moved
+  """
+
+const corrections_of_sixth_release: Sql = """
+  with corrected as (update request set units = case id when 2 then 9 else 1 end where id > 1),
+    again as (insert into round values ('north', 2, 2, 9))
+  insert into shortfall (root, via, units, depot_id, request_id, sku, at)
+    select *, 'north', 2, 'greek', now() + interval '3s'
+    from (values ('greek', 'greek', 3), ('plain', 'plain', 3)) short
+  """
+
+test "lowering an older release's request takes back its shortfall, round by round" {
+  steps = Migrations.steps[..steps_in_sixth_release]
+  inserts = [rows_of_sixth_release, corrections_of_sixth_release]
+  test_db.run(main.main, steps, inserts: inserts, () => {
+    shortfalls: Sql = """
+      select concat_ws(' ', request_id, units, root) from shortfall where request_id > 1 order by id
+      """
+
+    // An earlier correction isn't redone.
+    expect column(shortfalls) == ["2 3 plain", "3 4 plain", "2 3 greek", "2 3 plain"]
+
+    (_, buyer) = scene.hire("north", "bea", "buyer")
+    crew = Crew { picker: copy buyer, buyer }
+    crew.correct(2, 4)
+    expect column(shortfalls) == ["2 3 plain", "3 4 plain", "2 1 plain"]
+    crew.correct(2, 1)
+    crew.correct(3, 0)
+    expect column(shortfalls) == ["2 1 plain"]
+
+    // Only the second round's units are owed again, since the shelf has gained stock since the
+    // first.
+    expect column("select sum(units) from loan") == ["3"]
+  })
+}

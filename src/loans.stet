@@ -123,20 +123,6 @@ fn cancel(edit shares: List<Share>, gone: Share) -> Size {
   left
 }
 
-// What's left of a shortfall, apart from the units that substitutes have `filled`.
-pub fn unfilled(shortfall: [Share], filled: [Share]) -> List<Share> {
-  // No cause is filled twice, and none is passed over.
-  claim every root: Sku, via: Sku {
-    with_cause(result, root, via)
-      == max(with_cause(shortfall, root, via) - with_cause(filled, root, via), 0)
-  }
-
-  var rest = copy shortfall
-  for share in filled { _ = cancel(edit rest, share) }
-
-  rest
-}
-
 // Shares with the same cause are kept as one, so that a busy shelf's list stays short.
 fn merge(edit shares: List<Share>, new: Share) {
   claim total(shares) == total(old shares) + new.units
@@ -227,6 +213,14 @@ pub fn Loans.repay(edit self, units: Size) {
 
   repaid = draw(edit @missed, units).sum(share => share.units)
   _ = draw(edit @recent, units - repaid)
+}
+
+// Takes back the blame for some loans. The shelf has already missed them, so they aren't listed
+// again.
+pub fn Loans.owe_again(edit self, shares: [Share]) {
+  claim @missed == shares + old @missed and @recent == old @recent
+
+  @missed = shares + @missed
 }
 
 // Some units of one pick, which are back on their shelf. A pick's last units are the first to come

@@ -14,9 +14,23 @@ with Date = StoppedDate()
 const skus: List<Text> = ["cherry", "greek", "plain", "vanilla"]
 
 data Lent { shelf: Text, root: Text, via: Text, is_missed: Bool = false }
-data Effect { shelf: Text, root: Text, via: Text, is_short: Bool, at: Moment }
+data Effect { shelf: Text, root: Text, via: Text, is_short: Bool, at: Moment, serial: Int = 0 }
 data Cause { root: Text, via: Text }
-data Asked { id: Int, sku: Text, units: Int, at: Moment, causes: List<Cause>? = none }
+
+// One unit that a customer went without. `serial` is its effect's.
+data Missing { cause: Cause, round: Int, serial: Int, is_made_good: Bool = false }
+
+data Tried { asked: Int, held: Int }  // A round, and the originals that it left the customer with.
+
+data Asked {
+  id: Int,
+  sku: Text,
+  units: Int,
+  at: Moment,
+  rounds: List<Tried> = [],
+  missing: List<Missing> = [],
+}
+
 data Terms { case_size: Int = 1, return_minutes: Int = 60, lead_days: Int = 0 }
 data Awaited { ref: Text, sku: Text, due_at: Moment }  // One outstanding unit.
 
@@ -41,18 +55,27 @@ data Model {
   picks: List<Sent> = [],
   lent: List<Lent> = [],
   effects: List<Effect> = [],
+  last_serial: Int = 0,
   supplier_orders: Map<Text, List<Text>> = Map(),  // The products on each.
   awaited: List<Awaited> = [],
 }
 
-fn Model.add_unit(edit self, sku: Text) {
+fn Model.gain_unit(edit self, sku: Text) {
   @stock[sku] += 1
+  for edit request in @requests {
+    if request.sku != sku { continue }
+    for edit unit in request.missing { unit.is_made_good = true }
+  }
+}
+
+fn Model.add_unit(edit self, sku: Text) {
+  @gain_unit(sku)
   if @lent.find_where(unit => unit.shelf == sku) is some(at) { _ = @lent.remove(at) }
 }
 
 // Puts back the last unit of a pick that's still off its shelf.
 fn Model.restock_unit(edit self, edit pick: Sent) {
-  @stock[pick.sku] += 1
+  @gain_unit(pick.sku)
   pick.restocked += 1
   root = pick.causes.get(pick.units - pick.restocked)?.root else return
   via = @requests[pick.request].sku
@@ -80,20 +103,62 @@ fn Model.run_out(edit self, sku: Text) {
 }
 
 // Returns what one missing unit is blamed on. The picker is believed, whatever the books show.
-fn Model.go_without(edit self, sku: Text) -> Cause {
+fn Model.go_without(edit self, sku: Text, round: Int) -> Missing {
   @run_out(sku)
   var cause = Lent { shelf: sku, root: sku, via: sku }
   if @lent.find_where(unit => unit.shelf == sku) is some(at) { cause = @lent.remove(at) }
 
+  @last_serial += 1
   @effects.push(Effect {
     shelf: sku,
     root: cause.root,
     via: cause.via,
     is_short: true,
     at: Date.now(),
+    serial: @last_serial,
   })
 
-  Cause { root: cause.root, via: cause.via }
+  Missing { cause: Cause { root: cause.root, via: cause.via }, round, serial: @last_serial }
+}
+
+// A request's missing units that the customer holds no substitute for.
+fn Model.unfilled(self, index: Int) -> List<Missing> {
+  var units = copy @requests[index].missing
+  for pick in @picks.filter(pick => pick.request == index) {
+    for cause in pick.causes.first_items(pick.kept) {
+      at = units.find_where(unit => unit.cause == cause) else panic("a cause is only filled once")
+      _ = units.remove(at)
+    }
+  }
+
+  units
+}
+
+fn Model.correct(edit self, index: Int, units: Int) {
+  is_lowered = units < @requests[index].units
+  @requests[index].units = units
+  if not is_lowered { return }
+
+  for edit round in @requests[index].rounds { round.asked = min(round.asked, units) }
+  short = max(@requests[index].rounds.map(round => round.asked - round.held).max() else 0, 0)
+
+  sku = copy @requests[index].sku
+  var spare = @unfilled(index)
+  while @requests[index].missing.size > short {
+    latest = spare.last()?.round else return
+    own = spare.find_last_where(unit => unit.round == latest and unit.cause.via == sku)
+    unit = spare.remove(own else spare.size - 1)
+    @requests[index].missing.retain(other => other.serial != unit.serial)
+    @effects.retain(effect => effect.serial != unit.serial)
+    if own is none and not unit.is_made_good {
+      @lent.insert(0, Lent {
+        shelf: sku,
+        root: unit.cause.root,
+        via: unit.cause.via,
+        is_missed: true,
+      })
+    }
+  }
 }
 
 // Returns false if the round should be refused.
@@ -109,25 +174,24 @@ fn Model.round(edit self, index: Int, items: [(Text, Int)]) -> Bool {
 
   // Each requested unit that the customer doesn't hold is missing, and none is counted twice.
   held = found + earlier.filter(pick => pick.sku == request.sku).sum(pick => pick.kept)
-  var waiting = copy request.causes else []
-  first_added = waiting.size
-  while waiting.size + held < request.units {
+  var missing = copy request.missing
+  while missing.size + held < request.units {
     is_explained = @lent.any(unit => unit.shelf == request.sku)
-    waiting.insert(if is_explained { waiting.size } else { first_added }, @go_without(request.sku))
+    missing.insert(
+      if is_explained { missing.size } else { request.missing.size },
+      @go_without(request.sku, request.rounds.size),
+    )
   }
 
-  @requests[index].causes = copy waiting
-  for pick in earlier {
-    for cause in pick.causes.first_items(pick.kept) {
-      _ = waiting.remove(waiting.find(cause) else panic("a cause is only filled once"))
-    }
-  }
+  @requests[index].missing = missing
+  @requests[index].rounds.push(Tried { asked: request.units, held })
 
+  var waiting = @unfilled(index)
   for (sku, units) in items {
     var causes = List<Cause>()
     if sku != request.sku {
       for _ in 0..units {
-        cause = waiting.remove(0)
+        cause = waiting.remove(0).cause
         unit = Lent { shelf: sku, root: cause.root, via: request.sku }
         @lent.insert((@lent.find_last_where(other => other == unit) else @lent.size - 1) + 1, unit)
         causes.push(cause)
@@ -248,13 +312,16 @@ fn send_correction(crew: Crew, edit model: Model, edit rng: random.Rng) -> Int {
   units = rng.below(7)
   status = if units >= held { 200 } else { 409 }
 
-  before = stock_and_blame()
+  // Only the first of these may take back blame, and only if it lowers the quantity.
+  var may_take_back = status == 200 and units < model.requests[index].units
   for _ in 0..=rng.below(2) {
+    before = (stock_and_links(), blame())
     expect crew.try_correct(model.requests[index].id, units).status() == status
+    expect stock_and_links() == before.0 and (may_take_back or blame() == before.1)
+    may_take_back = false
   }
 
-  expect stock_and_blame() == before
-  if status == 200 { model.requests[index].units = units }
+  if status == 200 { model.correct(index, units) }
   if rng.below(2) == 0 { send_round(crew, edit model, edit rng, index, held) }
   status
 }
@@ -384,10 +451,9 @@ data Shortage is Json {
 
 fn is_in_period(at: Moment, days: Int) -> Bool { Date.now() - at < 24h * days }
 
-// A request has no causes until its first round.
 fn Model.waiting(self, sku: Text, days: Int) -> Int {
   @requests
-    .filter(each => each.sku == sku and is_in_period(each.at, days) and each.causes is none)
+    .filter(each => each.sku == sku and is_in_period(each.at, days) and each.rounds.is_empty())
     .sum(each => each.units)
 }
 
@@ -549,7 +615,7 @@ test "the server agrees with the model when goods are also ordered, received and
   })
 }
 
-test "the server agrees with the model when requests are also corrected, which moves nothing" {
+test "the server agrees with the model when requests are also corrected, which moves no stock" {
   set_time_limit(120s)
   var rng = random.new(each(16, 17, 18))
 
@@ -569,9 +635,9 @@ test "the server agrees with the model when requests are also corrected, which m
 
     compare(crew, model, days: 366, cover_days: 366, limit: 50)
 
-    // Some were refused, and some were lowered below what their rounds had found missing.
+    // Some were refused, and some took back units that their rounds had found missing.
     expect statuses == Set.of([200, 409])
-    expect model.requests.any(each => each.units < (each.causes?.size else 0))
+    expect model.effects.count(each => each.is_short) < model.last_serial
   })
 }
 
@@ -599,7 +665,7 @@ test "a substitute that comes straight back changes no shortage's blame" {
       (request, sku) = (model.requests[index], skus[rng.below(skus.size)])
       held = model.picks.filter(pick => pick.request == index).sum(pick => pick.kept)
       units = min(request.units - held, model.stock[sku])
-      if request.causes is none or sku == request.sku or units == 0 { continue }
+      if request.rounds.is_empty() or sku == request.sku or units == 0 { continue }
 
       // The round itself may add to the shortfall, so let one with no substitute do that first.
       expect crew.try_pick(request.id, []).status() == 201
@@ -643,18 +709,23 @@ test "a shortage is never blamed for more units than it took from a shelf" {
   })
 }
 
-fn stock_and_blame() -> List<List<Text?>> {
+fn stock_and_links() -> List<List<Text?>> {
   test_db.rows("""
     select movement::text from movement
-    union all select loan::text from loan union all select shortfall::text from shortfall
     union all select emptying::text from emptying union all select pick_cause::text from pick_cause
     order by 1
     """)
 }
 
+fn blame() -> List<List<Text?>> {
+  test_db.rows(
+    "select loan::text from loan union all select shortfall::text from shortfall order by 1"
+  )
+}
+
 // The rows behind stock, demand and blame.
 fn books() -> List<List<Text?>> {
-  stock_and_blame() + test_db.rows("select request::text from request order by 1")
+  stock_and_links() + blame() + test_db.rows("select request::text from request order by 1")
 }
 
 test "advice that's placed stays away as it's received, and placing or closing moves nothing" {

@@ -56,8 +56,8 @@ fn add_round(worker: Worker, edit tx: Tx, id: Int, round: Round) -> Created<Pick
   number = earlier.rounds + 1
   missing = picking.units_missing(request.requested(), earlier, round.items)
   tx.execute("""
-    insert into {worker.rounds()} (request_id, number, units_missing)
-    values ({request.id}, {number}, {missing})
+    insert into {worker.rounds()} (request_id, number, units_missing, units_asked, units_served)
+    values ({request.id}, {number}, {missing}, {request.units}, {request.units - missing})
     """)
 
   var picks = List<Pick>()

@@ -461,20 +461,18 @@ test "a round is short by its request's corrected quantity" {
   })
 }
 
-test "a correction leaves a shortfall as it is, and a later round adds only what's newly missing" {
+test "only a lower quantity changes a shortfall, and a later round adds what's newly missing" {
   with_depot(crew => {
     crew.deliver("greek", 6)
     request = crew.request("plain", 8)
     _ = crew.pick(request, "greek", 6)
 
     emptied: List<Link> = [link("greek", "plain", 6, 0)]
-    var short = 8
-    for (units, short_after_round) in [(6, 8), (8, 8), (11, 11), (7, 11)] {
+    for (units, at_once, after_round) in [(6, 6, 6), (8, 6, 8), (11, 8, 11), (7, 7, 7)] {
       crew.correct(request, units)
-      expect shortages(crew) == [listed("plain", emptied, short, knock_on: 0)]
+      expect shortages(crew) == [listed("plain", emptied, short: at_once, knock_on: 0)]
       expect crew.try_pick(request, []).status() == 201
-      short = short_after_round
-      expect shortages(crew) == [listed("plain", emptied, short, knock_on: 0)]
+      expect shortages(crew) == [listed("plain", emptied, short: after_round, knock_on: 0)]
     }
   })
 }
@@ -564,6 +562,107 @@ test "a lowered request keeps the units that its substitutes fill" {
     crew.correct(request, 2)
     expect summary(crew)
       == ["plain 6, 0", "greek for plain 6/0", "greek 2, 0", "vanilla for greek 2/0"]
+  })
+}
+
+test "substitutes keep their units short, though the rounds would now have missed none" {
+  with_depot(crew => {
+    for (sku, units) in [("plain", 4), ("greek", 2)] { crew.deliver(sku, units) }
+    request = crew.request("plain", 6)
+    _ = crew.answer(
+      crew.try_pick(request, [("plain", 4), ("greek", 2)]).int_at("picks.0.id"),
+      kept: 0,
+    )
+    crew.correct(request, 2)
+    expect summary(crew) == ["plain 2, 0", "greek for plain 2/0"]
+  })
+}
+
+test "a round that came before a raise is never judged by the higher quantity" {
+  with_depot(crew => {
+    empty_greek_for_plain(crew, 1)
+    crew.deliver("plain", 6)
+    request = crew.request("plain", 2)
+    _ = crew.pick(request, "plain", 2)
+    crew.correct(request, 10)
+    _ = crew.pick(request, "plain", 4)
+    crew.correct(request, 8)
+    expect summary(crew) == ["plain 3, 0", "greek for plain 1/0"]
+  })
+}
+
+test "the latest round's units go first, and leave every period" with Date = StoppedDate() {
+  with_stopped_clock(crew => {
+    request = go_without(crew, "greek", 3)
+    Date.advance(day)
+    crew.deliver("vanilla", 1)
+    substitute(crew, "greek", "vanilla", 1)
+    empty_greek_for_plain(crew, 2)
+    crew.correct(request, 5)
+    _ = crew.try_pick(request, [])
+
+    crew.correct(request, 2)
+    for (days, short) in [(1, 1), (2, 3)] {
+      expect summary(crew, "?days={days}")
+        == ["plain 2, 0", "greek for plain 2/0", "greek {short}, 0", "vanilla for greek 1/0"]
+    }
+  })
+}
+
+test "the last shortage to be blamed is let off first, and is then blamed before the others" {
+  with_depot(crew => {
+    crew.deliver("greek", 6)
+    for wanted in ["plain", "cherry", "vanilla"] { substitute(crew, wanted, "greek", 2) }
+    crew.correct(go_without(crew, "greek", 4), 1)
+    for (units, expected) in [(0, [1, 0, 0]), (2, [2, 1, 0]), (2, [2, 2, 1])] {
+      if units > 0 { _ = go_without(crew, "greek", units) }
+      listed_now = Map.of(shortages(crew), each => (each.sku, each.knock_on_units))
+      expect [listed_now["plain"], listed_now["cherry"], listed_now["vanilla"]] == expected
+    }
+  })
+}
+
+test "any gain of stock since its round keeps a unit from being owed again"
+    with Date = StoppedDate() {
+  (way, knock_on) = each(("count", 0), ("restock", 0), ("write-off", 2), ("count of none", 2))
+  with_stopped_clock(crew => {
+    crew.deliver("greek", 2)
+    pick = crew.pick(crew.request("plain", 2), "greek", 2)
+    _ = crew.answer(pick, kept: 1)
+    mistake = go_without(crew, "greek", 2)
+    match way {
+      "count" => crew.count("greek", 1)
+      "count of none" => crew.count("greek", 0)
+      else => _ = crew.bring_back(pick, 1, unopened: way == "restock")
+    }
+
+    crew.correct(mistake, 0)
+    _ = go_without(crew, "greek", 2)
+    expect summary(crew) == ["plain 2, {knock_on}", "greek for plain 2/{knock_on}"]
+  })
+}
+
+test "a request that several people lower at once gives its units back once" {
+  with_depot(crew => {
+    empty_greek_for_plain(crew, 4)
+    mistake = go_without(crew, "greek", 3)
+    _ = tasks.map_index(3, _ => crew.correct(mistake, 1))
+    _ = go_without(crew, "greek", 9)
+    expect summary(crew) == ["plain 4, 4", "greek for plain 4/4"]
+  })
+}
+
+test "whatever fails, a lowering that's sent again gives its units back once" {
+  set_time_limit(120s)
+  with_depot(crew => {
+    empty_greek_for_plain(crew, 4)
+    mistake = go_without(crew, "greek", 3)
+    _ = simulate(() => crew.try_correct(mistake, 1))
+
+    crew.correct(mistake, 1)
+    expect summary(crew) == ["plain 4, 1", "greek for plain 4/1"]
+    _ = go_without(crew, "greek", 9)
+    expect summary(crew) == ["plain 4, 4", "greek for plain 4/4"]
   })
 }
 

@@ -27,6 +27,19 @@ pub fn load(worker: Worker, edit tx: Tx, sku: Sku) -> Shelf {
   Shelf(products.find(worker, edit tx, sku).available)
 }
 
+// The number of the latest entry in a shelf's ledger, or 0 if it has none.
+pub fn last_movement(worker: Worker, edit tx: Tx, sku: Sku) -> Int {
+  tx.one<Int>("select number from {worker.ledger()} where sku = {sku} order by number desc limit 1")
+    else 0
+}
+
+// The same for the entries that added stock, whether by a delivery, a count or a restock.
+pub fn last_gain(worker: Worker, edit tx: Tx, sku: Sku) -> Int {
+  tx.one<Int>(
+    "select number from {worker.ledger()} where sku = {sku} and change > 0 order by number desc limit 1"
+  ) else 0
+}
+
 // Saves a change to a shelf, as one movement in its ledger.
 pub fn save(
   worker: Worker,
@@ -40,10 +53,7 @@ pub fn save(
   is_unopened: Bool? = none,  // For a restock: what the picker said, for the database to check.
   supplier_order: OrderRef? = none,
 ) {
-  last = tx.one<Int>(
-    "select number from {worker.movements()} where sku = {sku} order by number desc limit 1"
-  ) else 0
-
+  last = last_movement(worker, edit tx, sku)
   tx.execute("""
     insert into {worker.movements()}
       (sku, number, reason, change, balance, pick_id, is_unopened, supplier_order, at)

@@ -1,4 +1,4 @@
-// Applies the rules in loans.stet and chains.stet as stock moves, and records what each shortage
+// Applies the rules in loans.stet, chains.stet and shortfall.stet, and records what each shortage
 // has caused.
 import sql { Row }
 import server/db { Tx }
@@ -10,6 +10,8 @@ import ./picking { EarlierPicks, Item }
 import ./picks { Pick }
 import ./requests { Request }
 import ./shelf { Shelf }
+import ./shortfall { Part, Round, Shortfall }
+import ./stock
 import ./values { Sku }
 
 // `shelves` has the requested product's shelf and each pick's, as the round has left them.
@@ -21,7 +23,12 @@ pub fn record_round(
   picks: [Pick],
   shelves: Map<Sku, Shelf>,
 ) {
-  unfilled = if earlier.units_short > 0 { load_unfilled(worker, edit tx, request) } else { [] }
+  unfilled = if earlier.units_short > 0 {
+    load_shortfall(worker, edit tx, request).unfilled()
+  } else {
+    []
+  }
+
   var before = Map<Sku, Loans>()
   for sku, _ in shelves { before[sku] = load_loans(worker, edit tx, sku) }
 
@@ -30,7 +37,7 @@ pub fn record_round(
 
   // A chain's links are listed by their times, so the shelf that was short is recorded first.
   save_visit(worker, edit tx, before[request.sku], trace.requested)
-  record_shortfalls(worker, edit tx, request, trace.shortfall)
+  record_shortfalls(worker, edit tx, request, earlier.rounds + 1, trace.shortfall)
   for at, pick in picks.filter(pick => pick.sku != request.sku) {
     visit = trace.substitutes[at]
     save_visit(worker, edit tx, before[visit.sku], visit)
@@ -41,6 +48,28 @@ pub fn record_round(
 fn save_visit(worker: Worker, edit tx: Tx, before: Loans, visit: Visit) {
   record_emptying(worker, edit tx, visit.sku, visit.emptied_by)
   save_loans(worker, edit tx, visit.sku, before, visit.loans)
+}
+
+// Takes back what a request is no longer short by. `request` has its new, lower quantity.
+pub fn record_lowering(worker: Worker, edit tx: Tx, request: Request) {
+  cuts = load_shortfall(worker, edit tx, request).cuts(request.units)
+  tx.execute("""
+    update {worker.rounds()} set units_asked = {request.units}
+    where request_id = {request.id} and units_asked > {request.units}
+    """)
+
+  if cuts.is_empty() { return }
+  for cut in cuts {
+    id = cut.part.id
+    if cut.units == cut.part.share.units {
+      tx.must_change("delete from {worker.shortfalls()} where id = {id}")
+    } else {
+      tx.must_change("update {worker.shortfalls()} set units = units - {cut.units} where id = {id}")
+    }
+  }
+
+  owed = shortfall.owed_again(request.sku, cuts, stock.last_gain(worker, edit tx, request.sku))
+  update_loans(worker, edit tx, request.sku, lent => lent.owe_again(owed))
 }
 
 // Notes that a shelf has gained units, from a delivery or a count.
@@ -99,35 +128,78 @@ fn save_loans(worker: Worker, edit tx: Tx, sku: Sku, before: Loans, after: Loans
   _ = tx.insert_all(worker.loans(), rows)
 }
 
-data Shortfall is Row { request_id: Int, sku: Sku, share: Share, at: Moment }
+data ShortfallRow is Row { id: Int, round_number: Int, last_movement: Int, share: Share }
+data RoundRow is Row { number: Int, units_asked: Size, units_served: Size }
+data HeldCause is Row { pick_id: Int, round_number: Int, units_held: Size, share: Share }
 
-data HeldCause is Row { pick_id: Int, units_held: Size, share: Share }
-
-// The part of a request's shortfall that the customer holds no substitute for.
-fn load_unfilled(worker: Worker, edit tx: Tx, request: Request) -> List<Share> {
-  shortfall = tx.all<Share>(
-    "select root, via, units from {worker.shortfalls()} where request_id = {request.id} order by id"
+fn load_shortfall(worker: Worker, edit tx: Tx, request: Request) -> Shortfall {
+  parts = tx.all<ShortfallRow>(
+    "select * from {worker.shortfalls()} where request_id = {request.id} order by id"
   )
-
-  rows = tx.all<HeldCause>("""
-    select pick_id, coalesce(kept, pick.units) as units_held, root, via, pick_cause.units
+  rounds = tx.all<RoundRow>(
+    "select * from {worker.rounds()} where request_id = {request.id} order by number"
+  )
+  held = tx.all<HeldCause>("""
+    select pick_id, round_number, coalesce(kept, pick.units) as units_held, root, via, pick_cause.units
     from {worker.picks()} join {worker.pick_causes()} on pick_id = pick.id
     where request_id = {request.id} order by pick_id, place
     """)
 
   // A pick's last units are the first to be refused.
-  var filled = List<Share>()
-  for pick in rows.chunks_by(cause => cause.pick_id) {
+  var substitutes = Map.of(rounds, round => (round.number, List<Share>()))
+  for pick in held.chunks_by(cause => cause.pick_id) {
     var causes = pick.map(cause => cause.share)
-    filled.append(loans.draw(edit causes, pick[0].units_held))
+    substitutes[pick[0].round_number].append(loans.draw(edit causes, pick[0].units_held))
   }
 
-  loans.unfilled(shortfall, filled)
+  Shortfall(
+    request.sku,
+    rounds.map(round => Round {
+      units_asked: round.units_asked,
+      units_served: round.units_served,
+      substitutes: substitutes[round.number],
+    }),
+    parts.map(part => Part {
+      id: part.id,
+      round: part.round_number,
+      last_movement: part.last_movement,
+      share: part.share,
+    }),
+  )
 }
 
-fn record_shortfalls(worker: Worker, edit tx: Tx, request: Request, causes: [Share]) {
+data NewShortfall is Row {
+  request_id: Int,
+  round_number: Int,
+  sku: Sku,
+  share: Share,
+  at: Moment,
+  last_movement: Int,
+}
+
+// The ledger's numbers say which came first, even where two copies' clocks disagree.
+fn record_shortfalls(
+  worker: Worker,
+  edit tx: Tx,
+  request: Request,
+  round_number: Int,
+  causes: [Share],
+) {
+  if causes.is_empty() { return }
+
   at = Clock.now()
-  rows = causes.map(share => Shortfall { request_id: request.id, sku: request.sku, share, at })
+  last_movement = stock.last_movement(worker, edit tx, request.sku)
+  rows = causes.map(share => {
+    NewShortfall {
+      request_id: request.id,
+      round_number,
+      sku: request.sku,
+      share,
+      at,
+      last_movement,
+    }
+  })
+
   _ = tx.insert_all(worker.shortfalls(), rows)
 }
 

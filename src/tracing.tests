@@ -175,12 +175,15 @@ test "the database refuses a substitute unless each unit is for one shortage" {
 fn add_shortfall(request: Int, sku: Str, units: Int) -> sql.Statement {
   """
     with first_round as (
-      insert into round select depot_id, id, 1, units from request where id = {request}
+      insert into round select depot_id, id, 1, units, units, 0 from request where id = {request}
       on conflict do nothing)
-    insert into shortfall (depot_id, request_id, sku, root, via, units, at)
-    values ('north', {request}, {sku}, {sku}, {sku}, {units}, now())
+    insert into shortfall (depot_id, request_id, round_number, sku, root, via, units, at, last_movement)
+    values ('north', {request}, 1, {sku}, {sku}, {sku}, {units}, now(), 0)
     """
 }
+
+const too_little: Str = "shortfall_covers_each_round"
+const too_much: Str = "shortfall_is_what_a_round_missed"
 
 test "the database refuses a shortfall that isn't exactly what was missing" {
   with_depot(crew => {
@@ -188,19 +191,20 @@ test "the database refuses a shortfall that isn't exactly what was missing" {
     (half_found, unpicked) = (crew.request("plain", 4), crew.request("plain", 3))
     _ = crew.pick(half_found, "plain", 2)
 
-    rule = "shortfall_is_the_most_a_round_missed"
-    expect breaks(rule, add_shortfall(half_found, "plain", 1))
-    expect breaks(rule, add_shortfall(unpicked, "plain", 2))
-    expect breaks(rule, add_shortfall(unpicked, "plain", 4))
-    expect breaks(rule, "insert into round values ('north', {unpicked}, 1, 3)")
+    expect breaks(too_much, add_shortfall(half_found, "plain", 1))
+    expect breaks(too_little, add_shortfall(unpicked, "plain", 2))
+    expect breaks(too_much, add_shortfall(unpicked, "plain", 4))
+    expect breaks(too_little, "insert into round values ('north', {unpicked}, 1, 3, 3, 0)")
     expect breaks("shortfall_is_of_its_product", add_shortfall(unpicked, "greek", 3))
-    expect not breaks(rule, add_shortfall(unpicked, "plain", 3))
+    expect not breaks(too_much, add_shortfall(unpicked, "plain", 3))
     expect shortfalls() == ["2 plain < plain", "3 plain < plain"]
 
-    expect breaks(rule, "delete from round where request_id = {unpicked}")
-    expect breaks("shortfall_is_final", "update shortfall set root = 'greek'")
+    expect breaks("shortfall_only_shrinks", "update shortfall set root = 'greek'")
+    expect breaks("shortfall_only_shrinks", "update shortfall set units = units + 1")
+    expect breaks(too_little, "update shortfall set units = units - 1")
+    expect breaks(too_little, "delete from shortfall where request_id = {unpicked}")
     expect breaks(
-      "shortfall_is_kept",
+      "round_is_kept",
       """
         with undone as (delete from round where request_id = {unpicked})
         delete from shortfall where request_id = {unpicked}
@@ -209,12 +213,14 @@ test "the database refuses a shortfall that isn't exactly what was missing" {
   })
 }
 
-// Records a round that says it left `missing` units missing, and adds `added` to the shortfall.
+// Records a round of a request for 4 that says it left `missing` units missing, and adds `added` to
+// the shortfall.
 fn add_round(request: Int, number: Int, missing: Int?, added: Int) -> sql.Statement {
   """
-    with later as (insert into round values ('north', {request}, {number}, {missing}))
-    insert into shortfall (depot_id, request_id, sku, root, via, units, at)
-    select 'north', {request}, 'plain', 'plain', 'plain', {added}, now() where {added} > 0
+    with later as (
+      insert into round values ('north', {request}, {number}, {missing}, 4, {4 - (missing else 0)}))
+    insert into shortfall (depot_id, request_id, round_number, sku, root, via, units, at, last_movement)
+    select 'north', {request}, {number}, 'plain', 'plain', 'plain', {added}, now(), 0 where {added} > 0
     """
 }
 
@@ -224,16 +230,44 @@ test "the database lets only a round add to a shortfall, and by just what's newl
     request = crew.request("plain", 4)
     _ = crew.answer(crew.pick(request, "plain", 3), kept: 1)
 
-    rule = "shortfall_is_the_most_a_round_missed"
-    expect breaks(rule, add_shortfall(request, "plain", 2))
-    for added in [0, 1, 3] { expect breaks(rule, add_round(request, 2, 3, added)) }
+    expect breaks(too_much, add_shortfall(request, "plain", 2))
+    for added in [0, 1] { expect breaks(too_little, add_round(request, 2, 3, added)) }
+    expect breaks(too_much, add_round(request, 2, 3, 3))
     expect breaks("round_says_what_is_missing", add_round(request, 2, none, 0))
     expect breaks("round_says_what_is_missing", add_round(request, 2, 2, 1))
     expect breaks("round_says_what_is_missing", add_round(request, 2, 4, 3))
-    expect not breaks(rule, add_round(request, 2, 3, 2))
+    for (asked, served) in [(3, 2), (4, 3)] {
+      expect breaks(
+        "round_says_what_was_asked",
+        "insert into round values ('north', {request}, 2, 3, {asked}, {served})",
+      )
+    }
+
+    expect not breaks(too_much, add_round(request, 2, 3, 2))
     expect shortfalls() == ["1 plain < plain", "2 plain < plain"]
 
-    expect breaks(rule, add_round(request, 3, 3, 1))
-    expect breaks("round_is_final", "update round set units_missing = 0 where number = 1")
+    expect breaks(too_much, add_round(request, 3, 3, 1))
+    expect breaks("round_is_only_lowered", "update round set units_missing = 0 where number = 1")
+    expect breaks("round_is_only_lowered", "update round set units_asked = 3")
+  })
+}
+
+// Lowers the only request to 2, and says that its round `asked` for so many and left it `short`.
+fn lower_to_2(asked: Int, short: Int) -> sql.Statement {
+  """
+    with lowered as (update request set units = 2),
+      judged as (update round set units_asked = {asked} where units_asked <> {asked})
+    update shortfall set units = {short} where units <> {short}
+    """
+}
+
+test "the database has a lower quantity take back just what its rounds would no longer miss" {
+  with_depot(crew => {
+    _ = crew.try_pick(crew.request("plain", 5), [])
+    rule = "lowering_takes_back_shortfall"
+    expect breaks(rule, lower_to_2(asked: 5, short: 5))
+      and breaks(rule, lower_to_2(asked: 2, short: 3))
+    expect breaks(too_little, lower_to_2(asked: 2, short: 1))
+    expect not breaks(rule, lower_to_2(asked: 2, short: 2)) and shortfalls() == ["2 plain < plain"]
   })
 }

@@ -45,16 +45,16 @@ def open_busy_depot(name, requests, shift=0):
           select depot_id, picked, 1, 'delivery', 1000, 1000, at from line where n <= 200;
         insert into request (id, depot_id, order_ref, sku, units, first_units, requested_at)
           select id, depot_id, n, sku, 1, 1, at from line;
-        insert into round (depot_id, request_id, number, units_missing)
-          select depot_id, id, 1, {shift} from line;
+        insert into round (depot_id, request_id, number, units_missing, units_asked, units_served)
+          select depot_id, id, 1, {shift}, 1, 1 - {shift} from line;
         insert into pick (id, depot_id, request_id, round_number, sku, units, picked_at, return_by)
           select id, depot_id, id, 1, picked, 1, at, at + interval '1 hour' from line;
         insert into movement (depot_id, sku, number, reason, change, balance, pick_id, at)
           select depot_id, picked, 2 + (n - 1) / 200, 'pick', -1, 999 - (n - 1) / 200, id, at from line;
 
         delete from line where picked = sku;
-        insert into shortfall (depot_id, request_id, sku, root, via, units, at)
-          select depot_id, id, sku, sku, sku, 1, at from line;
+        insert into shortfall (depot_id, request_id, round_number, sku, root, via, units, at, last_movement)
+          select depot_id, id, 1, sku, sku, sku, 1, at, 1 from line;
         insert into pick_cause (depot_id, pick_id, place, root, via, units)
           select depot_id, id, 0, sku, sku, 1 from line;
         insert into emptying (depot_id, sku, root, via, units, at, last_pick_id)
