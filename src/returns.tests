@@ -1,7 +1,7 @@
 import keys
 import sql
 import tasks
-import server/scenarios { move_clock }
+import server/scenarios { Reply, move_clock }
 import ./scene { Crew, Date, StoppedDate, breaks, post, with_depot, with_stopped_clock }
 
 with scenarios
@@ -181,5 +181,34 @@ test "the database won't undo a refusal or a write-off" {
     expect breaks("refusal_is_final", "update pick set kept = null")
     _ = crew.bring_back(pick, 1, unopened: false)
     expect breaks("write_off_is_final", "update pick set written_off = 0")
+  })
+}
+
+// ## Answers that are put right
+
+fn is_more_than_held(reply: Reply) -> Bool {
+  reply.status() == 409 and reply.text_at("code") == "more_than_held"
+}
+
+test "an answer can be raised until the next round, for units that are wanted and haven't come back" {
+  with_depot(crew => {
+    crew.deliver("plain", 10)
+    request = crew.request("plain", 4)
+    pick = crew.pick(request, "plain", 4)
+    for kept in [0, 4] { expect crew.answer(pick, kept).status() == 204 }
+    expect crew.try_pick(request, [("plain", 1)]).text_at("code") == "more_than_wanted"
+    expect crew.bring_back(pick, 1, unopened: true).text_at("code") == "more_than_refused"
+
+    expect crew.answer(pick, kept: 1).status() == 204
+    expect crew.bring_back(pick, 1, unopened: true).status() == 201
+    expect is_more_than_held(crew.answer(pick, kept: 4))
+    expect crew.answer(pick, kept: 2).status() == 204
+
+    crew.correct(request, 2)
+    expect is_more_than_held(crew.answer(pick, kept: 3))
+    crew.correct(request, 4)
+    _ = crew.pick(request, "plain", 1)
+    expect is_more_than_held(crew.answer(pick, kept: 3))
+    expect crew.available("plain") == 6
   })
 }
