@@ -37,6 +37,7 @@ data Awaited { ref: Text, sku: Text, due_at: Moment }  // One outstanding unit.
 data Sent {
   id: Int = 0,
   request: Int,
+  round: Int,
   sku: Text,
   units: Int,
   at: Moment,
@@ -201,6 +202,7 @@ fn Model.round(edit self, index: Int, items: [(Text, Int)]) -> Bool {
     return_minutes = @terms[sku].return_minutes
     @picks.push(Sent {
       request: index,
+      round: request.rounds.size,
       sku,
       units,
       at: Date.now(),
@@ -240,15 +242,36 @@ fn send_round(crew: Crew, edit model: Model, edit rng: random.Rng, request: Int,
   for at in 0..items.size { model.picks[first + at].id = reply.int_at("picks.{at}.id") }
 }
 
+fn Model.held(self, request: Int) -> Int {
+  @picks.filter(pick => pick.request == request).sum(pick => pick.kept)
+}
+
+fn send_answer(crew: Crew, edit model: Model, index: Int, kept: Int) {
+  pick = copy model.picks[index]
+  request = copy model.requests[pick.request]
+  may_be_raised = pick.round == request.rounds.size - 1
+    and kept + pick.back <= pick.units
+    and model.held(pick.request) - pick.kept + kept <= request.units
+  is_accepted = kept <= pick.kept or may_be_raised
+
+  before = if kept > pick.kept { stock_and_links() + blame() } else { [] }
+  expect crew.answer(pick.id, kept).status() == if is_accepted { 204 } else { 409 }
+  if kept > pick.kept { expect stock_and_links() + blame() == before }
+  if is_accepted { model.picks[index].kept = kept }
+}
+
 // Has the customer answer one of the last few picks, and brings some of it back.
 fn send_refusal(crew: Crew, edit model: Model, edit rng: random.Rng) {
   if model.picks.is_empty() { return }
   index = model.picks.size - 1 - rng.below(min(model.picks.size, 6))
-  var pick = copy model.picks[index]
+  units_picked = model.picks[index].units
 
-  kept = rng.below(pick.units + 1)
-  expect crew.answer(pick.id, kept).status() == if kept <= pick.kept { 204 } else { 409 }
-  pick.kept = min(kept, pick.kept)
+  // Sometimes the first answer is a slip, and another follows.
+  for _ in 0..=rng.below(2) {
+    send_answer(crew, edit model, index, rng.below(units_picked + 1))
+  }
+
+  var pick = copy model.picks[index]
 
   (units, unopened) = (1 + rng.below(2), rng.below(4) > 0)
   is_accepted = pick.kept + pick.back + units <= pick.units
@@ -308,7 +331,7 @@ fn take_step(crew: Crew, edit model: Model, edit rng: random.Rng) {
 // Returns the reply's status.
 fn send_correction(crew: Crew, edit model: Model, edit rng: random.Rng) -> Int {
   index = model.requests.size - 1 - rng.below(min(model.requests.size, 6))
-  held = model.picks.filter(pick => pick.request == index).sum(pick => pick.kept)
+  held = model.held(index)
   units = rng.below(7)
   status = if units >= held { 200 } else { 409 }
 
@@ -663,7 +686,7 @@ test "a substitute that comes straight back changes no shortage's blame" {
       // Offer any other product to one of the last few customers, if they're still waiting.
       index = Size.of(model.requests.size - 1 - rng.below(6)) else continue
       (request, sku) = (model.requests[index], skus[rng.below(skus.size)])
-      held = model.picks.filter(pick => pick.request == index).sum(pick => pick.kept)
+      held = model.held(index)
       units = min(request.units - held, model.stock[sku])
       if request.rounds.is_empty() or sku == request.sku or units == 0 { continue }
 
