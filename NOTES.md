@@ -7,7 +7,8 @@ None.
 1. Each unit that a customer asks for counts as demand exactly once, for the product they first asked for.
 2. Stock comes off the product that actually left, and never goes below zero.
 3. A refused substitute is available again only if it came back unopened and in time, and then only once.
-4. A customer is never sent more than they asked for, apart from replacing what they refused.
+4. A customer is never sent more than they asked for, apart from replacing what they refused. So
+   they never hold more than that, and no unit is both kept and returned.
 5. A corrected order stocks each product for the customers who asked for it, and never for those who got it instead.
 6. Each unit that a customer went without is blamed on exactly one shortage: the one that began its chain.
 7. Nobody sees or changes a depot that they don't work at.
@@ -22,7 +23,7 @@ None.
     the advice back.
 13. Placing or closing a supplier order never changes stock, demand or which shortage is blamed.
 14. A request counts at its latest quantity, however often a correction is sent.
-15. A correction never moves stock.
+15. A correction never moves stock. An answer moves none either, and changes no blame.
 16. A request is never short by more than its latest quantity.
 
 ## Other rules
@@ -90,7 +91,8 @@ None.
   the last `sku`. Its links are in the order that they began within the period.
 - A chain that comes back to its first product counts as that product's own shortage.
 - A customer may also refuse the product that they asked for, and the same rule for returns applies.
-- A pick counts as kept until it's answered. `kept` can be lowered later, but never raised.
+- A pick counts as kept until it's answered. `kept` can be lowered at any time. Any later round, even an
+  empty one, ends the time to raise it. Raising it doesn't bring back shortfall that a lowering took.
 - A return at the very instant of its deadline is in time.
 - A return that's both opened and late is reported as opened.
 - Each depot counts its request and pick ids in its own range of ten billion, so they say nothing of

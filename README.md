@@ -137,7 +137,7 @@ a repeat with the same key gets the first reply and moves nothing.
 | `PUT /requests/:id/units` | Picker | Corrects `units`, which may be 0, and replies with the request. Fewer than the customer holds get 409 `less_than_held` |
 | `POST /requests/:id/picks` † | Picker | Records a round of `items`, each a `sku` and `units`. Send all that was found in one round, or `[]` for nothing. A later round fills what's missing or was refused |
 | `GET /requests/:id/picks` | Picker | Shows the picks, and what became of each |
-| `PUT /picks/:id/answer` | Picker | Records how many units the customer `kept` |
+| `PUT /picks/:id/answer` | Picker | Records how many units the customer `kept`. It can be raised until the request's next round, up to the units that haven't come back, so long as the customer then holds no more than they asked for. Otherwise it gets 409 `more_than_held` |
 | `POST /picks/:id/returns` † | Picker | Takes back refused `units`, `unopened` or not. The `verdict` is restocked, opened or late |
 | `POST /supplier-orders` | Buyer | Places an order of `items`, each a `sku` and `units`, under a `ref` of your choice. A used ref gets 409 `already_placed`, and a broken case 409 `not_whole_cases` |
 | `GET /supplier-orders?open=true`, `/supplier-orders/:ref` | Picker | Shows orders, newest first, with `placed_at` and `is_open`. Each item has its `units`, how many are `received`, `closed` and `outstanding`, and its `due_at`. Leave out `open` to list them all |
@@ -162,6 +162,9 @@ Stock and requests:
 - A correction is accepted exactly when the customer holds no more than the new quantity. It changes only
   that quantity, and its route never touches stock (corrections.stet). That the order and later rounds go
   by the new quantity is only tested.
+- An answer can always be lowered. It can be raised exactly when the request has had no later round, those
+  units haven't come back and the customer has yet to get that many (outcome.stet). Its route never touches
+  stock (returns.stet).
 - A returned unit goes back on the shelf exactly when it's unopened and no later than its deadline. No
   more come back than were refused (outcome.stet).
 
@@ -202,8 +205,9 @@ Three more parts of the tracing are only tested:
   is below zero.
 - A customer never holds more than they asked for.
 - A new pick's deadline is its product's limit after the pick, and is never moved later.
-- Only refused units come back, and neither a refusal nor a write-off is undone. None is restocked after
-  its deadline, or unless it's recorded as unopened. The first release's restocks don't record that.
+- Only refused units come back, and a write-off is never undone. Nor is a refusal, once its request has had
+  another round. No unit is restocked after its deadline, or unless it's recorded as unopened. The
+  first release's restocks don't record that.
 - A request is short by at least the most of its product that any round left the customer without, and
   a round that adds to its shortfall brings it to just that. A round is judged by its request's quantity
   then, or the least that it's been lowered to since. Of the first three releases' rounds, only the first counts.

@@ -261,7 +261,7 @@ pub Migrations is db.Schema {
     // A round has a row even if it found nothing. An older build can't record one.
     //
     // Earlier picks are put in round 1, unless they're of the requested product and the shortfall
-    // shows that the first round didn't find them. No rule reads a substitute's round.
+    // shows that the first round didn't find them.
     db.step(
       "create_round",
       """
@@ -682,5 +682,18 @@ pub Migrations is db.Schema {
               where request_id = new.id and sku <> new.sku)))
         """,
     ),
+
+    // Other rules keep the answer within what's asked for, and what hasn't come back.
+    db_rules.on_update(
+      "refusal_is_final_after_a_round",
+      "pick",
+      """
+        coalesce(new.kept, new.units) <= coalesce(old.kept, old.units)
+          or (new.kept is not null and not exists (
+            select 1 from round
+            where depot_id = old.depot_id and request_id = old.request_id and number > old.round_number))
+        """,
+    ),
+    db_rules.drop("refusal_is_final"),
   ]
 }

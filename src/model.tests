@@ -127,8 +127,8 @@ fn Model.unfilled(self, index: Int) -> List<Missing> {
   var units = copy @requests[index].missing
   for pick in @picks.filter(pick => pick.request == index) {
     for cause in pick.causes.first_items(pick.kept) {
-      at = units.find_where(unit => unit.cause == cause) else panic("a cause is only filled once")
-      _ = units.remove(at)
+      // It has none if that was taken back while the substitute was recorded as refused.
+      if units.find_where(unit => unit.cause == cause) is some(at) { _ = units.remove(at) }
     }
   }
 
@@ -692,6 +692,7 @@ test "a substitute that comes straight back changes no shortage's blame" {
 
       // The round itself may add to the shortfall, so let one with no substitute do that first.
       expect crew.try_pick(request.id, []).status() == 201
+      expect model.round(index, [])
       before = loans()
       pick = crew.pick(request.id, sku, units)
       _ = crew.answer(pick, kept: 0)

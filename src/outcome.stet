@@ -19,13 +19,23 @@ pub Outcome is Row
 
 pub type Refusal = more_than_held | more_than_refused
 
-// A customer may give up more units later, but can't take back a refusal, since those units may
-// have been replaced by then.
-pub fn Outcome.answer(edit self, kept: UnitsOrZero) {
-  claim succeeds == (kept <= (old @kept else @units))
+// A customer may give up more units at any time. A refusal can only be taken back until the request
+// has a later round, since that may have replaced those units. `wanted` is how many the customer
+// has yet to get.
+pub fn Outcome.answer(edit self, kept: UnitsOrZero, wanted: Size, has_later_round: Bool) {
+  spec was = old self
+  spec added = kept - (was.kept else was.units)
+  spec not_back = was.units - was.restocked - was.written_off
+
+  claim succeeds == (added <= 0 or (not has_later_round and kept <= not_back and added <= wanted))
   claim self == if succeeds { Outcome { ..old self, kept } } else { old self }
 
-  if kept > (@kept else @units) { fail Refusal.more_than_held }
+  // It never leaves the customer with more than they asked for.
+  claim (@kept else @units) - (old @kept else @units) <= wanted
+
+  held = @kept else @units
+  most = if has_later_round { held } else { min(held + wanted, @units - @restocked - @written_off) }
+  if kept > most { fail Refusal.more_than_held }
   @kept = kept
 }
 

@@ -1,12 +1,14 @@
 // Customers' answers to what was picked, and the refused units that come back.
 import error
 import json { Json }
+import sql { Row }
 import server/db { Tx }
 import server/http { Created }
 import server/verbs { Verbs }
 import ./access { Worker }
 import ./outcome { Outcome, Refusal, Verdict }
 import ./picks { Pick }
+import ./requests
 import ./stock
 import ./tracing
 import ./values { Units, UnitsOrZero }
@@ -18,11 +20,23 @@ pub fn add_routes(edit router: http.Router<Text>) {
 
 data Answer is Json { kept: UnitsOrZero }
 
-// Refusing a unit doesn't move stock, since it hasn't come back yet.
+data Origin is Row { id: Int, request_id: Int, round_number: Int }
+
 fn set_answer(worker: Worker, edit tx: Tx, id: Int, answer: Answer) {
+  // A refused unit hasn't come back yet, so an answer moves no stock.
+  claim Worker.movements never called
+
   before = error.found(tx.find<Outcome>(worker.picks(), id))
+  origin = error.found(tx.find<Origin>(worker.picks(), id))
+  request = requests.find(worker, edit tx, origin.request_id)
+  earlier = picks.earlier_picks(worker, edit tx, request)
+  has_later_round = origin.round_number < earlier.rounds
+
   var after = copy before
-  after.answer(answer.kept) catch refusal { fail explain(refusal) }
+  after.answer(answer.kept, request.units - earlier.units_held, has_later_round) catch refusal {
+    fail explain(refusal)
+  }
+
   tx.save(worker.picks(), before, after)
 }
 

@@ -74,13 +74,14 @@ test "the limit is the substitute's own, as it was at the pick" {
   })
 }
 
-test "only refused units come back, and a refusal is final" {
+test "only refused units come back, and a refusal is final after the next round" {
   with_depot(crew => {
-    (_, pick) = substitute(crew)
+    (request, pick) = substitute(crew)
     expect crew.bring_back(pick, 1, unopened: true).contains("more_than_refused")
     expect crew.answer(pick, kept: 4).contains("more_than_held")
     expect crew.answer(pick, kept: 2).status() == 204
     expect crew.bring_back(pick, 2, unopened: true).contains("more_than_refused")
+    expect crew.try_pick(request, []).status() == 201
     expect crew.answer(pick, kept: 3).contains("more_than_held")
     expect crew.answer(pick, kept: 1).status() == 204
     expect post(crew.picker, "/picks/{pick}/returns", `{"units":2}`).status() == 400
@@ -173,12 +174,13 @@ test "the database holds a pick to its product's deadline" {
   })
 }
 
-test "the database won't undo a refusal or a write-off" {
+test "the database won't undo a write-off, or a refusal after the next round" {
   with_depot(crew => {
-    (_, pick) = substitute(crew)
+    (request, pick) = substitute(crew)
     _ = crew.answer(pick, kept: 1)
-    expect breaks("refusal_is_final", "update pick set kept = 2")
-    expect breaks("refusal_is_final", "update pick set kept = null")
+    expect breaks("refusal_is_final_after_a_round", "update pick set kept = null")
+    _ = crew.try_pick(request, [])
+    expect breaks("refusal_is_final_after_a_round", "update pick set kept = 2")
     _ = crew.bring_back(pick, 1, unopened: false)
     expect breaks("write_off_is_final", "update pick set written_off = 0")
   })
@@ -210,5 +212,32 @@ test "an answer can be raised until the next round, for units that are wanted an
     _ = crew.pick(request, "plain", 1)
     expect is_more_than_held(crew.answer(pick, kept: 3))
     expect crew.available("plain") == 6
+  })
+}
+
+test "a unit that's been written off can't be kept" {
+  with_depot(crew => {
+    (_, pick) = substitute(crew)
+    _ = crew.answer(pick, kept: 0)
+    _ = crew.bring_back(pick, 1, unopened: false)
+    expect is_more_than_held(crew.answer(pick, kept: 3))
+    expect crew.answer(pick, kept: 2).status() == 204
+  })
+}
+
+test "of a raised answer, a replacement and a return that come at once, only those that fit go through" {
+  first = each(0, 1, 2)
+  with_depot(crew => {
+    (request, pick) = substitute(crew)
+    crew.deliver("vanilla", 3)
+    _ = crew.answer(pick, kept: 0)
+    statuses = tasks.map_index(3, i => match (first + i) % 3 {
+      0 => crew.answer(pick, kept: 3).status()
+      1 => crew.try_pick(request, [("vanilla", 3)]).status()
+      else => crew.bring_back(pick, 3, unopened: true).status()
+    })
+
+    outcome = (statuses.sorted(), crew.available("greek"), crew.available("vanilla"))
+    expect outcome == ([204, 409, 409], 0, 3) or outcome == ([201, 201, 409], 3, 0)
   })
 }

@@ -666,6 +666,22 @@ test "whatever fails, a lowering that's sent again gives its units back once" {
   })
 }
 
+test "substitutes that are kept after all bring back no shortfall, until the next round" {
+  with_depot(crew => {
+    crew.deliver("greek", 4)
+    request = crew.request("plain", 4)
+    pick = crew.pick(request, "greek", 4)
+    _ = crew.answer(pick, kept: 0)
+    for units in [1, 4] { crew.correct(request, units) }
+    expect crew.answer(pick, kept: 3).status() == 204
+    crew.correct(request, 3)
+    expect summary(crew) == ["plain 1, 0", "greek for plain 4/0"]
+
+    expect crew.try_pick(request, []).status() == 201
+    expect summary(crew) == ["plain 3, 0", "greek for plain 4/0"]
+  })
+}
+
 // Sends random customers through the depot, and returns the list of shortages after each. If
 // `mistypes`, those whose shelf can't spare more are entered too high, and put right after a round.
 fn serve_customers(seed: Int, mistypes: Bool) -> List<List<Text>> {
