@@ -714,3 +714,19 @@ test "a quantity that's too high leaves no trace, if it's lowered before its sub
   seed = each(1, 2, 3)
   expect serve_customers(seed, mistypes: true) == serve_customers(seed, mistypes: false)
 }
+
+// ## Later rounds
+
+test "a second round that finds nothing lists its shelf, unless the customer has nothing to get" {
+  is_served = each(false, true)
+  with_depot(crew => {
+    request = go_without(crew, "greek", 2)
+    crew.deliver("greek", if is_served { 8 } else { 6 })
+    substitute(crew, "plain", "greek", 4)
+    if is_served { _ = crew.pick(request, "greek", 2) }
+
+    expect crew.try_pick(request, []).status() == 201
+    expect summary(crew) == if is_served { [] } else { ["plain 4, 0", "greek for plain 4/0"] }
+    expect crew.available("greek") == 2
+  })
+}
