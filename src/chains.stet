@@ -65,7 +65,8 @@ pub fn follow_round(
   spec added = short - earlier.units_short
   spec had_lent = lent[requested.sku]
   spec owed = had_lent.missed + had_lent.recent
-  spec has_run_out = added > 0 or shelves[requested.sku].available == 0
+  spec found_too_few = units_of(items, requested.sku) < requested.units - earlier.units_held
+  spec has_run_out = found_too_few or added > 0 or shelves[requested.sku].available == 0
   spec others = items.filter(item => item.sku != requested.sku)
 
   // The request is short by what the customer doesn't hold of its product, unless it was already
@@ -93,6 +94,9 @@ pub fn follow_round(
   claim result.requested.sku == requested.sku
   claim result.requested.emptied_by == if has_run_out { had_lent.recent } else { [] }
   claim result.requested.loans.recent == if has_run_out { [] } else { had_lent.recent }
+
+  // A customer is never left wanting while their shelf is owed a unit that hasn't been listed.
+  claim if found_too_few { result.requested.loans.recent.is_empty() }
 
   // Each substitute is lent from its own shelf, for the next causes of this request's shortfall.
   // Those that this round adds come last.

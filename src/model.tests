@@ -171,7 +171,8 @@ fn Model.round(edit self, index: Int, items: [(Text, Int)]) -> Bool {
   for (sku, units) in items { @stock[sku] -= units }
 
   found = items.filter(item => item.0 == request.sku).sum(item => item.1)
-  if @stock[request.sku] == 0 { @run_out(request.sku) }
+  yet_to_get = request.units - earlier.sum(pick => pick.kept)
+  if found < yet_to_get or @stock[request.sku] == 0 { @run_out(request.sku) }
 
   // Each requested unit that the customer doesn't hold is missing, and none is counted twice.
   held = found + earlier.filter(pick => pick.sku == request.sku).sum(pick => pick.kept)
