@@ -16,7 +16,7 @@ None.
    often its substitutes are refused and replaced.
 9. A shortage is never blamed for more units than it took from a shelf.
 10. A shelf that's found empty, by a round or by a count, is listed under each shortage whose
-    substitutes it's still missing.
+    substitutes it's still missing, once for each unit.
 11. Each ordered unit is exactly one of outstanding, received and closed. It reaches the shelf at most
     once, even when workers race or send a receipt again.
 12. Placing what the corrected order advises brings that advice to zero, and receiving it doesn't bring
@@ -65,8 +65,8 @@ None.
   and then the others, last blamed first. They leave every report period.
 - Such a unit, if it was blamed on another shortage, is owed to its shelf again, ahead of the others. That's
   unless the shelf has gained any stock since that round, by a delivery, a count or a restock.
-- A round that adds to a request's shortfall shows that the requested product's shelf has run out,
-  whatever the books say. It doesn't correct the books, which takes a count.
+- A round shows that the requested product's shelf has run out if it finds less of it than the customer
+  has yet to get, or adds to the request's shortfall. It doesn't correct the books, which takes a count.
 - A count of zero is the shelf running out, just as a pick of its last unit is.
 - A shelf that stays empty is listed once, when it first runs out, so rule 10 holds for a period that
   reaches back that far. After that the link only shows while the shelf's own customers go without for

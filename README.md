@@ -62,9 +62,9 @@ empty shelves are traced to plain:
 `units_taken` is the substitutes that were missing from a shelf when it ran out, and `units_short` is
 what that shelf's own customers then went without. `knock_on_units` adds those up for the whole chain.
 
-A shelf has run out when a pick takes its last unit, when a count finds none, or when a round adds to
-what a request for it is short by. The picker is believed whatever the books show, but only a count
-corrects them.
+A shelf has run out when a pick takes its last unit, when a count finds none, or when a round finds
+less of it than the customer has yet to get. The picker is believed whatever the books show, but only a
+count corrects them.
 
 ## Correcting a request
 `PUT /requests/:id/units` sets what the customer really asked for. From then on that's what counts in
@@ -187,9 +187,9 @@ that unit is made good or a customer has gone without for lack of it.
   unit that's owed. The rest are the product's own shortage.
 - A substitute is put down to the shortage behind the request's next missing unit that has no substitute,
   however long the chain is. The database checks that there always is such a unit.
-- When a round leaves a shelf at zero, or adds to what a request for it is short by, each unit that the
-  shelf is owed is recorded as taken, unless it has been already. A round that finds nothing, but does
-  neither of those, records none.
+- When a round leaves a shelf at zero, finds less of the requested product than the customer has yet to
+  get, or adds to what they're short by, each unit that the shelf is owed is recorded as taken, unless it
+  has been already. A round that does none of those records none.
 - A restocked substitute makes good one owed unit that stood in for the same product and shortage, if
   there is one. If the shelf hasn't run out since its pick, that's never a unit already recorded as taken.
 - A delivery makes good any owed units, one for one, beginning with those already recorded as taken.

@@ -113,8 +113,10 @@ pub fn follow_round(
   newly_short = max(picking.units_missing(requested, earlier, items) - earlier.units_short, 0)
 
   // A picker who comes back short has found the shelf empty, whatever the books show.
+  found = items.sum(item => if item.sku == requested.sku { item.units } else { 0 })
+  is_wanting = found < requested.units - earlier.units_held
   var own = Visit { sku: requested.sku, loans: lent[requested.sku] }
-  if newly_short > 0 or shelves[requested.sku].available == 0 {
+  if is_wanting or newly_short > 0 or shelves[requested.sku].available == 0 {
     own.emptied_by = own.loans.run_out()
   }
 
