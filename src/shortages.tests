@@ -730,3 +730,25 @@ test "a second round that finds nothing lists its shelf, unless the customer has
     expect crew.available("greek") == 2
   })
 }
+
+// ## Raised requests
+
+test "a raised request's new units aren't put down to a shortage that had ended" {
+  with_depot(crew => {
+    for sku in ["vanilla", "cherry"] { crew.deliver(sku, 2) }
+    request = go_without(crew, "greek", 2)
+    crew.deliver("greek", 4)
+    _ = crew.pick(request, "greek", 2)
+    substitute(crew, "plain", "greek", 2)
+    crew.correct(request, 4)
+    expect summary(crew) == ["plain 2, 0", "greek for plain 2/0"]
+
+    vanilla = crew.pick(request, "vanilla", 2)
+    chain: List<Text> = ["plain 2, 2", "greek for plain 2/2", "vanilla for greek 2/0"]
+    expect summary(crew) == chain
+
+    _ = crew.answer(vanilla, kept: 0)
+    _ = crew.pick(request, "cherry", 2)
+    expect summary(crew) == chain + ["cherry for greek 2/0"]
+  })
+}
