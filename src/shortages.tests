@@ -752,3 +752,50 @@ test "a raised request's new units aren't put down to a shortage that had ended"
     expect summary(crew) == chain + ["cherry for greek 2/0"]
   })
 }
+
+data Served { id: Int, units: Int }
+
+// Sends random customers through the depot, and returns the list of shortages after each. If
+// `raises`, a customer's units are added to the last request for that product.
+fn serve_again(seed: Int, raises: Bool) -> List<List<Text>> {
+  var rng = random.new(seed), lists = List<List<Text>>()
+  with_depot(crew => {
+    var skus: List<Text> = ["cherry", "greek", "plain", "vanilla"], served = Map<Text, Served>()
+    for _ in 0..30 {
+      rng.shuffle(edit skus)
+      (wanted, units) = (skus[0], 1 + rng.below(4))
+      request = if served.swap_remove(wanted) is some(last) and raises {
+        crew.correct(last.id, last.units + units)
+        Served { id: last.id, units: last.units + units }
+      } else {
+        Served { id: crew.request(wanted, units), units }
+      }
+
+      var left = units - min(crew.available(wanted), units)
+      _ = crew.try_pick(request.id, if left < units { [(wanted[..], units - left)] } else { [] })
+
+      // The rest comes later, as substitutes or as the product itself. Some substitutes are
+      // refused.
+      while left > 0 {
+        (sku, sent) = (skus[rng.below(3)], 1 + rng.below(left))
+        if crew.available(sku) < sent { crew.deliver(sku, sent + rng.below(2)) }
+        pick = crew.pick(request.id, sku, sent)
+        if sku != wanted and rng.below(4) == 0 {
+          _ = crew.answer(pick, kept: 0)
+        } else {
+          left -= sent
+        }
+      }
+
+      served[wanted] = request
+      lists.push(summary(crew))
+    }
+  })
+
+  lists
+}
+
+test "units that are added to a request that's been served are traced as a new request's would be" {
+  seed = each(1, 2, 3)
+  expect serve_again(seed, raises: true) == serve_again(seed, raises: false)
+}
