@@ -57,8 +57,11 @@ None.
   substitutes haven't been made good.
 - A round is taken as all that the picker could find, even if they sent it in parts.
 - After each round, a request is short by its quantity at that time, less the units of that product which
-  the customer holds. If it was already short by more, that stands. An answer or a raise alone
+  the customer holds, plus any shortfall that has ended. If it was already short by more, that stands. An answer or a raise alone
   changes no shortfall, and the units that a round adds count in the reports from the time of that round.
+- Shortfall has ended if the product itself filled it before a raise. It stays in the reports, but neither
+  covers the added units nor takes their substitutes. The product fills the last units that have no
+  substitute. If the customer refuses it after all, those units are open again, and aren't counted twice.
 - When a request is lowered, each round is judged by the lesser of the new quantity and the one that it
   had. So a round that came before a raise never becomes short of the added units.
 - Of the units that no held substitute fills, the latest round's go first: the product's own shortage,

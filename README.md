@@ -72,7 +72,8 @@ count corrects them.
 
 A lower quantity also takes back what the request was short by, down to what its rounds would have left
 missing at that quantity. Units that the customer holds a substitute for always stay. A higher quantity
-changes no shortage until the request's next round.
+changes no shortage until the request's next round. Then the added units are short in their own right,
+even if the request was once short of others that the product itself has since filled.
 
 For a line with the wrong product, correct it to 0 and request the right one. A request can't go below
 what its customer holds, so if too much has been picked, first record the surplus as refused.
@@ -181,8 +182,9 @@ Orders:
 
 Shortages (chains.stet and loans.stet). A shelf is *owed* each unit that left it as a substitute, until
 that unit is made good or a customer has gone without for lack of it.
-- After a round, a request is short by the units of its product that the customer doesn't hold, unless it
-  was already short by more. Each newly missing unit is blamed on exactly one shortage.
+- After a round, a request is short by the units of its product that the customer doesn't hold, on top of
+  any shortfall that had ended before a raise, unless it was already short by more. Each newly missing unit
+  is blamed on exactly one shortage.
 - Whatever the books show, those units are blamed on the shortages that owe their shelf, once for each
   unit that's owed. The rest are the product's own shortage.
 - A substitute is put down to the shortage behind the request's next missing unit that has no substitute,

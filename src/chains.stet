@@ -3,6 +3,7 @@
 import ./loans { Loans, Share, among_first, due_to, is_left_after, total, with_cause }
 import ./picking { EarlierPicks, Item, Requested, units_of }
 import ./shelf { Shelf }
+import ./shortfall { Standing }
 import ./values { Sku }
 
 // What a round or a count did to one shelf.
@@ -47,13 +48,12 @@ spec fn notes_emptying(visit: Visit, before: Loans, shelf: Shelf) -> Bool {
     }
 }
 
-// `unfilled` is the part of the earlier rounds' shortfall that the customer holds no substitute
-// for. `shelves` and `lent` have the requested product and each item's, with the shelves as the
-// round has left them.
+// `shelves` and `lent` have the requested product and each item's, with the shelves as the round has
+// left them.
 pub fn follow_round(
   requested: Requested,
   earlier: EarlierPicks,
-  unfilled: [Share],
+  standing: Standing,
   items: [Item],
   shelves: Map<Sku, Shelf>,
   lent: Map<Sku, Loans>,
@@ -61,7 +61,7 @@ pub fn follow_round(
   require items.sum(item => item.units) <= requested.units
 
   spec originals = earlier.originals_held + units_of(items, requested.sku)
-  spec short = max(requested.units - originals, earlier.units_short)
+  spec short = max(standing.units_ended + requested.units - originals, earlier.units_short)
   spec added = short - earlier.units_short
   spec had_lent = lent[requested.sku]
   spec owed = had_lent.missed + had_lent.recent
@@ -69,9 +69,15 @@ pub fn follow_round(
   spec has_run_out = found_too_few or added > 0 or shelves[requested.sku].available == 0
   spec others = items.filter(item => item.sku != requested.sku)
 
-  // The request is short by what the customer doesn't hold of its product, unless it was already
-  // short by more. Each unit is blamed exactly once, by the round that adds it.
+  // The request is short by what the customer doesn't hold of its product, on top of any shortfall
+  // that has ended, unless it was already short by more. Each unit is blamed exactly once, by the
+  // round that adds it.
   claim earlier.units_short + total(result.shortfall) == short
+
+  // No round leaves a request short of more than it asks for.
+  claim if earlier.units_short <= requested.units and standing.units_ended <= earlier.originals_held {
+    earlier.units_short + total(result.shortfall) <= requested.units
+  }
 
   // Whatever the books show, the shelf's loans take the blame, oldest first. The rest is the
   // product's own.
@@ -103,14 +109,15 @@ pub fn follow_round(
   claim result.substitutes.size == others.size
   claim every at, item in others {
     visit = result.substitutes[at]
-    reasons = unfilled + result.shortfall
+    reasons = standing.unfilled + result.shortfall
     skipped = others[..at].sum(other => other.units)
     visit.sku == item.sku
       and lends(visit, lent[item.sku], requested.sku, reasons, skipped, item.units)
       and notes_emptying(visit, lent[item.sku], shelves[item.sku])
   }
 
-  newly_short = max(picking.units_missing(requested, earlier, items) - earlier.units_short, 0)
+  still_short = earlier.units_short - standing.units_ended
+  newly_short = max(picking.units_missing(requested, earlier, items) - still_short, 0)
 
   // A picker who comes back short has found the shelf empty, whatever the books show.
   found = items.sum(item => if item.sku == requested.sku { item.units } else { 0 })
@@ -120,9 +127,9 @@ pub fn follow_round(
     own.emptied_by = own.loans.run_out()
   }
 
-  shortfall = own.loans.blame(requested.sku, newly_short)
+  blamed = own.loans.blame(requested.sku, newly_short)
 
-  var causes = unfilled + shortfall
+  var causes = standing.unfilled + blamed
   spec all_causes = causes
 
   var substitutes = List<Visit>()
@@ -156,7 +163,7 @@ pub fn follow_round(
     substitutes.push(visit)
   }
 
-  Trace { requested: own, shortfall, substitutes }
+  Trace { requested: own, shortfall: blamed, substitutes }
 }
 
 fn lend_from(

@@ -615,12 +615,18 @@ pub Migrations is db.Schema {
           add foreign key (depot_id, request_id, round_number) references round
         """,
     ),
+
+    // Shortfall that ended before a raise comes off what a round served, so it covers no added
+    // unit.
     db_rules.on_insert(
       "round_says_what_was_asked",
       "round",
       """
         new.units_asked = (select units from request where request.id = new.request_id)
-          and new.units_served = new.units_asked - new.units_missing
+          and new.units_served <= new.units_asked - new.units_missing
+          and (new.units_served = new.units_asked - new.units_missing or exists (
+            select 1 from round
+            where depot_id = new.depot_id and request_id = new.request_id and units_asked <> new.units_asked))
         """,
     ),
     db_rules.on_update(

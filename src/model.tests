@@ -18,9 +18,15 @@ data Effect { shelf: Text, root: Text, via: Text, is_short: Bool, at: Moment, se
 data Cause { root: Text, via: Text }
 
 // One unit that a customer went without. `serial` is its effect's.
-data Missing { cause: Cause, round: Int, serial: Int, is_made_good: Bool = false }
+data Missing {
+  cause: Cause,
+  round: Int,
+  serial: Int,
+  is_made_good: Bool = false,
+  has_ended: Bool = false,
+}
 
-data Tried { asked: Int, held: Int }  // A round, and the originals that it left the customer with.
+data Tried { asked: Int, held: Int }  // `held` leaves out the originals that ended a shortfall.
 
 data Asked {
   id: Int,
@@ -122,13 +128,26 @@ fn Model.go_without(edit self, sku: Text, round: Int) -> Missing {
   Missing { cause: Cause { root: cause.root, via: cause.via }, round, serial: @last_serial }
 }
 
-// A request's missing units that the customer holds no substitute for.
+// A request's missing units that the customer holds no substitute for. Those that the product
+// itself filled before a raise have ended.
 fn Model.unfilled(self, index: Int) -> List<Missing> {
-  var units = copy @requests[index].missing
-  for pick in @picks.filter(pick => pick.request == index) {
-    for cause in pick.causes.first_items(pick.kept) {
-      // It has none if that was taken back while the substitute was recorded as refused.
-      if units.find_where(unit => unit.cause == cause) is some(at) { _ = units.remove(at) }
+  request = @requests[index]
+  var units = copy request.missing, originals = 0
+  for number, round in request.rounds {
+    for pick in @picks.filter(pick => pick.request == index and pick.round == number) {
+      if pick.sku == request.sku { originals += pick.kept }
+      for cause in pick.causes.first_items(pick.kept) {
+        // It has none if that was taken back while the substitute was recorded as refused.
+        at = units.find_where(unit => unit.cause == cause and not unit.has_ended) else continue
+        _ = units.remove(at)
+      }
+    }
+
+    if (request.rounds.get(number + 1)?.asked else request.units) <= round.asked { continue }
+    short = request.missing.count(unit => unit.round <= number)
+    while short - units.count(unit => unit.has_ended) + originals > round.asked {
+      at = units.find_last_where(unit => unit.round <= number and not unit.has_ended) else break
+      units[at].has_ended = true
     }
   }
 
@@ -175,7 +194,8 @@ fn Model.round(edit self, index: Int, items: [(Text, Int)]) -> Bool {
   if found < yet_to_get or @stock[request.sku] == 0 { @run_out(request.sku) }
 
   // Each requested unit that the customer doesn't hold is missing, and none is counted twice.
-  held = found + earlier.filter(pick => pick.sku == request.sku).sum(pick => pick.kept)
+  ended = @unfilled(index).count(unit => unit.has_ended)
+  held = found + earlier.filter(pick => pick.sku == request.sku).sum(pick => pick.kept) - ended
   var missing = copy request.missing
   while missing.size + held < request.units {
     is_explained = @lent.any(unit => unit.shelf == request.sku)
@@ -188,7 +208,7 @@ fn Model.round(edit self, index: Int, items: [(Text, Int)]) -> Bool {
   @requests[index].missing = missing
   @requests[index].rounds.push(Tried { asked: request.units, held })
 
-  var waiting = @unfilled(index)
+  var waiting = @unfilled(index).filter(unit => not unit.has_ended)
   for (sku, units) in items {
     var causes = List<Cause>()
     if sku != request.sku {
@@ -286,6 +306,13 @@ fn send_refusal(crew: Crew, edit model: Model, edit rng: random.Rng) {
   if rng.below(2) == 0 { send_round(crew, edit model, edit rng, pick.request) }
 }
 
+fn send_count(crew: Crew, edit model: Model, sku: Text, units: Int) {
+  crew.count(sku, units)
+  while model.stock[sku] < units { model.add_unit(sku) }
+  model.stock[sku] = units
+  if units == 0 { model.run_out(sku) }
+}
+
 // Time mostly moves in round amounts, so that reports and returns often fall right on a limit.
 const pauses: List<Duration> = [30m, 30m, 1h, 1us, 12h, 24h, 24h, 72h]
 
@@ -298,12 +325,7 @@ fn take_step(crew: Crew, edit model: Model, edit rng: random.Rng) {
       crew.deliver(each_sku, delivered)
       for _ in 0..delivered { model.add_unit(each_sku) }
     }
-    1 => {
-      crew.count(sku, units - 1)
-      while model.stock[sku] < units - 1 { model.add_unit(sku) }
-      model.stock[sku] = units - 1
-      if model.stock[sku] == 0 { model.run_out(sku) }
-    }
+    1 => send_count(crew, edit model, sku, units - 1)
     2 | 3 => Date.advance(pauses[rng.below(pauses.size)])
     4 => {
       terms = Terms {
@@ -636,6 +658,53 @@ test "the server agrees with the model when goods are also ordered, received and
     compare(crew, model, days: 366, cover_days: 366, limit: 50)
     expect was_partly_overdue
       and model.effects.any(each => each.is_short and each.root != each.shelf)
+  })
+}
+
+// Corrects, answers and picks the latest request over and over, so that it gets a long
+// history.
+fn rework(crew: Crew, edit model: Model, edit rng: random.Rng) {
+  index = model.requests.size - 1
+  request = copy model.requests[index]
+  match rng.below(7) {
+    0 | 1 | 2 => {
+      units = max(request.units + rng.below(9) - 3, model.held(index))
+      crew.correct(request.id, units)
+      model.correct(index, units)
+    }
+    3 => send_refusal(crew, edit model, edit rng)
+    else => {
+      // The shelf has often run out, or had a little more, since the last round.
+      stock = [0, 0, 1, 2, 3][rng.below(5)]
+      send_count(crew, edit model, request.sku, stock)
+      send_round(crew, edit model, edit rng, index, model.held(index))
+    }
+  }
+}
+
+test "the server agrees with the model when the same requests are raised and lowered again and again" {
+  set_time_limit(120s)
+  var rng = random.new(each(21, 22, 23))
+
+  with_stopped_clock(crew => {
+    var model = Model {}, times_ended = 0
+    for _ in 0..30 {
+      for _ in 0..2 { take_step(crew, edit model, edit rng) }
+      if model.requests.is_empty() { continue }
+
+      for _ in 0..12 {
+        rework(crew, edit model, edit rng)
+        expect_no_request_is_short_by_more_than_it_asks()
+      }
+
+      if model.unfilled(model.requests.size - 1).any(unit => unit.has_ended) { times_ended += 1 }
+      compare(crew, model, days: 366, cover_days: 7, limit: 50)
+      for link in model.shortages(366).flat_map(each => each.emptied) {
+        expect link.units_short <= link.units_taken
+      }
+    }
+
+    expect times_ended >= 3
   })
 }
 

@@ -55,9 +55,11 @@ fn add_round(worker: Worker, edit tx: Tx, id: Int, round: Round) -> Created<Pick
 
   number = earlier.rounds + 1
   missing = picking.units_missing(request.requested(), earlier, round.items)
+  standing = tracing.load_standing(worker, edit tx, request, earlier)
+  served = request.units - missing - standing.units_ended
   tx.execute("""
     insert into {worker.rounds()} (request_id, number, units_missing, units_asked, units_served)
-    values ({request.id}, {number}, {missing}, {request.units}, {request.units - missing})
+    values ({request.id}, {number}, {missing}, {request.units}, {served})
     """)
 
   var picks = List<Pick>()
@@ -76,7 +78,7 @@ fn add_round(worker: Worker, edit tx: Tx, id: Int, round: Round) -> Created<Pick
     picks.push(pick)
   }
 
-  tracing.record_round(worker, edit tx, request, earlier, picks, after)
+  tracing.record_round(worker, edit tx, request, earlier, standing, picks, after)
   Created(Picked { picks })
 }
 

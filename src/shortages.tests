@@ -753,6 +753,69 @@ test "a raised request's new units aren't put down to a shortage that had ended"
   })
 }
 
+// Returns a request for 2 Greek that was short of both, until the Greek came.
+fn serve_greek_late(crew: Crew) -> Int {
+  request = go_without(crew, "greek", 2)
+  crew.deliver("greek", 2)
+  _ = crew.pick(request, "greek", 2)
+  request
+}
+
+// What Greek is short by. One more unit is asked for and substituted, so that it's listed.
+fn greek_short(crew: Crew) -> Int {
+  crew.deliver("cherry", 1)
+  substitute(crew, "greek", "cherry", 1)
+  greek = shortages(crew).first_where(each => each.sku == "greek") else panic("it emptied cherry")
+  greek.units_short - 1
+}
+
+test "shortfall that has ended stays in the reports, and a refusal doesn't count it twice" {
+  (kept, found, short) = each((2, 0, 4), (2, 2, 2), (0, 0, 4), (0, 2, 2), (1, 2, 2))
+  with_depot(crew => {
+    request = serve_greek_late(crew)
+    pick = crew.buyer.get("/depots/north/requests/{request}/picks").int_at("items.0.id")
+    crew.correct(request, 4)
+    _ = crew.answer(pick, kept)
+    crew.count("greek", found)
+    _ = crew.try_pick(request, if found > 0 { [("greek", found)] } else { [] })
+    expect greek_short(crew) == short
+  })
+}
+
+test "a shortfall hasn't ended if the product only comes after the raise" {
+  with_depot(crew => {
+    request = go_without(crew, "greek", 2)
+    crew.correct(request, 4)
+    crew.deliver("greek", 2)
+    _ = crew.pick(request, "greek", 2)
+    expect greek_short(crew) == 2
+  })
+}
+
+test "added units that are refused aren't covered by a shortfall that has ended" {
+  with_depot(crew => {
+    request = serve_greek_late(crew)
+    crew.correct(request, 4)
+    crew.deliver("greek", 2)
+    _ = crew.answer(crew.pick(request, "greek", 2), kept: 0)
+    _ = crew.try_pick(request, [])
+    expect greek_short(crew) == 4
+  })
+}
+
+test "lowering a raised request keeps the added units that its substitutes fill" {
+  with_depot(crew => {
+    crew.deliver("vanilla", 2)
+    request = serve_greek_late(crew)
+    empty_greek_for_plain(crew, 2)
+    crew.correct(request, 6)
+    _ = crew.pick(request, "vanilla", 2)
+    crew.correct(request, 4)
+    expect summary(crew)
+      == ["plain 2, 0", "greek for plain 2/0", "greek 4, 0", "vanilla for greek 2/0"]
+  })
+}
+
 data Served { id: Int, units: Int }
 
 // Sends random customers through the depot, and returns the list of shortages after each. If

@@ -1,6 +1,7 @@
 // The rules for one request's shortfall: which of its units have been filled, and which a lower
 // quantity takes back.
 import ./loans { Share }
+import ./picking { Requested }
 import ./values { Sku }
 
 // The units that one round added for one cause.
@@ -10,34 +11,42 @@ pub data Part {
   last_movement: Int,  // The latest entry in its shelf's ledger, as of that round.
   share: Share,
   filled: Size = 0,  // By substitutes that the customer holds.
-} where filled <= share.units
+  ended: Size = 0,   // By the product itself, before a raise.
+} where filled + ended <= share.units
 
 // The product's own shortage, and not a loan from its shelf, even one whose chain it began.
 fn Part.is_own(self, sku: Sku) -> Bool { @share.via == sku }
 
-fn Part.open(self) -> Size { @share.units - @filled }
+fn Part.open(self) -> Size { @share.units - @filled - @ended }
 
 pub data Round {
+  number: Int,
   units_asked: Size,  // The request's quantity then, or the least that it's been lowered to since.
-  units_served: Size,  // The units of the product that it left the customer holding.
+  units_served: Size,  // What the customer then held of the product, less the shortfall that had ended.
+  originals: Size,  // Its units of the product that the customer still holds.
   substitutes: List<Share>,  // What its substitutes were picked for, if the customer holds them.
 }
 
 pub data Shortfall { sku: Sku, rounds: List<Round>, parts: List<Part> }
 
 // `parts` are as the rounds recorded them, in order.
-pub fn Shortfall.new(sku: Sku, take rounds: List<Round>, take parts: List<Part>) -> Shortfall {
-  for round in rounds {
+pub fn Shortfall.new(requested: Requested, take rounds: List<Round>, take parts: List<Part>) -> Shortfall {
+  var originals = 0
+  for at, round in rounds {
     for cause in round.substitutes { fill(edit parts, cause) }
+
+    originals += round.originals
+    next_asked = rounds.get(at + 1)?.units_asked else requested.units
+    if next_asked > round.units_asked { end_before_raise(edit parts, round, originals) }
   }
 
-  Shortfall { sku, rounds, parts }
+  Shortfall { sku: requested.sku, rounds, parts }
 }
 
 spec fn open_for(parts: [Part], root: Sku, via: Sku) -> Int {
   parts.sum(part => {
     if part.share.root == root and part.share.via == via {
-      part.share.units - part.filled
+      part.share.units - part.filled - part.ended
     } else {
       0
     }
@@ -52,20 +61,45 @@ fn fill(edit parts: List<Part>, cause: Share) {
     open_for(parts, root, via) == max(open_for(old parts, root, via) - filling, 0)
   }
 
-  var after = List<Part>(), left = cause.units
-  for part in parts {
-    is_its_cause = part.share.root == cause.root and part.share.via == cause.via
-    units = if is_its_cause { min(left, part.open()) } else { 0 }
-    after.push(Part { ..part, filled: part.filled + units })
-    left -= units
+  var left = cause.units
+  for edit part in parts {
+    if part.share.root == cause.root and part.share.via == cause.via {
+      units = min(left, part.open())
+      part.filled += units
+      left -= units
+    }
   }
-
-  parts = after
 }
 
-// The units that the next substitutes will fill, in order.
-pub fn Shortfall.unfilled(self) -> List<Share> {
-  @parts.map(part => Share { ..part.share, units: part.open() })
+// Notes that a request was raised after `round`. Whatever it was short by until then, and is no
+// longer missing, has ended. `originals` is what the customer still holds of the product from the
+// rounds up to that one. Substitutes fill the first units, so the product has filled the last.
+fn end_before_raise(edit parts: List<Part>, round: Round, originals: Size) {
+  short = parts.sum(part => if part.round <= round.number { part.share.units } else { 0 })
+  still_missing = max(round.units_asked - originals, 0)
+
+  // An earlier release may have left it short by more than it asked for.
+  var left = max(min(short - still_missing, originals) - parts.sum(part => part.ended), 0)
+  for at in reverse 0..parts.size {
+    if parts[at].round <= round.number {
+      units = min(left, parts[at].open())
+      parts[at].ended += units
+      left -= units
+    }
+  }
+}
+
+// How a request's shortfall stands for its next round.
+pub data Standing {
+  unfilled: List<Share> = [],  // The units that the next substitutes will fill, in order.
+  units_ended: Size = 0,       // These stay in the reports, but cover no unit that's missing now.
+}
+
+pub fn Shortfall.standing(self) -> Standing {
+  Standing {
+    unfilled: @parts.map(part => Share { ..part.share, units: part.open() }),
+    units_ended: @parts.sum(part => part.ended),
+  }
 }
 
 // The most that any round would have left missing, had the request been for no more than `units`.
@@ -104,7 +138,7 @@ pub fn Shortfall.cuts(self, units: Size) -> List<Cut> {
   var cuts = List<Cut>()
   var left = max(@parts.sum(part => part.share.units) - most_missing(@rounds, units), 0)
   for part in @parts.sorted_by(part => (-part.round, not part.is_own(@sku), -part.id)) {
-    taken = min(left, part.open())
+    taken = min(left, part.share.units - part.filled)
     if taken > 0 { cuts.push(Cut { part, units: taken }) }
     left -= taken
   }

@@ -10,9 +10,19 @@ import ./picking { EarlierPicks, Item }
 import ./picks { Pick }
 import ./requests { Request }
 import ./shelf { Shelf }
-import ./shortfall { Part, Round, Shortfall }
+import ./shortfall { Part, Round, Shortfall, Standing }
 import ./stock
 import ./values { Sku }
+
+pub fn load_standing(
+  worker: Worker,
+  edit tx: Tx,
+  request: Request,
+  earlier: EarlierPicks,
+) -> Standing {
+  if earlier.units_short == 0 { return Standing {} }
+  load_shortfall(worker, edit tx, request).standing()
+}
 
 // `shelves` has the requested product's shelf and each pick's, as the round has left them.
 pub fn record_round(
@@ -20,20 +30,15 @@ pub fn record_round(
   edit tx: Tx,
   request: Request,
   earlier: EarlierPicks,
+  standing: Standing,
   picks: [Pick],
   shelves: Map<Sku, Shelf>,
 ) {
-  unfilled = if earlier.units_short > 0 {
-    load_shortfall(worker, edit tx, request).unfilled()
-  } else {
-    []
-  }
-
   var before = Map<Sku, Loans>()
   for sku, _ in shelves { before[sku] = load_loans(worker, edit tx, sku) }
 
   items = picks.map(pick => Item { sku: pick.sku, units: pick.units })
-  trace = chains.follow_round(request.requested(), earlier, unfilled, items, shelves, before)
+  trace = chains.follow_round(request.requested(), earlier, standing, items, shelves, before)
 
   // A chain's links are listed by their times, so the shelf that was short is recorded first.
   save_visit(worker, edit tx, before[request.sku], trace.requested)
@@ -129,16 +134,21 @@ fn save_loans(worker: Worker, edit tx: Tx, sku: Sku, before: Loans, after: Loans
 }
 
 data ShortfallRow is Row { id: Int, round_number: Int, last_movement: Int, share: Share }
-data RoundRow is Row { number: Int, units_asked: Size, units_served: Size }
+data RoundRow is Row { number: Int, units_asked: Size, units_served: Size, originals: Size }
 data HeldCause is Row { pick_id: Int, round_number: Int, units_held: Size, share: Share }
 
 fn load_shortfall(worker: Worker, edit tx: Tx, request: Request) -> Shortfall {
   parts = tx.all<ShortfallRow>(
     "select * from {worker.shortfalls()} where request_id = {request.id} order by id"
   )
-  rounds = tx.all<RoundRow>(
-    "select * from {worker.rounds()} where request_id = {request.id} order by number"
-  )
+  rounds = tx.all<RoundRow>("""
+    select number, units_asked, units_served, coalesce(originals, 0)::bigint as originals
+    from {worker.rounds()} left join (
+      select round_number, sum(coalesce(kept, units)) as originals from {worker.picks()}
+      where request_id = {request.id} and sku = {request.sku} group by round_number
+    ) found on round_number = number
+    where request_id = {request.id} order by number
+    """)
   held = tx.all<HeldCause>("""
     select pick_id, round_number, coalesce(kept, pick.units) as units_held, root, via, pick_cause.units
     from {worker.picks()} join {worker.pick_causes()} on pick_id = pick.id
@@ -153,10 +163,12 @@ fn load_shortfall(worker: Worker, edit tx: Tx, request: Request) -> Shortfall {
   }
 
   Shortfall(
-    request.sku,
+    request.requested(),
     rounds.map(round => Round {
+      number: round.number,
       units_asked: round.units_asked,
       units_served: round.units_served,
+      originals: round.originals,
       substitutes: substitutes[round.number],
     }),
     parts.map(part => Part {
