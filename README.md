@@ -180,11 +180,17 @@ Orders:
   exactly when that many are outstanding. Closing gives up on just the rest, and closing again changes
   nothing (supply.stet).
 
-Shortages (chains.stet and loans.stet). A shelf is *owed* each unit that left it as a substitute, until
+Shortages (chains.stet, loans.stet and shortfall.stet). A shelf is *owed* each unit that left it as a substitute, until
 that unit is made good or a customer has gone without for lack of it.
 - After a round, a request is short by the units of its product that the customer doesn't hold, on top of
   any shortfall that had ended before a raise, unless it was already short by more. Each newly missing unit
-  is blamed on exactly one shortage.
+  is blamed on exactly one shortage. That never takes it above its quantity, so long as no more has ended
+  than the customer holds of the product.
+- A lowered request is short by the most that a round would have left missing at the new quantity, but never
+  by more than before. Units that a held substitute fills stay. So it's short by no more than the new
+  quantity, if those fit within it.
+- Of the units that a lowering takes back, just those that were blamed on a loan are owed again, unless the
+  shelf has gained stock since their round. They go ahead of the others, and aren't recorded as taken again.
 - Whatever the books show, those units are blamed on the shortages that owe their shelf, once for each
   unit that's owed. The rest are the product's own shortage.
 - A substitute is put down to the shortage behind the request's next missing unit that has no substitute,
@@ -196,9 +202,11 @@ that unit is made good or a customer has gone without for lack of it.
   there is one. If the shelf hasn't run out since its pick, that's never a unit already recorded as taken.
 - A delivery makes good any owed units, one for one, beginning with those already recorded as taken.
 
-Three more parts of the tracing are only tested:
+These parts of the tracing are only tested:
 - Which shortage a refused or restocked unit was picked for, and whether its shelf has run out since.
-- The order in which shortages that share a shelf or a request are blamed, filled and made good.
+- The order in which shortages that share a shelf or a request are blamed, filled, made good and
+  taken back.
+- Which of a request's shortfall had ended before a raise.
 - That a count of zero lists its shelf.
 
 **Checked by the database at each commit** (database.stet), and not proved:

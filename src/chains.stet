@@ -48,8 +48,8 @@ spec fn notes_emptying(visit: Visit, before: Loans, shelf: Shelf) -> Bool {
     }
 }
 
-// `shelves` and `lent` have the requested product and each item's, with the shelves as the round has
-// left them.
+// `shelves` and `lent` have the requested product and each item's, with the shelves as the round
+// has left them.
 pub fn follow_round(
   requested: Requested,
   earlier: EarlierPicks,
@@ -75,7 +75,8 @@ pub fn follow_round(
   claim earlier.units_short + total(result.shortfall) == short
 
   // No round leaves a request short of more than it asks for.
-  claim if earlier.units_short <= requested.units and standing.units_ended <= earlier.originals_held {
+  claim if earlier.units_short <= requested.units
+      and standing.units_ended <= earlier.originals_held {
     earlier.units_short + total(result.shortfall) <= requested.units
   }
 

@@ -1,6 +1,6 @@
 // The rules for one request's shortfall: which of its units have been filled, and which a lower
 // quantity takes back.
-import ./loans { Share }
+import ./loans { Share, with_cause }
 import ./picking { Requested }
 import ./values { Sku }
 
@@ -22,15 +22,20 @@ fn Part.open(self) -> Size { @share.units - @filled - @ended }
 pub data Round {
   number: Int,
   units_asked: Size,  // The request's quantity then, or the least that it's been lowered to since.
-  units_served: Size,  // What the customer then held of the product, less the shortfall that had ended.
-  originals: Size,  // Its units of the product that the customer still holds.
+  // What the customer then held of the product, less the shortfall that had ended.
+  units_served: Size,
+  originals: Size,           // Its units of the product that the customer still holds.
   substitutes: List<Share>,  // What its substitutes were picked for, if the customer holds them.
 }
 
 pub data Shortfall { sku: Sku, rounds: List<Round>, parts: List<Part> }
 
 // `parts` are as the rounds recorded them, in order.
-pub fn Shortfall.new(requested: Requested, take rounds: List<Round>, take parts: List<Part>) -> Shortfall {
+pub fn Shortfall.new(
+  requested: Requested,
+  take rounds: List<Round>,
+  take parts: List<Part>,
+) -> Shortfall {
   var originals = 0
   for at, round in rounds {
     for cause in round.substitutes { fill(edit parts, cause) }
@@ -62,10 +67,17 @@ fn fill(edit parts: List<Part>, cause: Share) {
   }
 
   var left = cause.units
-  for edit part in parts {
-    if part.share.root == cause.root and part.share.via == cause.via {
-      units = min(left, part.open())
-      part.filled += units
+  for at in 0..parts.size {
+    invariant parts.size == (old parts).size
+    invariant left == 0 or open_for(parts[..at], cause.root, cause.via) == 0
+    invariant every root: Sku, via: Sku {
+      used = if root == cause.root and via == cause.via { cause.units - left } else { 0 }
+      open_for(parts, root, via) == open_for(old parts, root, via) - used
+    }
+
+    if parts[at].share.root == cause.root and parts[at].share.via == cause.via {
+      units = min(left, parts[at].open())
+      parts[at].filled += units
       left -= units
     }
   }
@@ -135,9 +147,15 @@ pub fn Shortfall.cuts(self, units: Size) -> List<Cut> {
   claim if filled <= units { short <= units }
 
   // The latest round's go first: the product's own, and then the others, last blamed first.
-  var cuts = List<Cut>()
-  var left = max(@parts.sum(part => part.share.units) - most_missing(@rounds, units), 0)
-  for part in @parts.sorted_by(part => (-part.round, not part.is_own(@sku), -part.id)) {
+  in_order = @parts.sorted_by(part => (-part.round, not part.is_own(@sku), -part.id))
+  surplus = max(@parts.sum(part => part.share.units) - most_missing(@rounds, units), 0)
+  prove in_order.sum(part => part.share.units - part.filled) == was_short - filled
+
+  var cuts = List<Cut>(), left = surplus
+  for at, part in in_order {
+    invariant cuts.sum(cut => cut.units) == surplus - left
+    invariant left == max(surplus - in_order[..at].sum(each => each.share.units - each.filled), 0)
+
     taken = min(left, part.share.units - part.filled)
     if taken > 0 { cuts.push(Cut { part, units: taken }) }
     left -= taken
@@ -149,6 +167,18 @@ pub fn Shortfall.cuts(self, units: Size) -> List<Cut> {
 // The loans that some cuts give back to the shelf of `sku`, the first blamed first. `last_gain` is
 // the latest entry in its ledger that added stock, and makes good what was blamed before it.
 pub fn owed_again(sku: Sku, cuts: [Cut], last_gain: Int) -> List<Share> {
+  // A shelf is owed again just the loans that lost their blame, unless it has gained stock since.
+  claim every root: Sku, via: Sku {
+    with_cause(result, root, via) == cuts.sum(cut => {
+      is_owed = via != sku and cut.part.last_movement >= last_gain
+      if is_owed and cut.part.share.root == root and cut.part.share.via == via {
+        cut.units
+      } else {
+        0
+      }
+    })
+  }
+
   cuts.reversed()
     .filter(cut => not cut.part.is_own(sku) and last_gain <= cut.part.last_movement)
     .map(cut => Share { ..cut.part.share, units: cut.units })
