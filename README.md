@@ -18,7 +18,9 @@ It listens on 127.0.0.1:8080, unless you set HOST or PORT. Set HOSTS to the name
 To upgrade, stop the older release's copies before you start this one. They don't record all that it
 needs, and won't start on its tables. The first two releases didn't record which shortage a substitute
 was for, so the upgrade infers that from its request's shortfall. Shortages that an older release missed
-aren't traced in hindsight, but its requests follow today's rules from their next round.
+aren't traced in hindsight, but its requests follow today's rules from their next round or lowering. Its
+rounds didn't record their request's quantity, so the upgrade infers that from their picks. That can be
+wrong only for a request that was both corrected and refused some of its own product.
 
 ## An example
 Plain yogurt is out. Its customers get the last of the Greek, so a Greek customer gets vanilla.
@@ -102,6 +104,10 @@ of the outflow.
   only a surplus as a delivery.
 - **A delivery makes good what substitutes took, even if it was coming anyway.** So a shelf that runs
   out after a routine delivery may not be blamed on the shortage that drew on it.
+- **A mistyped count that finds more makes good what substitutes took,** and a recount doesn't undo that.
+- **Each missing substitute is listed once,** even if its shelf is partly refilled and runs out again. So a
+  period that begins after the shelf first ran out may not show it.
+- **A shortage keeps its place in a shelf's order of blame,** even if its earliest units come back.
 - **The days before a depot began count as days of no demand.** After one day, the default order covers
   a seventh of a week's demand. If your depot has less than a week's history, set `days` to the number
   of days that it has, as in `/corrected-order?days=2`.
@@ -111,6 +117,8 @@ of the outflow.
   have been picked keep their shortage, and a shelf that was listed stays listed, even if only the slip
   made it seem empty. So it's still best to correct a request before it's picked. A correction that an
   earlier release recorded isn't redone. The corrected order is right either way.
+- **A refused call isn't remembered under its idempotency key.** If it's sent again, it's judged afresh. So a
+  round that got 409 `not_enough_stock` can go through after a delivery.
 
 ## Routes
 Send a token as `Authorization: Bearer …`. Staff, such as the holder of ADMIN_TOKEN, set things up:
@@ -124,7 +132,7 @@ Send a token as `Authorization: Bearer …`. Staff, such as the holder of ADMIN_
 
 The rest are under `/depots/:depot`, which gives its name, and are only for those who work there. A
 buyer may do all that a picker may. The routes marked † need an `Idempotency-Key` header, and for a day
-a repeat with the same key gets the first reply and moves nothing.
+a repeat of an accepted call with the same key gets the first reply and moves nothing.
 
 | Route | Who | What it does |
 |-|-|-|

@@ -126,6 +126,39 @@ def find_the_largest_hidden_shortage():
     assert [link["units_taken"] for link in shortage["emptied"]] == [MOST // 50] * 50
 
 
+def lower_the_largest_slip():
+    """Fifty shortages empty one shelf. Its own customer is then entered for the most that they can ask
+    for, gets it from the other 50 shelves, and is put right, as are their answers."""
+    depot = open_depot("slips")
+    shared, *others = [str(n).zfill(64) for n in range(51)]
+    for sku in [shared] + others:
+        depot("PUT", f"/products/{sku}", {"name": "Yogurt", "case_size": 1, "return_minutes": 60})
+    depot("POST", f"/products/{shared}/deliveries", {"units": MOST})
+
+    def request(sku, units, items):
+        id = depot("POST", "/requests", {"order_ref": "A1", "sku": sku, "units": units})["id"]
+        return id, depot("POST", f"/requests/{id}/picks", {"items": items})["picks"]
+
+    def knock_on_units():
+        return sum(each["knock_on_units"] for each in depot("GET", "/shortages")["items"])
+
+    for sku in others:
+        request(sku, MOST // 50, [{"sku": shared, "units": MOST // 50}])
+        depot("POST", f"/products/{sku}/deliveries", {"units": MOST})
+    slip, picks = request(shared, MOST, [{"sku": sku, "units": MOST // 50} for sku in others])
+    assert knock_on_units() == MOST
+
+    for pick in picks:
+        depot("PUT", f"/picks/{pick['id']}/answer", {"kept": 0})
+    depot("PUT", f"/picks/{picks[-1]['id']}/answer", {"kept": MOST // 50})
+    depot("PUT", f"/requests/{slip}/units", {"units": MOST // 50})
+    assert knock_on_units() == MOST // 50
+
+    depot("PUT", f"/requests/{slip}/units", {"units": MOST})
+    depot("POST", f"/requests/{slip}/picks", {"items": []})
+    assert knock_on_units() == MOST
+
+
 def place_the_largest_supplier_orders():
     """Fills a page with orders that each have the most of 200 products."""
     depot = open_depot("suppliers")
@@ -159,4 +192,5 @@ with running(copies=2):
     race_to_correct()
     send_the_largest_inputs()
     find_the_largest_hidden_shortage()
+    lower_the_largest_slip()
     place_the_largest_supplier_orders()
