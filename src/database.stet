@@ -604,6 +604,17 @@ pub Migrations is db.Schema {
         from added join ledger using (id) where added.id = shortfall.id
         """,
     ),
+
+    // That leaves both tables twice the size and out of order, which would slow the reports.
+    db.step(
+      "compact_round_and_shortfall",
+      """
+        cluster round using round_pkey;
+        cluster shortfall using shortfall_pkey;
+        alter table round set without cluster;
+        alter table shortfall set without cluster
+        """,
+    ),
     db.step(
       "require_columns_for_lowering",
       """
