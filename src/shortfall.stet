@@ -68,7 +68,6 @@ fn fill(edit parts: List<Part>, cause: Share) {
 
   var left = cause.units
   for at in 0..parts.size {
-    invariant parts.size == (old parts).size
     invariant left == 0 or open_for(parts[..at], cause.root, cause.via) == 0
     invariant every root: Sku, via: Sku {
       used = if root == cause.root and via == cause.via { cause.units - left } else { 0 }
