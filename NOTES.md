@@ -1,7 +1,9 @@
 # Notes
 
 ## Open questions
-None.
+- **Should shortfall that the product fills only after a raise cover the added units?** It does, since the
+  ticket only sets aside what was filled before. Request 2 Greek, send `[]`, correct it to 4 and pick 2
+  Greek: the request is short by 2. Pick those 2 before the raise, send `[]` after it, and it's short by 4.
 
 ## Rules that must always hold
 1. Each unit that a customer asks for counts as demand exactly once, for the product they first asked for.
@@ -64,8 +66,8 @@ None.
   substitute. If the customer refuses it after all, those units are open again, and aren't counted twice.
 - When a request is lowered, each round is judged by the lesser of the new quantity and the one that it
   had. So a round that came before a raise never becomes short of the added units.
-- Of the units that no held substitute fills, the latest round's go first: the product's own shortage,
-  and then the others, last blamed first. They leave every report period.
+- Of a lowered request's units that no held substitute fills, the latest round's go first: the product's
+  own shortage, and then the others, last blamed first. They leave every report period.
 - Such a unit, if it was blamed on another shortage, is owed to its shelf again, ahead of the others. That's
   unless the shelf has gained any stock since that round, by a delivery, a count or a restock.
 - A round shows that the requested product's shelf has run out if it finds less of it than the customer

@@ -226,10 +226,12 @@ These parts of the tracing are only tested:
 - Only refused units come back, and a write-off is never undone. Nor is a refusal, once its request has had
   another round. No unit is restocked after its deadline, or unless it's recorded as unopened. The
   first release's restocks don't record that.
-- A request is short by at least the most of its product that any round left the customer without, and
-  a round that adds to its shortfall brings it to just that. A round is judged by its request's quantity
-  then, or the least that it's been lowered to since. Of the first three releases' rounds, only the first counts.
-- Lowering a request leaves it short by no more than that, or than the substitutes that the customer holds.
+- A request is short by at least what each round left the customer without, on top of any shortfall that
+  had ended, and a round that adds to it brings it to just that. A round is judged by its request's quantity
+  then, or the least that it's been lowered to since. Of the first three releases' rounds, only the first
+  counts. How much had ended isn't checked, except that it's none if every round was for the same quantity.
+- Lowering a request leaves it short by no more than its rounds would have, or than the substitutes that
+  the customer holds.
 - A shortfall is for its request's own product, and can only shrink. What it's blamed on isn't checked.
 - Each unit of a new substitute is put down to one shortage. Which one isn't checked.
 - A supplier order's outstanding, received and closed units add up to what was ordered. Those received
@@ -253,9 +255,12 @@ These parts of the tracing are only tested:
   stock once.
 - That a quantity which is too high, and is lowered before its substitutes are picked, leaves no trace on
   a shelf that was really empty.
+- That units which are added to a request that's been served are traced as a new request's would be.
+- That an answer changes no blame. If raising it races with a replacement or a return, only those that fit
+  go through.
 - That a raise changes no blame, and that a correction counts once if it's sent again after a crash or
   a lost reply. If it races with a round that it rules out, just one of them goes through.
 - The upgrade of earlier releases' rows.
 - The largest inputs, on the built program.
 - That a depot which has opened since Postgres last analyzed the tables gets its order at once, and costs
-  no more to serve than an established one.
+  about as much to serve as an established one.
