@@ -59,8 +59,9 @@
   substitutes haven't been made good.
 - A round is taken as all that the picker could find, even if they sent it in parts.
 - After each round, a request is short by its quantity at that time, less the units of that product which
-  the customer holds, plus any shortfall that has ended. If it was already short by more, that stands. An answer or a raise alone
-  changes no shortfall, and the units that a round adds count in the reports from the time of that round.
+  the customer holds, plus any shortfall that has ended. If it was already short by more, that stands. An
+  answer or a raise alone changes no shortfall, and the units that a round adds count in the reports from
+  the time of that round.
 - Shortfall has ended if the product itself filled it before a raise. It stays in the reports, but neither
   covers the added units nor takes their substitutes. The product fills the last units that have no
   substitute. If the customer refuses it after all, those units are open again, and aren't counted twice.
@@ -98,6 +99,7 @@
 - A customer may also refuse the product that they asked for, and the same rule for returns applies.
 - A pick counts as kept until it's answered. `kept` can be lowered at any time. Any later round, even an
   empty one, ends the time to raise it. Raising it doesn't bring back shortfall that a lowering took.
+  The first release recorded no rounds, so its picks go by the rounds that the upgrade inferred.
 - A return at the very instant of its deadline is in time.
 - A return that's both opened and late is reported as opened.
 - Each depot counts its request and pick ids in its own range of ten billion, so they say nothing of

@@ -188,8 +188,8 @@ Orders:
   exactly when that many are outstanding. Closing gives up on just the rest, and closing again changes
   nothing (supply.stet).
 
-Shortages (chains.stet, loans.stet and shortfall.stet). A shelf is *owed* each unit that left it as a substitute, until
-that unit is made good or a customer has gone without for lack of it.
+Shortages (chains.stet, loans.stet and shortfall.stet). A shelf is *owed* each unit that left it as a
+substitute, until that unit is made good or a customer has gone without for lack of it.
 - After a round, a request is short by the units of its product that the customer doesn't hold, on top of
   any shortfall that had ended before a raise, unless it was already short by more. Each newly missing unit
   is blamed on exactly one shortage. That never takes it above its quantity, so long as no more has ended
@@ -197,8 +197,9 @@ that unit is made good or a customer has gone without for lack of it.
 - A lowered request is short by the most that a round would have left missing at the new quantity, but never
   by more than before. Units that a held substitute fills stay. So it's short by no more than the new
   quantity, if those fit within it.
-- Of the units that a lowering takes back, just those that were blamed on a loan are owed again, unless the
-  shelf has gained stock since their round. They go ahead of the others, and aren't recorded as taken again.
+- Of the units that a lowering takes back, just those that were blamed on what the shelf was owed are owed
+  again, unless it has gained stock since their round. They go ahead of the others, and aren't recorded as
+  taken again.
 - Whatever the books show, those units are blamed on the shortages that owe their shelf, once for each
   unit that's owed. The rest are the product's own shortage.
 - A substitute is put down to the shortage behind the request's next missing unit that has no substitute,
