@@ -2,7 +2,7 @@ import json
 import keys
 import tasks
 import server/scenarios { day, move_clock }
-import ./scene { Crew, breaks, post, with_depot }
+import ./scene { Crew, breaks, is_conflict, post, with_depot }
 
 with scenarios
 with Keys, keys.KeyChecks = scene.test_keys()
@@ -26,8 +26,7 @@ test "a request counts at its latest quantity, in the order and in what a round 
       expect shown(crew, id) == expected and crew.line("plain", figures) == [5, 1, 1, 0]
     }
 
-    refused = crew.try_pick(id, [("plain", 2)])
-    expect refused.status() == 409 and refused.text_at("code") == "more_than_wanted"
+    expect is_conflict(crew.try_pick(id, [("plain", 2)]), "more_than_wanted")
     expect crew.try_correct(id, 3).int_at("first_units") == 100
     _ = crew.pick(id, "plain", 3)
     expect crew.line("plain", figures) == [2, 3, 0, 1]
@@ -44,8 +43,7 @@ test "a request that's raised after its round can be picked again, and isn't wai
 
     _ = crew.pick(id, "plain", 3)
     expect crew.available("plain") == 5
-    refused = crew.try_pick(id, [("plain", 1)])
-    expect refused.status() == 409 and refused.text_at("code") == "more_than_wanted"
+    expect is_conflict(crew.try_pick(id, [("plain", 1)]), "more_than_wanted")
   })
 }
 
@@ -91,8 +89,7 @@ test "a request can't be lowered below what the customer holds, until they refus
     id = crew.request("plain", 9)
     greek = crew.try_pick(id, [("plain", 2), ("greek", 3)]).int_at("picks.1.id")
 
-    refused = crew.try_correct(id, 4)
-    expect refused.status() == 409 and refused.text_at("code") == "less_than_held"
+    expect is_conflict(crew.try_correct(id, 4), "less_than_held")
     expect shown(crew, id).units == 9
     expect breaks("customer_holds_no_extra", "update request set units = 4")
     crew.correct(id, 5)
@@ -118,8 +115,7 @@ test "a line for the wrong product is corrected to 0, and stays on its order" {
     expect json.decode<List<Request>>(listed)
         .map(each => "{each.units}/{each.first_units} {each.sku}")
       == ["4/4 plain", "0/4 greek"]
-    again = post(crew.picker, "/requests", mistake)
-    expect again.status() == 409 and again.text_at("code") == "already_requested"
+    expect is_conflict(post(crew.picker, "/requests", mistake), "already_requested")
   })
 }
 

@@ -4,10 +4,19 @@ import server/db { Schema }
 import server/scenarios
 import server/test_db
 import ./main
-import ./scene { Crew }
+import ./scene { Crew, hire, query_texts }
 
 with scenarios
 with Keys, keys.KeyChecks = scene.test_keys()
+
+// Starts the server on a database that has run only the first `steps` migrations, and has `rows`
+// for the depot "north".
+fn with_upgraded_depot(steps: Size, rows: [Sql], scene: fn(Crew)) {
+  test_db.run(main.main, Migrations.steps[..steps], inserts: rows, () => {
+    (_, buyer) = hire("north", "bea", "buyer")
+    scene(Crew { picker: copy buyer, buyer })
+  })
+}
 
 const steps_in_first_release = 24
 
@@ -32,19 +41,14 @@ const rows_of_first_release: Sql = """
       (4, 'pick', -1, 5, 3), (5, 'pick', -2, 3, 4), (6, 'restock', 1, 4, 1)) moved
   """
 
-fn column(query: Sql) -> List<Text> { test_db.rows(query).filter_map(row => row[0]) }
-
 test "the first release's picks are given rounds, and picking goes on from there" {
-  steps = Migrations.steps[..steps_in_first_release]
-  test_db.run(main.main, steps, inserts: [rows_of_first_release], () => {
-    expect column("select round_number from pick order by id") == ["1", "1", "2", "2"]
+  with_upgraded_depot(steps_in_first_release, [rows_of_first_release], crew => {
+    expect query_texts("select round_number from pick order by id") == ["1", "1", "2", "2"]
 
-    (_, buyer) = scene.hire("north", "bea", "buyer")
-    crew = Crew { picker: copy buyer, buyer }
     expect crew.line("plain", ["demand", "waiting"]) == [10, 2]
     expect crew.request("plain", 1) == 10_000_000_001
     for request in [1, 4, 5] { _ = crew.pick(request, "plain", 1) }
-    expect column("select request_id || ': ' || units from shortfall order by id")
+    expect query_texts("select request_id || ': ' || units from shortfall order by id")
       == ["2: 1", "3: 2", "4: 2", "5: 1"]
   })
 }
@@ -88,19 +92,16 @@ const rows_of_second_release: Sql = """
   """
 
 test "the earlier releases' substitutes are given their causes, and clear them if they come back" {
-  steps = Migrations.steps[..steps_in_second_release]
-  test_db.run(main.main, steps, inserts: [rows_of_second_release], () => {
-    expect column("""
+  with_upgraded_depot(steps_in_second_release, [rows_of_second_release], crew => {
+    expect query_texts("""
       select string_agg(units || ' ' || root, ', ' order by place) from pick_cause
       group by pick_id order by pick_id
       """)
       == ["1 greek, 1 plain", "1 plain", "1 plain", "1 greek, 2 plain", "1 greek, 2 plain"]
 
-    (_, buyer) = scene.hire("north", "bea", "buyer")
-    crew = Crew { picker: copy buyer, buyer }
     _ = crew.answer(5, kept: 1)
     expect crew.bring_back(5, 2, unopened: true).text_at("verdict") == "restocked"
-    expect column("select units || ' ' || root from loan") == ["1 plain"]
+    expect query_texts("select units || ' ' || root from loan") == ["1 plain"]
   })
 }
 
@@ -136,53 +137,43 @@ const rows_of_third_release: Sql = """
   """
 
 test "an older request's refused originals are counted from its next round" {
-  steps = Migrations.steps[..steps_in_third_release]
-  test_db.run(main.main, steps, inserts: [rows_of_third_release], () => {
+  with_upgraded_depot(steps_in_third_release, [rows_of_third_release], crew => {
     shortfalls: Sql = "select request_id || ': ' || units from shortfall order by id"
-    expect column(shortfalls) == ["2: 1"]
+    expect query_texts(shortfalls) == ["2: 1"]
 
-    (_, buyer) = scene.hire("north", "bea", "buyer")
-    crew = Crew { picker: copy buyer, buyer }
     _ = crew.pick(1, "greek", 1)
-    expect column(shortfalls) == ["2: 1", "1: 2"]
-    expect column("select units from loan") == ["2"]
+    expect query_texts(shortfalls) == ["2: 1", "1: 2"]
+    expect query_texts("select units from loan") == ["2"]
 
     // The older substitute is still for no shortage, so it clears none. Its replacement is for one.
     _ = crew.answer(2, kept: 0)
     expect crew.bring_back(2, 1, unopened: true).text_at("verdict") == "restocked"
-    expect column("select units from loan") == ["2"]
+    expect query_texts("select units from loan") == ["2"]
     _ = crew.pick(1, "greek", 1)
-    expect column(shortfalls) == ["2: 1", "1: 2"]
-    expect column("select units from loan") == ["3"]
+    expect query_texts(shortfalls) == ["2: 1", "1: 2"]
+    expect query_texts("select units from loan") == ["3"]
   })
 }
 
 test "an older release's products have no lead time" {
-  steps = Migrations.steps[..steps_in_third_release]
-  test_db.run(main.main, steps, inserts: [rows_of_third_release], () => {
-    (_, buyer) = scene.hire("north", "bea", "buyer")
-    expect buyer.get("/depots/north/products/plain").int_at("lead_days") == 0
+  with_upgraded_depot(steps_in_third_release, [rows_of_third_release], crew => {
+    expect crew.buyer.get("/depots/north/products/plain").int_at("lead_days") == 0
   })
 }
 
 test "an older release's requests were first for the units that they have" {
-  steps = Migrations.steps[..steps_in_third_release]
-  test_db.run(main.main, steps, inserts: [rows_of_third_release], () => {
-    (_, buyer) = scene.hire("north", "bea", "buyer")
-    expect [1, 2].map(id => buyer.get("/depots/north/requests/{id}").int_at("first_units"))
+  with_upgraded_depot(steps_in_third_release, [rows_of_third_release], crew => {
+    expect [1, 2].map(id => crew.buyer.get("/depots/north/requests/{id}").int_at("first_units"))
       == [2, 1]
   })
 }
 
 test "a request that an older release picked can be corrected, and picked again" {
-  steps = Migrations.steps[..steps_in_third_release]
-  test_db.run(main.main, steps, inserts: [rows_of_third_release], () => {
-    (_, buyer) = scene.hire("north", "bea", "buyer")
-    crew = Crew { picker: copy buyer, buyer }
+  with_upgraded_depot(steps_in_third_release, [rows_of_third_release], crew => {
     crew.correct(1, 1)
     crew.correct(2, 3)
     _ = crew.pick(2, "greek", 2)
-    expect column("select request_id || ': ' || units from shortfall order by id")
+    expect query_texts("select request_id || ': ' || units from shortfall order by id")
       == ["2: 1", "2: 2"]
   })
 }
@@ -226,26 +217,26 @@ const corrections_of_sixth_release: Sql = """
   """
 
 test "lowering an older release's request takes back its shortfall, round by round" {
-  steps = Migrations.steps[..steps_in_sixth_release]
-  inserts = [rows_of_sixth_release, corrections_of_sixth_release]
-  test_db.run(main.main, steps, inserts: inserts, () => {
-    shortfalls: Sql = """
-      select concat_ws(' ', request_id, units, root) from shortfall where request_id > 1 order by id
-      """
+  with_upgraded_depot(
+    steps_in_sixth_release,
+    [rows_of_sixth_release, corrections_of_sixth_release],
+    crew => {
+      shortfalls: Sql = """
+        select concat_ws(' ', request_id, units, root) from shortfall where request_id > 1 order by id
+        """
 
-    // An earlier correction isn't redone.
-    expect column(shortfalls) == ["2 3 plain", "3 4 plain", "2 3 greek", "2 3 plain"]
+      // An earlier correction isn't redone.
+      expect query_texts(shortfalls) == ["2 3 plain", "3 4 plain", "2 3 greek", "2 3 plain"]
 
-    (_, buyer) = scene.hire("north", "bea", "buyer")
-    crew = Crew { picker: copy buyer, buyer }
-    crew.correct(2, 4)
-    expect column(shortfalls) == ["2 3 plain", "3 4 plain", "2 1 plain"]
-    crew.correct(2, 1)
-    crew.correct(3, 0)
-    expect column(shortfalls) == ["2 1 plain"]
+      crew.correct(2, 4)
+      expect query_texts(shortfalls) == ["2 3 plain", "3 4 plain", "2 1 plain"]
+      crew.correct(2, 1)
+      crew.correct(3, 0)
+      expect query_texts(shortfalls) == ["2 1 plain"]
 
-    // Only the second round's units are owed again, since the shelf has gained stock since the
-    // first.
-    expect column("select sum(units) from loan") == ["3"]
-  })
+      // Only the second round's units are owed again, since the shelf has gained stock since the
+      // first.
+      expect query_texts("select sum(units) from loan") == ["3"]
+    },
+  )
 }

@@ -4,8 +4,7 @@ import json { Json }
 import keys
 import random
 import server/scenarios
-import server/test_db
-import ./scene { Crew, Date, StoppedDate, with_stopped_clock }
+import ./scene { Crew, Date, StoppedDate, query_texts, with_stopped_clock }
 
 with scenarios
 with Keys, keys.KeyChecks = scene.test_keys()
@@ -373,7 +372,7 @@ fn send_correction(crew: Crew, edit model: Model, edit rng: random.Rng) -> Int {
 }
 
 fn expect_no_request_is_short_by_more_than_it_asks() {
-  expect test_db.rows("""
+  expect query_texts("""
     select id from request where units < (select sum(units) from shortfall where request_id = request.id)
     """)
     .is_empty()
@@ -738,10 +737,9 @@ test "the server agrees with the model when requests are also corrected, which m
 
 // What each shelf is missing, and for which shortage.
 fn loans() -> List<Text> {
-  test_db.rows("""
+  query_texts("""
     select concat_ws(' ', sku, root, via, sum(units)) from loan group by sku, root, via order by 1
     """)
-    .filter_map(row => row[0])
 }
 
 test "a substitute that comes straight back changes no shortage's blame" {
@@ -803,23 +801,23 @@ test "a shortage is never blamed for more units than it took from a shelf" {
   })
 }
 
-fn stock_and_links() -> List<List<Text?>> {
-  test_db.rows("""
+fn stock_and_links() -> List<Text> {
+  query_texts("""
     select movement::text from movement
     union all select emptying::text from emptying union all select pick_cause::text from pick_cause
     order by 1
     """)
 }
 
-fn blame() -> List<List<Text?>> {
-  test_db.rows(
+fn blame() -> List<Text> {
+  query_texts(
     "select loan::text from loan union all select shortfall::text from shortfall order by 1"
   )
 }
 
 // The rows behind stock, demand and blame.
-fn books() -> List<List<Text?>> {
-  stock_and_links() + blame() + test_db.rows("select request::text from request order by 1")
+fn books() -> List<Text> {
+  stock_and_links() + blame() + query_texts("select request::text from request order by 1")
 }
 
 test "advice that's placed stays away as it's received, and placing or closing moves nothing" {

@@ -1,15 +1,9 @@
 import keys
 import server/scenarios { day, move_clock }
-import ./scene { Crew, Date, StoppedDate, with_depot, with_stopped_clock }
+import ./scene { Date, StoppedDate, with_depot, with_stopped_clock }
 
 with scenarios
 with Keys, keys.KeyChecks = scene.test_keys()
-
-// Returns one field of the corrected order, for cherry, greek, plain and vanilla.
-fn column(crew: Crew, field: Str, query: Str = "") -> List<Int> {
-  order = crew.buyer.get("/depots/north/corrected-order{query}")
-  List.filled_by(order.int_at("items.size"), i => order.int_at("items.{i}.{field}"))
-}
 
 test "the order buys the yogurt that was wanted, and not its substitute" {
   with_depot(crew => {
@@ -18,10 +12,10 @@ test "the order buys the yogurt that was wanted, and not its substitute" {
     _ = crew.pick(crew.request("plain", 10), "greek", 10)
     _ = crew.pick(crew.request("greek", 2), "greek", 2)
 
-    expect column(crew, "demand") == [0, 2, 10, 0]
-    expect column(crew, "order") == [0, 2, 12, 0]
-    expect column(crew, "outflow") == [0, 12, 0, 0]
-    expect column(crew, "uncorrected_order") == [0, 12, 0, 0]
+    expect crew.column("demand") == [0, 2, 10, 0]
+    expect crew.column("order") == [0, 2, 12, 0]
+    expect crew.column("outflow") == [0, 12, 0, 0]
+    expect crew.column("uncorrected_order") == [0, 12, 0, 0]
     expect crew.picker.get("/depots/north/corrected-order").status() == 403
   })
 }
@@ -36,10 +30,10 @@ test "a unit counts once, whether it's refused, replaced or never picked" {
     _ = crew.pick(request, "vanilla", 2)
     _ = crew.request("cherry", 3)
 
-    expect column(crew, "demand") == [3, 0, 2, 0]
-    expect column(crew, "outflow") == [0, 1, 0, 2]
-    expect column(crew, "waiting") == [3, 0, 0, 0]
-    expect column(crew, "order") == [6, 0, 2, 0]
+    expect crew.column("demand") == [3, 0, 2, 0]
+    expect crew.column("outflow") == [0, 1, 0, 2]
+    expect crew.column("waiting") == [3, 0, 0, 0]
+    expect crew.column("order") == [6, 0, 2, 0]
   })
 }
 
@@ -50,9 +44,9 @@ test "the buyer chooses how far to look back, and how long stock should last" {
     _ = crew.request("plain", 7)
     crew.deliver("plain", 1)
 
-    expect column(crew, "order") == [0, 0, 13, 0]
-    expect column(crew, "order", "?days=9&cover_days=2") == [0, 0, 32, 0]
-    expect column(crew, "order", "?limit=3") == [0, 0, 13]
+    expect crew.column("order") == [0, 0, 13, 0]
+    expect crew.column("order", "?days=9&cover_days=2") == [0, 0, 32, 0]
+    expect crew.column("order", "?limit=3") == [0, 0, 13]
     expect crew.buyer.get("/depots/north/corrected-order?days=0").status() == 400
   })
 }
@@ -68,8 +62,8 @@ test "a request and its pick each count until they're exactly a period old"
 
     Date.advance(day * days - 2us)
     for (demand, outflow) in [(3, 2), (0, 2), (0, 0)] {
-      expect column(crew, "demand", query) == [0, 0, demand, 0]
-      expect column(crew, "outflow", query) == [0, outflow, 0, 0]
+      expect crew.column("demand", query) == [0, 0, demand, 0]
+      expect crew.column("outflow", query) == [0, outflow, 0, 0]
       Date.advance(1us)
     }
   })
@@ -84,13 +78,13 @@ test "a unit is overdue from the instant that it's due, and stays on order howev
 
     Date.advance(48h - 1us)
     for (overdue, pause) in [(0, 1us), (3, day * 400), (3, 0s)] {
-      expect column(crew, "on_order") == [0, 1, 3, 0]
-      expect column(crew, "overdue") == [0, 1, overdue, 0]
+      expect crew.column("on_order") == [0, 1, 3, 0]
+      expect crew.column("overdue") == [0, 1, overdue, 0]
       Date.advance(pause)
     }
 
     _ = crew.close("S1", "plain")
-    expect column(crew, "on_order") == [0, 1, 0, 0] and column(crew, "overdue") == [0, 1, 0, 0]
+    expect crew.column("on_order") == [0, 1, 0, 0] and crew.column("overdue") == [0, 1, 0, 0]
   })
 }
 

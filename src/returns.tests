@@ -1,14 +1,16 @@
 import keys
 import sql
 import tasks
-import server/scenarios { Reply, move_clock }
-import ./scene { Crew, Date, StoppedDate, breaks, post, with_depot, with_stopped_clock }
+import server/scenarios { move_clock }
+import ./scene {
+  Crew, Date, StoppedDate, breaks, is_conflict, post, with_depot, with_stopped_clock,
+}
 
 with scenarios
 with Keys, keys.KeyChecks = scene.test_keys()
 
 // Sends the last 3 greek yogurts in place of plain, and returns the request and the pick.
-fn substitute(crew: Crew) -> (Int, Int) {
+fn send_greek_for_plain(crew: Crew) -> (Int, Int) {
   crew.deliver("greek", 3)
   request = crew.request("plain", 3)
   (request, crew.pick(request, "greek", 3))
@@ -16,7 +18,7 @@ fn substitute(crew: Crew) -> (Int, Int) {
 
 test "a refused substitute is restocked only if it's unopened and in time" {
   with_depot(crew => {
-    (request, pick) = substitute(crew)
+    (request, pick) = send_greek_for_plain(crew)
     expect crew.answer(pick, kept: 0).status() == 204
     expect crew.available("greek") == 0
 
@@ -55,7 +57,7 @@ test "a return is in time at its deadline, and late a microsecond after it"
 
 test "a return that's both opened and late is reported as opened" {
   with_depot(crew => {
-    (_, pick) = substitute(crew)
+    (_, pick) = send_greek_for_plain(crew)
     _ = crew.answer(pick, kept: 0)
     move_clock(2h)
     expect crew.bring_back(pick, 3, unopened: false).text_at("verdict") == "opened"
@@ -66,7 +68,7 @@ test "a return that's both opened and late is reported as opened" {
 test "the limit is the substitute's own, as it was at the pick" {
   with_depot(crew => {
     _ = scene.put_product(crew.buyer, "greek", return_minutes: 10)
-    (_, pick) = substitute(crew)
+    (_, pick) = send_greek_for_plain(crew)
     _ = crew.answer(pick, kept: 0)
     _ = scene.put_product(crew.buyer, "greek", return_minutes: 600)
     move_clock(11m)
@@ -76,7 +78,7 @@ test "the limit is the substitute's own, as it was at the pick" {
 
 test "only refused units come back, and a refusal is final after the next round" {
   with_depot(crew => {
-    (request, pick) = substitute(crew)
+    (request, pick) = send_greek_for_plain(crew)
     expect crew.bring_back(pick, 1, unopened: true).contains("more_than_refused")
     expect crew.answer(pick, kept: 4).contains("more_than_held")
     expect crew.answer(pick, kept: 2).status() == 204
@@ -92,7 +94,7 @@ test "only refused units come back, and a refusal is final after the next round"
 
 test "a unit that's returned by two people at once is restocked once" {
   with_depot(crew => {
-    (_, pick) = substitute(crew)
+    (_, pick) = send_greek_for_plain(crew)
     _ = crew.answer(pick, kept: 2)
     statuses = tasks.map_index(2, _ => crew.bring_back(pick, 1, unopened: true).status())
     expect statuses.sorted() == [201, 409] and crew.available("greek") == 1
@@ -101,7 +103,7 @@ test "a unit that's returned by two people at once is restocked once" {
 
 test "refused units can be replaced, and no others" {
   with_depot(crew => {
-    (request, pick) = substitute(crew)
+    (request, pick) = send_greek_for_plain(crew)
     crew.deliver("vanilla", 5)
     _ = crew.answer(pick, kept: 1)
     expect crew.try_pick(request, [("vanilla", 3)]).contains("more_than_wanted")
@@ -111,7 +113,7 @@ test "refused units can be replaced, and no others" {
 
 test "the database refuses a restock that's late, or of a unit that was kept" {
   with_depot(crew => {
-    (_, pick) = substitute(crew)
+    (_, pick) = send_greek_for_plain(crew)
     _ = crew.answer(pick, kept: 2)
     _ = crew.bring_back(pick, 1, unopened: true)
     expect breaks("only_refused_units_return", "update pick set kept = 3")
@@ -136,7 +138,7 @@ fn restock_one(pick: Int, is_unopened: Bool?) -> sql.Statement {
 
 test "the database refuses a restock unless it's told that the unit is unopened" {
   with_depot(crew => {
-    (_, pick) = substitute(crew)
+    (_, pick) = send_greek_for_plain(crew)
     _ = crew.answer(pick, kept: 0)
     expect breaks("no_opened_restock", restock_one(pick, is_unopened: false))
     expect breaks("no_opened_restock", restock_one(pick, is_unopened: none))
@@ -147,7 +149,7 @@ test "the database refuses a restock unless it's told that the unit is unopened"
 
 test "the database holds a pick to its product's deadline" {
   with_depot(crew => {
-    (_, pick) = substitute(crew)
+    (_, pick) = send_greek_for_plain(crew)
     expect breaks(
       "deadline_is_never_extended",
       "update pick set return_by = return_by + interval '1us'",
@@ -176,7 +178,7 @@ test "the database holds a pick to its product's deadline" {
 
 test "the database won't undo a write-off, or a refusal after the next round" {
   with_depot(crew => {
-    (request, pick) = substitute(crew)
+    (request, pick) = send_greek_for_plain(crew)
     _ = crew.answer(pick, kept: 1)
     expect breaks("refusal_is_final_after_a_round", "update pick set kept = null")
     _ = crew.try_pick(request, [])
@@ -187,10 +189,6 @@ test "the database won't undo a write-off, or a refusal after the next round" {
 }
 
 // ## Answers that are put right
-
-fn is_more_than_held(reply: Reply) -> Bool {
-  reply.status() == 409 and reply.text_at("code") == "more_than_held"
-}
 
 test "an answer can be raised until the next round, for units that are wanted and haven't come back" {
   with_depot(crew => {
@@ -203,24 +201,24 @@ test "an answer can be raised until the next round, for units that are wanted an
 
     expect crew.answer(pick, kept: 1).status() == 204
     expect crew.bring_back(pick, 1, unopened: true).status() == 201
-    expect is_more_than_held(crew.answer(pick, kept: 4))
+    expect is_conflict(crew.answer(pick, kept: 4), "more_than_held")
     expect crew.answer(pick, kept: 2).status() == 204
 
     crew.correct(request, 2)
-    expect is_more_than_held(crew.answer(pick, kept: 3))
+    expect is_conflict(crew.answer(pick, kept: 3), "more_than_held")
     crew.correct(request, 4)
     _ = crew.pick(request, "plain", 1)
-    expect is_more_than_held(crew.answer(pick, kept: 3))
+    expect is_conflict(crew.answer(pick, kept: 3), "more_than_held")
     expect crew.available("plain") == 6
   })
 }
 
 test "a unit that's been written off can't be kept" {
   with_depot(crew => {
-    (_, pick) = substitute(crew)
+    (_, pick) = send_greek_for_plain(crew)
     _ = crew.answer(pick, kept: 0)
     _ = crew.bring_back(pick, 1, unopened: false)
-    expect is_more_than_held(crew.answer(pick, kept: 3))
+    expect is_conflict(crew.answer(pick, kept: 3), "more_than_held")
     expect crew.answer(pick, kept: 2).status() == 204
   })
 }
@@ -228,7 +226,7 @@ test "a unit that's been written off can't be kept" {
 test "of a raised answer, a replacement and a return that come at once, only those that fit go through" {
   first = each(0, 1, 2)
   with_depot(crew => {
-    (request, pick) = substitute(crew)
+    (request, pick) = send_greek_for_plain(crew)
     crew.deliver("vanilla", 3)
     _ = crew.answer(pick, kept: 0)
     statuses = tasks.map_index(3, i => match (first + i) % 3 {

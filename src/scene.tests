@@ -61,13 +61,13 @@ pub fn put_product(
   buyer.put("/depots/north/products/{sku}", body.finish())
 }
 
-// Opens the depot "north", which sells these yogurts and has none of them in stock.
+const yogurts: List<Text> = ["cherry", "greek", "plain", "vanilla"]
+
+// Opens the depot "north", which sells the yogurts and has none of them in stock.
 fn open_north() -> Crew {
   _ = add_depot("north")
   crew = Crew { picker: hire("north", "pat", "picker").1, buyer: hire("north", "bea", "buyer").1 }
-  for sku in ["cherry", "greek", "plain", "vanilla"] {
-    expect put_product(crew.buyer, sku).status() == 204
-  }
+  for sku in yogurts { expect put_product(crew.buyer, sku).status() == 204 }
 
   crew
 }
@@ -126,6 +126,13 @@ pub fn Crew.count(self, sku: Str, units: Int) {
 pub fn Crew.available(self, sku: Str) -> Int {
   @picker.get("/depots/north/products/{sku}").int_at("available")
 }
+
+pub fn is_conflict(reply: Reply, code: Str) -> Bool {
+  reply.status() == 409 and reply.text_at("code") == code
+}
+
+// Goes around the server, and returns the one value of each row that a query finds.
+pub fn query_texts(query: Sql) -> List<Text> { test_db.rows(query).filter_map(row => row[0]) }
 
 // Whether the database turns down a statement that goes around the server, and names this rule.
 pub fn breaks(rule: Str, statement: sql.Statement) -> Bool {
@@ -208,12 +215,20 @@ pub fn Crew.close(self, ref: Str, sku: Str? = none) -> Reply {
   @buyer.post("/depots/north/supplier-orders/{ref}/close", body)
 }
 
-// Returns some figures from a product's line of the corrected order.
-pub fn Crew.line(self, sku: Str, fields: [Str]) -> List<Int> {
-  order = @buyer.get("/depots/north/corrected-order")
-  at = List
-      .filled_by(order.int_at("items.size"), i => order.text_at("items.{i}.sku"))
-      .find_where(each => each == sku)
-    else panic("each product has a line")
-  fields.map(field => order.int_at("items.{at}.{field}"))
+// Returns some figures from each product's line of the corrected order.
+fn Crew.read_order(self, fields: [Str], query: Str = "") -> Map<Text, List<Int>> {
+  order = @buyer.get("/depots/north/corrected-order{query}")
+  Map.of_pairs(List.filled_by(order.int_at("items.size"), at => {
+    (order.text_at("items.{at}.sku"), fields.map(field => order.int_at("items.{at}.{field}")))
+  }))
+}
+
+// Several figures of the corrected order, for one product.
+pub fn Crew.line(self, sku: Str, fields: [Str]) -> List<Int> { @read_order(fields)[sku] }
+
+// One figure of the corrected order, for cherry, greek, plain and vanilla.
+pub fn Crew.column(self, field: Str, query: Str = "") -> List<Int> {
+  lines = @read_order([field], query)
+  expect yogurts.first_items(lines.size) == lines.keys()
+  lines.map((_, figures) => figures[0])
 }

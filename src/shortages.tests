@@ -12,14 +12,6 @@ fn shortages(crew: Crew, query: Str = "") -> List<Shortage> {
   json.decode<List<Shortage>>(crew.buyer.get("/depots/north/shortages{query}").json_at("items"))
 }
 
-// Returns one figure from each line of the corrected order, as "sku figure".
-fn order_column(crew: Crew, name: Str) -> List<Text> {
-  order = crew.buyer.get("/depots/north/corrected-order")
-  List.filled_by(order.int_at("items.size"), at => {
-    "{order.text_at("items.{at}.sku")} {order.int_at("items.{at}.{name}")}"
-  })
-}
-
 fn link(sku: Sku, in_place_of: Sku, taken: Int, short: Int) -> Link {
   Link { sku, in_place_of, units_taken: taken, units_short: short }
 }
@@ -186,7 +178,7 @@ test "a shelf that a round finds empty passes on the blame, though the books sho
     var emptied: List<Link> = [link("greek", "plain", 6, 4), link("vanilla", "greek", 4, 0)]
     expect shortages(crew) == [listed("plain", emptied, short: 6, knock_on: 4)]
     expect crew.available("greek") == 1
-    expect order_column(crew, "order") == ["cherry 0", "greek 3", "plain 6", "vanilla 0"]
+    expect crew.column("order") == [0, 3, 6, 0]
 
     // Plain took only 6, so one of these is Greek's own shortage.
     _ = crew.try_pick(crew.request("greek", 3), [])
@@ -252,7 +244,7 @@ test "a refused original that the shelf can't replace is a shortage, once" {
     _ = crew.answer(greek, kept: 0)
     expect crew.try_pick(request, []).status() == 201
     expect shortages(crew) == [expected]
-    expect order_column(crew, "demand") == ["cherry 0", "greek 2", "plain 2", "vanilla 0"]
+    expect crew.column("demand") == [0, 2, 2, 0]
   })
 }
 

@@ -2,16 +2,12 @@ import json
 import keys
 import tasks
 import server/scenarios { Reply }
-import ./scene { Crew, Date, StoppedDate, breaks, with_depot, with_stopped_clock }
+import ./scene { Crew, Date, StoppedDate, breaks, is_conflict, with_depot, with_stopped_clock }
 
 with scenarios
 with Keys, keys.KeyChecks = scene.test_keys()
 
 fn show(crew: Crew, ref: Str) -> Reply { crew.picker.get("/depots/north/supplier-orders/{ref}") }
-
-fn is_conflict(reply: Reply, code: Str) -> Bool {
-  reply.status() == 409 and reply.text_at("code") == code
-}
 
 // Returns an order's items, each as its product and how many are ordered, received, closed and
 // outstanding.

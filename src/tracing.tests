@@ -2,16 +2,14 @@ import keys
 import random
 import sql
 import server/scenarios
-import server/test_db
-import ./scene { Crew, breaks, with_depot }
+import ./scene { Crew, breaks, query_texts, with_depot }
 
 with scenarios
 with Keys, keys.KeyChecks = scene.test_keys()
 
 // Returns each shortfall that's been recorded, as "units sku < root".
 fn shortfalls() -> List<Text> {
-  test_db.rows("select units || ' ' || sku || ' < ' || root from shortfall order by id")
-    .filter_map(row => row[0])
+  query_texts("select units || ' ' || sku || ' < ' || root from shortfall order by id")
 }
 
 test "a shelf that substitutes emptied passes on the blame for as much as it lent" {
@@ -67,8 +65,7 @@ test "a replacement for a refusal has the same root, and adds no shortfall" {
 }
 
 fn loans_of_cherry() -> List<Text> {
-  test_db.rows("select units || ' < ' || root from loan where sku = 'cherry' order by place")
-    .filter_map(row => row[0])
+  query_texts("select units || ' < ' || root from loan where sku = 'cherry' order by place")
 }
 
 test "a later round skips the causes that the customer's substitutes have used, and no others" {
@@ -139,8 +136,8 @@ test "whatever is refused and replaced, each shortage ends up with just the subs
         caused.get_or_insert(root, 0) += units
       }
 
-      lent = test_db.rows("select units || ' < ' || root from loan order by root")
-      expect lent.filter_map(row => row[0]) == caused.map((root, units) => "{units} < {root}")
+      lent = query_texts("select units || ' < ' || root from loan order by root")
+      expect lent == caused.map((root, units) => "{units} < {root}")
     }
   })
 }
