@@ -4,7 +4,7 @@ import json { Json }
 import keys
 import random
 import server/scenarios
-import ./scene { Crew, Date, StoppedDate, query_texts, with_stopped_clock }
+import ./scene { Crew, Date, Link, Shortage, StoppedDate, query_texts, with_stopped_clock }
 
 with scenarios
 with Keys, keys.KeyChecks = scene.test_keys()
@@ -481,17 +481,6 @@ data Line is Json {
   order: Int,
   outflow: Int,
   uncorrected_order: Int,
-}
-
-data Link { sku: Text, in_place_of: Text, units_taken: Int, units_short: Int }
-
-data Shortage is Json {
-  sku: Text,
-  units_short: Int,
-  knock_on_units: Int,
-  on_order: Int,
-  overdue: Int,
-  emptied: List<Link>,
 }
 
 fn is_in_period(at: Moment, days: Int) -> Bool { Date.now() - at < 24h * days }

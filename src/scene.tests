@@ -1,6 +1,6 @@
 // Helpers for the tests that run the real server beside an empty database, on a simulated network
 // and clock.
-import json
+import json { Json }
 import keys { FakeKeys }
 import sql
 import uuid
@@ -231,4 +231,38 @@ pub fn Crew.column(self, field: Str, query: Str = "") -> List<Int> {
   lines = @read_order([field], query)
   expect yogurts.first_items(lines.size) == lines.keys()
   lines.map((_, figures) => figures[0])
+}
+
+pub data Link { sku: Text, in_place_of: Text, units_taken: Int, units_short: Int }
+
+pub data Shortage is Json {
+  sku: Text,
+  units_short: Int,
+  knock_on_units: Int,
+  on_order: Int,
+  overdue: Int,
+  emptied: List<Link>,
+}
+
+pub fn Crew.read_shortages(self, query: Str = "") -> List<Shortage> {
+  json.decode<List<Shortage>>(@buyer.get("/depots/north/shortages{query}").json_at("items"))
+}
+
+// The list of shortages as the tests write it. Each has a line such as "plain: 6 short, 4
+// knock-on", and then one for each link. "greek for plain 6/4" has `units_taken` 6 and
+// `units_short` 4.
+pub fn Crew.shortages(self, query: Str = "") -> List<Text> {
+  var lines = List<Text>()
+  for each in @read_shortages(query) {
+    var heading = "{each.sku}: {each.units_short} short, {each.knock_on_units} knock-on"
+    if each.on_order != 0 { heading += ", {each.on_order} on order" }
+    if each.overdue != 0 { heading += ", {each.overdue} overdue" }
+    lines.push(heading)
+
+    for link in each.emptied {
+      lines.push("{link.sku} for {link.in_place_of} {link.units_taken}/{link.units_short}")
+    }
+  }
+
+  lines
 }

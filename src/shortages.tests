@@ -1,4 +1,3 @@
-import json
 import keys
 import random
 import tasks
@@ -7,19 +6,6 @@ import ./scene { Crew, Date, StoppedDate, with_depot, with_stopped_clock }
 
 with scenarios
 with Keys, keys.KeyChecks = scene.test_keys()
-
-fn shortages(crew: Crew, query: Str = "") -> List<Shortage> {
-  json.decode<List<Shortage>>(crew.buyer.get("/depots/north/shortages{query}").json_at("items"))
-}
-
-fn link(sku: Sku, in_place_of: Sku, taken: Int, short: Int) -> Link {
-  Link { sku, in_place_of, units_taken: taken, units_short: short }
-}
-
-// The shortage of a product that isn't on order.
-fn listed(sku: Sku, emptied: List<Link>, short: Int, knock_on: Int) -> Shortage {
-  Shortage { sku, units_short: short, knock_on_units: knock_on, on_order: 0, overdue: 0, emptied }
-}
 
 fn substitute(crew: Crew, wanted: Str, picked: Str, units: Int) {
   _ = crew.pick(crew.request(wanted, units), picked, units)
@@ -33,12 +19,16 @@ test "a chain of empty shelves is listed under the shortage that began it" {
     substitute(crew, "greek", "vanilla", 3)
     substitute(crew, "vanilla", "cherry", 1)
 
-    emptied: List<Link> = [link("greek", "plain", 5, 3), link("vanilla", "greek", 3, 1)]
-    expect shortages(crew) == [listed("plain", emptied, short: 5, knock_on: 4)]
+    expected: List<Text> = [
+      "plain: 5 short, 4 knock-on",
+      "greek for plain 5/3",
+      "vanilla for greek 3/1",
+    ]
+    expect crew.shortages() == expected
     expect crew.picker.get("/depots/north/shortages").status() == 403
 
     move_clock(day * 8)
-    expect shortages(crew).is_empty() and shortages(crew, "?days=9").size == 1
+    expect crew.shortages().is_empty() and crew.shortages("?days=9") == expected
   })
 }
 
@@ -46,10 +36,10 @@ test "a shortage is listed once the other shelf is empty, whoever took its last 
   with_depot(crew => {
     crew.deliver("greek", 3)
     substitute(crew, "plain", "greek", 2)
-    expect shortages(crew).is_empty()
+    expect crew.shortages().is_empty()
 
     _ = crew.pick(crew.request("greek", 1), "greek", 1)
-    expect shortages(crew).map(each => each.emptied) == [[link("greek", "plain", 2, 0)]]
+    expect crew.shortages() == ["plain: 2 short, 0 knock-on", "greek for plain 2/0"]
   })
 }
 
@@ -59,12 +49,12 @@ test "shortages that share a shelf are each blamed for their part, the worst fir
     substitute(crew, "plain", "greek", 3)
     substitute(crew, "cherry", "greek", 2)
     _ = crew.try_pick(crew.request("greek", 9), [])
-    expect shortages(crew).map(each => "{each.sku} {each.knock_on_units}")
-      == ["plain 3", "cherry 2"]
+    first: List<Text> = ["plain: 3 short, 3 knock-on", "greek for plain 3/3"]
+    second: List<Text> = ["cherry: 2 short, 2 knock-on", "greek for cherry 2/2"]
+    expect crew.shortages() == first + second
 
     next = crew.buyer.get("/depots/north/shortages?limit=1").text_at("next")
-    expect shortages(crew, "?after={next}").map(each => each.emptied)
-      == [[link("greek", "cherry", 2, 2)]]
+    expect crew.shortages("?after={next}") == second
   })
 }
 
@@ -76,8 +66,7 @@ test "a chain that comes back to its root ends there" {
     substitute(crew, "greek", "plain", 1)
     _ = crew.try_pick(crew.request("plain", 1), [])
 
-    emptied: List<Link> = [link("greek", "plain", 1, 1)]
-    expect shortages(crew) == [listed("plain", emptied, short: 2, knock_on: 1)]
+    expect crew.shortages() == ["plain: 2 short, 1 knock-on", "greek for plain 1/1"]
   })
 }
 
@@ -93,8 +82,8 @@ test "a restocked substitute clears the shortage that it was picked for, and no 
     _ = crew.bring_back(refused, 4, unopened: true)
     _ = crew.pick(crew.request("vanilla", 9), "vanilla", 5)
 
-    emptied: List<Link> = [link("greek", "plain", 5, 5), link("vanilla", "greek", 5, 4)]
-    expect shortages(crew) == [listed("plain", emptied, short: 5, knock_on: 9)]
+    expect crew.shortages()
+      == ["plain: 5 short, 9 knock-on", "greek for plain 5/5", "vanilla for greek 5/4"]
   })
 }
 
@@ -112,7 +101,7 @@ test "a restocked substitute for a refused original clears only its own unit" {
     _ = crew.bring_back(refused, 1, unopened: true)
 
     _ = crew.pick(crew.request("greek", 3), "greek", 2)
-    expect shortages(crew).map(each => each.emptied) == [[link("greek", "plain", 1, 1)]]
+    expect crew.shortages() == ["plain: 2 short, 1 knock-on", "greek for plain 1/1"]
   })
 }
 
@@ -130,9 +119,12 @@ test "a replacement is for the same shortage as the substitute that was refused"
     _ = crew.answer(vanilla, kept: 0)
     _ = crew.pick(request, "lemon", 1)
 
-    expect shortages(crew).map(each => each.emptied) == [
-      [link("greek", "plain", 1, 1), link("cherry", "greek", 1, 0)],
-      [link("lemon", "greek", 1, 0)],
+    expect crew.shortages() == [
+      "plain: 1 short, 1 knock-on",
+      "greek for plain 1/1",
+      "cherry for greek 1/0",
+      "greek: 1 short, 0 knock-on",
+      "lemon for greek 1/0",
     ]
   })
 }
@@ -148,7 +140,7 @@ test "a substitute that's back before its shelf runs out isn't counted as taken"
     _ = crew.bring_back(refused, 1, unopened: true)
 
     _ = crew.pick(crew.request("greek", 2), "greek", 2)
-    expect shortages(crew).map(each => each.emptied) == [[link("greek", "plain", 5, 0)]]
+    expect crew.shortages() == ["plain: 6 short, 0 knock-on", "greek for plain 5/0"]
   })
 }
 
@@ -164,8 +156,8 @@ test "a substitute that's back in time isn't counted as taken, though another sh
     _ = crew.bring_back(refused, 1, unopened: true)
     _ = crew.pick(crew.request("greek", 2), "greek", 2)
 
-    emptied: List<Link> = [link("greek", "plain", 5, 0), link("vanilla", "plain", 1, 0)]
-    expect shortages(crew) == [listed("plain", emptied, short: 7, knock_on: 0)]
+    expect crew.shortages()
+      == ["plain: 7 short, 0 knock-on", "greek for plain 5/0", "vanilla for plain 1/0"]
   })
 }
 
@@ -175,22 +167,22 @@ test "a shelf that a round finds empty passes on the blame, though the books sho
     substitute(crew, "plain", "greek", 6)
     substitute(crew, "greek", "vanilla", 4)
 
-    var emptied: List<Link> = [link("greek", "plain", 6, 4), link("vanilla", "greek", 4, 0)]
-    expect shortages(crew) == [listed("plain", emptied, short: 6, knock_on: 4)]
+    expect crew.shortages()
+      == ["plain: 6 short, 4 knock-on", "greek for plain 6/4", "vanilla for greek 4/0"]
     expect crew.available("greek") == 1
     expect crew.column("order") == [0, 3, 6, 0]
 
     // Plain took only 6, so one of these is Greek's own shortage.
     _ = crew.try_pick(crew.request("greek", 3), [])
-    emptied[0] = link("greek", "plain", 6, 6)
-    expect shortages(crew) == [listed("plain", emptied, short: 6, knock_on: 6)]
+    expect crew.shortages()
+      == ["plain: 6 short, 6 knock-on", "greek for plain 6/6", "vanilla for greek 4/0"]
   })
 }
 
 test "a chain is traced to the shortage that began it, whatever is refused or in the books" {
   var rng = random.new(each(1..=12))
   with_depot(crew => {
-    var chain: List<Sku> = ["cherry", "greek", "plain", "vanilla"]
+    var chain: List<Text> = ["cherry", "greek", "plain", "vanilla"]
     rng.shuffle(edit chain)
 
     // Each product's customer gets all that the next shelf can spare, and the last gets nothing.
@@ -217,9 +209,9 @@ test "a chain is traced to the shortage that began it, whatever is refused or in
       }
     }
 
-    emptied = [1, 2, 3].map(at => link(chain[at], chain[at - 1], asked[at], asked[at]))
-    knock_on_units = asked[1..].sum()
-    expect shortages(crew) == [listed(chain[0], emptied, short: asked[0], knock_on: knock_on_units)]
+    heading: List<Text> = ["{chain[0]}: {asked[0]} short, {asked[1..].sum()} knock-on"]
+    links = [1, 2, 3].map(at => "{chain[at]} for {chain[at - 1]} {asked[at]}/{asked[at]}")
+    expect crew.shortages() == heading + links
   })
 }
 
@@ -237,13 +229,12 @@ test "a refused original that the shelf can't replace is a shortage, once" {
     greek = crew.pick(request, "greek", 2)
     _ = crew.try_pick(crew.request("greek", 2), [])
 
-    emptied: List<Link> = [link("greek", "plain", 2, 2)]
-    expected = listed("plain", emptied, short: 2, knock_on: 2)
-    expect shortages(crew) == [expected]
+    expected: List<Text> = ["plain: 2 short, 2 knock-on", "greek for plain 2/2"]
+    expect crew.shortages() == expected
 
     _ = crew.answer(greek, kept: 0)
     expect crew.try_pick(request, []).status() == 201
-    expect shortages(crew) == [expected]
+    expect crew.shortages() == expected
     expect crew.column("demand") == [0, 2, 2, 0]
   })
 }
@@ -254,8 +245,8 @@ test "a refused original is blamed on the shortage that took its replacement" {
     substitute(crew, "plain", "greek", 3)
     _ = crew.pick(refuse_original(crew, "greek", 2), "vanilla", 2)
 
-    emptied: List<Link> = [link("greek", "plain", 3, 2), link("vanilla", "greek", 2, 0)]
-    expect shortages(crew) == [listed("plain", emptied, short: 3, knock_on: 2)]
+    expect crew.shortages()
+      == ["plain: 3 short, 2 knock-on", "greek for plain 3/2", "vanilla for greek 2/0"]
   })
 }
 
@@ -265,7 +256,7 @@ test "a refused original that its own shelf replaces is no shortage" {
     substitute(crew, "plain", "greek", 3)
     _ = crew.pick(refuse_original(crew, "greek", 2), "greek", 2)
     crew.count("greek", 1)
-    expect shortages(crew).is_empty()
+    expect crew.shortages().is_empty()
   })
 }
 
@@ -276,8 +267,7 @@ test "a later round never lowers a shortfall" {
     _ = crew.pick(request, "greek", 3)
     _ = crew.pick(request, "plain", 2)
 
-    emptied: List<Link> = [link("greek", "plain", 3, 0)]
-    expect shortages(crew) == [listed("plain", emptied, short: 5, knock_on: 0)]
+    expect crew.shortages() == ["plain: 5 short, 0 knock-on", "greek for plain 3/0"]
   })
 }
 
@@ -289,8 +279,8 @@ test "units that a later round adds count from that round" with Date = StoppedDa
     Date.advance(day)
     _ = crew.pick(request, "greek", 2)
 
-    expect shortages(crew, "?days=1").map(each => each.units_short) == [2]
-    expect shortages(crew, "?days=2").map(each => each.units_short) == [3]
+    expect crew.shortages("?days=1") == ["plain: 2 short, 0 knock-on", "greek for plain 2/0"]
+    expect crew.shortages("?days=2") == ["plain: 3 short, 0 knock-on", "greek for plain 2/0"]
   })
 }
 
@@ -300,13 +290,12 @@ test "a count of zero lists the shelf, once, and a delivery doesn't undo that" {
     substitute(crew, "plain", "greek", 6)
     crew.count("greek", 0)
 
-    emptied: List<Link> = [link("greek", "plain", 6, 0)]
-    expected = listed("plain", emptied, short: 6, knock_on: 0)
-    expect shortages(crew) == [expected]
+    expected: List<Text> = ["plain: 6 short, 0 knock-on", "greek for plain 6/0"]
+    expect crew.shortages() == expected
 
     crew.count("greek", 0)
     crew.deliver("greek", 12)
-    expect shortages(crew) == [expected]
+    expect crew.shortages() == expected
   })
 }
 
@@ -324,20 +313,20 @@ test "rounds and counts that find a shelf empty at once count each unit once" {
       }
     })
 
-    expect shortages(crew).map(each => each.emptied) == [[link("greek", "plain", 3, 2)]]
+    expect crew.shortages() == ["plain: 3 short, 2 knock-on", "greek for plain 3/2"]
   })
 }
 
 // A pick, with the units that are still off its shelf.
-data Away { pick: Int, in_place_of: Sku, units: Int, is_counted: Bool = false }
+data Away { pick: Int, in_place_of: Text, units: Int, is_counted: Bool = false }
 
-data Lender { sku: Sku, stock: Int = 0, away: List<Away> = [] }
+data Lender { sku: Text, stock: Int = 0, away: List<Away> = [] }
 
 test "a unit counts as taken, once, exactly if it's away when its own shelf runs out" {
   var rng = random.new(each(1, 2, 3))
   with_depot(crew => {
     var shelves = [Lender { sku: "greek" }, Lender { sku: "vanilla" }]
-    var taken = Map<(Sku, Sku), Int>()
+    var taken = Map<(Text, Text), Int>()
 
     for _ in 0..120 {
       edit shelf = shelves[rng.below(2)]
@@ -381,7 +370,7 @@ test "a unit counts as taken, once, exactly if it's away when its own shelf runs
         each.is_counted = true
       }
 
-      links = shortages(crew).flat_map(each => each.emptied)
+      links = crew.read_shortages().flat_map(each => each.emptied)
       expect Map.of(links, each => ((each.sku, each.in_place_of), each.units_taken)) == taken
     }
 
@@ -401,13 +390,13 @@ test "each part of a chain counts until it's exactly a period old" with Date = S
     _ = crew.try_pick(crew.request("greek", 2), [])
 
     Date.advance(day * days - 3us)
-    for (units_short, taken) in [(3, 3), (0, 3), (0, 0)] {
-      emptied: List<Link> = [link("greek", "plain", taken, 2)]
-      expect shortages(crew, query) == [listed("plain", emptied, short: units_short, knock_on: 2)]
+    for (short, taken) in [(3, 3), (0, 3), (0, 0)] {
+      expect crew.shortages(query)
+        == ["plain: {short} short, 2 knock-on", "greek for plain {taken}/2"]
       Date.advance(1us)
     }
 
-    expect shortages(crew, query).is_empty()
+    expect crew.shortages(query).is_empty()
   })
 }
 
@@ -418,25 +407,20 @@ test "a shortage shows what's on order of its own product, and a receipt makes g
     crew.place("S1", [("plain", 5), ("greek", 6)])
     _ = crew.try_pick(crew.request("greek", 2), [])
 
-    emptied: List<Link> = [link("greek", "plain", 6, 2)]
-    expected = Shortage {
-      sku: "plain",
-      units_short: 6,
-      knock_on_units: 2,
-      on_order: 5,
-      overdue: 5,
-      emptied,
-    }
-
-    expect shortages(crew) == [copy expected]
+    expected: List<Text> = [
+      "plain: 6 short, 2 knock-on, 5 on order, 5 overdue",
+      "greek for plain 6/2",
+    ]
+    expect crew.shortages() == expected
 
     _ = crew.receive("S1", [("greek", 6)])
     _ = crew.pick(crew.request("greek", 9), "greek", 6)
-    expect shortages(crew) == [copy expected]
+    expect crew.shortages() == expected
 
     _ = scene.put_product(crew.buyer, "plain", lead_days: 1)
     crew.place("S2", [("plain", 3)])
-    expect shortages(crew) == [Shortage { ..expected, on_order: 8 }]
+    expect crew.shortages()
+      == ["plain: 6 short, 2 knock-on, 8 on order, 5 overdue", "greek for plain 6/2"]
   })
 }
 
@@ -448,8 +432,7 @@ test "a round is short by its request's corrected quantity" {
     _ = crew.pick(request, "greek", 6)
     _ = crew.try_pick(crew.request("greek", 2), [])
 
-    emptied: List<Link> = [link("greek", "plain", 6, 2)]
-    expect shortages(crew) == [listed("plain", emptied, short: 6, knock_on: 2)]
+    expect crew.shortages() == ["plain: 6 short, 2 knock-on", "greek for plain 6/2"]
   })
 }
 
@@ -459,12 +442,11 @@ test "only a lower quantity changes a shortfall, and a later round adds what's n
     request = crew.request("plain", 8)
     _ = crew.pick(request, "greek", 6)
 
-    emptied: List<Link> = [link("greek", "plain", 6, 0)]
     for (units, at_once, after_round) in [(6, 6, 6), (8, 6, 8), (11, 8, 11), (7, 7, 7)] {
       crew.correct(request, units)
-      expect shortages(crew) == [listed("plain", emptied, short: at_once, knock_on: 0)]
+      expect crew.shortages() == ["plain: {at_once} short, 0 knock-on", "greek for plain 6/0"]
       expect crew.try_pick(request, []).status() == 201
-      expect shortages(crew) == [listed("plain", emptied, short: after_round, knock_on: 0)]
+      expect crew.shortages() == ["plain: {after_round} short, 0 knock-on", "greek for plain 6/0"]
     }
   })
 }
@@ -476,16 +458,6 @@ fn go_without(crew: Crew, sku: Str, units: Int) -> Int {
   request = crew.request(sku, units)
   expect crew.try_pick(request, []).status() == 201
   request
-}
-
-// Each listed shortage as "sku short, knock-on", and then its links as "sku for sku taken/short".
-fn summary(crew: Crew, query: Str = "") -> List<Text> {
-  shortages(crew, query).flat_map(each => {
-    heading: List<Text> = ["{each.sku} {each.units_short}, {each.knock_on_units}"]
-    heading + each.emptied.map(
-      link => "{link.sku} for {link.in_place_of} {link.units_taken}/{link.units_short}"
-    )
-  })
 }
 
 // Gives the only `units` of Greek in place of plain.
@@ -501,11 +473,11 @@ test "a lowered request is short by its new quantity, until a round finds more m
     _ = crew.pick(request, "greek", 2)
     for units in [2, 2, 6] {
       crew.correct(request, units)
-      expect summary(crew) == ["plain 2, 0", "greek for plain 2/0"]
+      expect crew.shortages() == ["plain: 2 short, 0 knock-on", "greek for plain 2/0"]
     }
 
     expect crew.try_pick(request, []).status() == 201
-    expect summary(crew) == ["plain 6, 0", "greek for plain 2/0"]
+    expect crew.shortages() == ["plain: 6 short, 0 knock-on", "greek for plain 2/0"]
   })
 }
 
@@ -513,10 +485,10 @@ test "a lowered request's units are owed to their shelf again" {
   with_depot(crew => {
     empty_greek_for_plain(crew, 10)
     crew.correct(go_without(crew, "greek", 10), 0)
-    expect summary(crew) == ["plain 10, 0", "greek for plain 10/0"]
+    expect crew.shortages() == ["plain: 10 short, 0 knock-on", "greek for plain 10/0"]
 
     _ = go_without(crew, "greek", 4)
-    expect summary(crew) == ["plain 10, 4", "greek for plain 10/4"]
+    expect crew.shortages() == ["plain: 10 short, 4 knock-on", "greek for plain 10/4"]
   })
 }
 
@@ -527,7 +499,7 @@ test "a lowered request's units aren't owed to a shelf that has had a delivery s
     crew.deliver("greek", 10)
     crew.correct(mistake, 0)
     _ = crew.pick(crew.request("greek", 14), "greek", 10)
-    expect summary(crew) == ["plain 10, 0", "greek for plain 10/0"]
+    expect crew.shortages() == ["plain: 10 short, 0 knock-on", "greek for plain 10/0"]
   })
 }
 
@@ -538,10 +510,12 @@ test "a lowered request loses its product's own shortage first" {
     request = go_without(crew, "greek", 20)
     crew.correct(request, 2)
     _ = crew.pick(request, "vanilla", 2)
-    expect summary(crew) == ["plain 6, 2", "greek for plain 6/2", "vanilla for greek 2/0"]
+    expect crew.shortages()
+      == ["plain: 6 short, 2 knock-on", "greek for plain 6/2", "vanilla for greek 2/0"]
 
     _ = go_without(crew, "greek", 5)
-    expect summary(crew) == ["plain 6, 6", "greek for plain 6/6", "vanilla for greek 2/0"]
+    expect crew.shortages()
+      == ["plain: 6 short, 6 knock-on", "greek for plain 6/6", "vanilla for greek 2/0"]
   })
 }
 
@@ -552,8 +526,12 @@ test "a lowered request keeps the units that its substitutes fill" {
     request = crew.request("greek", 20)
     _ = crew.pick(request, "vanilla", 2)
     crew.correct(request, 2)
-    expect summary(crew)
-      == ["plain 6, 0", "greek for plain 6/0", "greek 2, 0", "vanilla for greek 2/0"]
+    expect crew.shortages() == [
+      "plain: 6 short, 0 knock-on",
+      "greek for plain 6/0",
+      "greek: 2 short, 0 knock-on",
+      "vanilla for greek 2/0",
+    ]
   })
 }
 
@@ -566,7 +544,7 @@ test "substitutes keep their units short, though the rounds would now have misse
       kept: 0,
     )
     crew.correct(request, 2)
-    expect summary(crew) == ["plain 2, 0", "greek for plain 2/0"]
+    expect crew.shortages() == ["plain: 2 short, 0 knock-on", "greek for plain 2/0"]
   })
 }
 
@@ -579,7 +557,7 @@ test "a round that came before a raise is never judged by the higher quantity" {
     crew.correct(request, 10)
     _ = crew.pick(request, "plain", 4)
     crew.correct(request, 8)
-    expect summary(crew) == ["plain 3, 0", "greek for plain 1/0"]
+    expect crew.shortages() == ["plain: 3 short, 0 knock-on", "greek for plain 1/0"]
   })
 }
 
@@ -595,8 +573,12 @@ test "the latest round's units go first, and leave every period" with Date = Sto
 
     crew.correct(request, 2)
     for (days, short) in [(1, 1), (2, 3)] {
-      expect summary(crew, "?days={days}")
-        == ["plain 2, 0", "greek for plain 2/0", "greek {short}, 0", "vanilla for greek 1/0"]
+      expect crew.shortages("?days={days}") == [
+        "plain: 2 short, 0 knock-on",
+        "greek for plain 2/0",
+        "greek: {short} short, 0 knock-on",
+        "vanilla for greek 1/0",
+      ]
     }
   })
 }
@@ -608,8 +590,8 @@ test "the last shortage to be blamed is let off first, and is then blamed before
     crew.correct(go_without(crew, "greek", 4), 1)
     for (units, expected) in [(0, [1, 0, 0]), (2, [2, 1, 0]), (2, [2, 2, 1])] {
       if units > 0 { _ = go_without(crew, "greek", units) }
-      listed_now = Map.of(shortages(crew), each => (each.sku, each.knock_on_units))
-      expect [listed_now["plain"], listed_now["cherry"], listed_now["vanilla"]] == expected
+      knock_on = Map.of(crew.read_shortages(), each => (each.sku, each.knock_on_units))
+      expect [knock_on["plain"], knock_on["cherry"], knock_on["vanilla"]] == expected
     }
   })
 }
@@ -630,7 +612,8 @@ test "any gain of stock since its round keeps a unit from being owed again"
 
     crew.correct(mistake, 0)
     _ = go_without(crew, "greek", 2)
-    expect summary(crew) == ["plain 2, {knock_on}", "greek for plain 2/{knock_on}"]
+    expect crew.shortages()
+      == ["plain: 2 short, {knock_on} knock-on", "greek for plain 2/{knock_on}"]
   })
 }
 
@@ -640,7 +623,7 @@ test "a request that several people lower at once gives its units back once" {
     mistake = go_without(crew, "greek", 3)
     _ = tasks.map_index(3, _ => crew.correct(mistake, 1))
     _ = go_without(crew, "greek", 9)
-    expect summary(crew) == ["plain 4, 4", "greek for plain 4/4"]
+    expect crew.shortages() == ["plain: 4 short, 4 knock-on", "greek for plain 4/4"]
   })
 }
 
@@ -652,9 +635,9 @@ test "whatever fails, a lowering that's sent again gives its units back once" {
     _ = simulate(() => crew.try_correct(mistake, 1))
 
     crew.correct(mistake, 1)
-    expect summary(crew) == ["plain 4, 1", "greek for plain 4/1"]
+    expect crew.shortages() == ["plain: 4 short, 1 knock-on", "greek for plain 4/1"]
     _ = go_without(crew, "greek", 9)
-    expect summary(crew) == ["plain 4, 4", "greek for plain 4/4"]
+    expect crew.shortages() == ["plain: 4 short, 4 knock-on", "greek for plain 4/4"]
   })
 }
 
@@ -667,10 +650,10 @@ test "substitutes that are kept after all bring back no shortfall, until the nex
     for units in [1, 4] { crew.correct(request, units) }
     expect crew.answer(pick, kept: 3).status() == 204
     crew.correct(request, 3)
-    expect summary(crew) == ["plain 1, 0", "greek for plain 4/0"]
+    expect crew.shortages() == ["plain: 1 short, 0 knock-on", "greek for plain 4/0"]
 
     expect crew.try_pick(request, []).status() == 201
-    expect summary(crew) == ["plain 3, 0", "greek for plain 4/0"]
+    expect crew.shortages() == ["plain: 3 short, 0 knock-on", "greek for plain 4/0"]
   })
 }
 
@@ -695,7 +678,7 @@ fn serve_customers(seed: Int, mistypes: Bool) -> List<List<Text>> {
 
       offered = min(crew.available(other), units - found)
       if offered > 0 { _ = crew.pick(request, other, offered) }
-      lists.push(summary(crew))
+      lists.push(crew.shortages())
     }
   })
 
@@ -718,7 +701,8 @@ test "a second round that finds nothing lists its shelf, unless the customer has
     if is_served { _ = crew.pick(request, "greek", 2) }
 
     expect crew.try_pick(request, []).status() == 201
-    expect summary(crew) == if is_served { [] } else { ["plain 4, 0", "greek for plain 4/0"] }
+    expect crew.shortages()
+      == if is_served { [] } else { ["plain: 4 short, 0 knock-on", "greek for plain 4/0"] }
     expect crew.available("greek") == 2
   })
 }
@@ -733,15 +717,19 @@ test "a raised request's new units aren't put down to a shortage that had ended"
     _ = crew.pick(request, "greek", 2)
     substitute(crew, "plain", "greek", 2)
     crew.correct(request, 4)
-    expect summary(crew) == ["plain 2, 0", "greek for plain 2/0"]
+    expect crew.shortages() == ["plain: 2 short, 0 knock-on", "greek for plain 2/0"]
 
     vanilla = crew.pick(request, "vanilla", 2)
-    chain: List<Text> = ["plain 2, 2", "greek for plain 2/2", "vanilla for greek 2/0"]
-    expect summary(crew) == chain
+    chain: List<Text> = [
+      "plain: 2 short, 2 knock-on",
+      "greek for plain 2/2",
+      "vanilla for greek 2/0",
+    ]
+    expect crew.shortages() == chain
 
     _ = crew.answer(vanilla, kept: 0)
     _ = crew.pick(request, "cherry", 2)
-    expect summary(crew) == chain + ["cherry for greek 2/0"]
+    expect crew.shortages() == chain + ["cherry for greek 2/0"]
   })
 }
 
@@ -757,7 +745,8 @@ fn serve_greek_late(crew: Crew) -> Int {
 fn greek_short(crew: Crew) -> Int {
   crew.deliver("cherry", 1)
   substitute(crew, "greek", "cherry", 1)
-  greek = shortages(crew).first_where(each => each.sku == "greek") else panic("it emptied cherry")
+  greek =
+    crew.read_shortages().first_where(each => each.sku == "greek") else panic("it emptied cherry")
   greek.units_short - 1
 }
 
@@ -803,8 +792,12 @@ test "lowering a raised request keeps the added units that its substitutes fill"
     crew.correct(request, 6)
     _ = crew.pick(request, "vanilla", 2)
     crew.correct(request, 4)
-    expect summary(crew)
-      == ["plain 2, 0", "greek for plain 2/0", "greek 4, 0", "vanilla for greek 2/0"]
+    expect crew.shortages() == [
+      "plain: 2 short, 0 knock-on",
+      "greek for plain 2/0",
+      "greek: 4 short, 0 knock-on",
+      "vanilla for greek 2/0",
+    ]
   })
 }
 
@@ -843,7 +836,7 @@ fn serve_again(seed: Int, raises: Bool) -> List<List<Text>> {
       }
 
       served[wanted] = request
-      lists.push(summary(crew))
+      lists.push(crew.shortages())
     }
   })
 
