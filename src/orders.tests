@@ -9,7 +9,7 @@ test "the order buys the yogurt that was wanted, and not its substitute" {
   with_depot(crew => {
     _ = scene.put_product(crew.buyer, "plain", case_size: 6)
     crew.deliver("greek", 12)
-    _ = crew.pick(crew.request("plain", 10), "greek", 10)
+    crew.substitute("plain", "greek", 10)
     _ = crew.pick(crew.request("greek", 2), "greek", 2)
 
     expect crew.column("demand") == [0, 2, 10, 0]

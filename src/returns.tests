@@ -2,23 +2,14 @@ import keys
 import sql
 import tasks
 import server/scenarios { move_clock }
-import ./scene {
-  Crew, Date, StoppedDate, breaks, is_conflict, post, with_depot, with_stopped_clock,
-}
+import ./scene { Date, StoppedDate, breaks, is_conflict, post, with_depot, with_stopped_clock }
 
 with scenarios
 with Keys, keys.KeyChecks = scene.test_keys()
 
-// Sends the last 3 greek yogurts in place of plain, and returns the request and the pick.
-fn send_greek_for_plain(crew: Crew) -> (Int, Int) {
-  crew.deliver("greek", 3)
-  request = crew.request("plain", 3)
-  (request, crew.pick(request, "greek", 3))
-}
-
 test "a refused substitute is restocked only if it's unopened and in time" {
   with_depot(crew => {
-    (request, pick) = send_greek_for_plain(crew)
+    (request, pick) = crew.empty_greek_for_plain(3)
     expect crew.answer(pick, kept: 0).status() == 204
     expect crew.available("greek") == 0
 
@@ -57,7 +48,7 @@ test "a return is in time at its deadline, and late a microsecond after it"
 
 test "a return that's both opened and late is reported as opened" {
   with_depot(crew => {
-    (_, pick) = send_greek_for_plain(crew)
+    (_, pick) = crew.empty_greek_for_plain(3)
     _ = crew.answer(pick, kept: 0)
     move_clock(2h)
     expect crew.bring_back(pick, 3, unopened: false).text_at("verdict") == "opened"
@@ -68,7 +59,7 @@ test "a return that's both opened and late is reported as opened" {
 test "the limit is the substitute's own, as it was at the pick" {
   with_depot(crew => {
     _ = scene.put_product(crew.buyer, "greek", return_minutes: 10)
-    (_, pick) = send_greek_for_plain(crew)
+    (_, pick) = crew.empty_greek_for_plain(3)
     _ = crew.answer(pick, kept: 0)
     _ = scene.put_product(crew.buyer, "greek", return_minutes: 600)
     move_clock(11m)
@@ -78,7 +69,7 @@ test "the limit is the substitute's own, as it was at the pick" {
 
 test "only refused units come back, and a refusal is final after the next round" {
   with_depot(crew => {
-    (request, pick) = send_greek_for_plain(crew)
+    (request, pick) = crew.empty_greek_for_plain(3)
     expect crew.bring_back(pick, 1, unopened: true).contains("more_than_refused")
     expect crew.answer(pick, kept: 4).contains("more_than_held")
     expect crew.answer(pick, kept: 2).status() == 204
@@ -94,7 +85,7 @@ test "only refused units come back, and a refusal is final after the next round"
 
 test "a unit that's returned by two people at once is restocked once" {
   with_depot(crew => {
-    (_, pick) = send_greek_for_plain(crew)
+    (_, pick) = crew.empty_greek_for_plain(3)
     _ = crew.answer(pick, kept: 2)
     statuses = tasks.map_index(2, _ => crew.bring_back(pick, 1, unopened: true).status())
     expect statuses.sorted() == [201, 409] and crew.available("greek") == 1
@@ -103,7 +94,7 @@ test "a unit that's returned by two people at once is restocked once" {
 
 test "refused units can be replaced, and no others" {
   with_depot(crew => {
-    (request, pick) = send_greek_for_plain(crew)
+    (request, pick) = crew.empty_greek_for_plain(3)
     crew.deliver("vanilla", 5)
     _ = crew.answer(pick, kept: 1)
     expect crew.try_pick(request, [("vanilla", 3)]).contains("more_than_wanted")
@@ -113,7 +104,7 @@ test "refused units can be replaced, and no others" {
 
 test "the database refuses a restock that's late, or of a unit that was kept" {
   with_depot(crew => {
-    (_, pick) = send_greek_for_plain(crew)
+    (_, pick) = crew.empty_greek_for_plain(3)
     _ = crew.answer(pick, kept: 2)
     _ = crew.bring_back(pick, 1, unopened: true)
     expect breaks("only_refused_units_return", "update pick set kept = 3")
@@ -138,7 +129,7 @@ fn restock_one(pick: Int, is_unopened: Bool?) -> sql.Statement {
 
 test "the database refuses a restock unless it's told that the unit is unopened" {
   with_depot(crew => {
-    (_, pick) = send_greek_for_plain(crew)
+    (_, pick) = crew.empty_greek_for_plain(3)
     _ = crew.answer(pick, kept: 0)
     expect breaks("no_opened_restock", restock_one(pick, is_unopened: false))
     expect breaks("no_opened_restock", restock_one(pick, is_unopened: none))
@@ -149,7 +140,7 @@ test "the database refuses a restock unless it's told that the unit is unopened"
 
 test "the database holds a pick to its product's deadline" {
   with_depot(crew => {
-    (_, pick) = send_greek_for_plain(crew)
+    (_, pick) = crew.empty_greek_for_plain(3)
     expect breaks(
       "deadline_is_never_extended",
       "update pick set return_by = return_by + interval '1us'",
@@ -178,7 +169,7 @@ test "the database holds a pick to its product's deadline" {
 
 test "the database won't undo a write-off, or a refusal after the next round" {
   with_depot(crew => {
-    (request, pick) = send_greek_for_plain(crew)
+    (request, pick) = crew.empty_greek_for_plain(3)
     _ = crew.answer(pick, kept: 1)
     expect breaks("refusal_is_final_after_a_round", "update pick set kept = null")
     _ = crew.try_pick(request, [])
@@ -215,7 +206,7 @@ test "an answer can be raised until the next round, for units that are wanted an
 
 test "a unit that's been written off can't be kept" {
   with_depot(crew => {
-    (_, pick) = send_greek_for_plain(crew)
+    (_, pick) = crew.empty_greek_for_plain(3)
     _ = crew.answer(pick, kept: 0)
     _ = crew.bring_back(pick, 1, unopened: false)
     expect is_conflict(crew.answer(pick, kept: 3), "more_than_held")
@@ -226,7 +217,7 @@ test "a unit that's been written off can't be kept" {
 test "of a raised answer, a replacement and a return that come at once, only those that fit go through" {
   first = each(0, 1, 2)
   with_depot(crew => {
-    (request, pick) = send_greek_for_plain(crew)
+    (request, pick) = crew.empty_greek_for_plain(3)
     crew.deliver("vanilla", 3)
     _ = crew.answer(pick, kept: 0)
     statuses = tasks.map_index(3, i => match (first + i) % 3 {

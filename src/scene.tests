@@ -178,6 +178,26 @@ pub fn Crew.pick(self, request: Int, sku: Str, units: Int) -> Int {
   @try_pick(request, [(sku, units)]).int_at("picks.0.id")
 }
 
+// Requests `units` of a product, for which the picker finds nothing. Returns the request's id.
+pub fn Crew.go_without(self, sku: Str, units: Int) -> Int {
+  request = @request(sku, units)
+  expect @try_pick(request, []).status() == 201
+  request
+}
+
+// Requests `units` of one product, and picks that many of another.
+pub fn Crew.substitute(self, wanted: Str, picked: Str, units: Int) {
+  _ = @pick(@request(wanted, units), picked, units)
+}
+
+// Delivers `units` of Greek, and gives them all in place of plain. Returns the ids of the request
+// and the pick.
+pub fn Crew.empty_greek_for_plain(self, units: Int) -> (Int, Int) {
+  @deliver("greek", units)
+  request = @request("plain", units)
+  (request, @pick(request, "greek", units))
+}
+
 pub fn Crew.answer(self, pick: Int, kept: Int) -> Reply {
   @picker.put("/depots/north/picks/{pick}/answer", json.object().put("kept", kept).finish())
 }

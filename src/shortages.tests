@@ -1,23 +1,18 @@
 import keys
 import random
 import tasks
-import server/scenarios { day, move_clock, wait }
+import server/scenarios { day, move_clock }
 import ./scene { Crew, Date, StoppedDate, with_depot, with_stopped_clock }
 
 with scenarios
 with Keys, keys.KeyChecks = scene.test_keys()
 
-fn substitute(crew: Crew, wanted: Str, picked: Str, units: Int) {
-  _ = crew.pick(crew.request(wanted, units), picked, units)
-  wait(1s)
-}
-
 test "a chain of empty shelves is listed under the shortage that began it" {
   with_depot(crew => {
-    for (sku, units) in [("greek", 5), ("vanilla", 3), ("cherry", 9)] { crew.deliver(sku, units) }
-    substitute(crew, "plain", "greek", 5)
-    substitute(crew, "greek", "vanilla", 3)
-    substitute(crew, "vanilla", "cherry", 1)
+    for (sku, units) in [("vanilla", 3), ("cherry", 9)] { crew.deliver(sku, units) }
+    _ = crew.empty_greek_for_plain(5)
+    crew.substitute("greek", "vanilla", 3)
+    crew.substitute("vanilla", "cherry", 1)
 
     expected: List<Text> = [
       "plain: 5 short, 4 knock-on",
@@ -35,7 +30,7 @@ test "a chain of empty shelves is listed under the shortage that began it" {
 test "a shortage is listed once the other shelf is empty, whoever took its last unit" {
   with_depot(crew => {
     crew.deliver("greek", 3)
-    substitute(crew, "plain", "greek", 2)
+    crew.substitute("plain", "greek", 2)
     expect crew.shortages().is_empty()
 
     _ = crew.pick(crew.request("greek", 1), "greek", 1)
@@ -46,9 +41,9 @@ test "a shortage is listed once the other shelf is empty, whoever took its last 
 test "shortages that share a shelf are each blamed for their part, the worst first" {
   with_depot(crew => {
     crew.deliver("greek", 5)
-    substitute(crew, "plain", "greek", 3)
-    substitute(crew, "cherry", "greek", 2)
-    _ = crew.try_pick(crew.request("greek", 9), [])
+    crew.substitute("plain", "greek", 3)
+    crew.substitute("cherry", "greek", 2)
+    _ = crew.go_without("greek", 9)
     first: List<Text> = ["plain: 3 short, 3 knock-on", "greek for plain 3/3"]
     second: List<Text> = ["cherry: 2 short, 2 knock-on", "greek for cherry 2/2"]
     expect crew.shortages() == first + second
@@ -60,11 +55,10 @@ test "shortages that share a shelf are each blamed for their part, the worst fir
 
 test "a chain that comes back to its root ends there" {
   with_depot(crew => {
-    crew.deliver("greek", 1)
-    substitute(crew, "plain", "greek", 1)
+    _ = crew.empty_greek_for_plain(1)
     crew.deliver("plain", 1)
-    substitute(crew, "greek", "plain", 1)
-    _ = crew.try_pick(crew.request("plain", 1), [])
+    crew.substitute("greek", "plain", 1)
+    _ = crew.go_without("plain", 1)
 
     expect crew.shortages() == ["plain: 2 short, 1 knock-on", "greek for plain 1/1"]
   })
@@ -72,9 +66,9 @@ test "a chain that comes back to its root ends there" {
 
 test "a restocked substitute clears the shortage that it was picked for, and no other" {
   with_depot(crew => {
-    for (sku, units) in [("greek", 5), ("vanilla", 10)] { crew.deliver(sku, units) }
-    substitute(crew, "plain", "greek", 5)
-    substitute(crew, "greek", "vanilla", 5)
+    crew.deliver("vanilla", 10)
+    _ = crew.empty_greek_for_plain(5)
+    crew.substitute("greek", "vanilla", 5)
 
     // Plain can't explain any more, so these are for Greek's own shortage. They all come back.
     refused = crew.pick(crew.request("greek", 4), "vanilla", 4)
@@ -90,7 +84,7 @@ test "a restocked substitute clears the shortage that it was picked for, and no 
 test "a restocked substitute for a refused original clears only its own unit" {
   with_depot(crew => {
     crew.deliver("greek", 3)
-    substitute(crew, "plain", "greek", 1)
+    crew.substitute("plain", "greek", 1)
 
     // This customer refuses the plain that they asked for, and then its replacement.
     crew.deliver("plain", 1)
@@ -113,7 +107,7 @@ test "a replacement is for the same shortage as the substitute that was refused"
     }
 
     // The vanilla is for Greek's own shortage, and the cherry is for the unit that plain took.
-    substitute(crew, "plain", "greek", 1)
+    crew.substitute("plain", "greek", 1)
     request = crew.request("greek", 2)
     vanilla = crew.try_pick(request, [("vanilla", 1), ("cherry", 1)]).int_at("picks.0.id")
     _ = crew.answer(vanilla, kept: 0)
@@ -131,8 +125,7 @@ test "a replacement is for the same shortage as the substitute that was refused"
 
 test "a substitute that's back before its shelf runs out isn't counted as taken" {
   with_depot(crew => {
-    crew.deliver("greek", 5)
-    substitute(crew, "plain", "greek", 5)
+    _ = crew.empty_greek_for_plain(5)
     crew.deliver("greek", 2)
 
     refused = crew.pick(crew.request("plain", 1), "greek", 1)
@@ -146,12 +139,12 @@ test "a substitute that's back before its shelf runs out isn't counted as taken"
 
 test "a substitute that's back in time isn't counted as taken, though another shelf ran out" {
   with_depot(crew => {
-    for (sku, units) in [("greek", 5), ("vanilla", 1)] { crew.deliver(sku, units) }
-    substitute(crew, "plain", "greek", 5)
+    crew.deliver("vanilla", 1)
+    _ = crew.empty_greek_for_plain(5)
     crew.deliver("greek", 2)
 
     refused = crew.pick(crew.request("plain", 1), "greek", 1)
-    substitute(crew, "plain", "vanilla", 1)
+    crew.substitute("plain", "vanilla", 1)
     _ = crew.answer(refused, kept: 0)
     _ = crew.bring_back(refused, 1, unopened: true)
     _ = crew.pick(crew.request("greek", 2), "greek", 2)
@@ -164,8 +157,8 @@ test "a substitute that's back in time isn't counted as taken, though another sh
 test "a shelf that a round finds empty passes on the blame, though the books show stock" {
   with_depot(crew => {
     for (sku, units) in [("greek", 7), ("vanilla", 4)] { crew.deliver(sku, units) }
-    substitute(crew, "plain", "greek", 6)
-    substitute(crew, "greek", "vanilla", 4)
+    crew.substitute("plain", "greek", 6)
+    crew.substitute("greek", "vanilla", 4)
 
     expect crew.shortages()
       == ["plain: 6 short, 4 knock-on", "greek for plain 6/4", "vanilla for greek 4/0"]
@@ -173,7 +166,7 @@ test "a shelf that a round finds empty passes on the blame, though the books sho
     expect crew.column("order") == [0, 3, 6, 0]
 
     // Plain took only 6, so one of these is Greek's own shortage.
-    _ = crew.try_pick(crew.request("greek", 3), [])
+    _ = crew.go_without("greek", 3)
     expect crew.shortages()
       == ["plain: 6 short, 6 knock-on", "greek for plain 6/6", "vanilla for greek 4/0"]
   })
@@ -227,7 +220,7 @@ test "a refused original that the shelf can't replace is a shortage, once" {
     for sku in ["plain", "greek"] { crew.deliver(sku, 2) }
     request = refuse_original(crew, "plain", 2)
     greek = crew.pick(request, "greek", 2)
-    _ = crew.try_pick(crew.request("greek", 2), [])
+    _ = crew.go_without("greek", 2)
 
     expected: List<Text> = ["plain: 2 short, 2 knock-on", "greek for plain 2/2"]
     expect crew.shortages() == expected
@@ -242,7 +235,7 @@ test "a refused original that the shelf can't replace is a shortage, once" {
 test "a refused original is blamed on the shortage that took its replacement" {
   with_depot(crew => {
     for (sku, units) in [("greek", 5), ("vanilla", 2)] { crew.deliver(sku, units) }
-    substitute(crew, "plain", "greek", 3)
+    crew.substitute("plain", "greek", 3)
     _ = crew.pick(refuse_original(crew, "greek", 2), "vanilla", 2)
 
     expect crew.shortages()
@@ -253,7 +246,7 @@ test "a refused original is blamed on the shortage that took its replacement" {
 test "a refused original that its own shelf replaces is no shortage" {
   with_depot(crew => {
     crew.deliver("greek", 9)
-    substitute(crew, "plain", "greek", 3)
+    crew.substitute("plain", "greek", 3)
     _ = crew.pick(refuse_original(crew, "greek", 2), "greek", 2)
     crew.count("greek", 1)
     expect crew.shortages().is_empty()
@@ -287,7 +280,7 @@ test "units that a later round adds count from that round" with Date = StoppedDa
 test "a count of zero lists the shelf, once, and a delivery doesn't undo that" {
   with_depot(crew => {
     crew.deliver("greek", 7)
-    substitute(crew, "plain", "greek", 6)
+    crew.substitute("plain", "greek", 6)
     crew.count("greek", 0)
 
     expected: List<Text> = ["plain: 6 short, 0 knock-on", "greek for plain 6/0"]
@@ -302,7 +295,7 @@ test "a count of zero lists the shelf, once, and a delivery doesn't undo that" {
 test "rounds and counts that find a shelf empty at once count each unit once" {
   with_depot(crew => {
     crew.deliver("greek", 6)
-    substitute(crew, "plain", "greek", 3)
+    crew.substitute("plain", "greek", 3)
     request = refuse_original(crew, "greek", 2)
 
     _ = tasks.map_index(4, i => {
@@ -383,11 +376,11 @@ test "each part of a chain counts until it's exactly a period old" with Date = S
   with_stopped_clock(crew => {
     // Plain is short, then Greek runs out, and then its customers go without.
     crew.deliver("greek", 4)
-    substitute(crew, "plain", "greek", 3)
+    crew.substitute("plain", "greek", 3)
     Date.advance(1us)
-    substitute(crew, "greek", "greek", 1)
+    _ = crew.pick(crew.request("greek", 1), "greek", 1)
     Date.advance(1us)
-    _ = crew.try_pick(crew.request("greek", 2), [])
+    _ = crew.go_without("greek", 2)
 
     Date.advance(day * days - 3us)
     for (short, taken) in [(3, 3), (0, 3), (0, 0)] {
@@ -402,10 +395,9 @@ test "each part of a chain counts until it's exactly a period old" with Date = S
 
 test "a shortage shows what's on order of its own product, and a receipt makes good what it took" {
   with_depot(crew => {
-    crew.deliver("greek", 6)
-    substitute(crew, "plain", "greek", 6)
+    _ = crew.empty_greek_for_plain(6)
     crew.place("S1", [("plain", 5), ("greek", 6)])
-    _ = crew.try_pick(crew.request("greek", 2), [])
+    _ = crew.go_without("greek", 2)
 
     expected: List<Text> = [
       "plain: 6 short, 2 knock-on, 5 on order, 5 overdue",
@@ -430,7 +422,7 @@ test "a round is short by its request's corrected quantity" {
     request = crew.request("plain", 60)
     crew.correct(request, 6)
     _ = crew.pick(request, "greek", 6)
-    _ = crew.try_pick(crew.request("greek", 2), [])
+    _ = crew.go_without("greek", 2)
 
     expect crew.shortages() == ["plain: 6 short, 2 knock-on", "greek for plain 6/2"]
   })
@@ -453,19 +445,6 @@ test "only a lower quantity changes a shortfall, and a later round adds what's n
 
 // ## Lowered requests
 
-// Requests `units` of a product, for which the picker finds nothing. Returns the request's id.
-fn go_without(crew: Crew, sku: Str, units: Int) -> Int {
-  request = crew.request(sku, units)
-  expect crew.try_pick(request, []).status() == 201
-  request
-}
-
-// Gives the only `units` of Greek in place of plain.
-fn empty_greek_for_plain(crew: Crew, units: Int) {
-  crew.deliver("greek", units)
-  substitute(crew, "plain", "greek", units)
-}
-
 test "a lowered request is short by its new quantity, until a round finds more missing" {
   with_depot(crew => {
     crew.deliver("greek", 2)
@@ -483,19 +462,19 @@ test "a lowered request is short by its new quantity, until a round finds more m
 
 test "a lowered request's units are owed to their shelf again" {
   with_depot(crew => {
-    empty_greek_for_plain(crew, 10)
-    crew.correct(go_without(crew, "greek", 10), 0)
+    _ = crew.empty_greek_for_plain(10)
+    crew.correct(crew.go_without("greek", 10), 0)
     expect crew.shortages() == ["plain: 10 short, 0 knock-on", "greek for plain 10/0"]
 
-    _ = go_without(crew, "greek", 4)
+    _ = crew.go_without("greek", 4)
     expect crew.shortages() == ["plain: 10 short, 4 knock-on", "greek for plain 10/4"]
   })
 }
 
 test "a lowered request's units aren't owed to a shelf that has had a delivery since" {
   with_depot(crew => {
-    empty_greek_for_plain(crew, 10)
-    mistake = go_without(crew, "greek", 10)
+    _ = crew.empty_greek_for_plain(10)
+    mistake = crew.go_without("greek", 10)
     crew.deliver("greek", 10)
     crew.correct(mistake, 0)
     _ = crew.pick(crew.request("greek", 14), "greek", 10)
@@ -506,14 +485,14 @@ test "a lowered request's units aren't owed to a shelf that has had a delivery s
 test "a lowered request loses its product's own shortage first" {
   with_depot(crew => {
     crew.deliver("vanilla", 2)
-    empty_greek_for_plain(crew, 6)
-    request = go_without(crew, "greek", 20)
+    _ = crew.empty_greek_for_plain(6)
+    request = crew.go_without("greek", 20)
     crew.correct(request, 2)
     _ = crew.pick(request, "vanilla", 2)
     expect crew.shortages()
       == ["plain: 6 short, 2 knock-on", "greek for plain 6/2", "vanilla for greek 2/0"]
 
-    _ = go_without(crew, "greek", 5)
+    _ = crew.go_without("greek", 5)
     expect crew.shortages()
       == ["plain: 6 short, 6 knock-on", "greek for plain 6/6", "vanilla for greek 2/0"]
   })
@@ -522,7 +501,7 @@ test "a lowered request loses its product's own shortage first" {
 test "a lowered request keeps the units that its substitutes fill" {
   with_depot(crew => {
     crew.deliver("vanilla", 2)
-    empty_greek_for_plain(crew, 6)
+    _ = crew.empty_greek_for_plain(6)
     request = crew.request("greek", 20)
     _ = crew.pick(request, "vanilla", 2)
     crew.correct(request, 2)
@@ -550,7 +529,7 @@ test "substitutes keep their units short, though the rounds would now have misse
 
 test "a round that came before a raise is never judged by the higher quantity" {
   with_depot(crew => {
-    empty_greek_for_plain(crew, 1)
+    _ = crew.empty_greek_for_plain(1)
     crew.deliver("plain", 6)
     request = crew.request("plain", 2)
     _ = crew.pick(request, "plain", 2)
@@ -563,11 +542,11 @@ test "a round that came before a raise is never judged by the higher quantity" {
 
 test "the latest round's units go first, and leave every period" with Date = StoppedDate() {
   with_stopped_clock(crew => {
-    request = go_without(crew, "greek", 3)
+    request = crew.go_without("greek", 3)
     Date.advance(day)
     crew.deliver("vanilla", 1)
-    substitute(crew, "greek", "vanilla", 1)
-    empty_greek_for_plain(crew, 2)
+    crew.substitute("greek", "vanilla", 1)
+    _ = crew.empty_greek_for_plain(2)
     crew.correct(request, 5)
     _ = crew.try_pick(request, [])
 
@@ -586,10 +565,10 @@ test "the latest round's units go first, and leave every period" with Date = Sto
 test "the last shortage to be blamed is let off first, and is then blamed before the others" {
   with_depot(crew => {
     crew.deliver("greek", 6)
-    for wanted in ["plain", "cherry", "vanilla"] { substitute(crew, wanted, "greek", 2) }
-    crew.correct(go_without(crew, "greek", 4), 1)
+    for wanted in ["plain", "cherry", "vanilla"] { crew.substitute(wanted, "greek", 2) }
+    crew.correct(crew.go_without("greek", 4), 1)
     for (units, expected) in [(0, [1, 0, 0]), (2, [2, 1, 0]), (2, [2, 2, 1])] {
-      if units > 0 { _ = go_without(crew, "greek", units) }
+      if units > 0 { _ = crew.go_without("greek", units) }
       knock_on = Map.of(crew.read_shortages(), each => (each.sku, each.knock_on_units))
       expect [knock_on["plain"], knock_on["cherry"], knock_on["vanilla"]] == expected
     }
@@ -600,10 +579,9 @@ test "any gain of stock since its round keeps a unit from being owed again"
     with Date = StoppedDate() {
   (way, knock_on) = each(("count", 0), ("restock", 0), ("write-off", 2), ("count of none", 2))
   with_stopped_clock(crew => {
-    crew.deliver("greek", 2)
-    pick = crew.pick(crew.request("plain", 2), "greek", 2)
+    (_, pick) = crew.empty_greek_for_plain(2)
     _ = crew.answer(pick, kept: 1)
-    mistake = go_without(crew, "greek", 2)
+    mistake = crew.go_without("greek", 2)
     match way {
       "count" => crew.count("greek", 1)
       "count of none" => crew.count("greek", 0)
@@ -611,7 +589,7 @@ test "any gain of stock since its round keeps a unit from being owed again"
     }
 
     crew.correct(mistake, 0)
-    _ = go_without(crew, "greek", 2)
+    _ = crew.go_without("greek", 2)
     expect crew.shortages()
       == ["plain: 2 short, {knock_on} knock-on", "greek for plain 2/{knock_on}"]
   })
@@ -619,10 +597,10 @@ test "any gain of stock since its round keeps a unit from being owed again"
 
 test "a request that several people lower at once gives its units back once" {
   with_depot(crew => {
-    empty_greek_for_plain(crew, 4)
-    mistake = go_without(crew, "greek", 3)
+    _ = crew.empty_greek_for_plain(4)
+    mistake = crew.go_without("greek", 3)
     _ = tasks.map_index(3, _ => crew.correct(mistake, 1))
-    _ = go_without(crew, "greek", 9)
+    _ = crew.go_without("greek", 9)
     expect crew.shortages() == ["plain: 4 short, 4 knock-on", "greek for plain 4/4"]
   })
 }
@@ -630,22 +608,20 @@ test "a request that several people lower at once gives its units back once" {
 test "whatever fails, a lowering that's sent again gives its units back once" {
   set_time_limit(120s)
   with_depot(crew => {
-    empty_greek_for_plain(crew, 4)
-    mistake = go_without(crew, "greek", 3)
+    _ = crew.empty_greek_for_plain(4)
+    mistake = crew.go_without("greek", 3)
     _ = simulate(() => crew.try_correct(mistake, 1))
 
     crew.correct(mistake, 1)
     expect crew.shortages() == ["plain: 4 short, 1 knock-on", "greek for plain 4/1"]
-    _ = go_without(crew, "greek", 9)
+    _ = crew.go_without("greek", 9)
     expect crew.shortages() == ["plain: 4 short, 4 knock-on", "greek for plain 4/4"]
   })
 }
 
 test "substitutes that are kept after all bring back no shortfall, until the next round" {
   with_depot(crew => {
-    crew.deliver("greek", 4)
-    request = crew.request("plain", 4)
-    pick = crew.pick(request, "greek", 4)
+    (request, pick) = crew.empty_greek_for_plain(4)
     _ = crew.answer(pick, kept: 0)
     for units in [1, 4] { crew.correct(request, units) }
     expect crew.answer(pick, kept: 3).status() == 204
@@ -695,9 +671,9 @@ test "a quantity that's too high leaves no trace, if it's lowered before its sub
 test "a second round that finds nothing lists its shelf, unless the customer has nothing to get" {
   is_served = each(false, true)
   with_depot(crew => {
-    request = go_without(crew, "greek", 2)
+    request = crew.go_without("greek", 2)
     crew.deliver("greek", if is_served { 8 } else { 6 })
-    substitute(crew, "plain", "greek", 4)
+    crew.substitute("plain", "greek", 4)
     if is_served { _ = crew.pick(request, "greek", 2) }
 
     expect crew.try_pick(request, []).status() == 201
@@ -712,10 +688,10 @@ test "a second round that finds nothing lists its shelf, unless the customer has
 test "a raised request's new units aren't put down to a shortage that had ended" {
   with_depot(crew => {
     for sku in ["vanilla", "cherry"] { crew.deliver(sku, 2) }
-    request = go_without(crew, "greek", 2)
+    request = crew.go_without("greek", 2)
     crew.deliver("greek", 4)
     _ = crew.pick(request, "greek", 2)
-    substitute(crew, "plain", "greek", 2)
+    crew.substitute("plain", "greek", 2)
     crew.correct(request, 4)
     expect crew.shortages() == ["plain: 2 short, 0 knock-on", "greek for plain 2/0"]
 
@@ -735,7 +711,7 @@ test "a raised request's new units aren't put down to a shortage that had ended"
 
 // Returns a request for 2 Greek that was short of both, until the Greek came.
 fn serve_greek_late(crew: Crew) -> Int {
-  request = go_without(crew, "greek", 2)
+  request = crew.go_without("greek", 2)
   crew.deliver("greek", 2)
   _ = crew.pick(request, "greek", 2)
   request
@@ -744,7 +720,7 @@ fn serve_greek_late(crew: Crew) -> Int {
 // What Greek is short by. One more unit is asked for and substituted, so that it's listed.
 fn greek_short(crew: Crew) -> Int {
   crew.deliver("cherry", 1)
-  substitute(crew, "greek", "cherry", 1)
+  crew.substitute("greek", "cherry", 1)
   greek =
     crew.read_shortages().first_where(each => each.sku == "greek") else panic("it emptied cherry")
   greek.units_short - 1
@@ -765,7 +741,7 @@ test "shortfall that has ended stays in the reports, and a refusal doesn't count
 
 test "a shortfall hasn't ended if the product only comes after the raise" {
   with_depot(crew => {
-    request = go_without(crew, "greek", 2)
+    request = crew.go_without("greek", 2)
     crew.correct(request, 4)
     crew.deliver("greek", 2)
     _ = crew.pick(request, "greek", 2)
@@ -788,7 +764,7 @@ test "lowering a raised request keeps the added units that its substitutes fill"
   with_depot(crew => {
     crew.deliver("vanilla", 2)
     request = serve_greek_late(crew)
-    empty_greek_for_plain(crew, 2)
+    _ = crew.empty_greek_for_plain(2)
     crew.correct(request, 6)
     _ = crew.pick(request, "vanilla", 2)
     crew.correct(request, 4)

@@ -291,7 +291,7 @@ test "placed advice isn't given again, until what didn't come is closed" {
   with_depot(crew => {
     _ = scene.put_product(crew.buyer, "plain", case_size: 6, lead_days: 2)
     crew.deliver("greek", 20)
-    _ = crew.pick(crew.request("plain", 14), "greek", 14)
+    crew.substitute("plain", "greek", 14)
     expect crew.line("plain", ["lead_days", "order"]) == [2, 18]
     expect crew.line("greek", ["order", "uncorrected_order"]) == [0, 8]
 

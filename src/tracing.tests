@@ -15,7 +15,7 @@ fn shortfalls() -> List<Text> {
 test "a shelf that substitutes emptied passes on the blame for as much as it lent" {
   with_depot(crew => {
     crew.deliver("greek", 3)
-    _ = crew.pick(crew.request("plain", 2), "greek", 2)
+    crew.substitute("plain", "greek", 2)
     _ = crew.pick(crew.request("greek", 4), "greek", 1)
     expect shortfalls() == ["2 plain < plain", "1 greek < greek", "2 greek < plain"]
   })
@@ -24,8 +24,7 @@ test "a shelf that substitutes emptied passes on the blame for as much as it len
 test "a shelf that's been made good has only itself to blame" {
   for way in ["delivery", "count", "return"] {
     with_depot(crew => {
-      crew.deliver("greek", 2)
-      pick = crew.pick(crew.request("plain", 2), "greek", 2)
+      (_, pick) = crew.empty_greek_for_plain(2)
       _ = crew.answer(pick, kept: 0)
 
       match way {
@@ -42,11 +41,10 @@ test "a shelf that's been made good has only itself to blame" {
 
 test "a substitute that's written off is still missed" {
   with_depot(crew => {
-    crew.deliver("greek", 2)
-    pick = crew.pick(crew.request("plain", 2), "greek", 2)
+    (_, pick) = crew.empty_greek_for_plain(2)
     _ = crew.answer(pick, kept: 0)
     _ = crew.bring_back(pick, 2, unopened: false)
-    expect crew.try_pick(crew.request("greek", 1), []).status() == 201
+    _ = crew.go_without("greek", 1)
     expect shortfalls() == ["2 plain < plain", "1 greek < plain"]
   })
 }
@@ -54,12 +52,11 @@ test "a substitute that's written off is still missed" {
 test "a replacement for a refusal has the same root, and adds no shortfall" {
   with_depot(crew => {
     for sku in ["greek", "vanilla", "cherry"] { crew.deliver(sku, 1) }
-    _ = crew.pick(crew.request("plain", 1), "greek", 1)
-    request = crew.request("greek", 1)
-    _ = crew.try_pick(request, [])
+    crew.substitute("plain", "greek", 1)
+    request = crew.go_without("greek", 1)
     _ = crew.answer(crew.pick(request, "vanilla", 1), kept: 0)
     _ = crew.pick(request, "cherry", 1)
-    _ = crew.try_pick(crew.request("cherry", 1), [])
+    _ = crew.go_without("cherry", 1)
     expect shortfalls() == ["1 plain < plain", "1 greek < plain", "1 cherry < plain"]
   })
 }
@@ -71,7 +68,7 @@ fn loans_of_cherry() -> List<Text> {
 test "a later round skips the causes that the customer's substitutes have used, and no others" {
   with_depot(crew => {
     for (sku, units) in [("greek", 2), ("vanilla", 9), ("cherry", 9)] { crew.deliver(sku, units) }
-    _ = crew.pick(crew.request("plain", 1), "greek", 1)
+    crew.substitute("plain", "greek", 1)
     request = crew.request("greek", 4)
     vanilla = crew.try_pick(request, [("greek", 1), ("vanilla", 2)]).int_at("picks.1.id")
     expect shortfalls() == ["1 plain < plain", "2 greek < greek", "1 greek < plain"]
@@ -86,7 +83,7 @@ test "a later round skips the causes that the customer's substitutes have used, 
 test "substitutes fill the units that a later round adds after the request's earlier ones" {
   with_depot(crew => {
     for (sku, units) in [("greek", 2), ("cherry", 9)] { crew.deliver(sku, units) }
-    _ = crew.pick(crew.request("plain", 1), "greek", 1)
+    crew.substitute("plain", "greek", 1)
     request = crew.request("greek", 2)
     _ = crew.answer(crew.pick(request, "greek", 1), kept: 0)
     expect shortfalls() == ["1 plain < plain", "1 greek < plain"]
@@ -127,8 +124,8 @@ test "whatever is refused and replaced, each shortage ends up with just the subs
       // Cherry and plain take all of the Greek, and then a customer asks for more than they took.
       (cherry, plain, own) = (1 + rng.below(3), 1 + rng.below(3), 1 + rng.below(3))
       crew.deliver("greek", cherry + plain)
-      _ = crew.pick(crew.request("cherry", cherry), "greek", cherry)
-      _ = crew.pick(crew.request("plain", plain), "greek", plain)
+      crew.substitute("cherry", "greek", cherry)
+      crew.substitute("plain", "greek", plain)
       wanted = cherry + plain + own
       fill_with_refusals(crew, edit rng, crew.request("greek", wanted), wanted)
 
@@ -160,8 +157,7 @@ fn add_substitute(request: Int, explained: Int) -> sql.Statement {
 test "the database refuses a substitute unless each unit is for one shortage" {
   with_depot(crew => {
     crew.deliver("greek", 2)
-    request = crew.request("plain", 2)
-    _ = crew.try_pick(request, [])
+    request = crew.go_without("plain", 2)
 
     rule = "substitute_is_for_a_shortage"
     for explained in [0, 1, 3] { expect breaks(rule, add_substitute(request, explained)) }
@@ -260,7 +256,7 @@ fn lower_to_2(asked: Int, short: Int) -> sql.Statement {
 
 test "the database has a lower quantity take back just what its rounds would no longer miss" {
   with_depot(crew => {
-    _ = crew.try_pick(crew.request("plain", 5), [])
+    _ = crew.go_without("plain", 5)
     rule = "lowering_takes_back_shortfall"
     expect breaks(rule, lower_to_2(asked: 5, short: 5))
       and breaks(rule, lower_to_2(asked: 2, short: 3))
