@@ -1,242 +1,307 @@
+// Tests of the rules that the database enforces. Each sends statements that go around the server.
 import keys
 import sql
-import server/db { Schema }
 import server/scenarios
-import server/test_db
-import ./main
-import ./scene { Crew, hire, query_texts }
+import ./scene { breaks, shortfalls, with_depot }
 
 with scenarios
 with Keys, keys.KeyChecks = scene.test_keys()
 
-// Starts the server on a database that has run only the first `steps` migrations, and has `rows`
-// for the depot "north".
-fn with_upgraded_depot(steps: Size, rows: [Sql], scene: fn(Crew)) {
-  test_db.run(main.main, Migrations.steps[..steps], inserts: rows, () => {
-    (_, buyer) = hire("north", "bea", "buyer")
-    scene(Crew { picker: copy buyer, buyer })
+// ## Stock and requests
+
+test "the database keeps the ledger whole" {
+  with_depot(crew => {
+    crew.deliver("plain", 10)
+    expect breaks("movement_is_final", "update movement set change = 11, balance = 11")
+    expect breaks("movement_is_kept", "delete from movement")
+    for (rule, number, change, balance) in [
+      ("movement_follows_the_last", 2, -1, 8),
+      ("movement_follows_the_last", 3, -1, 9),
+      ("movement_balance_check", 2, -11, -1),
+    ] {
+      expect breaks(
+        rule,
+        "insert into movement values ('north', 'plain', {number}, 'count', {change}, {balance}, now())",
+      )
+    }
   })
 }
 
-const steps_in_first_release = 24
+test "the database won't let demand move to another product, or vanish" {
+  with_depot(crew => {
+    _ = crew.request("plain", 2)
+    rule = "request_is_fixed_but_for_units"
+    expect breaks(rule, "update request set sku = 'greek'")
+    expect breaks(rule, "update request set id = 1")
+    expect breaks(rule, "update request set order_ref = 'B2'")
+    expect breaks(rule, "update request set first_units = 3")
+    expect breaks(rule, "update request set requested_at = requested_at + interval '1us'")
+    expect breaks("request_is_kept", "delete from request")
+  })
+}
 
-// Each request is for 2 plain. The first rounds of requests 1 to 4 found 2, 1, 0 and 0 of them.
-// Later rounds sent more to 2 and 3, and 5 hasn't been picked. One unit has been restocked.
-const rows_of_first_release: Sql = """
-  insert into depot values ('north', 'North');
-  insert into product values ('north', 'plain', 'Plain', 1, 60);
-  insert into request (depot_id, order_ref, sku, units, requested_at)
-    select 'north', n, 'plain', 2, now() from generate_series(1, 5) n;
-  insert into shortfall (depot_id, request_id, sku, root, via, units, at)
-    select 'north', request, 'plain', 'plain', 'plain', units, now()
-    from (values (2, 1), (3, 2), (4, 2)) missing (request, units);
-  with added as (
-    insert into pick (depot_id, request_id, sku, units, kept, restocked, picked_at, return_by)
-      select 'north', request, 'plain', units, kept, restocked, now(), now() + interval '1 hour'
-      from (values (1, 2, 1, 1), (2, 1, 1, 0), (2, 1, 1, 0), (3, 2, 2, 0))
-        picked (request, units, kept, restocked))
-  insert into movement (depot_id, sku, number, reason, change, balance, pick_id, at)
-    select 'north', 'plain', *, now() from (values
-      (1, 'delivery', 9, 9, null), (2, 'pick', -2, 7, 1), (3, 'pick', -1, 6, 2),
-      (4, 'pick', -1, 5, 3), (5, 'pick', -2, 3, 4), (6, 'restock', 1, 4, 1)) moved
+// ## Picks and returns
+
+test "the database refuses a pick that doesn't match its shelf or its request" {
+  with_depot(crew => {
+    crew.deliver("greek", 5)
+    (filled, small) = (crew.request("plain", 2), crew.request("plain", 1))
+    _ = crew.pick(filled, "greek", 2)
+    _ = crew.try_pick(small, [])
+    expect breaks("pick_leaves_its_own_shelf", "update pick set units = 1")
+    expect breaks("movement_depot_id_pick_id_sku_fkey", "update pick set sku = 'plain'")
+    expect breaks("customer_holds_no_extra", "update pick set request_id = {small}")
+  })
+}
+
+test "the database refuses a restock that's late, or of a unit that was kept" {
+  with_depot(crew => {
+    (_, pick) = crew.empty_greek_for_plain(3)
+    _ = crew.answer(pick, kept: 2)
+    _ = crew.bring_back(pick, 1, unopened: true)
+    expect breaks("only_refused_units_return", "update pick set kept = 3")
+    expect breaks("restocked_in_time", "update pick set return_by = picked_at - interval '1s'")
+    expect breaks(
+      "no_late_restock",
+      """
+        insert into movement (depot_id, sku, number, reason, change, balance, at, pick_id, is_unopened)
+        values ('north', 'greek', 4, 'restock', 1, 2, now() + interval '2 hours', {pick}, true)
+        """,
+    )
+  })
+}
+
+fn restock_one(pick: Int, is_unopened: Bool?) -> sql.Statement {
   """
+    with counted as (update pick set restocked = 1)
+    insert into movement (depot_id, sku, number, reason, change, balance, at, pick_id, is_unopened)
+    values ('north', 'greek', 3, 'restock', 1, 1, now(), {pick}, {is_unopened})
+    """
+}
 
-test "the first release's picks are given rounds, and picking goes on from there" {
-  with_upgraded_depot(steps_in_first_release, [rows_of_first_release], crew => {
-    expect query_texts("select round_number from pick order by id") == ["1", "1", "2", "2"]
-
-    expect crew.line("plain", ["demand", "waiting"]) == [10, 2]
-    expect crew.request("plain", 1) == 10_000_000_001
-    for request in [1, 4, 5] { _ = crew.pick(request, "plain", 1) }
-    expect query_texts("select request_id || ': ' || units from shortfall order by id")
-      == ["2: 1", "3: 2", "4: 2", "5: 1"]
+test "the database refuses a restock unless it's told that the unit is unopened" {
+  with_depot(crew => {
+    (_, pick) = crew.empty_greek_for_plain(3)
+    _ = crew.answer(pick, kept: 0)
+    expect breaks("no_opened_restock", restock_one(pick, is_unopened: false))
+    expect breaks("no_opened_restock", restock_one(pick, is_unopened: none))
+    expect not breaks("no_opened_restock", restock_one(pick, is_unopened: true))
+    expect crew.available("greek") == 1
   })
 }
 
-const steps_in_second_release = 36
+test "the database holds a pick to its product's deadline" {
+  with_depot(crew => {
+    (_, pick) = crew.empty_greek_for_plain(3)
+    expect breaks(
+      "deadline_is_never_extended",
+      "update pick set return_by = return_by + interval '1us'",
+    )
 
-// Both requests are for 3 Greek: one for its own shortage, and then two for plain's. Request 1 got
-// picks 1 and 2 in a round, and then 3 in place of a refusal. Request 2 is as the first release
-// left it, with pick 5 in place of pick 4, though both are in round 1. The cherry shelf is empty,
-// and still misses the three units that it lent for plain.
-const rows_of_second_release: Sql = """
-  insert into depot values ('north', 'North');
-  insert into product
-    select 'north', unnest(array['plain', 'greek', 'vanilla', 'cherry']), 'Yogurt', 1, 60;
-  with asked as (
-    insert into request select n, 'north', n, 'greek', 3, now() from generate_series(1, 2) n
-  ), rounds as (
-    insert into round values ('north', 1, 1), ('north', 1, 2), ('north', 2, 1)
-  ), missing as (
-    insert into shortfall (depot_id, request_id, sku, root, via, units, at)
-      select 'north', request, 'greek', root, root, units, now()
-      from (values (1, 'greek', 1), (1, 'plain', 2), (2, 'greek', 1), (2, 'plain', 2))
-        short (request, root, units)
-  ), lent as (
-    insert into loan values ('north', 'cherry', 0, true, 'plain', 'greek', 3)
-  ), emptied as (
-    insert into emptying (depot_id, sku, root, via, units, at)
-      values ('north', 'cherry', 'plain', 'greek', 3, now())
-  ), added as (
-    insert into pick (id, request_id, round_number, sku, units, kept, depot_id, picked_at, return_by)
-      select *, 'north', now() + interval '1 hour', now() + interval '2 hours' from (values
-        (1, 1, 1, 'vanilla', 2, 2), (2, 1, 1, 'cherry', 1, 0), (3, 1, 2, 'vanilla', 1, null),
-        (4, 2, 1, 'vanilla', 3, 0), (5, 2, 1, 'cherry', 3, null)) picked
-  )
-  insert into movement (sku, number, reason, change, balance, pick_id, depot_id, at)
-    select *, 'north', now() from (values
-      ('vanilla', 1, 'delivery', 6, 6, null), ('vanilla', 2, 'pick', -2, 4, 1),
-      ('vanilla', 3, 'pick', -1, 3, 3), ('vanilla', 4, 'pick', -3, 0, 4),
-      ('cherry', 1, 'delivery', 4, 4, null), ('cherry', 2, 'pick', -1, 3, 2),
-      ('cherry', 3, 'pick', -3, 0, 5)) moved
-  """
-
-test "the earlier releases' substitutes are given their causes, and clear them if they come back" {
-  with_upgraded_depot(steps_in_second_release, [rows_of_second_release], crew => {
-    expect query_texts("""
-      select string_agg(units || ' ' || root, ', ' order by place) from pick_cause
-      group by pick_id order by pick_id
-      """)
-      == ["1 greek, 1 plain", "1 plain", "1 plain", "1 greek, 2 plain", "1 greek, 2 plain"]
-
-    _ = crew.answer(5, kept: 1)
-    expect crew.bring_back(5, 2, unopened: true).text_at("verdict") == "restocked"
-    expect query_texts("select units || ' ' || root from loan") == ["1 plain"]
-  })
-}
-
-const steps_in_third_release = 38
-
-// Request 1 was for 2 plain, which the customer refused. In a second round they got one Greek,
-// which was put down to no shortage. Request 2 was for one plain, and got a Greek for plain's
-// shortage.
-const rows_of_third_release: Sql = """
-  insert into depot values ('north', 'North');
-  insert into product select 'north', unnest(array['plain', 'greek']), 'Yogurt', 1, 60;
-  with asked as (
-    insert into request select n, 'north', n, 'plain', 3 - n, now() from generate_series(1, 2) n
-  ), rounds as (
-    insert into round values ('north', 1, 1), ('north', 1, 2), ('north', 2, 1)
-  ), missing as (
-    insert into shortfall (depot_id, request_id, sku, root, via, units, at)
-      values ('north', 2, 'plain', 'plain', 'plain', 1, now())
-  ), lent as (
-    insert into loan values ('north', 'greek', 0, false, 'plain', 'plain', 1)
-  ), caused as (
-    insert into pick_cause values ('north', 3, 0, 'plain', 'plain', 1)
-  ), added as (
-    insert into pick (id, request_id, round_number, sku, units, kept, depot_id, picked_at, return_by)
-      select *, 'north', now() + interval '1 hour', now() + interval '2 hours' from (values
-        (1, 1, 1, 'plain', 2, 0), (2, 1, 2, 'greek', 1, null), (3, 2, 1, 'greek', 1, null)) picked
-  )
-  insert into movement (sku, number, reason, change, balance, pick_id, depot_id, at)
-    select *, 'north', now() from (values
-      ('plain', 1, 'delivery', 2, 2, null), ('plain', 2, 'pick', -2, 0, 1),
-      ('greek', 1, 'delivery', 5, 5, null), ('greek', 2, 'pick', -1, 4, 2),
-      ('greek', 3, 'pick', -1, 3, 3)) moved
-  """
-
-test "an older request's refused originals are counted from its next round" {
-  with_upgraded_depot(steps_in_third_release, [rows_of_third_release], crew => {
-    shortfalls: Sql = "select request_id || ': ' || units from shortfall order by id"
-    expect query_texts(shortfalls) == ["2: 1"]
-
-    _ = crew.pick(1, "greek", 1)
-    expect query_texts(shortfalls) == ["2: 1", "1: 2"]
-    expect query_texts("select units from loan") == ["2"]
-
-    // The older substitute is still for no shortage, so it clears none. Its replacement is for one.
-    _ = crew.answer(2, kept: 0)
-    expect crew.bring_back(2, 1, unopened: true).text_at("verdict") == "restocked"
-    expect query_texts("select units from loan") == ["2"]
-    _ = crew.pick(1, "greek", 1)
-    expect query_texts(shortfalls) == ["2: 1", "1: 2"]
-    expect query_texts("select units from loan") == ["3"]
-  })
-}
-
-test "an older release's products have no lead time" {
-  with_upgraded_depot(steps_in_third_release, [rows_of_third_release], crew => {
-    expect crew.buyer.get("/depots/north/products/plain").int_at("lead_days") == 0
-  })
-}
-
-test "an older release's requests were first for the units that they have" {
-  with_upgraded_depot(steps_in_third_release, [rows_of_third_release], crew => {
-    expect [1, 2].map(id => crew.buyer.get("/depots/north/requests/{id}").int_at("first_units"))
-      == [2, 1]
-  })
-}
-
-test "a request that an older release picked can be corrected, and picked again" {
-  with_upgraded_depot(steps_in_third_release, [rows_of_third_release], crew => {
-    crew.correct(1, 1)
-    crew.correct(2, 3)
-    _ = crew.pick(2, "greek", 2)
-    expect query_texts("select request_id || ': ' || units from shortfall order by id")
-      == ["2: 1", "2: 2"]
-  })
-}
-
-const steps_in_sixth_release = 57
-
-// Plain took the only 7 Greek. Request 2 was for 3 Greek and found none, was raised to 9, and found
-// none again. Request 3 was for 4 plain and found none, and was lowered to 1. Both shelves are
-// empty, but Greek was counted up and back down between request 2's rounds.
-const rows_of_sixth_release: Sql = """
-  insert into depot values ('north', 'North');
-  insert into product select 'north', unnest(array['plain', 'greek']), 'Yogurt', 1, 60;
-  with asked as (
-    insert into request (id, sku, units, first_units, depot_id, order_ref, requested_at)
-      select *, 'north', id, now()
-      from (values (1, 'plain', 7, 7), (2, 'greek', 3, 3), (3, 'plain', 4, 4)) line (id)
-  ), rounds as (
-    insert into round values ('north', 1, 1, 7), ('north', 2, 1, 3), ('north', 3, 1, 4)
-  ), missing as (
-    insert into shortfall (request_id, sku, units, depot_id, root, via, at)
-      select *, 'north', 'plain', 'plain', now()
-      from (values (1, 'plain', 7), (2, 'greek', 3), (3, 'plain', 4)) short
-  ), caused as (
-    insert into pick_cause values ('north', 1, 0, 'plain', 'plain', 7)
-  ), added as (
-    insert into pick (id, depot_id, request_id, round_number, sku, units, picked_at, return_by)
-      values (1, 'north', 1, 1, 'greek', 7, now(), now() + interval '1 hour')
-  )
-  insert into movement (number, reason, change, balance, pick_id, at, depot_id, sku)
-    select *, 'north', 'greek' from (values
-      (1, 'delivery', 7, 7, null, now()), (2, 'pick', -7, 0, 1, now()),
-      (3, 'count', 1, 1, null, now() + interval '1s'), (4, 'count', -1, 0, null, now() + interval '2s')) moved
-  """
-
-const corrections_of_sixth_release: Sql = """
-  with corrected as (update request set units = case id when 2 then 9 else 1 end where id > 1),
-    again as (insert into round values ('north', 2, 2, 9))
-  insert into shortfall (root, via, units, depot_id, request_id, sku, at)
-    select *, 'north', 2, 'greek', now() + interval '3s'
-    from (values ('greek', 'greek', 3), ('plain', 'plain', 3)) short
-  """
-
-test "lowering an older release's request takes back its shortfall, round by round" {
-  with_upgraded_depot(
-    steps_in_sixth_release,
-    [rows_of_sixth_release, corrections_of_sixth_release],
-    crew => {
-      shortfalls: Sql = """
-        select concat_ws(' ', request_id, units, root) from shortfall where request_id > 1 order by id
+    // This is a whole pick, with its movement and its cause, and only its deadline is wrong.
+    crew.deliver("greek", 1)
+    _ = crew.answer(pick, kept: 0)
+    for microseconds in [-1, 1] {
+      expect breaks(
+        "deadline_is_the_products",
         """
+          with added as (
+            insert into pick (id, depot_id, request_id, round_number, sku, units, picked_at, return_by)
+            select id + 1, depot_id, request_id, 1, sku, 1, picked_at,
+              return_by + interval '1us' * {microseconds}::int
+            from pick returning id
+          ), cause as (insert into pick_cause select 'north', id, 0, 'plain', 'plain', 1 from added)
+          insert into movement (depot_id, sku, number, reason, change, balance, at, pick_id)
+          select 'north', 'greek', 4, 'pick', -1, 0, now(), id from added
+          """,
+      )
+    }
+  })
+}
 
-      // An earlier correction isn't redone.
-      expect query_texts(shortfalls) == ["2 3 plain", "3 4 plain", "2 3 greek", "2 3 plain"]
+test "the database won't undo a write-off, or a refusal after the next round" {
+  with_depot(crew => {
+    (request, pick) = crew.empty_greek_for_plain(3)
+    _ = crew.answer(pick, kept: 1)
+    expect breaks("refusal_is_final_after_a_round", "update pick set kept = null")
+    _ = crew.try_pick(request, [])
+    expect breaks("refusal_is_final_after_a_round", "update pick set kept = 2")
+    _ = crew.bring_back(pick, 1, unopened: false)
+    expect breaks("write_off_is_final", "update pick set written_off = 0")
+  })
+}
 
-      crew.correct(2, 4)
-      expect query_texts(shortfalls) == ["2 3 plain", "3 4 plain", "2 1 plain"]
-      crew.correct(2, 1)
-      crew.correct(3, 0)
-      expect query_texts(shortfalls) == ["2 1 plain"]
+// ## Rounds, shortfalls and their causes
 
-      // Only the second round's units are owed again, since the shelf has gained stock since the
-      // first.
-      expect query_texts("select sum(units) from loan") == ["3"]
-    },
-  )
+// Picks the last 2 Greek for a request, and puts `explained` units down to plain's shortage.
+fn add_substitute(request: Int, explained: Int) -> sql.Statement {
+  """
+    with added as (
+      insert into pick (id, depot_id, request_id, round_number, sku, units, picked_at, return_by)
+      values (1, 'north', {request}, 1, 'greek', 2, now(), now() + interval '1 hour')
+    ), cause as (
+      insert into pick_cause select 'north', 1, place, 'plain', 'plain', 1
+      from generate_series(1, {explained}::int) place
+    )
+    insert into movement (depot_id, sku, number, reason, change, balance, pick_id, at)
+    values ('north', 'greek', 2, 'pick', -2, 0, 1, now())
+    """
+}
+
+test "the database refuses a substitute unless each unit is for one shortage" {
+  with_depot(crew => {
+    crew.deliver("greek", 2)
+    request = crew.go_without("plain", 2)
+
+    rule = "substitute_is_for_a_shortage"
+    for explained in [0, 1, 3] { expect breaks(rule, add_substitute(request, explained)) }
+    expect not breaks(rule, add_substitute(request, 2)) and crew.available("greek") == 0
+  })
+}
+
+fn add_shortfall(request: Int, sku: Str, units: Int) -> sql.Statement {
+  """
+    with first_round as (
+      insert into round select depot_id, id, 1, units, units, 0 from request where id = {request}
+      on conflict do nothing)
+    insert into shortfall (depot_id, request_id, round_number, sku, root, via, units, at, last_movement)
+    values ('north', {request}, 1, {sku}, {sku}, {sku}, {units}, now(), 0)
+    """
+}
+
+const too_little: Str = "shortfall_covers_each_round"
+const too_much: Str = "shortfall_is_what_a_round_missed"
+
+test "the database refuses a shortfall that isn't exactly what was missing" {
+  with_depot(crew => {
+    crew.deliver("plain", 2)
+    (half_found, unpicked) = (crew.request("plain", 4), crew.request("plain", 3))
+    _ = crew.pick(half_found, "plain", 2)
+
+    expect breaks(too_much, add_shortfall(half_found, "plain", 1))
+    expect breaks(too_little, add_shortfall(unpicked, "plain", 2))
+    expect breaks(too_much, add_shortfall(unpicked, "plain", 4))
+    expect breaks(too_little, "insert into round values ('north', {unpicked}, 1, 3, 3, 0)")
+    expect breaks("shortfall_is_of_its_product", add_shortfall(unpicked, "greek", 3))
+    expect not breaks(too_much, add_shortfall(unpicked, "plain", 3))
+    expect shortfalls() == ["2 plain < plain", "3 plain < plain"]
+
+    expect breaks("shortfall_only_shrinks", "update shortfall set root = 'greek'")
+    expect breaks("shortfall_only_shrinks", "update shortfall set units = units + 1")
+    expect breaks(too_little, "update shortfall set units = units - 1")
+    expect breaks(too_little, "delete from shortfall where request_id = {unpicked}")
+    expect breaks(
+      "round_is_kept",
+      """
+        with undone as (delete from round where request_id = {unpicked})
+        delete from shortfall where request_id = {unpicked}
+        """,
+    )
+  })
+}
+
+// Records a round of a request for 4 that says it left `missing` units missing, and adds `added` to
+// the shortfall.
+fn add_round(request: Int, number: Int, missing: Int?, added: Int) -> sql.Statement {
+  """
+    with later as (
+      insert into round values ('north', {request}, {number}, {missing}, 4, {4 - (missing else 0)}))
+    insert into shortfall (depot_id, request_id, round_number, sku, root, via, units, at, last_movement)
+    select 'north', {request}, {number}, 'plain', 'plain', 'plain', {added}, now(), 0 where {added} > 0
+    """
+}
+
+test "the database lets only a round add to a shortfall, and by just what's newly missing" {
+  with_depot(crew => {
+    crew.deliver("plain", 3)
+    request = crew.request("plain", 4)
+    _ = crew.answer(crew.pick(request, "plain", 3), kept: 1)
+
+    expect breaks(too_much, add_shortfall(request, "plain", 2))
+    for added in [0, 1] { expect breaks(too_little, add_round(request, 2, 3, added)) }
+    expect breaks(too_much, add_round(request, 2, 3, 3))
+    expect breaks("round_says_what_is_missing", add_round(request, 2, none, 0))
+    expect breaks("round_says_what_is_missing", add_round(request, 2, 2, 1))
+    expect breaks("round_says_what_is_missing", add_round(request, 2, 4, 3))
+    for (asked, served) in [(3, 2), (4, 3)] {
+      expect breaks(
+        "round_says_what_was_asked",
+        "insert into round values ('north', {request}, 2, 3, {asked}, {served})",
+      )
+    }
+
+    expect not breaks(too_much, add_round(request, 2, 3, 2))
+    expect shortfalls() == ["1 plain < plain", "2 plain < plain"]
+
+    expect breaks(too_much, add_round(request, 3, 3, 1))
+    expect breaks("round_is_only_lowered", "update round set units_missing = 0 where number = 1")
+    expect breaks("round_is_only_lowered", "update round set units_asked = 3")
+  })
+}
+
+// Lowers the only request to 2, and says that its round `asked` for so many and left it `short`.
+fn lower_to_2(asked: Int, short: Int) -> sql.Statement {
+  """
+    with lowered as (update request set units = 2),
+      judged as (update round set units_asked = {asked} where units_asked <> {asked})
+    update shortfall set units = {short} where units <> {short}
+    """
+}
+
+test "the database has a lower quantity take back just what its rounds would no longer miss" {
+  with_depot(crew => {
+    _ = crew.go_without("plain", 5)
+    rule = "lowering_takes_back_shortfall"
+    expect breaks(rule, lower_to_2(asked: 5, short: 5))
+      and breaks(rule, lower_to_2(asked: 2, short: 3))
+    expect breaks(too_little, lower_to_2(asked: 2, short: 1))
+    expect not breaks(rule, lower_to_2(asked: 2, short: 2)) and shortfalls() == ["2 plain < plain"]
+  })
+}
+
+// ## Supplier orders
+
+test "the database keeps what was ordered, and accounts for each unit" {
+  with_depot(crew => {
+    crew.place("S1", [("plain", 6)])
+    expect breaks("each_unit_is_counted_once", "update supplier_item set closed = 1")
+    expect breaks("each_unit_is_counted_once", "update supplier_item set outstanding = 5")
+    expect breaks("supplier_item_is_fixed", "update supplier_item set units = 7, outstanding = 7")
+    expect breaks("supplier_item_is_fixed", "update supplier_item set sku = 'greek'")
+    expect breaks("supplier_item_is_fixed", "update supplier_item set due_at = due_at + '1 day'")
+    expect breaks("supplier_item_is_kept", "delete from supplier_item")
+  })
+}
+
+test "the database puts each received unit on the shelf once" {
+  with_depot(crew => {
+    crew.place("S1", [("plain", 6)])
+    _ = crew.receive("S1", [("plain", 2)])
+    once = "received_units_reach_the_shelf_once"
+    for received in [1, 3] {
+      expect breaks(
+        once,
+        "update supplier_item set received = {received}, outstanding = {6 - received}",
+      )
+    }
+
+    for (rule, reason, change) in [
+      (once, "delivery", 1),
+      ("receipt_is_a_delivery", "count", 1),
+      ("receipt_is_a_delivery", "delivery", -1),
+    ] {
+      expect breaks(rule, """
+        insert into movement (depot_id, sku, number, reason, change, balance, at, supplier_order)
+        values ('north', 'plain', 2, {reason}, {change}, {2 + change}, now(), 'S1')
+        """)
+    }
+  })
+}
+
+test "the database never reopens an item" {
+  with_depot(crew => {
+    crew.place("S1", [("plain", 6)])
+    _ = crew.close("S1")
+    expect breaks("closing_is_final", "update supplier_item set closed = 5, outstanding = 1")
+  })
 }

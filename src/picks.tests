@@ -1,7 +1,7 @@
 import keys
 import tasks
 import server/scenarios
-import ./scene { breaks, with_depot }
+import ./scene { with_depot }
 
 with scenarios
 with Keys, keys.KeyChecks = scene.test_keys()
@@ -51,17 +51,5 @@ test "when pickers fill the same request at once, it's filled once" {
     statuses = tasks.map_index(2, i => crew.try_pick(request, [(skus[i], 2)]).status())
     expect statuses.sorted() == [201, 409]
     expect crew.available("greek") + crew.available("vanilla") == 2
-  })
-}
-
-test "the database refuses a pick that doesn't match its shelf or its request" {
-  with_depot(crew => {
-    crew.deliver("greek", 5)
-    (filled, small) = (crew.request("plain", 2), crew.request("plain", 1))
-    _ = crew.pick(filled, "greek", 2)
-    _ = crew.try_pick(small, [])
-    expect breaks("pick_leaves_its_own_shelf", "update pick set units = 1")
-    expect breaks("movement_depot_id_pick_id_sku_fkey", "update pick set sku = 'plain'")
-    expect breaks("customer_holds_no_extra", "update pick set request_id = {small}")
   })
 }

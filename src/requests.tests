@@ -1,7 +1,7 @@
 import keys
 import tasks
 import server/scenarios
-import ./scene { breaks, post, with_depot }
+import ./scene { post, with_depot }
 
 with scenarios
 with Keys, keys.KeyChecks = scene.test_keys()
@@ -31,18 +31,5 @@ test "a line that's sent several times at once is recorded once" {
     statuses = tasks.map_index(3, _ => post(crew.picker, "/requests", line).status())
     expect statuses.sorted() == [201, 409, 409]
     expect crew.buyer.get("/depots/north/requests").int_at("items.size") == 1
-  })
-}
-
-test "the database won't let demand move to another product, or vanish" {
-  with_depot(crew => {
-    _ = crew.request("plain", 2)
-    rule = "request_is_fixed_but_for_units"
-    expect breaks(rule, "update request set sku = 'greek'")
-    expect breaks(rule, "update request set id = 1")
-    expect breaks(rule, "update request set order_ref = 'B2'")
-    expect breaks(rule, "update request set first_units = 3")
-    expect breaks(rule, "update request set requested_at = requested_at + interval '1us'")
-    expect breaks("request_is_kept", "delete from request")
   })
 }

@@ -1,8 +1,7 @@
 import keys
-import sql
 import tasks
 import server/scenarios { move_clock }
-import ./scene { Date, StoppedDate, breaks, is_conflict, post, with_depot, with_stopped_clock }
+import ./scene { Date, StoppedDate, is_conflict, post, with_depot, with_stopped_clock }
 
 with scenarios
 with Keys, keys.KeyChecks = scene.test_keys()
@@ -99,83 +98,6 @@ test "refused units can be replaced, and no others" {
     _ = crew.answer(pick, kept: 1)
     expect crew.try_pick(request, [("vanilla", 3)]).contains("more_than_wanted")
     expect crew.try_pick(request, [("vanilla", 2)]).status() == 201
-  })
-}
-
-test "the database refuses a restock that's late, or of a unit that was kept" {
-  with_depot(crew => {
-    (_, pick) = crew.empty_greek_for_plain(3)
-    _ = crew.answer(pick, kept: 2)
-    _ = crew.bring_back(pick, 1, unopened: true)
-    expect breaks("only_refused_units_return", "update pick set kept = 3")
-    expect breaks("restocked_in_time", "update pick set return_by = picked_at - interval '1s'")
-    expect breaks(
-      "no_late_restock",
-      """
-        insert into movement (depot_id, sku, number, reason, change, balance, at, pick_id, is_unopened)
-        values ('north', 'greek', 4, 'restock', 1, 2, now() + interval '2 hours', {pick}, true)
-        """,
-    )
-  })
-}
-
-fn restock_one(pick: Int, is_unopened: Bool?) -> sql.Statement {
-  """
-    with counted as (update pick set restocked = 1)
-    insert into movement (depot_id, sku, number, reason, change, balance, at, pick_id, is_unopened)
-    values ('north', 'greek', 3, 'restock', 1, 1, now(), {pick}, {is_unopened})
-    """
-}
-
-test "the database refuses a restock unless it's told that the unit is unopened" {
-  with_depot(crew => {
-    (_, pick) = crew.empty_greek_for_plain(3)
-    _ = crew.answer(pick, kept: 0)
-    expect breaks("no_opened_restock", restock_one(pick, is_unopened: false))
-    expect breaks("no_opened_restock", restock_one(pick, is_unopened: none))
-    expect not breaks("no_opened_restock", restock_one(pick, is_unopened: true))
-    expect crew.available("greek") == 1
-  })
-}
-
-test "the database holds a pick to its product's deadline" {
-  with_depot(crew => {
-    (_, pick) = crew.empty_greek_for_plain(3)
-    expect breaks(
-      "deadline_is_never_extended",
-      "update pick set return_by = return_by + interval '1us'",
-    )
-
-    // This is a whole pick, with its movement and its cause, and only its deadline is wrong.
-    crew.deliver("greek", 1)
-    _ = crew.answer(pick, kept: 0)
-    for microseconds in [-1, 1] {
-      expect breaks(
-        "deadline_is_the_products",
-        """
-          with added as (
-            insert into pick (id, depot_id, request_id, round_number, sku, units, picked_at, return_by)
-            select id + 1, depot_id, request_id, 1, sku, 1, picked_at,
-              return_by + interval '1us' * {microseconds}::int
-            from pick returning id
-          ), cause as (insert into pick_cause select 'north', id, 0, 'plain', 'plain', 1 from added)
-          insert into movement (depot_id, sku, number, reason, change, balance, at, pick_id)
-          select 'north', 'greek', 4, 'pick', -1, 0, now(), id from added
-          """,
-      )
-    }
-  })
-}
-
-test "the database won't undo a write-off, or a refusal after the next round" {
-  with_depot(crew => {
-    (request, pick) = crew.empty_greek_for_plain(3)
-    _ = crew.answer(pick, kept: 1)
-    expect breaks("refusal_is_final_after_a_round", "update pick set kept = null")
-    _ = crew.try_pick(request, [])
-    expect breaks("refusal_is_final_after_a_round", "update pick set kept = 2")
-    _ = crew.bring_back(pick, 1, unopened: false)
-    expect breaks("write_off_is_final", "update pick set written_off = 0")
   })
 }
 

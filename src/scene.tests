@@ -134,6 +134,11 @@ pub fn is_conflict(reply: Reply, code: Str) -> Bool {
 // Goes around the server, and returns the one value of each row that a query finds.
 pub fn query_texts(query: Sql) -> List<Text> { test_db.rows(query).filter_map(row => row[0]) }
 
+// Returns each shortfall that's been recorded, as "units sku < root".
+pub fn shortfalls() -> List<Text> {
+  query_texts("select units || ' ' || sku || ' < ' || root from shortfall order by id")
+}
+
 // Whether the database turns down a statement that goes around the server, and names this rule.
 pub fn breaks(rule: Str, statement: sql.Statement) -> Bool {
   with db.Pool = db.new_pool(), db.Db = test_db.of_scene() {

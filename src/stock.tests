@@ -1,7 +1,7 @@
 import keys
 import tasks
 import server/scenarios
-import ./scene { breaks, post, with_depot }
+import ./scene { post, with_depot }
 
 with scenarios
 with Keys, keys.KeyChecks = scene.test_keys()
@@ -44,23 +44,5 @@ test "a delivery is added once, even if a reply is lost" {
     _ = simulate(only: [:lost_reply], () => picker.post(path, `{"units":4}`))
     expect picker.post(path, `{"units":4}`).int_at("available") == 4
     expect crew.available("plain") == 4
-  })
-}
-
-test "the database keeps the ledger whole" {
-  with_depot(crew => {
-    crew.deliver("plain", 10)
-    expect breaks("movement_is_final", "update movement set change = 11, balance = 11")
-    expect breaks("movement_is_kept", "delete from movement")
-    for (rule, number, change, balance) in [
-      ("movement_follows_the_last", 2, -1, 8),
-      ("movement_follows_the_last", 3, -1, 9),
-      ("movement_balance_check", 2, -11, -1),
-    ] {
-      expect breaks(
-        rule,
-        "insert into movement values ('north', 'plain', {number}, 'count', {change}, {balance}, now())",
-      )
-    }
   })
 }

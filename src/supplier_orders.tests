@@ -2,7 +2,7 @@ import json
 import keys
 import tasks
 import server/scenarios { Reply }
-import ./scene { Crew, Date, StoppedDate, breaks, is_conflict, with_depot, with_stopped_clock }
+import ./scene { Crew, Date, StoppedDate, is_conflict, with_depot, with_stopped_clock }
 
 with scenarios
 with Keys, keys.KeyChecks = scene.test_keys()
@@ -89,18 +89,6 @@ test "of buyers who race for a ref, one gets it" {
   })
 }
 
-test "the database keeps what was ordered, and accounts for each unit" {
-  with_depot(crew => {
-    crew.place("S1", [("plain", 6)])
-    expect breaks("each_unit_is_counted_once", "update supplier_item set closed = 1")
-    expect breaks("each_unit_is_counted_once", "update supplier_item set outstanding = 5")
-    expect breaks("supplier_item_is_fixed", "update supplier_item set units = 7, outstanding = 7")
-    expect breaks("supplier_item_is_fixed", "update supplier_item set sku = 'greek'")
-    expect breaks("supplier_item_is_fixed", "update supplier_item set due_at = due_at + '1 day'")
-    expect breaks("supplier_item_is_kept", "delete from supplier_item")
-  })
-}
-
 // ## Receipts
 
 fn ledger(crew: Crew, sku: Str) -> Reply {
@@ -169,31 +157,6 @@ test "whatever fails, a receipt that's sent again is recorded once, and in full"
   })
 }
 
-test "the database puts each received unit on the shelf once" {
-  with_depot(crew => {
-    crew.place("S1", [("plain", 6)])
-    _ = crew.receive("S1", [("plain", 2)])
-    once = "received_units_reach_the_shelf_once"
-    for received in [1, 3] {
-      expect breaks(
-        once,
-        "update supplier_item set received = {received}, outstanding = {6 - received}",
-      )
-    }
-
-    for (rule, reason, change) in [
-      (once, "delivery", 1),
-      ("receipt_is_a_delivery", "count", 1),
-      ("receipt_is_a_delivery", "delivery", -1),
-    ] {
-      expect breaks(rule, """
-        insert into movement (depot_id, sku, number, reason, change, balance, at, supplier_order)
-        values ('north', 'plain', 2, {reason}, {change}, {2 + change}, now(), 'S1')
-        """)
-    }
-  })
-}
-
 // ## Closing
 
 test "a buyer closes one item or all of them, and a repeat changes nothing" {
@@ -243,14 +206,6 @@ test "when a close races with receipts, each unit is received or closed" {
     expect replies.count(reply => is_conflict(reply, "more_than_outstanding")) == 6 - received
     expect tally(replies[closer]) == ["plain 10 {received} {10 - received} 0"]
     expect show(crew, "S1").body == replies[closer].body and crew.available("plain") == received
-  })
-}
-
-test "the database never reopens an item" {
-  with_depot(crew => {
-    crew.place("S1", [("plain", 6)])
-    _ = crew.close("S1")
-    expect breaks("closing_is_final", "update supplier_item set closed = 5, outstanding = 1")
   })
 }
 

@@ -1,16 +1,10 @@
 import keys
 import random
-import sql
 import server/scenarios
-import ./scene { Crew, breaks, query_texts, with_depot }
+import ./scene { Crew, query_texts, shortfalls, with_depot }
 
 with scenarios
 with Keys, keys.KeyChecks = scene.test_keys()
-
-// Returns each shortfall that's been recorded, as "units sku < root".
-fn shortfalls() -> List<Text> {
-  query_texts("select units || ' ' || sku || ' < ' || root from shortfall order by id")
-}
 
 test "a shelf that substitutes emptied passes on the blame for as much as it lent" {
   with_depot(crew => {
@@ -136,131 +130,5 @@ test "whatever is refused and replaced, each shortage ends up with just the subs
       lent = query_texts("select units || ' < ' || root from loan order by root")
       expect lent == caused.map((root, units) => "{units} < {root}")
     }
-  })
-}
-
-// Picks the last 2 Greek for a request, and puts `explained` units down to plain's shortage.
-fn add_substitute(request: Int, explained: Int) -> sql.Statement {
-  """
-    with added as (
-      insert into pick (id, depot_id, request_id, round_number, sku, units, picked_at, return_by)
-      values (1, 'north', {request}, 1, 'greek', 2, now(), now() + interval '1 hour')
-    ), cause as (
-      insert into pick_cause select 'north', 1, place, 'plain', 'plain', 1
-      from generate_series(1, {explained}::int) place
-    )
-    insert into movement (depot_id, sku, number, reason, change, balance, pick_id, at)
-    values ('north', 'greek', 2, 'pick', -2, 0, 1, now())
-    """
-}
-
-test "the database refuses a substitute unless each unit is for one shortage" {
-  with_depot(crew => {
-    crew.deliver("greek", 2)
-    request = crew.go_without("plain", 2)
-
-    rule = "substitute_is_for_a_shortage"
-    for explained in [0, 1, 3] { expect breaks(rule, add_substitute(request, explained)) }
-    expect not breaks(rule, add_substitute(request, 2)) and crew.available("greek") == 0
-  })
-}
-
-fn add_shortfall(request: Int, sku: Str, units: Int) -> sql.Statement {
-  """
-    with first_round as (
-      insert into round select depot_id, id, 1, units, units, 0 from request where id = {request}
-      on conflict do nothing)
-    insert into shortfall (depot_id, request_id, round_number, sku, root, via, units, at, last_movement)
-    values ('north', {request}, 1, {sku}, {sku}, {sku}, {units}, now(), 0)
-    """
-}
-
-const too_little: Str = "shortfall_covers_each_round"
-const too_much: Str = "shortfall_is_what_a_round_missed"
-
-test "the database refuses a shortfall that isn't exactly what was missing" {
-  with_depot(crew => {
-    crew.deliver("plain", 2)
-    (half_found, unpicked) = (crew.request("plain", 4), crew.request("plain", 3))
-    _ = crew.pick(half_found, "plain", 2)
-
-    expect breaks(too_much, add_shortfall(half_found, "plain", 1))
-    expect breaks(too_little, add_shortfall(unpicked, "plain", 2))
-    expect breaks(too_much, add_shortfall(unpicked, "plain", 4))
-    expect breaks(too_little, "insert into round values ('north', {unpicked}, 1, 3, 3, 0)")
-    expect breaks("shortfall_is_of_its_product", add_shortfall(unpicked, "greek", 3))
-    expect not breaks(too_much, add_shortfall(unpicked, "plain", 3))
-    expect shortfalls() == ["2 plain < plain", "3 plain < plain"]
-
-    expect breaks("shortfall_only_shrinks", "update shortfall set root = 'greek'")
-    expect breaks("shortfall_only_shrinks", "update shortfall set units = units + 1")
-    expect breaks(too_little, "update shortfall set units = units - 1")
-    expect breaks(too_little, "delete from shortfall where request_id = {unpicked}")
-    expect breaks(
-      "round_is_kept",
-      """
-        with undone as (delete from round where request_id = {unpicked})
-        delete from shortfall where request_id = {unpicked}
-        """,
-    )
-  })
-}
-
-// Records a round of a request for 4 that says it left `missing` units missing, and adds `added` to
-// the shortfall.
-fn add_round(request: Int, number: Int, missing: Int?, added: Int) -> sql.Statement {
-  """
-    with later as (
-      insert into round values ('north', {request}, {number}, {missing}, 4, {4 - (missing else 0)}))
-    insert into shortfall (depot_id, request_id, round_number, sku, root, via, units, at, last_movement)
-    select 'north', {request}, {number}, 'plain', 'plain', 'plain', {added}, now(), 0 where {added} > 0
-    """
-}
-
-test "the database lets only a round add to a shortfall, and by just what's newly missing" {
-  with_depot(crew => {
-    crew.deliver("plain", 3)
-    request = crew.request("plain", 4)
-    _ = crew.answer(crew.pick(request, "plain", 3), kept: 1)
-
-    expect breaks(too_much, add_shortfall(request, "plain", 2))
-    for added in [0, 1] { expect breaks(too_little, add_round(request, 2, 3, added)) }
-    expect breaks(too_much, add_round(request, 2, 3, 3))
-    expect breaks("round_says_what_is_missing", add_round(request, 2, none, 0))
-    expect breaks("round_says_what_is_missing", add_round(request, 2, 2, 1))
-    expect breaks("round_says_what_is_missing", add_round(request, 2, 4, 3))
-    for (asked, served) in [(3, 2), (4, 3)] {
-      expect breaks(
-        "round_says_what_was_asked",
-        "insert into round values ('north', {request}, 2, 3, {asked}, {served})",
-      )
-    }
-
-    expect not breaks(too_much, add_round(request, 2, 3, 2))
-    expect shortfalls() == ["1 plain < plain", "2 plain < plain"]
-
-    expect breaks(too_much, add_round(request, 3, 3, 1))
-    expect breaks("round_is_only_lowered", "update round set units_missing = 0 where number = 1")
-    expect breaks("round_is_only_lowered", "update round set units_asked = 3")
-  })
-}
-
-// Lowers the only request to 2, and says that its round `asked` for so many and left it `short`.
-fn lower_to_2(asked: Int, short: Int) -> sql.Statement {
-  """
-    with lowered as (update request set units = 2),
-      judged as (update round set units_asked = {asked} where units_asked <> {asked})
-    update shortfall set units = {short} where units <> {short}
-    """
-}
-
-test "the database has a lower quantity take back just what its rounds would no longer miss" {
-  with_depot(crew => {
-    _ = crew.go_without("plain", 5)
-    rule = "lowering_takes_back_shortfall"
-    expect breaks(rule, lower_to_2(asked: 5, short: 5))
-      and breaks(rule, lower_to_2(asked: 2, short: 3))
-    expect breaks(too_little, lower_to_2(asked: 2, short: 1))
-    expect not breaks(rule, lower_to_2(asked: 2, short: 2)) and shortfalls() == ["2 plain < plain"]
   })
 }
