@@ -207,6 +207,13 @@ pub fn Crew.answer(self, pick: Int, kept: Int) -> Reply {
   @picker.put("/depots/north/picks/{pick}/answer", json.object().put("kept", kept).finish())
 }
 
+// Requests `units` of a product, which the customer gets and refuses. Returns the request's id.
+pub fn Crew.refuse_original(self, sku: Str, units: Int) -> Int {
+  request = @request(sku, units)
+  expect @answer(@pick(request, sku, units), kept: 0).status() == 204
+  request
+}
+
 pub fn Crew.bring_back(self, pick: Int, units: Int, unopened: Bool) -> Reply {
   post(
     @picker,

@@ -1,11 +1,14 @@
+// Tests of what the list of shortages shows. tracing.tests has which shortage is blamed.
 import keys
 import random
 import tasks
 import server/scenarios { day, move_clock }
-import ./scene { Crew, Date, StoppedDate, with_depot, with_stopped_clock }
+import ./scene { Date, StoppedDate, with_depot, with_stopped_clock }
 
 with scenarios
 with Keys, keys.KeyChecks = scene.test_keys()
+
+// ## The list
 
 test "a chain of empty shelves is listed under the shortage that began it" {
   with_depot(crew => {
@@ -27,17 +30,6 @@ test "a chain of empty shelves is listed under the shortage that began it" {
   })
 }
 
-test "a shortage is listed once the other shelf is empty, whoever took its last unit" {
-  with_depot(crew => {
-    crew.deliver("greek", 3)
-    crew.substitute("plain", "greek", 2)
-    expect crew.shortages().is_empty()
-
-    _ = crew.pick(crew.request("greek", 1), "greek", 1)
-    expect crew.shortages() == ["plain: 2 short, 0 knock-on", "greek for plain 2/0"]
-  })
-}
-
 test "shortages that share a shelf are each blamed for their part, the worst first" {
   with_depot(crew => {
     crew.deliver("greek", 5)
@@ -53,75 +45,144 @@ test "shortages that share a shelf are each blamed for their part, the worst fir
   })
 }
 
-test "a chain that comes back to its root ends there" {
-  with_depot(crew => {
-    _ = crew.empty_greek_for_plain(1)
-    crew.deliver("plain", 1)
-    crew.substitute("greek", "plain", 1)
-    _ = crew.go_without("plain", 1)
+test "each part of a chain counts until it's exactly a period old" with Date = StoppedDate() {
+  (query, days) = each(("", 7), ("?days=1", 1), ("?days=366", 366))
+  with_stopped_clock(crew => {
+    // Plain is short, then Greek runs out, and then its customers go without.
+    crew.deliver("greek", 4)
+    crew.substitute("plain", "greek", 3)
+    Date.advance(1us)
+    _ = crew.pick(crew.request("greek", 1), "greek", 1)
+    Date.advance(1us)
+    _ = crew.go_without("greek", 2)
 
-    expect crew.shortages() == ["plain: 2 short, 1 knock-on", "greek for plain 1/1"]
-  })
-}
-
-test "a restocked substitute clears the shortage that it was picked for, and no other" {
-  with_depot(crew => {
-    crew.deliver("vanilla", 10)
-    _ = crew.empty_greek_for_plain(5)
-    crew.substitute("greek", "vanilla", 5)
-
-    // Plain can't explain any more, so these are for Greek's own shortage. They all come back.
-    refused = crew.pick(crew.request("greek", 4), "vanilla", 4)
-    _ = crew.answer(refused, kept: 0)
-    _ = crew.bring_back(refused, 4, unopened: true)
-    _ = crew.pick(crew.request("vanilla", 9), "vanilla", 5)
-
-    expect crew.shortages()
-      == ["plain: 5 short, 9 knock-on", "greek for plain 5/5", "vanilla for greek 5/4"]
-  })
-}
-
-test "a restocked substitute for a refused original clears only its own unit" {
-  with_depot(crew => {
-    crew.deliver("greek", 3)
-    crew.substitute("plain", "greek", 1)
-
-    // This customer refuses the plain that they asked for, and then its replacement.
-    crew.deliver("plain", 1)
-    request = crew.request("plain", 1)
-    _ = crew.answer(crew.pick(request, "plain", 1), kept: 0)
-    refused = crew.pick(request, "greek", 1)
-    _ = crew.answer(refused, kept: 0)
-    _ = crew.bring_back(refused, 1, unopened: true)
-
-    _ = crew.pick(crew.request("greek", 3), "greek", 2)
-    expect crew.shortages() == ["plain: 2 short, 1 knock-on", "greek for plain 1/1"]
-  })
-}
-
-test "a replacement is for the same shortage as the substitute that was refused" {
-  with_depot(crew => {
-    expect scene.put_product(crew.buyer, "lemon").status() == 204
-    for (sku, units) in [("greek", 1), ("vanilla", 9), ("cherry", 1), ("lemon", 1)] {
-      crew.deliver(sku, units)
+    Date.advance(day * days - 3us)
+    for (short, taken) in [(3, 3), (0, 3), (0, 0)] {
+      expect crew.shortages(query)
+        == ["plain: {short} short, 2 knock-on", "greek for plain {taken}/2"]
+      Date.advance(1us)
     }
 
-    // The vanilla is for Greek's own shortage, and the cherry is for the unit that plain took.
-    crew.substitute("plain", "greek", 1)
-    request = crew.request("greek", 2)
-    vanilla = crew.try_pick(request, [("vanilla", 1), ("cherry", 1)]).int_at("picks.0.id")
-    _ = crew.answer(vanilla, kept: 0)
-    _ = crew.pick(request, "lemon", 1)
-
-    expect crew.shortages() == [
-      "plain: 1 short, 1 knock-on",
-      "greek for plain 1/1",
-      "cherry for greek 1/0",
-      "greek: 1 short, 0 knock-on",
-      "lemon for greek 1/0",
-    ]
+    expect crew.shortages(query).is_empty()
   })
 }
+
+test "units that a later round adds count from that round" with Date = StoppedDate() {
+  with_stopped_clock(crew => {
+    for sku in ["plain", "greek"] { crew.deliver(sku, 2) }
+    request = crew.request("plain", 3)
+    _ = crew.answer(crew.pick(request, "plain", 2), kept: 0)
+    Date.advance(day)
+    _ = crew.pick(request, "greek", 2)
+
+    expect crew.shortages("?days=1") == ["plain: 2 short, 0 knock-on", "greek for plain 2/0"]
+    expect crew.shortages("?days=2") == ["plain: 3 short, 0 knock-on", "greek for plain 2/0"]
+  })
+}
+
+test "a shortage shows what's on order of its own product, and a receipt makes good what it took" {
+  with_depot(crew => {
+    _ = crew.empty_greek_for_plain(6)
+    crew.place("S1", [("plain", 5), ("greek", 6)])
+    _ = crew.go_without("greek", 2)
+
+    expected: List<Text> = [
+      "plain: 6 short, 2 knock-on, 5 on order, 5 overdue",
+      "greek for plain 6/2",
+    ]
+    expect crew.shortages() == expected
+
+    _ = crew.receive("S1", [("greek", 6)])
+    _ = crew.pick(crew.request("greek", 9), "greek", 6)
+    expect crew.shortages() == expected
+
+    _ = scene.put_product(crew.buyer, "plain", lead_days: 1)
+    crew.place("S2", [("plain", 3)])
+    expect crew.shortages()
+      == ["plain: 6 short, 2 knock-on, 8 on order, 5 overdue", "greek for plain 6/2"]
+  })
+}
+
+// ## When a shelf has run out
+
+test "a shortage is listed once the other shelf is empty, whoever took its last unit" {
+  with_depot(crew => {
+    crew.deliver("greek", 3)
+    crew.substitute("plain", "greek", 2)
+    expect crew.shortages().is_empty()
+
+    _ = crew.pick(crew.request("greek", 1), "greek", 1)
+    expect crew.shortages() == ["plain: 2 short, 0 knock-on", "greek for plain 2/0"]
+  })
+}
+
+test "a shelf that a round finds empty passes on the blame, though the books show stock" {
+  with_depot(crew => {
+    for (sku, units) in [("greek", 7), ("vanilla", 4)] { crew.deliver(sku, units) }
+    crew.substitute("plain", "greek", 6)
+    crew.substitute("greek", "vanilla", 4)
+
+    expect crew.shortages()
+      == ["plain: 6 short, 4 knock-on", "greek for plain 6/4", "vanilla for greek 4/0"]
+    expect crew.available("greek") == 1
+    expect crew.column("order") == [0, 3, 6, 0]
+
+    // Plain took only 6, so one of these is Greek's own shortage.
+    _ = crew.go_without("greek", 3)
+    expect crew.shortages()
+      == ["plain: 6 short, 6 knock-on", "greek for plain 6/6", "vanilla for greek 4/0"]
+  })
+}
+
+test "a second round that finds nothing lists its shelf, unless the customer has nothing to get" {
+  is_served = each(false, true)
+  with_depot(crew => {
+    request = crew.go_without("greek", 2)
+    crew.deliver("greek", if is_served { 8 } else { 6 })
+    crew.substitute("plain", "greek", 4)
+    if is_served { _ = crew.pick(request, "greek", 2) }
+
+    expect crew.try_pick(request, []).status() == 201
+    expect crew.shortages()
+      == if is_served { [] } else { ["plain: 4 short, 0 knock-on", "greek for plain 4/0"] }
+    expect crew.available("greek") == 2
+  })
+}
+
+test "a count of zero lists the shelf, once, and a delivery doesn't undo that" {
+  with_depot(crew => {
+    crew.deliver("greek", 7)
+    crew.substitute("plain", "greek", 6)
+    crew.count("greek", 0)
+
+    expected: List<Text> = ["plain: 6 short, 0 knock-on", "greek for plain 6/0"]
+    expect crew.shortages() == expected
+
+    crew.count("greek", 0)
+    crew.deliver("greek", 12)
+    expect crew.shortages() == expected
+  })
+}
+
+test "rounds and counts that find a shelf empty at once count each unit once" {
+  with_depot(crew => {
+    crew.deliver("greek", 6)
+    crew.substitute("plain", "greek", 3)
+    request = crew.refuse_original("greek", 2)
+
+    _ = tasks.map_index(4, i => {
+      if i % 2 == 0 {
+        crew.count("greek", 0)
+      } else {
+        expect crew.try_pick(request, []).status() == 201
+      }
+    })
+
+    expect crew.shortages() == ["plain: 3 short, 2 knock-on", "greek for plain 3/2"]
+  })
+}
+
+// ## Which units count as taken
 
 test "a substitute that's back before its shelf runs out isn't counted as taken" {
   with_depot(crew => {
@@ -151,162 +212,6 @@ test "a substitute that's back in time isn't counted as taken, though another sh
 
     expect crew.shortages()
       == ["plain: 7 short, 0 knock-on", "greek for plain 5/0", "vanilla for plain 1/0"]
-  })
-}
-
-test "a shelf that a round finds empty passes on the blame, though the books show stock" {
-  with_depot(crew => {
-    for (sku, units) in [("greek", 7), ("vanilla", 4)] { crew.deliver(sku, units) }
-    crew.substitute("plain", "greek", 6)
-    crew.substitute("greek", "vanilla", 4)
-
-    expect crew.shortages()
-      == ["plain: 6 short, 4 knock-on", "greek for plain 6/4", "vanilla for greek 4/0"]
-    expect crew.available("greek") == 1
-    expect crew.column("order") == [0, 3, 6, 0]
-
-    // Plain took only 6, so one of these is Greek's own shortage.
-    _ = crew.go_without("greek", 3)
-    expect crew.shortages()
-      == ["plain: 6 short, 6 knock-on", "greek for plain 6/6", "vanilla for greek 4/0"]
-  })
-}
-
-test "a chain is traced to the shortage that began it, whatever is refused or in the books" {
-  var rng = random.new(each(1..=12))
-  with_depot(crew => {
-    var chain: List<Text> = ["cherry", "greek", "plain", "vanilla"]
-    rng.shuffle(edit chain)
-
-    // Each product's customer gets all that the next shelf can spare, and the last gets nothing.
-    // Nobody asks for more than was taken from their own, so the first product explains it all.
-    var asked: List<Int> = [6 + rng.below(4)]
-    for at in 1..chain.size { asked.push(asked[at - 1] - rng.below(2)) }
-
-    // Some customers are first sent a few of what they asked for, or all of it, and refuse them.
-    refused = asked.map(units => [0, 0, 1 + rng.below(units), units][rng.below(4)])
-    for at, sku in chain {
-      crew.count(sku, refused[at] + rng.below(3) + if at > 0 { asked[at] } else { 0 })
-    }
-
-    for at, sku in chain {
-      request = crew.request(sku, asked[at])
-      if refused[at] > 0 {
-        _ = crew.answer(crew.pick(request, sku, refused[at]), kept: 0)
-      }
-
-      if chain.get(at + 1) is some(next) {
-        _ = crew.pick(request, next, asked[at + 1])
-      } else {
-        expect crew.try_pick(request, []).status() == 201
-      }
-    }
-
-    heading: List<Text> = ["{chain[0]}: {asked[0]} short, {asked[1..].sum()} knock-on"]
-    links = [1, 2, 3].map(at => "{chain[at]} for {chain[at - 1]} {asked[at]}/{asked[at]}")
-    expect crew.shortages() == heading + links
-  })
-}
-
-// Requests `units` of a product, which the customer gets and refuses. Returns the request's id.
-fn refuse_original(crew: Crew, sku: Str, units: Int) -> Int {
-  request = crew.request(sku, units)
-  expect crew.answer(crew.pick(request, sku, units), kept: 0).status() == 204
-  request
-}
-
-test "a refused original that the shelf can't replace is a shortage, once" {
-  with_depot(crew => {
-    for sku in ["plain", "greek"] { crew.deliver(sku, 2) }
-    request = refuse_original(crew, "plain", 2)
-    greek = crew.pick(request, "greek", 2)
-    _ = crew.go_without("greek", 2)
-
-    expected: List<Text> = ["plain: 2 short, 2 knock-on", "greek for plain 2/2"]
-    expect crew.shortages() == expected
-
-    _ = crew.answer(greek, kept: 0)
-    expect crew.try_pick(request, []).status() == 201
-    expect crew.shortages() == expected
-    expect crew.column("demand") == [0, 2, 2, 0]
-  })
-}
-
-test "a refused original is blamed on the shortage that took its replacement" {
-  with_depot(crew => {
-    for (sku, units) in [("greek", 5), ("vanilla", 2)] { crew.deliver(sku, units) }
-    crew.substitute("plain", "greek", 3)
-    _ = crew.pick(refuse_original(crew, "greek", 2), "vanilla", 2)
-
-    expect crew.shortages()
-      == ["plain: 3 short, 2 knock-on", "greek for plain 3/2", "vanilla for greek 2/0"]
-  })
-}
-
-test "a refused original that its own shelf replaces is no shortage" {
-  with_depot(crew => {
-    crew.deliver("greek", 9)
-    crew.substitute("plain", "greek", 3)
-    _ = crew.pick(refuse_original(crew, "greek", 2), "greek", 2)
-    crew.count("greek", 1)
-    expect crew.shortages().is_empty()
-  })
-}
-
-test "a later round never lowers a shortfall" {
-  with_depot(crew => {
-    for (sku, units) in [("plain", 2), ("greek", 3)] { crew.deliver(sku, units) }
-    request = crew.request("plain", 5)
-    _ = crew.pick(request, "greek", 3)
-    _ = crew.pick(request, "plain", 2)
-
-    expect crew.shortages() == ["plain: 5 short, 0 knock-on", "greek for plain 3/0"]
-  })
-}
-
-test "units that a later round adds count from that round" with Date = StoppedDate() {
-  with_stopped_clock(crew => {
-    for sku in ["plain", "greek"] { crew.deliver(sku, 2) }
-    request = crew.request("plain", 3)
-    _ = crew.answer(crew.pick(request, "plain", 2), kept: 0)
-    Date.advance(day)
-    _ = crew.pick(request, "greek", 2)
-
-    expect crew.shortages("?days=1") == ["plain: 2 short, 0 knock-on", "greek for plain 2/0"]
-    expect crew.shortages("?days=2") == ["plain: 3 short, 0 knock-on", "greek for plain 2/0"]
-  })
-}
-
-test "a count of zero lists the shelf, once, and a delivery doesn't undo that" {
-  with_depot(crew => {
-    crew.deliver("greek", 7)
-    crew.substitute("plain", "greek", 6)
-    crew.count("greek", 0)
-
-    expected: List<Text> = ["plain: 6 short, 0 knock-on", "greek for plain 6/0"]
-    expect crew.shortages() == expected
-
-    crew.count("greek", 0)
-    crew.deliver("greek", 12)
-    expect crew.shortages() == expected
-  })
-}
-
-test "rounds and counts that find a shelf empty at once count each unit once" {
-  with_depot(crew => {
-    crew.deliver("greek", 6)
-    crew.substitute("plain", "greek", 3)
-    request = refuse_original(crew, "greek", 2)
-
-    _ = tasks.map_index(4, i => {
-      if i % 2 == 0 {
-        crew.count("greek", 0)
-      } else {
-        expect crew.try_pick(request, []).status() == 201
-      }
-    })
-
-    expect crew.shortages() == ["plain: 3 short, 2 knock-on", "greek for plain 3/2"]
   })
 }
 
@@ -368,65 +273,5 @@ test "a unit counts as taken, once, exactly if it's away when its own shelf runs
     }
 
     expect taken.size == 4
-  })
-}
-
-test "each part of a chain counts until it's exactly a period old" with Date = StoppedDate() {
-  (query, days) = each(("", 7), ("?days=1", 1), ("?days=366", 366))
-  with_stopped_clock(crew => {
-    // Plain is short, then Greek runs out, and then its customers go without.
-    crew.deliver("greek", 4)
-    crew.substitute("plain", "greek", 3)
-    Date.advance(1us)
-    _ = crew.pick(crew.request("greek", 1), "greek", 1)
-    Date.advance(1us)
-    _ = crew.go_without("greek", 2)
-
-    Date.advance(day * days - 3us)
-    for (short, taken) in [(3, 3), (0, 3), (0, 0)] {
-      expect crew.shortages(query)
-        == ["plain: {short} short, 2 knock-on", "greek for plain {taken}/2"]
-      Date.advance(1us)
-    }
-
-    expect crew.shortages(query).is_empty()
-  })
-}
-
-test "a shortage shows what's on order of its own product, and a receipt makes good what it took" {
-  with_depot(crew => {
-    _ = crew.empty_greek_for_plain(6)
-    crew.place("S1", [("plain", 5), ("greek", 6)])
-    _ = crew.go_without("greek", 2)
-
-    expected: List<Text> = [
-      "plain: 6 short, 2 knock-on, 5 on order, 5 overdue",
-      "greek for plain 6/2",
-    ]
-    expect crew.shortages() == expected
-
-    _ = crew.receive("S1", [("greek", 6)])
-    _ = crew.pick(crew.request("greek", 9), "greek", 6)
-    expect crew.shortages() == expected
-
-    _ = scene.put_product(crew.buyer, "plain", lead_days: 1)
-    crew.place("S2", [("plain", 3)])
-    expect crew.shortages()
-      == ["plain: 6 short, 2 knock-on, 8 on order, 5 overdue", "greek for plain 6/2"]
-  })
-}
-
-test "a second round that finds nothing lists its shelf, unless the customer has nothing to get" {
-  is_served = each(false, true)
-  with_depot(crew => {
-    request = crew.go_without("greek", 2)
-    crew.deliver("greek", if is_served { 8 } else { 6 })
-    crew.substitute("plain", "greek", 4)
-    if is_served { _ = crew.pick(request, "greek", 2) }
-
-    expect crew.try_pick(request, []).status() == 201
-    expect crew.shortages()
-      == if is_served { [] } else { ["plain: 4 short, 0 knock-on", "greek for plain 4/0"] }
-    expect crew.available("greek") == 2
   })
 }
