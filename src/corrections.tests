@@ -257,6 +257,19 @@ test "a lowered request's units aren't owed to a shelf that has had a delivery s
   })
 }
 
+test "a shelf stays listed, though only a slip that's been put right made it seem empty" {
+  with_depot(crew => {
+    crew.deliver("greek", 10)
+    crew.substitute("plain", "greek", 2)
+    mistake = crew.request("greek", 100)
+    _ = crew.pick(mistake, "greek", 1)
+    crew.correct(mistake, 1)
+
+    expect crew.shortages() == ["plain: 2 short, 0 knock-on", "greek for plain 2/0"]
+    expect crew.available("greek") == 7
+  })
+}
+
 test "a lowered request loses its product's own shortage first" {
   with_depot(crew => {
     crew.deliver("vanilla", 2)
@@ -504,6 +517,22 @@ test "a shortfall hasn't ended if the product only comes after the raise" {
     crew.deliver("greek", 2)
     _ = crew.pick(request, "greek", 2)
     expect greek_short(crew) == 2
+  })
+}
+
+test "a second raise ends only the shortfall that's no longer missing, whatever is then refused" {
+  is_refused = each(false, true)
+  with_depot(crew => {
+    crew.deliver("greek", 1)
+    request = crew.go_without("plain", 2)
+    crew.correct(request, 3)
+    crew.deliver("plain", 2)
+    plain = crew.pick(request, "plain", 2)
+    crew.correct(request, 4)
+    if is_refused { expect crew.answer(plain, kept: 1).status() == 204 }
+    _ = crew.pick(request, "greek", 1)
+
+    expect crew.shortages() == ["plain: 3 short, 0 knock-on", "greek for plain 1/0"]
   })
 }
 

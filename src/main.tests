@@ -5,7 +5,7 @@ import server/access_test { Customer }
 import server/scenarios { Reply, TestClient }
 import server/test_db
 import server/two_worlds
-import ./scene { Crew, with_depot, with_server }
+import ./scene { with_depot, with_server }
 
 with scenarios
 with Keys, keys.KeyChecks = scene.test_keys()
@@ -162,19 +162,14 @@ test "someone who works at two depots can't use one's ids or job at the other" {
   })
 }
 
-fn pick_greek(crew: Crew, request: Int) -> Reply {
-  with_key(crew.picker, "k")
-    .post("/depots/north/requests/{request}/picks", `{"items":[{"sku":"greek","units":2}]}`)
-}
-
 test "whatever fails, a round that's sent again is recorded once, and in full" {
   set_time_limit(5m)
   with_depot(crew => {
     crew.deliver("greek", 2)
     request = crew.request("plain", 5)
-    _ = simulate(() => pick_greek(crew, request))
+    _ = simulate(() => crew.try_pick(request, [("greek", 2)], key: "k"))
 
-    expect pick_greek(crew, request).status() == 201
+    expect crew.try_pick(request, [("greek", 2)], key: "k").status() == 201
     expect crew.available("greek") == 0
     expect crew.buyer.get("/depots/north/requests/{request}/picks").int_at("items.size") == 1
     shortages = crew.buyer.get("/depots/north/shortages")

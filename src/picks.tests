@@ -1,7 +1,7 @@
 import keys
 import tasks
 import server/scenarios
-import ./scene { with_depot }
+import ./scene { is_conflict, with_depot }
 
 with scenarios
 with Keys, keys.KeyChecks = scene.test_keys()
@@ -31,6 +31,20 @@ test "a round that's refused changes nothing" {
     expect crew.try_pick(request, [("plain", 1), ("plain", 1)]).status() == 400
     expect crew.try_pick(request + 1, [("plain", 1)]).status() == 404
     expect crew.available("plain") == 5
+  })
+}
+
+test "an idempotency key remembers a round that was accepted, and not one that was refused" {
+  with_depot(crew => {
+    request = crew.request("plain", 2)
+    expect is_conflict(crew.try_pick(request, [("plain", 2)], key: "K"), "not_enough_stock")
+
+    crew.deliver("plain", 5)
+    accepted = crew.try_pick(request, [("plain", 2)], key: "K")
+    again = crew.try_pick(request, [("plain", 2)], key: "K")
+    expect accepted.status() == 201 and again.status() == 201 and again.body == accepted.body
+    expect is_conflict(crew.try_pick(request, [("plain", 1)], key: "K"), "key_reused")
+    expect crew.available("plain") == 3
   })
 }
 

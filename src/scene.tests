@@ -109,9 +109,9 @@ pub fn with_stopped_clock(scene: fn(Crew)) {
   )
 }
 
-// Posts to a path in the depot "north", under a new idempotency key.
-pub fn post(client: TestClient, path: Str, body: Str) -> Reply {
-  client.with_header("idempotency-key", "{uuid.v4(Random.bytes(16))}")
+// Posts to a path in the depot "north", under a new idempotency key unless it's given one.
+pub fn post(client: TestClient, path: Str, body: Str, key: Text? = none) -> Reply {
+  client.with_header("idempotency-key", key else "{uuid.v4(Random.bytes(16))}")
     .post("/depots/north{path}", body)
 }
 
@@ -174,8 +174,8 @@ fn items_field(items: [(Str, Int)]) -> Text {
   "\"items\":[{listed.join(",")}]"
 }
 
-pub fn Crew.try_pick(self, request: Int, items: [(Str, Int)]) -> Reply {
-  post(@picker, "/requests/{request}/picks", "\{{items_field(items)}}")
+pub fn Crew.try_pick(self, request: Int, items: [(Str, Int)], key: Text? = none) -> Reply {
+  post(@picker, "/requests/{request}/picks", "\{{items_field(items)}}", key)
 }
 
 // Returns the id of the new pick.
@@ -230,10 +230,8 @@ pub fn Crew.place(self, ref: Str, items: [(Str, Int)]) {
   expect @try_place(ref, items).status() == 201
 }
 
-// Sends a receipt as the picker, under a new idempotency key unless it's given one.
 pub fn Crew.receive(self, ref: Str, items: [(Str, Int)], key: Text? = none) -> Reply {
-  @picker.with_header("idempotency-key", key else "{uuid.v4(Random.bytes(16))}")
-    .post("/depots/north/supplier-orders/{ref}/receipts", "\{{items_field(items)}}")
+  post(@picker, "/supplier-orders/{ref}/receipts", "\{{items_field(items)}}", key)
 }
 
 // Closes one item of a supplier order, or all of them.

@@ -149,6 +149,18 @@ test "a second round that finds nothing lists its shelf, unless the customer has
   })
 }
 
+test "a round that's sent in parts lists a shelf that never ran out, but buys nothing for it" {
+  with_depot(crew => {
+    crew.deliver("greek", 10)
+    crew.substitute("plain", "greek", 2)
+    request = crew.request("greek", 4)
+    for _ in 0..2 { _ = crew.pick(request, "greek", 2) }
+
+    expect crew.shortages() == ["plain: 2 short, 2 knock-on", "greek for plain 2/2"]
+    expect crew.line("greek", ["available", "demand", "order"]) == [4, 4, 0]
+  })
+}
+
 test "a count of zero lists the shelf, once, and a delivery doesn't undo that" {
   with_depot(crew => {
     crew.deliver("greek", 7)
@@ -212,6 +224,21 @@ test "a substitute that's back in time isn't counted as taken, though another sh
 
     expect crew.shortages()
       == ["plain: 7 short, 0 knock-on", "greek for plain 5/0", "vanilla for plain 1/0"]
+  })
+}
+
+test "units aren't taken again when their shelf is partly refilled, and runs out again" {
+  with_depot(crew => {
+    _ = crew.empty_greek_for_plain(6)
+    move_clock(day * 8)
+    crew.deliver("greek", 2)
+    _ = crew.pick(crew.request("greek", 2), "greek", 2)
+    crew.count("greek", 0)
+    expect crew.shortages().is_empty()
+    expect crew.shortages("?days=9") == ["plain: 6 short, 0 knock-on", "greek for plain 6/0"]
+
+    _ = crew.go_without("greek", 5)
+    expect crew.shortages() == ["plain: 0 short, 4 knock-on", "greek for plain 0/4"]
   })
 }
 

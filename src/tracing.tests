@@ -85,6 +85,19 @@ test "a shelf that's been made good has only itself to blame" {
   }
 }
 
+test "a mistyped count makes good as much as it adds, and a recount doesn't undo that" {
+  slip = each(40, 0)
+  with_depot(crew => {
+    crew.deliver("greek", 10)
+    crew.substitute("plain", "greek", 6)
+    for units in [slip, 4] { crew.count("greek", units) }
+    _ = crew.pick(crew.request("greek", 10), "greek", 4)
+
+    listed: List<Text> = ["plain: 6 short, 2 knock-on", "greek for plain 6/2"]
+    expect crew.shortages() == if slip == 40 { [] } else { listed }
+  })
+}
+
 test "a substitute that's written off is still missed" {
   with_depot(crew => {
     (_, pick) = crew.empty_greek_for_plain(2)
@@ -127,6 +140,24 @@ test "a restocked substitute for a refused original clears only its own unit" {
 
     _ = crew.pick(crew.request("greek", 3), "greek", 2)
     expect crew.shortages() == ["plain: 2 short, 1 knock-on", "greek for plain 1/1"]
+  })
+}
+
+test "a shortage keeps its place in the order of blame, though its earliest unit comes back" {
+  with_depot(crew => {
+    crew.deliver("greek", 6)
+    first = crew.pick(crew.request("plain", 1), "greek", 1)
+    for wanted in ["cherry", "plain"] { crew.substitute(wanted, "greek", 2) }
+    _ = crew.answer(first, kept: 0)
+    expect crew.bring_back(first, 1, unopened: true).text_at("verdict") == "restocked"
+    _ = crew.pick(crew.request("greek", 4), "greek", 2)
+
+    expect crew.shortages() == [
+      "plain: 3 short, 2 knock-on",
+      "greek for plain 2/2",
+      "cherry: 2 short, 0 knock-on",
+      "greek for cherry 2/0",
+    ]
   })
 }
 
