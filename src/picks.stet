@@ -39,10 +39,10 @@ pub Pick is Json { writes_null = true }
 type Items = List<Item>
   where it.size <= 50 and not picking.has_repeats(it), "must have up to 50 different products"
 
-data Round is Json { items: Items }
+data NewRound is Json { items: Items }
 data Picked is Json { picks: List<Pick> }
 
-fn add_round(worker: Worker, edit tx: Tx, id: Int, round: Round) -> Created<Picked> {
+fn add_round(worker: Worker, edit tx: Tx, id: Int, round: NewRound) -> Created<Picked> {
   request = requests.find(worker, edit tx, id)
   var before = Map<Sku, Shelf>()
   before[request.sku] = stock.load(worker, edit tx, request.sku)

@@ -10,7 +10,7 @@ import server/verbs { Verbs }
 import ./access { Worker }
 import ./picking { Requested }
 import ./products
-import ./values { OrderRef, Sku, Units, UnitsOrZero }
+import ./values { CustomerOrderRef, Sku, Units, UnitsOrZero }
 
 pub fn add_routes(edit router: http.Router<Text>) {
   router.change("POST /depots/:depot/requests", add_request)
@@ -18,7 +18,7 @@ pub fn add_routes(edit router: http.Router<Text>) {
   router.query("GET /depots/:depot/requests", list_requests)
 }
 
-data NewRequest is Json { order_ref: OrderRef, sku: Sku, units: Units }
+data NewRequest is Json { order_ref: CustomerOrderRef, sku: Sku, units: Units }
 data Added is Json, Row { id: Int }
 
 // An order asks for each product once, so a line that's sent again is never counted again.
@@ -59,7 +59,7 @@ pub fn find(worker: Worker, edit tx: Tx, id: Int) -> Request {
   error.found(tx.find<Request>(worker.requests(), id))
 }
 
-data Filter is http.Query { order_ref: OrderRef? = none }
+data Filter is http.Query { order_ref: CustomerOrderRef? = none }
 
 fn list_requests(
   worker: Worker,

@@ -40,27 +40,27 @@ fn set_answer(worker: Worker, edit tx: Tx, id: Int, answer: Answer) {
   tx.save(worker.picks(), before, after)
 }
 
-data Return is Json { units: Units, unopened: Bool }
-data Receipt is Json { verdict: Verdict, available: Size }
+data NewReturn is Json { units: Units, unopened: Bool }
+data Returned is Json { verdict: Verdict, available: Size }
 
-fn add_return(worker: Worker, edit tx: Tx, id: Int, returned: Return) -> Created<Receipt> {
+fn add_return(worker: Worker, edit tx: Tx, id: Int, new: NewReturn) -> Created<Returned> {
   now = Clock.now()
   pick = error.found(tx.find<Pick>(worker.picks(), id))
   before = error.found(tx.find<Outcome>(worker.picks(), id))
   shelf_before = stock.load(worker, edit tx, pick.sku)
 
   var after = copy before, shelf = copy shelf_before
-  verdict = after.take_back(edit shelf, returned.units, returned.unopened, now) catch refusal {
+  verdict = after.take_back(edit shelf, new.units, new.unopened, now) catch refusal {
     fail explain(refusal)
   }
 
   tx.save(worker.picks(), before, after)
   if verdict is :restocked {
-    stock.save(worker, edit tx, pick.sku, shelf_before, shelf, :restock, now, id, returned.unopened)
-    tracing.record_restock(worker, edit tx, pick, returned.units)
+    stock.save(worker, edit tx, pick.sku, shelf_before, shelf, :restock, now, id, new.unopened)
+    tracing.record_restock(worker, edit tx, pick, new.units)
   }
 
-  Created(Receipt { verdict, available: shelf.available })
+  Created(Returned { verdict, available: shelf.available })
 }
 
 fn explain(refusal: Refusal) -> error.Error {

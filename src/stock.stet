@@ -9,7 +9,7 @@ import ./access { Worker }
 import ./products
 import ./shelf { Shelf }
 import ./tracing
-import ./values { OrderRef, Sku, Units, UnitsOrZero }
+import ./values { Sku, SupplierOrderRef, Units, UnitsOrZero }
 
 // A write that would move stock again if it were sent twice has to have an idempotency key.
 pub fn add_routes(edit router: http.Router<Text>) {
@@ -51,7 +51,7 @@ pub fn save(
   at: Moment,
   pick_id: Int? = none,
   is_unopened: Bool? = none,  // For a restock: what the picker said, for the database to check.
-  supplier_order: OrderRef? = none,
+  supplier_order: SupplierOrderRef? = none,
 ) {
   last = last_movement(worker, edit tx, sku)
   tx.execute("""
@@ -69,7 +69,7 @@ fn update(
   edit tx: Tx,
   sku: Sku,
   reason: Reason,
-  supplier_order: OrderRef?,
+  supplier_order: SupplierOrderRef?,
   change: fn(edit Shelf),
 ) -> Level {
   before = load(worker, edit tx, sku)
@@ -92,7 +92,7 @@ pub fn deliver(
   edit tx: Tx,
   sku: Sku,
   units: Units,
-  supplier_order: OrderRef? = none,
+  supplier_order: SupplierOrderRef? = none,
 ) -> Level {
   update(worker, edit tx, sku, :delivery, supplier_order, shelf => shelf.receive(units))
 }
@@ -117,7 +117,7 @@ data Movement is Json, Row {
   change: Int,
   balance: Int,
   pick_id: Int?,
-  supplier_order: OrderRef?,
+  supplier_order: SupplierOrderRef?,
   at: Moment,
 }
 

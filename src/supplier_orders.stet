@@ -12,7 +12,7 @@ import ./picking { Item }
 import ./products
 import ./stock
 import ./supply { OrderItem, Refusal }
-import ./values { OrderRef, Sku }
+import ./values { Sku, SupplierOrderRef }
 
 pub fn add_routes(edit router: http.Router<Text>) {
   router.change("POST /depots/:depot/supplier-orders", place_order)
@@ -26,16 +26,21 @@ pub fn add_routes(edit router: http.Router<Text>) {
   })
 }
 
-data Order is Json { ref: OrderRef, placed_at: Moment, is_open: Bool, items: List<OrderItem> }
+data Order is Json {
+  ref: SupplierOrderRef,
+  placed_at: Moment,
+  is_open: Bool,
+  items: List<OrderItem>,
+}
 
 // An order and its items are never deleted, so a repeated reply can't show text that's gone.
 Order is row_ids.Searchable { skip ref, items }
 
 // `number` counts a depot's orders, so it says which came first even where clocks disagree.
-data Heading { ref: OrderRef, number: Int, placed_at: Moment }
+data Heading { ref: SupplierOrderRef, number: Int, placed_at: Moment }
 Heading is Row { keyed_by = ["ref"] }
 
-data ItemRow { ref: OrderRef, item: OrderItem }
+data ItemRow { ref: SupplierOrderRef, item: OrderItem }
 ItemRow is Row { keyed_by = ["ref", "sku"] }
 
 fn with_items(worker: Worker, edit tx: Tx, headings: [Heading]) -> List<Order> {
@@ -52,7 +57,7 @@ fn with_items(worker: Worker, edit tx: Tx, headings: [Heading]) -> List<Order> {
 }
 
 // Fails with 404 if the depot has no such order.
-fn find(worker: Worker, edit tx: Tx, ref: OrderRef) -> Order {
+fn find(worker: Worker, edit tx: Tx, ref: SupplierOrderRef) -> Order {
   heading = error.found(tx.find<Heading>(worker.supplier_orders(), ref))
   with_items(worker, edit tx, [heading])[0]
 }
@@ -86,7 +91,7 @@ fn Order.row_for(self, sku: Sku) -> ItemRow {
 type Items = List<Item>
   where 1 <= it.size <= 200 and not picking.has_repeats(it), "must have 1 to 200 different products"
 
-data NewOrder is Json { ref: OrderRef, items: Items }
+data NewOrder is Json { ref: SupplierOrderRef, items: Items }
 
 fn place_order(buyer: Buyer, edit tx: Tx, new: NewOrder) -> Created<Order> {
   worker = buyer.worker
@@ -110,7 +115,12 @@ fn place_order(buyer: Buyer, edit tx: Tx, new: NewOrder) -> Created<Order> {
 
 data Receipt is Json { items: Items }
 
-fn add_receipt(worker: Worker, edit tx: Tx, ref: OrderRef, receipt: Receipt) -> Created<Order> {
+fn add_receipt(
+  worker: Worker,
+  edit tx: Tx,
+  ref: SupplierOrderRef,
+  receipt: Receipt,
+) -> Created<Order> {
   order = find(worker, edit tx, ref)
   arrived = receipt.items.map(item => (order.row_for(item.sku), item.units))
 
@@ -128,7 +138,7 @@ fn add_receipt(worker: Worker, edit tx: Tx, ref: OrderRef, receipt: Receipt) -> 
 data Closing { sku: Sku? }
 Closing is Json { null_is_none = false }
 
-fn close_items(buyer: Buyer, edit tx: Tx, ref: OrderRef, closing: Closing) -> Order {
+fn close_items(buyer: Buyer, edit tx: Tx, ref: SupplierOrderRef, closing: Closing) -> Order {
   worker = buyer.worker
   order = find(worker, edit tx, ref)
   rows: List<ItemRow> = match closing.sku {

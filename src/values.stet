@@ -8,7 +8,8 @@ fn is_code(text: Str) -> Bool {
 }
 
 pub type DepotId = Text where is_code(it), "must be 1 to 64 of A-Z, a-z, 0-9, - and _"
-pub type OrderRef = Text where is_code(it), "must be 1 to 64 of A-Z, a-z, 0-9, - and _"
+pub type CustomerOrderRef = Text where is_code(it), "must be 1 to 64 of A-Z, a-z, 0-9, - and _"
+pub type SupplierOrderRef = Text where is_code(it), "must be 1 to 64 of A-Z, a-z, 0-9, - and _"
 
 // A product's stock-keeping unit.
 pub type Sku = Text where is_code(it), "must be 1 to 64 of A-Z, a-z, 0-9, - and _"
