@@ -12,6 +12,7 @@ import server/owned
 import server/row_ids
 import server/tables { Admits }
 import server/verbs
+import ./query_plans
 
 // ## Callers
 
@@ -59,7 +60,7 @@ pub Worker is verbs.Caller<Text> {
   // shelf's stock, is then still true when it commits.
   fn admit(take by: SignedIn<Text>, given: DepotInPath, edit tx: Tx) -> Worker {
     (depot, _) = Memberships.admit_in(edit tx, by.owner(), given.depot)
-    plan_for_any_depot(edit tx)
+    query_plans.plan_for_any_depot(edit tx)
     Worker { depot }
   }
 }
@@ -73,25 +74,9 @@ pub Buyer is verbs.Caller<Text> {
   fn admit(take by: SignedIn<Text>, given: DepotInPath, edit tx: Tx) -> Buyer {
     (depot, membership) = Memberships.admit_in(edit tx, by.owner(), given.depot)
     if membership.job is not :buyer { fail error.forbidden("only a buyer may do that") }
-    plan_for_any_depot(edit tx)
+    query_plans.plan_for_any_depot(edit tx)
     Buyer { worker: Worker { depot } }
   }
-}
-
-// Postgres takes a depot that has opened since it last analyzed the tables to have no rows, so it
-// would read all of them for each one that it wants. This has it plan for an average depot, until
-// the transaction ends, which covers the rules and foreign keys too. Such a plan doesn't know how
-// short a report's period is, so compiling it would often take longer than running it.
-pub fn plan_for_any_depot(edit tx: Tx) {
-  _ = tx.one<Text>("""
-    select set_config('plan_cache_mode', 'force_generic_plan', true) || set_config('jit', 'off', true)
-    """)
-}
-
-// Lets Postgres plan by a statement's values again. That's only safe for one that can't read a
-// table over and over, so it mustn't have a join, or a subquery for each row.
-pub fn plan_by_values(edit tx: Tx) {
-  _ = tx.one<Text>("select set_config('plan_cache_mode', 'auto', true)")
 }
 
 // ## Tables

@@ -6,6 +6,7 @@ import server/http
 import server/owned
 import server/verbs { Verbs }
 import ./access { Buyer, Worker }
+import ./query_plans
 import ./supplier_orders
 import ./values { Days, Sku }
 
@@ -66,7 +67,7 @@ fn list_shortages(
   links = links_since(worker, since)
 
   // The best way to add these up depends on the period's length.
-  access.plan_by_values(edit tx)
+  query_plans.plan_by_values(edit tx)
   ranked: sql.Rows<Root> = """
     select root, sum(units_short)::bigint as knock_on_units, sum(units_taken)::bigint as units_taken
     from {links} link group by root
@@ -84,7 +85,7 @@ fn list_shortages(
     where sku = root and root = any({roots}) and at > {since} group by sku
     """)
 
-  access.plan_for_any_depot(edit tx)
+  query_plans.plan_for_any_depot(edit tx)
   incoming = supplier_orders.incoming(worker, edit tx, roots, now)
   items = page.items.map(each => Shortage {
     sku: each.root,
