@@ -9,11 +9,11 @@ import server/row
 import server/row_ids { Id }
 import server/verbs { Verbs }
 import ./access { Picks, Worker }
+import ./ledger { Change }
 import ./picking { EarlierPicks, Item, Refusal }
 import ./products
 import ./requests { Request }
 import ./shelf { Shelf }
-import ./stock
 import ./tracing
 import ./values { Sku, Units }
 
@@ -45,8 +45,10 @@ data Picked is Json { picks: List<Pick> }
 fn add_round(worker: Worker, edit tx: Tx, id: Int, round: NewRound) -> Created<Picked> {
   request = requests.find(worker, edit tx, id)
   var before = Map<Sku, Shelf>()
-  before[request.sku] = stock.load(worker, edit tx, request.sku)
-  for item in round.items { before[item.sku] = stock.load(worker, edit tx, item.sku) }
+  before[request.sku] = ledger.load_shelf(worker, edit tx, request.sku)
+  for item in round.items {
+    before[item.sku] = ledger.load_shelf(worker, edit tx, item.sku)
+  }
 
   var after = copy before
   earlier = earlier_picks(worker, edit tx, request)
@@ -65,16 +67,14 @@ fn add_round(worker: Worker, edit tx: Tx, id: Int, round: NewRound) -> Created<P
   var picks = List<Pick>()
   for item in round.items {
     pick = insert_pick(worker, edit tx, request, number, item)
-    stock.save(
-      worker,
-      edit tx,
-      item.sku,
-      before[item.sku],
-      after[item.sku],
-      :pick,
-      pick.picked_at,
-      pick.id.value,
-    )
+    ledger.add(worker, edit tx, Change {
+      sku: item.sku,
+      before: before[item.sku],
+      after: after[item.sku],
+      event: :pick(pick.id.value),
+      at: pick.picked_at,
+    })
+
     picks.push(pick)
   }
 

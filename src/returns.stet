@@ -6,10 +6,10 @@ import server/db { Tx }
 import server/http { Created }
 import server/verbs { Verbs }
 import ./access { Worker }
+import ./ledger { Change }
 import ./outcome { Outcome, Refusal, Verdict }
 import ./picks { Pick }
 import ./requests
-import ./stock
 import ./tracing
 import ./values { Units, UnitsOrZero }
 
@@ -47,7 +47,7 @@ fn add_return(worker: Worker, edit tx: Tx, id: Int, new: NewReturn) -> Created<R
   now = Clock.now()
   pick = error.found(tx.find<Pick>(worker.picks(), id))
   before = error.found(tx.find<Outcome>(worker.picks(), id))
-  shelf_before = stock.load(worker, edit tx, pick.sku)
+  shelf_before = ledger.load_shelf(worker, edit tx, pick.sku)
 
   var after = copy before, shelf = copy shelf_before
   verdict = after.take_back(edit shelf, new.units, new.unopened, now) catch refusal {
@@ -56,7 +56,14 @@ fn add_return(worker: Worker, edit tx: Tx, id: Int, new: NewReturn) -> Created<R
 
   tx.save(worker.picks(), before, after)
   if verdict is :restocked {
-    stock.save(worker, edit tx, pick.sku, shelf_before, shelf, :restock, now, id, new.unopened)
+    ledger.add(worker, edit tx, Change {
+      sku: pick.sku,
+      before: shelf_before,
+      after: shelf,
+      event: :restock(id, new.unopened),
+      at: now,
+    })
+
     tracing.record_restock(worker, edit tx, pick, new.units)
   }
 

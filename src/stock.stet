@@ -1,4 +1,4 @@
-// The ledger of stock movements, and the deliveries and counts that are written in it.
+// Deliveries, counts and the list of a product's movements.
 import json { Json }
 import sql { Row }
 import server/db { Page, Tx }
@@ -6,6 +6,7 @@ import server/http { Created }
 import server/owned
 import server/verbs { Verbs }
 import ./access { Worker }
+import ./ledger { Change, Event, Reason }
 import ./products
 import ./shelf { Shelf }
 import ./tracing
@@ -18,64 +19,13 @@ pub fn add_routes(edit router: http.Router<Text>) {
   router.query("GET /depots/:depot/products/:sku/movements", list_movements)
 }
 
-pub type Reason = delivery | count | pick | restock
-pub Reason is Json
-pub Reason is Row
-
-// Fails with 404 if the depot doesn't sell the product.
-pub fn load(worker: Worker, edit tx: Tx, sku: Sku) -> Shelf {
-  Shelf(products.find(worker, edit tx, sku).available)
-}
-
-// The number of the latest entry in a shelf's ledger, or 0 if it has none.
-pub fn last_movement(worker: Worker, edit tx: Tx, sku: Sku) -> Int {
-  tx.one<Int>("select number from {worker.ledger()} where sku = {sku} order by number desc limit 1")
-    else 0
-}
-
-// The same for the entries that added stock, whether by a delivery, a count or a restock.
-pub fn last_gain(worker: Worker, edit tx: Tx, sku: Sku) -> Int {
-  tx.one<Int>(
-    "select number from {worker.ledger()} where sku = {sku} and change > 0 order by number desc limit 1"
-  ) else 0
-}
-
-// Saves a change to a shelf, as one movement in its ledger.
-pub fn save(
-  worker: Worker,
-  edit tx: Tx,
-  sku: Sku,
-  before: Shelf,
-  after: Shelf,
-  reason: Reason,
-  at: Moment,
-  pick_id: Int? = none,
-  is_unopened: Bool? = none,  // For a restock: what the picker said, for the database to check.
-  supplier_order: SupplierOrderRef? = none,
-) {
-  last = last_movement(worker, edit tx, sku)
-  tx.execute("""
-    insert into {worker.movements()}
-      (sku, number, reason, change, balance, pick_id, is_unopened, supplier_order, at)
-    values ({sku}, {last + 1}, {reason}, {after.available - before.available},
-      {after.available}, {pick_id}, {is_unopened}, {supplier_order}, {at})
-    """)
-}
-
 pub data Level is Json { available: Size }
 
-fn update(
-  worker: Worker,
-  edit tx: Tx,
-  sku: Sku,
-  reason: Reason,
-  supplier_order: SupplierOrderRef?,
-  change: fn(edit Shelf),
-) -> Level {
-  before = load(worker, edit tx, sku)
+fn update(worker: Worker, edit tx: Tx, sku: Sku, event: Event, change: fn(edit Shelf)) -> Level {
+  before = ledger.load_shelf(worker, edit tx, sku)
   var after = copy before
   change(edit after)
-  save(worker, edit tx, sku, before, after, reason, Clock.now(), supplier_order: supplier_order)
+  ledger.add(worker, edit tx, Change { sku, before, after, event, at: Clock.now() })
 
   if after.available > before.available {
     tracing.repay(worker, edit tx, sku, after.available - before.available)
@@ -94,7 +44,7 @@ pub fn deliver(
   units: Units,
   supplier_order: SupplierOrderRef? = none,
 ) -> Level {
-  update(worker, edit tx, sku, :delivery, supplier_order, shelf => shelf.receive(units))
+  update(worker, edit tx, sku, :delivery(supplier_order), shelf => shelf.receive(units))
 }
 
 data Delivery is Json { units: Units }
@@ -106,9 +56,7 @@ fn add_delivery(worker: Worker, edit tx: Tx, sku: Sku, delivery: Delivery) -> Cr
 data Count is Json { units: UnitsOrZero }
 
 fn add_count(worker: Worker, edit tx: Tx, sku: Sku, count: Count) -> Created<Level> {
-  Created(
-    update(worker, edit tx, sku, :count, supplier_order: none, shelf => shelf.recount(count.units))
-  )
+  Created(update(worker, edit tx, sku, :count, shelf => shelf.recount(count.units)))
 }
 
 data Movement is Json, Row {

@@ -5,13 +5,13 @@ import server/db { Tx }
 import server/row
 import ./access { Worker }
 import ./chains { Visit }
+import ./ledger
 import ./loans { Loans, Restock, Share }
 import ./picking { EarlierPicks, Item }
 import ./picks { Pick }
 import ./requests { Request }
 import ./shelf { Shelf }
 import ./shortfall { Part, Round, Shortfall, Standing }
-import ./stock
 import ./values { Sku }
 
 pub fn load_standing(
@@ -73,7 +73,7 @@ pub fn record_lowering(worker: Worker, edit tx: Tx, request: Request) {
     }
   }
 
-  owed = shortfall.owed_again(request.sku, cuts, stock.last_gain(worker, edit tx, request.sku))
+  owed = shortfall.owed_again(request.sku, cuts, ledger.last_gain(worker, edit tx, request.sku))
   update_loans(worker, edit tx, request.sku, lent => lent.owe_again(owed))
 }
 
@@ -200,7 +200,7 @@ fn record_shortfalls(
   if causes.is_empty() { return }
 
   at = Clock.now()
-  last_movement = stock.last_movement(worker, edit tx, request.sku)
+  last_movement = ledger.last_movement(worker, edit tx, request.sku)
   rows = causes.map(share => {
     NewShortfall {
       request_id: request.id,
