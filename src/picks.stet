@@ -1,40 +1,24 @@
 // What pickers took for each request. A pick of any product but the requested one is a substitute.
 import error
 import json { Json }
-import sql { Row }
 import server/db { Page, Tx }
 import server/http { Created }
 import server/owned
 import server/row
-import server/row_ids { Id }
 import server/verbs { Verbs }
-import ./access { Picks, Worker }
+import ./access { Worker }
 import ./ledger { Change }
+import ./pick_rows { Pick }
 import ./picking { EarlierPicks, Item, Refusal }
-import ./products
 import ./requests { Request }
 import ./shelf { Shelf }
 import ./tracing
-import ./values { Sku, Units }
+import ./values { Sku }
 
 pub fn add_routes(edit router: http.Router<Text>) {
   router.change("POST /depots/:depot/requests/:id/picks", add_round, key: :required)
   router.query("GET /depots/:depot/requests/:id/picks", list_picks)
 }
-
-pub data Pick is Row {
-  id: Id<Picks>,
-  request_id: Int,
-  sku: Sku,
-  units: Units,
-  picked_at: Moment,
-  return_by: Moment,
-  kept: Int?,  // None until the customer has answered.
-  restocked: Int,
-  written_off: Int,
-}
-
-pub Pick is Json { writes_null = true }
 
 type Items = List<Item>
   where it.size <= 50 and not picking.has_repeats(it), "must have up to 50 different products"
@@ -66,7 +50,7 @@ fn add_round(worker: Worker, edit tx: Tx, id: Int, round: NewRound) -> Created<P
 
   var picks = List<Pick>()
   for item in round.items {
-    pick = insert_pick(worker, edit tx, request, number, item)
+    pick = pick_rows.add(worker, edit tx, request, number, item)
     ledger.add(worker, edit tx, Change {
       sku: item.sku,
       before: before[item.sku],
@@ -102,26 +86,6 @@ pub fn earlier_picks(worker: Worker, edit tx: Tx, request: Request) -> EarlierPi
       (select coalesce(sum(units), 0)::bigint from {worker.shortfalls()}
         where request_id = {request.id}) as units_short
     from {worker.picks()} where request_id = {request.id}
-    """))
-}
-
-// The deadline is fixed here, so that a later change to the product can't revive a spoiled unit.
-fn insert_pick(
-  worker: Worker,
-  edit tx: Tx,
-  request: Request,
-  round_number: Int,
-  item: Item,
-) -> Pick {
-  now = Clock.now()
-  return_by = now + 1m * products.find(worker, edit tx, item.sku).return_minutes
-
-  row.required(tx.execute_one<Pick>("""
-    insert into {worker.picks()} (id, request_id, round_number, sku, units, picked_at, return_by)
-    values (
-      (select greatest(id_base, (select max(id) from {worker.picks()})) + 1 from {worker.own_depot()}),
-      {request.id}, {round_number}, {item.sku}, {item.units}, {now}, {return_by})
-    returning *
     """))
 }
 

@@ -8,7 +8,8 @@ import server/verbs { Verbs }
 import ./access { Worker }
 import ./ledger { Change }
 import ./outcome { Outcome, Refusal, Verdict }
-import ./picks { Pick }
+import ./pick_rows { Pick }
+import ./picks
 import ./requests
 import ./tracing
 import ./values { Units, UnitsOrZero }

@@ -2,13 +2,14 @@
 // has caused.
 import sql { Row }
 import server/db { Tx }
-import server/row
 import ./access { Worker }
 import ./chains { Visit }
+import ./emptying_rows
 import ./ledger
+import ./loan_rows
 import ./loans { Loans, Restock, Share }
+import ./pick_rows { Pick }
 import ./picking { EarlierPicks, Item }
-import ./picks { Pick }
 import ./requests { Request }
 import ./shelf { Shelf }
 import ./shortfall { Part, Round, Shortfall, Standing }
@@ -35,7 +36,7 @@ pub fn record_round(
   shelves: Map<Sku, Shelf>,
 ) {
   var before = Map<Sku, Loans>()
-  for sku, _ in shelves { before[sku] = load_loans(worker, edit tx, sku) }
+  for sku, _ in shelves { before[sku] = loan_rows.load(worker, edit tx, sku) }
 
   items = picks.map(pick => Item { sku: pick.sku, units: pick.units })
   trace = chains.follow_round(request.requested(), earlier, standing, items, shelves, before)
@@ -46,13 +47,13 @@ pub fn record_round(
   for at, pick in picks.filter(pick => pick.sku != request.sku) {
     visit = trace.substitutes[at]
     save_visit(worker, edit tx, before[visit.sku], visit)
-    record_causes(worker, edit tx, pick, visit.picked_for)
+    pick_rows.add_causes(worker, edit tx, pick, visit.picked_for)
   }
 }
 
 fn save_visit(worker: Worker, edit tx: Tx, before: Loans, visit: Visit) {
-  record_emptying(worker, edit tx, visit.sku, visit.emptied_by)
-  save_loans(worker, edit tx, visit.sku, before, visit.loans)
+  emptying_rows.add(worker, edit tx, visit.sku, visit.emptied_by)
+  loan_rows.save(worker, edit tx, visit.sku, before, visit.loans)
 }
 
 // Takes back what a request is no longer short by. `request` has its new, lower quantity.
@@ -74,17 +75,17 @@ pub fn record_lowering(worker: Worker, edit tx: Tx, request: Request) {
   }
 
   owed = shortfall.owed_again(request.sku, cuts, ledger.last_gain(worker, edit tx, request.sku))
-  update_loans(worker, edit tx, request.sku, lent => lent.owe_again(owed))
+  loan_rows.update(worker, edit tx, request.sku, lent => lent.owe_again(owed))
 }
 
 // Notes that a shelf has gained units, from a delivery or a count.
 pub fn repay(worker: Worker, edit tx: Tx, sku: Sku, units: Size) {
-  update_loans(worker, edit tx, sku, lent => lent.repay(units))
+  loan_rows.update(worker, edit tx, sku, lent => lent.repay(units))
 }
 
 // Notes that a count has found nothing on a shelf.
 pub fn record_empty_shelf(worker: Worker, edit tx: Tx, sku: Sku) {
-  before = load_loans(worker, edit tx, sku)
+  before = loan_rows.load(worker, edit tx, sku)
   var visit = Visit { sku, loans: before }
   visit.emptied_by = visit.loans.run_out()
   save_visit(worker, edit tx, before, visit)
@@ -96,41 +97,11 @@ pub fn record_restock(worker: Worker, edit tx: Tx, pick: Pick, units: Size) {
     units,
     still_out: pick.units - pick.restocked - units,
     in_place_of: requests.find(worker, edit tx, pick.request_id).sku,
-    picked_for: load_causes(worker, edit tx, pick),
-    was_missed: has_run_out_since(worker, edit tx, pick),
+    picked_for: pick_rows.load_causes(worker, edit tx, pick),
+    was_missed: emptying_rows.has_run_out_since(worker, edit tx, pick),
   }
 
-  update_loans(worker, edit tx, pick.sku, lent => lent.take_back(restock))
-}
-
-fn update_loans(worker: Worker, edit tx: Tx, sku: Sku, change: fn(edit Loans)) {
-  before = load_loans(worker, edit tx, sku)
-  var after = copy before
-  change(edit after)
-  save_loans(worker, edit tx, sku, before, after)
-}
-
-data Loan is Row { sku: Sku, place: Int, is_missed: Bool, share: Share }
-
-fn load_loans(worker: Worker, edit tx: Tx, sku: Sku) -> Loans {
-  rows = tx.all<Loan>("select * from {worker.loans()} where sku = {sku} order by place")
-
-  Loans {
-    missed: rows.filter(loan => loan.is_missed).map(loan => loan.share),
-    recent: rows.filter(loan => not loan.is_missed).map(loan => loan.share),
-  }
-}
-
-fn save_loans(worker: Worker, edit tx: Tx, sku: Sku, before: Loans, after: Loans) {
-  if after == before { return }
-
-  var rows = List<Loan>()
-  for place, share in after.missed + after.recent {
-    rows.push(Loan { sku, place, is_missed: place < after.missed.size, share })
-  }
-
-  tx.execute("delete from {worker.loans()} where sku = {sku}")
-  _ = tx.insert_all(worker.loans(), rows)
+  loan_rows.update(worker, edit tx, pick.sku, lent => lent.take_back(restock))
 }
 
 data ShortfallRow is Row { id: Int, round_number: Int, last_movement: Int, share: Share }
@@ -213,43 +184,4 @@ fn record_shortfalls(
   })
 
   _ = tx.insert_all(worker.shortfalls(), rows)
-}
-
-data PickCause is Row { pick_id: Int, place: Int, share: Share }
-
-fn load_causes(worker: Worker, edit tx: Tx, pick: Pick) -> List<Share> {
-  tx.all<Share>(
-    "select root, via, units from {worker.pick_causes()} where pick_id = {pick.id.value} order by place"
-  )
-}
-
-fn record_causes(worker: Worker, edit tx: Tx, pick: Pick, causes: [Share]) {
-  var rows = List<PickCause>()
-  for place, share in causes {
-    rows.push(PickCause { pick_id: pick.id.value, place, share })
-  }
-
-  _ = tx.insert_all(worker.pick_causes(), rows)
-}
-
-// Pick ids say which came first, even where two copies' clocks disagree.
-data Emptying is Row { sku: Sku, share: Share, at: Moment, last_pick_id: Int }
-
-fn record_emptying(worker: Worker, edit tx: Tx, sku: Sku, lent: [Share]) {
-  if lent.is_empty() { return }
-
-  at = Clock.now()
-  last_pick_id =
-    row.required(tx.one<Int>("select id from {worker.picks()} order by id desc limit 1"))
-  _ = tx.insert_all(
-    worker.emptyings(),
-    lent.map(share => Emptying { sku, share, at, last_pick_id }),
-  )
-}
-
-fn has_run_out_since(worker: Worker, edit tx: Tx, pick: Pick) -> Bool {
-  row.required(tx.one<Bool>("""
-    select exists (
-      select 1 from {worker.emptyings()} where sku = {pick.sku} and last_pick_id >= {pick.id.value})
-    """))
 }

@@ -1,0 +1,57 @@
+// Records picks, and the shortages that each substitute was picked for.
+import json { Json }
+import sql { Row }
+import server/db { Tx }
+import server/row
+import server/row_ids { Id }
+import ./access { Picks, Worker }
+import ./loans { Share }
+import ./picking { Item }
+import ./products
+import ./requests { Request }
+import ./values { Sku, Units }
+
+pub data Pick is Row {
+  id: Id<Picks>,
+  request_id: Int,
+  sku: Sku,
+  units: Units,
+  picked_at: Moment,
+  return_by: Moment,
+  kept: Int?,  // None until the customer has answered.
+  restocked: Int,
+  written_off: Int,
+}
+
+pub Pick is Json { writes_null = true }
+
+// The deadline is fixed here, so that a later change to the product can't revive a spoiled unit.
+pub fn add(worker: Worker, edit tx: Tx, request: Request, round_number: Int, item: Item) -> Pick {
+  now = Clock.now()
+  return_by = now + 1m * products.find(worker, edit tx, item.sku).return_minutes
+
+  row.required(tx.execute_one<Pick>("""
+    insert into {worker.picks()} (id, request_id, round_number, sku, units, picked_at, return_by)
+    values (
+      (select greatest(id_base, (select max(id) from {worker.picks()})) + 1 from {worker.own_depot()}),
+      {request.id}, {round_number}, {item.sku}, {item.units}, {now}, {return_by})
+    returning *
+    """))
+}
+
+data PickCause is Row { pick_id: Int, place: Int, share: Share }
+
+pub fn add_causes(worker: Worker, edit tx: Tx, pick: Pick, causes: [Share]) {
+  var rows = List<PickCause>()
+  for place, share in causes {
+    rows.push(PickCause { pick_id: pick.id.value, place, share })
+  }
+
+  _ = tx.insert_all(worker.pick_causes(), rows)
+}
+
+pub fn load_causes(worker: Worker, edit tx: Tx, pick: Pick) -> List<Share> {
+  tx.all<Share>(
+    "select root, via, units from {worker.pick_causes()} where pick_id = {pick.id.value} order by place"
+  )
+}
