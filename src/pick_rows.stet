@@ -9,6 +9,7 @@ import ./loans { Share }
 import ./picking { Item }
 import ./products
 import ./requests { Request }
+import ./shortfall { Substitute }
 import ./values { Sku, Units }
 
 pub data Pick is Row {
@@ -54,4 +55,20 @@ pub fn load_causes(worker: Worker, edit tx: Tx, pick: Pick) -> List<Share> {
   tx.all<Share>(
     "select root, via, units from {worker.pick_causes()} where pick_id = {pick.id.value} order by place"
   )
+}
+
+data HeldCause is Row { pick_id: Int, round_number: Int, units_held: Size, share: Share }
+
+pub fn load_substitutes(worker: Worker, edit tx: Tx, request: Request) -> List<Substitute> {
+  rows = tx.all<HeldCause>("""
+    select pick_id, round_number, coalesce(kept, pick.units) as units_held, root, via, pick_cause.units
+    from {worker.picks()} join {worker.pick_causes()} on pick_id = pick.id
+    where request_id = {request.id} order by pick_id, place
+    """)
+
+  rows.chunks_by(cause => cause.pick_id).map(causes => Substitute {
+    round_number: causes[0].round_number,
+    units_held: causes[0].units_held,
+    picked_for: causes.map(cause => cause.share),
+  })
 }

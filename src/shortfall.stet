@@ -1,5 +1,6 @@
 // The rules for one request's shortfall: which of its units have been filled, and which a lower
 // quantity takes back.
+import sql { Row }
 import ./loans { Share, with_cause }
 import ./picking { Requested }
 import ./values { Sku }
@@ -7,40 +8,56 @@ import ./values { Sku }
 // The units that one round added for one cause.
 pub data Part {
   id: Int,
-  round: Int,
+  round_number: Int,
   last_movement: Int,  // The latest entry in its shelf's ledger, as of that round.
   share: Share,
   filled: Size = 0,  // By substitutes that the customer holds.
   ended: Size = 0,   // By the product itself, before a raise.
 } where filled + ended <= share.units
 
+pub Part is Row { skip filled, ended }
+
 // The product's own shortage, and not a loan from its shelf, even one whose chain it began.
 fn Part.is_own(self, sku: Sku) -> Bool { @share.via == sku }
 
 fn Part.open(self) -> Size { @share.units - @filled - @ended }
 
-pub data Round {
+// A recorded round, with what the customer still holds of it.
+pub data PastRound is Row {
   number: Int,
   units_asked: Size,  // The request's quantity then, or the least that it's been lowered to since.
   // What the customer then held of the product, less the shortfall that had ended.
   units_served: Size,
-  originals: Size,           // Its units of the product that the customer still holds.
-  substitutes: List<Share>,  // What its substitutes were picked for, if the customer holds them.
+  originals_held: Size,  // Of its own picks, and not of earlier rounds'.
 }
 
-pub data Shortfall { sku: Sku, rounds: List<Round>, parts: List<Part> }
+// A pick of another product, and the shortages that it was for.
+pub data Substitute { round_number: Int, units_held: Size, picked_for: List<Share> }
 
-// `parts` are as the rounds recorded them, in order.
+// A pick's last units are the first to be refused.
+fn Substitute.held_causes(self) -> List<Share> {
+  var causes = copy @picked_for
+  loans.draw(edit causes, @units_held)
+}
+
+pub data Shortfall { sku: Sku, rounds: List<PastRound>, parts: List<Part> }
+
+// Works out what has become of each part, by going through the request's history. Each list is in
+// the order that it was recorded.
 pub fn Shortfall.new(
   requested: Requested,
-  take rounds: List<Round>,
   take parts: List<Part>,
+  take rounds: List<PastRound>,
+  substitutes: [Substitute],
 ) -> Shortfall {
+  by_round = substitutes.group_by(substitute => substitute.round_number)
   var originals = 0
   for at, round in rounds {
-    for cause in round.substitutes { fill(edit parts, cause) }
+    if by_round.get(round.number) is some(sent) {
+      for cause in sent.flat_map(each => each.held_causes()) { fill(edit parts, cause) }
+    }
 
-    originals += round.originals
+    originals += round.originals_held
     next_asked = rounds.get(at + 1)?.units_asked else requested.units
     if next_asked > round.units_asked { end_before_raise(edit parts, round, originals) }
   }
@@ -85,14 +102,14 @@ fn fill(edit parts: List<Part>, cause: Share) {
 // Notes that a request was raised after `round`. Whatever it was short by until then, and is no
 // longer missing, has ended. `originals` is what the customer still holds of the product from the
 // rounds up to that one. Substitutes fill the first units, so the product has filled the last.
-fn end_before_raise(edit parts: List<Part>, round: Round, originals: Size) {
-  short = parts.sum(part => if part.round <= round.number { part.share.units } else { 0 })
+fn end_before_raise(edit parts: List<Part>, round: PastRound, originals: Size) {
+  short = parts.sum(part => if part.round_number <= round.number { part.share.units } else { 0 })
   still_missing = max(round.units_asked - originals, 0)
 
   // An earlier release may have left it short by more than it asked for.
   var left = max(min(short - still_missing, originals) - parts.sum(part => part.ended), 0)
   for at in reverse 0..parts.size {
-    if parts[at].round <= round.number {
+    if parts[at].round_number <= round.number {
       units = min(left, parts[at].open())
       parts[at].ended += units
       left -= units
@@ -114,7 +131,7 @@ pub fn Shortfall.standing(self) -> Standing {
 }
 
 // The most that any round would have left missing, had the request been for no more than `units`.
-fn most_missing(rounds: [Round], units: Size) -> Size {
+fn most_missing(rounds: [PastRound], units: Size) -> Size {
   claim every round in rounds { min(round.units_asked, units) - round.units_served <= result }
   claim result == 0
     or any round in rounds { min(round.units_asked, units) - round.units_served == result }
@@ -146,7 +163,7 @@ pub fn Shortfall.cuts(self, units: Size) -> List<Cut> {
   claim if filled <= units { short <= units }
 
   // The latest round's go first: the product's own, and then the others, last blamed first.
-  in_order = @parts.sorted_by(part => (-part.round, not part.is_own(@sku), -part.id))
+  in_order = @parts.sorted_by(part => (-part.round_number, not part.is_own(@sku), -part.id))
   surplus = max(@parts.sum(part => part.share.units) - most_missing(@rounds, units), 0)
   prove in_order.sum(part => part.share.units - part.filled) == was_short - filled
 
