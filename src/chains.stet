@@ -1,9 +1,8 @@
 // The rules for what a round of picking adds to the chains of shortages. They join up the steps in
 // loans.stet, and tracing.stet saves the result.
 import ./loans { Loans, Share, among_first, due_to, is_left_after, total, with_cause }
-import ./picking { EarlierPicks, Item, Requested, units_of }
+import ./picking { Item, Round, units_of }
 import ./shelf { Shelf }
-import ./shortfall { Standing }
 import ./values { Sku }
 
 // What a round or a count did to one shelf.
@@ -50,34 +49,31 @@ spec fn notes_emptying(visit: Visit, before: Loans, shelf: Shelf) -> Bool {
 
 // `shelves` and `lent` have the requested product and each item's, with the shelves as the round
 // has left them.
-pub fn follow_round(
-  requested: Requested,
-  earlier: EarlierPicks,
-  standing: Standing,
-  items: [Item],
-  shelves: Map<Sku, Shelf>,
-  lent: Map<Sku, Loans>,
-) -> Trace {
-  require items.sum(item => item.units) <= requested.units
+pub fn follow_round(round: Round, shelves: Map<Sku, Shelf>, lent: Map<Sku, Loans>) -> Trace {
+  require round.items.sum(item => item.units) <= round.standing.request.units
 
-  spec originals = earlier.originals_held + units_of(items, requested.sku)
-  spec short = max(standing.units_ended + requested.units - originals, earlier.units_short)
-  spec added = short - earlier.units_short
+  spec standing = round.standing
+  spec requested = standing.request
+  spec items = round.items
+  spec was_short = round.shortfall.parts.sum(part => part.share.units)
+  spec ended = round.shortfall.parts.sum(part => part.ended)
+  spec originals = standing.originals_held + units_of(items, requested.sku)
+  spec short = max(ended + requested.units - originals, was_short)
+  spec added = short - was_short
   spec had_lent = lent[requested.sku]
   spec owed = had_lent.missed + had_lent.recent
-  spec found_too_few = units_of(items, requested.sku) < requested.units - earlier.units_held
+  spec found_too_few = units_of(items, requested.sku) < requested.units - standing.units_held
   spec has_run_out = found_too_few or added > 0 or shelves[requested.sku].available == 0
   spec others = items.filter(item => item.sku != requested.sku)
 
   // The request is short by what the customer doesn't hold of its product, on top of any shortfall
   // that has ended, unless it was already short by more. Each unit is blamed exactly once, by the
   // round that adds it.
-  claim earlier.units_short + total(result.shortfall) == short
+  claim was_short + total(result.shortfall) == short
 
   // No round leaves a request short of more than it asks for.
-  claim if earlier.units_short <= requested.units
-      and standing.units_ended <= earlier.originals_held {
-    earlier.units_short + total(result.shortfall) <= requested.units
+  claim if was_short <= requested.units and ended <= standing.originals_held {
+    was_short + total(result.shortfall) <= requested.units
   }
 
   // Whatever the books show, the shelf's loans take the blame, oldest first. The rest is the
@@ -110,32 +106,30 @@ pub fn follow_round(
   claim result.substitutes.size == others.size
   claim every at, item in others {
     visit = result.substitutes[at]
-    reasons = standing.unfilled + result.shortfall
+    reasons = round.shortfall.unfilled() + result.shortfall
     skipped = others[..at].sum(other => other.units)
     visit.sku == item.sku
       and lends(visit, lent[item.sku], requested.sku, reasons, skipped, item.units)
       and notes_emptying(visit, lent[item.sku], shelves[item.sku])
   }
 
-  still_short = earlier.units_short - standing.units_ended
-  newly_short = max(picking.units_missing(requested, earlier, items) - still_short, 0)
+  wanted = round.standing.request.sku
+  newly_short = round.newly_short()
 
   // A picker who comes back short has found the shelf empty, whatever the books show.
-  found = items.sum(item => if item.sku == requested.sku { item.units } else { 0 })
-  is_wanting = found < requested.units - earlier.units_held
-  var own = Visit { sku: requested.sku, loans: lent[requested.sku] }
-  if is_wanting or newly_short > 0 or shelves[requested.sku].available == 0 {
+  var own = Visit { sku: wanted, loans: lent[wanted] }
+  if round.found_too_few() or newly_short > 0 or shelves[wanted].available == 0 {
     own.emptied_by = own.loans.run_out()
   }
 
-  blamed = own.loans.blame(requested.sku, newly_short)
+  blamed = own.loans.blame(wanted, newly_short)
 
-  var causes = standing.unfilled + blamed
+  var causes = round.shortfall.unfilled() + blamed
   spec all_causes = causes
 
   var substitutes = List<Visit>()
   spec var used: Int = 0
-  for done, item in items.filter(item => item.sku != requested.sku) {
+  for done, item in round.items.filter(item => item.sku != wanted) {
     invariant substitutes.size == done
     invariant used == others[..done].sum(other => other.units)
     invariant is_left_after(causes, all_causes, used)
@@ -143,7 +137,7 @@ pub fn follow_round(
       visit = substitutes[at]
       skipped = others[..at].sum(other => other.units)
       visit.sku == others[at].sku
-        and lends(visit, lent[others[at].sku], requested.sku, all_causes, skipped, others[at].units)
+        and lends(visit, lent[others[at].sku], wanted, all_causes, skipped, others[at].units)
         and notes_emptying(visit, lent[others[at].sku], shelves[others[at].sku])
     }
 
@@ -152,14 +146,14 @@ pub fn follow_round(
       <= items.sum(other => other.units)
     prove used + item.units <= requested.units
     spec unused = causes
-    visit = lend_from(item, lent[item.sku], shelves[item.sku], requested.sku, edit causes)
+    visit = lend_from(item, lent[item.sku], shelves[item.sku], wanted, edit causes)
     proof uses_add_up(all_causes, used, unused, item.units, causes)
     prove every root: Sku {
       among_first(unused, item.units, root)
         == among_first(all_causes, used + item.units, root) - among_first(all_causes, used, root)
     }
 
-    prove lends(visit, lent[item.sku], requested.sku, all_causes, used, item.units)
+    prove lends(visit, lent[item.sku], wanted, all_causes, used, item.units)
     spec used += item.units
     substitutes.push(visit)
   }

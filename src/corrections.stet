@@ -5,8 +5,8 @@ import server/db { Tx }
 import server/http
 import server/verbs { Verbs }
 import ./access { Worker }
-import ./picks
 import ./requests { Request }
+import ./round_rows
 import ./tracing
 import ./values { UnitsOrZero }
 
@@ -35,9 +35,9 @@ fn set_units(worker: Worker, edit tx: Tx, id: Int, correction: Correction) -> Re
   // Stock is the balance of the ledger, which a correction can only read.
   claim Worker.movements never called
 
-  before = requests.find(worker, edit tx, id)
-  units_held = picks.earlier_picks(worker, edit tx, before).units_held
-  after = corrected(before, correction.units, units_held) catch _ {
+  standing = round_rows.load_standing(worker, edit tx, id)
+  before = standing.request
+  after = corrected(before, correction.units, standing.units_held) catch _ {
     fail error.conflict(
       "the customer holds more than that, so record what they refused first",
       code: "less_than_held",

@@ -6,7 +6,7 @@ import server/row
 import server/row_ids { Id }
 import ./access { Picks, Worker }
 import ./loans { Share }
-import ./picking { Item }
+import ./picking { Item, Round }
 import ./products
 import ./requests { Request }
 import ./shortfall { Substitute }
@@ -27,7 +27,7 @@ pub data Pick is Row {
 pub Pick is Json { writes_null = true }
 
 // The deadline is fixed here, so that a later change to the product can't revive a spoiled unit.
-pub fn add(worker: Worker, edit tx: Tx, request: Request, round_number: Int, item: Item) -> Pick {
+pub fn add(worker: Worker, edit tx: Tx, round: Round, item: Item) -> Pick {
   now = Clock.now()
   return_by = now + 1m * products.find(worker, edit tx, item.sku).return_minutes
 
@@ -35,7 +35,7 @@ pub fn add(worker: Worker, edit tx: Tx, request: Request, round_number: Int, ite
     insert into {worker.picks()} (id, request_id, round_number, sku, units, picked_at, return_by)
     values (
       (select greatest(id_base, (select max(id) from {worker.picks()})) + 1 from {worker.own_depot()}),
-      {request.id}, {round_number}, {item.sku}, {item.units}, {now}, {return_by})
+      {round.standing.request.id}, {round.number()}, {item.sku}, {item.units}, {now}, {return_by})
     returning *
     """))
 }

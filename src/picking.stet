@@ -1,35 +1,62 @@
 // The rules for a round of picking: all that a picker took for one request, in one go.
 import json { Json }
 import sql { Row }
+import ./requests { Request }
 import ./shelf { Shelf }
-import ./values { Sku, Units, UnitsOrZero }
+import ./shortfall { Shortfall }
+import ./values { Sku, Units }
 
 pub data Item is Json { sku: Sku, units: Units }
 
 pub fn has_repeats(items: [Item]) -> Bool { Set.of(items.map(item => item.sku)).size < items.size }
 
-// What a request asks for. Unlike an item, it can be nothing, once it has been corrected.
-pub data Requested { sku: Sku, units: UnitsOrZero }
-
-// What earlier rounds did for a request. A unit is held unless the customer has refused it.
-pub data EarlierPicks is Row {
+// How a request stands. The customer holds a unit unless they've refused it.
+pub data Standing is Row {
+  request: Request,
   rounds: Size,
   units_held: Size,
   originals_held: Size,  // Those that are of the requested product.
-  units_short: Size,
+}
+
+// How many more units the customer may be sent, of any product.
+pub fn Standing.yet_to_get(self) -> Int { @request.units - @units_held }
+
+// A new round's items, with its request's standing and shortfall from before it.
+//
+// It's recorded with three figures. Say that a request for 2 was short of both until they came, so
+// that shortfall has ended, and was then raised to 5. A round that finds 1 more has `units_asked`
+// 5, `units_missing` 2 and `units_served` 1. The request is then short by 4, which is what was
+// asked less what was served: the 2 that ended, and the 2 that are missing.
+pub data Round { standing: Standing, shortfall: Shortfall, items: List<Item> }
+
+pub fn Round.number(self) -> Int { @standing.rounds + 1 }
+
+// The request's quantity.
+pub fn Round.units_asked(self) -> Int { @standing.request.units }
+
+// How much of the requested product the customer is without, whatever substitutes they hold.
+pub fn Round.units_missing(self) -> Int { @units_asked() - @originals_held() }
+
+// How much of the requested product they hold, apart from what filled shortfall that has ended.
+pub fn Round.units_served(self) -> Int { @originals_held() - @shortfall.units_ended() }
+
+// What the round adds to the request's shortfall.
+pub fn Round.newly_short(self) -> Size {
+  max(@units_asked() - @units_served() - @shortfall.units(), 0)
+}
+
+pub fn Round.found_too_few(self) -> Bool { @originals_found() < @standing.yet_to_get() }
+
+fn Round.originals_held(self) -> Int { @standing.originals_held + @originals_found() }
+
+fn Round.originals_found(self) -> Int {
+  @items.sum(item => if item.sku == @standing.request.sku { item.units } else { 0 })
 }
 
 pub type Refusal = more_than_wanted | not_enough_stock
 
 pub spec fn units_of(items: [Item], sku: Sku) -> Int {
   items.sum(item => if item.sku == sku { item.units } else { 0 })
-}
-
-// How many units of the requested product the customer is without, once they have a round's
-// `items`.
-pub fn units_missing(requested: Requested, earlier: EarlierPicks, items: [Item]) -> Int {
-  found = items.sum(item => if item.sku == requested.sku { item.units } else { 0 })
-  requested.units - earlier.originals_held - found
 }
 
 // Takes each item off its own shelf. `wanted` is how many units the customer is still waiting for.

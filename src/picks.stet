@@ -4,14 +4,15 @@ import json { Json }
 import server/db { Page, Tx }
 import server/http { Created }
 import server/owned
-import server/row
 import server/verbs { Verbs }
 import ./access { Worker }
 import ./ledger { Change }
 import ./pick_rows { Pick }
-import ./picking { EarlierPicks, Item, Refusal }
-import ./requests { Request }
+import ./picking { Item, Refusal, Round }
+import ./requests
+import ./round_rows
 import ./shelf { Shelf }
+import ./shortfall_rows
 import ./tracing
 import ./values { Sku }
 
@@ -26,31 +27,27 @@ type Items = List<Item>
 data NewRound is Json { items: Items }
 data Picked is Json { picks: List<Pick> }
 
-fn add_round(worker: Worker, edit tx: Tx, id: Int, round: NewRound) -> Created<Picked> {
-  request = requests.find(worker, edit tx, id)
+fn add_round(worker: Worker, edit tx: Tx, id: Int, new: NewRound) -> Created<Picked> {
+  standing = round_rows.load_standing(worker, edit tx, id)
+  request = standing.request
   var before = Map<Sku, Shelf>()
   before[request.sku] = ledger.load_shelf(worker, edit tx, request.sku)
-  for item in round.items {
+  for item in new.items {
     before[item.sku] = ledger.load_shelf(worker, edit tx, item.sku)
   }
 
   var after = copy before
-  earlier = earlier_picks(worker, edit tx, request)
-  wanted = request.units - earlier.units_held
-  picking.take_items(edit after, round.items, wanted) catch refusal { fail explain(refusal) }
+  picking.take_items(edit after, new.items, standing.yet_to_get()) catch refusal {
+    fail explain(refusal)
+  }
 
-  number = earlier.rounds + 1
-  missing = picking.units_missing(request.requested(), earlier, round.items)
-  standing = tracing.load_standing(worker, edit tx, request, earlier)
-  served = request.units - missing - standing.units_ended
-  tx.execute("""
-    insert into {worker.rounds()} (request_id, number, units_missing, units_asked, units_served)
-    values ({request.id}, {number}, {missing}, {request.units}, {served})
-    """)
+  shortfall = shortfall_rows.load(worker, edit tx, request)
+  round = Round { standing, shortfall, items: new.items }
+  round_rows.add(worker, edit tx, round)
 
   var picks = List<Pick>()
   for item in round.items {
-    pick = pick_rows.add(worker, edit tx, request, number, item)
+    pick = pick_rows.add(worker, edit tx, round, item)
     ledger.add(worker, edit tx, Change {
       sku: item.sku,
       before: before[item.sku],
@@ -62,7 +59,7 @@ fn add_round(worker: Worker, edit tx: Tx, id: Int, round: NewRound) -> Created<P
     picks.push(pick)
   }
 
-  tracing.record_round(worker, edit tx, request, earlier, standing, picks, after)
+  tracing.record_round(worker, edit tx, round, picks, after)
   Created(Picked { picks })
 }
 
@@ -75,18 +72,6 @@ fn explain(refusal: Refusal) -> error.Error {
       code: "not_enough_stock",
     )
   }
-}
-
-pub fn earlier_picks(worker: Worker, edit tx: Tx, request: Request) -> EarlierPicks {
-  row.required(tx.one<EarlierPicks>("""
-    select (select count(*) from {worker.rounds()} where request_id = {request.id}) as rounds,
-      coalesce(sum(coalesce(kept, units)), 0)::bigint as units_held,
-      coalesce(sum(coalesce(kept, units)) filter (where sku = {request.sku}), 0)::bigint
-        as originals_held,
-      (select coalesce(sum(units), 0)::bigint from {worker.shortfalls()}
-        where request_id = {request.id}) as units_short
-    from {worker.picks()} where request_id = {request.id}
-    """))
 }
 
 fn list_picks(worker: Worker, edit tx: Tx, id: Int, paging: owned.Wanted<200>) -> Page<Pick> {

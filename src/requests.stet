@@ -8,7 +8,6 @@ import server/owned
 import server/row_ids
 import server/verbs { Verbs }
 import ./access { Worker }
-import ./picking { Requested }
 import ./products
 import ./values { CustomerOrderRef, Sku, Units, UnitsOrZero }
 
@@ -51,8 +50,6 @@ pub data Request is Json, Row {
 
 // A request is never deleted, so a repeated reply can't show text that's gone.
 pub Request is row_ids.Searchable { skip order_ref, sku }
-
-pub fn Request.requested(self) -> Requested { Requested { sku: @sku, units: @units } }
 
 // Fails with 404 if the depot has no such request.
 pub fn find(worker: Worker, edit tx: Tx, id: Int) -> Request {

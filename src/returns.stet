@@ -9,8 +9,7 @@ import ./access { Worker }
 import ./ledger { Change }
 import ./outcome { Outcome, Refusal, Verdict }
 import ./pick_rows { Pick }
-import ./picks
-import ./requests
+import ./round_rows
 import ./tracing
 import ./values { Units, UnitsOrZero }
 
@@ -29,12 +28,11 @@ fn set_answer(worker: Worker, edit tx: Tx, id: Int, answer: Answer) {
 
   before = error.found(tx.find<Outcome>(worker.picks(), id))
   origin = error.found(tx.find<Origin>(worker.picks(), id))
-  request = requests.find(worker, edit tx, origin.request_id)
-  earlier = picks.earlier_picks(worker, edit tx, request)
-  has_later_round = origin.round_number < earlier.rounds
+  standing = round_rows.load_standing(worker, edit tx, origin.request_id)
+  has_later_round = origin.round_number < standing.rounds
 
   var after = copy before
-  after.answer(answer.kept, request.units - earlier.units_held, has_later_round) catch refusal {
+  after.answer(answer.kept, standing.yet_to_get(), has_later_round) catch refusal {
     fail explain(refusal)
   }
 

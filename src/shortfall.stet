@@ -2,7 +2,7 @@
 // quantity takes back.
 import sql { Row }
 import ./loans { Share, with_cause }
-import ./picking { Requested }
+import ./requests { Request }
 import ./values { Sku }
 
 // The units that one round added for one cause.
@@ -22,13 +22,12 @@ fn Part.is_own(self, sku: Sku) -> Bool { @share.via == sku }
 
 fn Part.open(self) -> Size { @share.units - @filled - @ended }
 
-// A recorded round, with what the customer still holds of it.
+// A recorded round. picking.Round explains its figures.
 pub data PastRound is Row {
   number: Int,
   units_asked: Size,  // The request's quantity then, or the least that it's been lowered to since.
-  // What the customer then held of the product, less the shortfall that had ended.
   units_served: Size,
-  originals_held: Size,  // Of its own picks, and not of earlier rounds'.
+  originals_held: Size,  // Its own units of the product that the customer still holds.
 }
 
 // A pick of another product, and the shortages that it was for.
@@ -45,7 +44,7 @@ pub data Shortfall { sku: Sku, rounds: List<PastRound>, parts: List<Part> }
 // Works out what has become of each part, by going through the request's history. Each list is in
 // the order that it was recorded.
 pub fn Shortfall.new(
-  requested: Requested,
+  request: Request,
   take parts: List<Part>,
   take rounds: List<PastRound>,
   substitutes: [Substitute],
@@ -58,11 +57,11 @@ pub fn Shortfall.new(
     }
 
     originals += round.originals_held
-    next_asked = rounds.get(at + 1)?.units_asked else requested.units
+    next_asked = rounds.get(at + 1)?.units_asked else request.units
     if next_asked > round.units_asked { end_before_raise(edit parts, round, originals) }
   }
 
-  Shortfall { sku: requested.sku, rounds, parts }
+  Shortfall { sku: request.sku, rounds, parts }
 }
 
 spec fn open_for(parts: [Part], root: Sku, via: Sku) -> Int {
@@ -117,17 +116,15 @@ fn end_before_raise(edit parts: List<Part>, round: PastRound, originals: Size) {
   }
 }
 
-// How a request's shortfall stands for its next round.
-pub data Standing {
-  unfilled: List<Share> = [],  // The units that the next substitutes will fill, in order.
-  units_ended: Size = 0,       // These stay in the reports, but cover no unit that's missing now.
-}
+// All that the request is short by, even what has since been filled.
+pub fn Shortfall.units(self) -> Int { @parts.sum(part => part.share.units) }
 
-pub fn Shortfall.standing(self) -> Standing {
-  Standing {
-    unfilled: @parts.map(part => Share { ..part.share, units: part.open() }),
-    units_ended: @parts.sum(part => part.ended),
-  }
+// The units that stay in the reports, but cover none that's missing now.
+pub fn Shortfall.units_ended(self) -> Int { @parts.sum(part => part.ended) }
+
+// The units that the next substitutes will fill, in order.
+pub fn Shortfall.unfilled(self) -> List<Share> {
+  @parts.map(part => Share { ..part.share, units: part.open() })
 }
 
 // The most that any round would have left missing, had the request been for no more than `units`.
@@ -164,7 +161,7 @@ pub fn Shortfall.cuts(self, units: Size) -> List<Cut> {
 
   // The latest round's go first: the product's own, and then the others, last blamed first.
   in_order = @parts.sorted_by(part => (-part.round_number, not part.is_own(@sku), -part.id))
-  surplus = max(@parts.sum(part => part.share.units) - most_missing(@rounds, units), 0)
+  surplus = max(@units() - most_missing(@rounds, units), 0)
   prove in_order.sum(part => part.share.units - part.filled) == was_short - filled
 
   var cuts = List<Cut>(), left = surplus

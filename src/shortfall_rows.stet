@@ -5,17 +5,21 @@ import ./access { Worker }
 import ./ledger
 import ./loans { Share }
 import ./pick_rows
+import ./picking { Round }
 import ./requests { Request }
 import ./round_rows
 import ./shortfall { Cut, Part, Shortfall }
 import ./values { Sku }
 
+// Most requests are short of nothing, and then their history isn't needed.
 pub fn load(worker: Worker, edit tx: Tx, request: Request) -> Shortfall {
   parts =
     tx.all<Part>("select * from {worker.shortfalls()} where request_id = {request.id} order by id")
+  if parts.is_empty() { return Shortfall { sku: request.sku, rounds: [], parts: [] } }
+
   rounds = round_rows.load_all(worker, edit tx, request)
   substitutes = pick_rows.load_substitutes(worker, edit tx, request)
-  Shortfall(request.requested(), parts, rounds, substitutes)
+  Shortfall(request, parts, rounds, substitutes)
 }
 
 data NewShortfall is Row {
@@ -28,15 +32,16 @@ data NewShortfall is Row {
 }
 
 // The ledger's numbers say which came first, even where two copies' clocks disagree.
-pub fn add(worker: Worker, edit tx: Tx, request: Request, round_number: Int, causes: [Share]) {
+pub fn add(worker: Worker, edit tx: Tx, round: Round, causes: [Share]) {
   if causes.is_empty() { return }
 
+  request = round.standing.request
   at = Clock.now()
   last_movement = ledger.last_movement(worker, edit tx, request.sku)
   rows = causes.map(share => {
     NewShortfall {
       request_id: request.id,
-      round_number,
+      round_number: round.number(),
       sku: request.sku,
       share,
       at,

@@ -1,5 +1,5 @@
-// Applies the rules in loans.stet, chains.stet and shortfall.stet, and records what each shortage
-// has caused.
+// Keeps the chains of shortages up to date as stock moves. It applies the rules in loans.stet,
+// chains.stet and shortfall.stet to what the files named *_rows.stet load and save.
 import server/db { Tx }
 import ./access { Worker }
 import ./chains { Visit }
@@ -8,44 +8,31 @@ import ./ledger
 import ./loan_rows
 import ./loans { Loans, Restock }
 import ./pick_rows { Pick }
-import ./picking { EarlierPicks, Item }
+import ./picking { Round }
 import ./requests { Request }
 import ./round_rows
 import ./shelf { Shelf }
-import ./shortfall { Standing }
+import ./shortfall
 import ./shortfall_rows
 import ./values { Sku }
-
-pub fn load_standing(
-  worker: Worker,
-  edit tx: Tx,
-  request: Request,
-  earlier: EarlierPicks,
-) -> Standing {
-  if earlier.units_short == 0 { return Standing {} }
-  shortfall_rows.load(worker, edit tx, request).standing()
-}
 
 // `shelves` has the requested product's shelf and each pick's, as the round has left them.
 pub fn record_round(
   worker: Worker,
   edit tx: Tx,
-  request: Request,
-  earlier: EarlierPicks,
-  standing: Standing,
+  round: Round,
   picks: [Pick],
   shelves: Map<Sku, Shelf>,
 ) {
   var before = Map<Sku, Loans>()
   for sku, _ in shelves { before[sku] = loan_rows.load(worker, edit tx, sku) }
-
-  items = picks.map(pick => Item { sku: pick.sku, units: pick.units })
-  trace = chains.follow_round(request.requested(), earlier, standing, items, shelves, before)
+  trace = chains.follow_round(round, shelves, before)
 
   // A chain's links are listed by their times, so the shelf that was short is recorded first.
-  save_visit(worker, edit tx, before[request.sku], trace.requested)
-  shortfall_rows.add(worker, edit tx, request, earlier.rounds + 1, trace.shortfall)
-  for at, pick in picks.filter(pick => pick.sku != request.sku) {
+  wanted = round.standing.request.sku
+  save_visit(worker, edit tx, before[wanted], trace.requested)
+  shortfall_rows.add(worker, edit tx, round, trace.shortfall)
+  for at, pick in picks.filter(pick => pick.sku != wanted) {
     visit = trace.substitutes[at]
     save_visit(worker, edit tx, before[visit.sku], visit)
     pick_rows.add_causes(worker, edit tx, pick, visit.picked_for)
