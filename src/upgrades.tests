@@ -1,26 +1,23 @@
 // Starts the server on databases that earlier releases wrote.
 import keys
 import sql
-import server/db { Schema }
 import server/scenarios
 import server/test_db
-import ./database { Migrations }
+import ./database
 import ./main
 import ./scene { Crew, hire, query_texts }
 
 with scenarios
 with Keys, keys.KeyChecks = scene.test_keys()
 
-// Starts the server on a database that has run only the first `steps` migrations, and has `rows`
-// for the depot "north".
-fn with_upgraded_depot(steps: Size, rows: [Sql], scene: fn(Crew)) {
-  test_db.run(main.main, Migrations.steps[..steps], inserts: rows, () => {
+// Starts the server on a database that an earlier release made, which has `rows` for the depot
+// "north".
+fn with_upgraded_depot(release: Size, rows: [Sql], scene: fn(Crew)) {
+  test_db.run(main.main, database.steps_of_releases(release), inserts: rows, () => {
     (_, buyer) = hire("north", "bea", "buyer")
     scene(Crew { picker: copy buyer, buyer })
   })
 }
-
-const steps_in_first_release = 24
 
 // Each request is for 2 plain. The first rounds of requests 1 to 4 found 2, 1, 0 and 0 of them.
 // Later rounds sent more to 2 and 3, and 5 hasn't been picked. One unit has been restocked.
@@ -44,7 +41,7 @@ const rows_of_first_release: Sql = """
   """
 
 test "the first release's picks are given rounds, and picking goes on from there" {
-  with_upgraded_depot(steps_in_first_release, [rows_of_first_release], crew => {
+  with_upgraded_depot(release: 1, rows: [rows_of_first_release], crew => {
     expect query_texts("select round_number from pick order by id") == ["1", "1", "2", "2"]
 
     expect crew.line("plain", ["demand", "waiting"]) == [10, 2]
@@ -54,8 +51,6 @@ test "the first release's picks are given rounds, and picking goes on from there
       == ["2: 1", "3: 2", "4: 2", "5: 1"]
   })
 }
-
-const steps_in_second_release = 36
 
 // Both requests are for 3 Greek: one for its own shortage, and then two for plain's. Request 1 got
 // picks 1 and 2 in a round, and then 3 in place of a refusal. Request 2 is as the first release
@@ -94,7 +89,7 @@ const rows_of_second_release: Sql = """
   """
 
 test "the earlier releases' substitutes are given their causes, and clear them if they come back" {
-  with_upgraded_depot(steps_in_second_release, [rows_of_second_release], crew => {
+  with_upgraded_depot(release: 2, rows: [rows_of_second_release], crew => {
     expect query_texts("""
       select string_agg(units || ' ' || root, ', ' order by place) from pick_cause
       group by pick_id order by pick_id
@@ -106,8 +101,6 @@ test "the earlier releases' substitutes are given their causes, and clear them i
     expect query_texts("select units || ' ' || root from loan") == ["1 plain"]
   })
 }
-
-const steps_in_third_release = 38
 
 // Request 1 was for 2 plain, which the customer refused. In a second round they got one Greek,
 // which was put down to no shortage. Request 2 was for one plain, and got a Greek for plain's
@@ -139,7 +132,7 @@ const rows_of_third_release: Sql = """
   """
 
 test "an older request's refused originals are counted from its next round" {
-  with_upgraded_depot(steps_in_third_release, [rows_of_third_release], crew => {
+  with_upgraded_depot(release: 3, rows: [rows_of_third_release], crew => {
     shortfalls: Sql = "select request_id || ': ' || units from shortfall order by id"
     expect query_texts(shortfalls) == ["2: 1"]
 
@@ -158,20 +151,20 @@ test "an older request's refused originals are counted from its next round" {
 }
 
 test "an older release's products have no lead time" {
-  with_upgraded_depot(steps_in_third_release, [rows_of_third_release], crew => {
+  with_upgraded_depot(release: 3, rows: [rows_of_third_release], crew => {
     expect crew.buyer.get("/depots/north/products/plain").int_at("lead_days") == 0
   })
 }
 
 test "an older release's requests were first for the units that they have" {
-  with_upgraded_depot(steps_in_third_release, [rows_of_third_release], crew => {
+  with_upgraded_depot(release: 3, rows: [rows_of_third_release], crew => {
     expect [1, 2].map(id => crew.buyer.get("/depots/north/requests/{id}").int_at("first_units"))
       == [2, 1]
   })
 }
 
 test "a request that an older release picked can be corrected, and picked again" {
-  with_upgraded_depot(steps_in_third_release, [rows_of_third_release], crew => {
+  with_upgraded_depot(release: 3, rows: [rows_of_third_release], crew => {
     crew.correct(1, 1)
     crew.correct(2, 3)
     _ = crew.pick(2, "greek", 2)
@@ -179,8 +172,6 @@ test "a request that an older release picked can be corrected, and picked again"
       == ["2: 1", "2: 2"]
   })
 }
-
-const steps_in_sixth_release = 57
 
 // Plain took the only 7 Greek. Request 2 was for 3 Greek and found none, was raised to 9, and found
 // none again. Request 3 was for 4 plain and found none, and was lowered to 1. Both shelves are
@@ -220,8 +211,8 @@ const corrections_of_sixth_release: Sql = """
 
 test "lowering an older release's request takes back its shortfall, round by round" {
   with_upgraded_depot(
-    steps_in_sixth_release,
-    [rows_of_sixth_release, corrections_of_sixth_release],
+    release: 6,
+    rows: [rows_of_sixth_release, corrections_of_sixth_release],
     crew => {
       shortfalls: Sql = """
         select concat_ws(' ', request_id, units, root) from shortfall where request_id > 1 order by id
