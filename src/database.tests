@@ -1,11 +1,58 @@
-// Tests of the rules that the database enforces. Each sends statements that go around the server.
+// Tests of the database's tables and rules, by statements that go around the server.
 import keys
 import sql
 import server/scenarios
-import ./scene { breaks, shortfalls, with_depot }
+import server/test_db
+import ./main
+import ./scene { breaks, query_texts, shortfalls, with_depot, with_server }
 
 with scenarios
 with Keys, keys.KeyChecks = scene.test_keys()
+
+// ## What holds today
+
+const todays_tables: Sql = embed "tables.sql"
+const todays_rules: [u8] = embed "database.stet"
+
+// Each column, constraint and index, apart from those of the libraries' tables.
+fn describe_tables() -> List<Text> {
+  query_texts("""
+    select table_name || ': ' || detail from (
+      select table_name::text, concat_ws(' ', column_name, data_type, is_nullable, column_default) as detail
+      from information_schema.columns where table_schema = current_schema()
+      union all select conrelid::regclass::text, conname || ' ' || pg_get_constraintdef(oid)
+      from pg_constraint where connamespace = current_schema()::regnamespace and contype <> 't'
+      union all select tablename::text, indexdef from pg_indexes where schemaname = current_schema()
+    ) described
+    where table_name !~ '^(st_|acted_once)' order by 1
+    """)
+}
+
+test "tables.sql has just the tables that the migrations leave" {
+  var written = List<Text>()
+  test_db.run(main.main, [], autostart: false, existing: [todays_tables], () => {
+    written = describe_tables()
+  })
+
+  expect written.has("request: units bigint NO")
+  with_server(() => expect describe_tables() == written)
+}
+
+test "database.stet has just the rules that the migrations leave" {
+  written = todays_rules.utf8_lossy()
+    .lines()
+    .filter_map(line => line.strip_prefix("const "))
+    .map(rest => copy rest.cut(' ').0)
+
+  with_server(() => {
+    // A rule is a few triggers, which are numbered.
+    enforced = query_texts("""
+      select distinct substring(tgname from '^st_rule_(.*)_[0-9]+$') from pg_trigger
+      where tgname ~ '^st_rule_'
+      """)
+    expect enforced.sorted() == written.sorted()
+  })
+}
 
 // ## Stock and requests
 
