@@ -1,4 +1,5 @@
 # Notes
+README.md explains the words that these rules use.
 
 ## Rules that must always hold
 1. Each unit of a request's latest quantity counts as demand exactly once, for the product that was first
@@ -25,10 +26,9 @@
 ## Other rules
 
 ### Requests, answers and returns
-- What a customer holds includes substitutes, and a pick that hasn't been answered.
 - A request counts in the report periods of when it was recorded, even if it's corrected later.
 - A request that's corrected to 0 is still listed, and its order can't ask for that product again. It
-  can still have an empty round, which ends its wait like any other.
+  can still have an empty round.
 - `kept` can be lowered at any time. Any later round, even an empty one, ends the time to raise it.
 - A customer may also refuse the product that they asked for, and the same rule for returns applies.
 - A return's time limit starts at the pick, and is the picked product's, as it was at that moment. A return
@@ -39,8 +39,8 @@
   other depots' work. The range does show about how many depots were opened before it.
 
 ### Supplier orders
-- An order goes by each product's lead time and case size as they were when it was placed, and can't be
-  changed afterwards. A receipt needn't be whole cases.
+- An order's items are whole cases, and are due after their products' lead times. Both are as they were when
+  it was placed, and it can't be changed afterwards. A receipt needn't be whole cases.
 - Where an order or a receipt has several faults, an unknown product is reported first, and a used `ref`
   before a broken case.
 - A `lead_days` or a closing `sku` that's null gets 400, so that a slip can't close a whole order.
@@ -70,8 +70,6 @@
   unless the shelf has gained any stock since that round, by a delivery, a count or a restock.
 
 ### Blame and the reports
-- A shortage has emptied another shelf when that shelf runs out while units that left it as
-  substitutes haven't been made good.
 - Where several shortages drew on one shelf, the one that drew first is blamed first, and is made
   good first. A restocked substitute only makes good what was taken in place of the same product, for the
   same shortage.
